@@ -1,0 +1,144 @@
+// Which districts one townland has belonged to, and when.
+import ./districts { DistrictId, Kind }
+import ./years { Span }
+
+// A stretch of years that a townland spent in one district.
+pub data Clip { district: DistrictId, years: Span }
+
+pub fn Clip.covers(self, kind: Kind, year: Int) -> Bool {
+  @district.kind == kind and @years.has(year)
+}
+
+fn clash(a: Clip, b: Clip) -> Bool {
+  a.district.kind == b.district.kind and a.years.overlaps(b.years)
+}
+
+// Other files can't write `clips`, so only the functions here have to keep them from clashing. A
+// file that's opened is held to the same claim.
+pub type History { pub readonly clips: List<Clip> }
+  claim every i in 0..@clips.size {
+    every j in 0..i { not clash(@clips[i], @clips[j]) }
+  }
+
+pub fn History.new() -> History { History { clips: [] } }
+
+fn places(clips: [Clip], district: DistrictId, year: Int) -> Bool {
+  clips.any(clip => clip.district == district and clip.years.has(year))
+}
+
+pub fn History.belongs(self, district: DistrictId, year: Int) -> Bool {
+  places(@clips, district, year)
+}
+
+// A townland belongs to at most one district of each kind in any year.
+pub proof fn one_district_of_each_kind(history: History, a: DistrictId, b: DistrictId, year: Int) {
+  claim if history.belongs(a, year) and history.belongs(b, year) { a == b or a.kind != b.kind }
+}
+
+pub fn History.clip_at(self, kind: Kind, year: Int) -> Clip? {
+  @clips.first_where(clip => clip.covers(kind, year))
+}
+
+pub fn History.district_in(self, kind: Kind, year: Int) -> DistrictId? {
+  claim every district: DistrictId {
+    (result == district) == (district.kind == kind and @belongs(district, year))
+  }
+
+  @clip_at(kind, year)?.district
+}
+
+// The clips of one kind, earliest first.
+pub fn History.track(self, kind: Kind) -> List<Clip> {
+  @clips.filter(clip => clip.district.kind == kind).sorted_by(clip => clip.years.first)
+}
+
+// What's left of a clip on each side of some years that are cut out of it.
+fn Clip.without(self, cut: Span) -> List<Clip> {
+  claim every district: DistrictId {
+    every year: Int {
+      places(result, district, year)
+        == (district == @district and @years.has(year) and not cut.has(year))
+    }
+  }
+
+  var pieces = List<Clip>()
+  if @years.first < cut.first {
+    pieces.push(Clip { ..self, years: Span(@years.first, min(@years.last, cut.first - 1)) })
+  }
+
+  if cut.last < @years.last {
+    pieces.push(Clip { ..self, years: Span(max(@years.first, cut.last + 1), @years.last) })
+  }
+
+  pieces
+}
+
+// Takes the townland out of every district of this kind for these years.
+pub fn History.clear(edit self, kind: Kind, years: Span) {
+  claim every district: DistrictId {
+    every year: Int {
+      is_cleared = district.kind == kind and years.has(year)
+      @belongs(district, year) == (not is_cleared and (old self).belongs(district, year))
+    }
+  }
+
+  var kept = List<Clip>()
+  for at, clip in @clips {
+    invariant every district: DistrictId {
+      every year: Int {
+        is_cleared = district.kind == kind and years.has(year)
+        places(kept, district, year) == (not is_cleared and places(@clips[..at], district, year))
+      }
+    }
+
+    if clip.district.kind == kind { kept.append(clip.without(years)) } else { kept.push(clip) }
+  }
+
+  @clips = kept
+}
+
+// Puts the townland in the clip's district for its years. Other clips of that kind give way, as
+// when film is laid over film, and a clip that it meets for the same district is joined to it.
+pub fn History.assign(edit self, clip: Clip) {
+  claim every district: DistrictId {
+    every year: Int {
+      if clip.covers(district.kind, year) {
+        @belongs(district, year) == (district == clip.district)
+      } else {
+        @belongs(district, year) == (old self).belongs(district, year)
+      }
+    }
+  }
+
+  var years = clip.years
+  for other in @clips {
+    invariant years.first <= clip.years.first and clip.years.last <= years.last
+    invariant every year: Int {
+      if years.has(year) { clip.years.has(year) or @belongs(clip.district, year) }
+    }
+
+    meets = other.years.first <= clip.years.last + 1 and clip.years.first <= other.years.last + 1
+    if other.district == clip.district and meets { years = years.joined_with(other.years) }
+  }
+
+  @clear(clip.district.kind, years)
+  prove every other in @clips { not clash(other, Clip { ..clip, years }) } by {
+    // If they did clash, the townland would still be in `other` in the first year that they share.
+    prove if other.years.overlaps(years) {
+      @belongs(other.district, max(other.years.first, years.first))
+    }
+  }
+
+  @clips.push(Clip { ..clip, years })
+}
+
+// Takes the townland out of a district for good.
+pub fn History.forget(edit self, gone: DistrictId) {
+  claim every district: DistrictId {
+    every year: Int {
+      @belongs(district, year) == (district != gone and (old self).belongs(district, year))
+    }
+  }
+
+  @clips.retain(clip => clip.district != gone)
+}

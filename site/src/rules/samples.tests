@@ -1,0 +1,27 @@
+// Districts and clips that the rules' tests share.
+import ./districts { DistrictId }
+import ./history { Clip, History }
+import ./years { Span, Year }
+
+pub const old_parish = DistrictId { kind: :parish, number: 1 }
+pub const new_parish = DistrictId { kind: :parish, number: 2 }
+pub const town = DistrictId { kind: :registration, number: 3 }
+
+pub fn clip(district: DistrictId, first: Year, last: Year) -> Clip {
+  Clip { district, years: Span(first, last) }
+}
+
+pub fn history_of(clips: [Clip]) -> History {
+  var history = History()
+  for next in clips { history.assign(next) }
+  history
+}
+
+// Generated clips share three districts and a dozen years, so that they often run into each other.
+pub type Offset = Int where 0 <= it < 12
+pub type Pick = Int where 0 <= it < 3
+pub data SmallClip { district: Pick, from: Offset, to: Offset }
+
+pub fn SmallClip.clip(self) -> Clip {
+  clip([old_parish, new_parish, town][@district], 1850 + min(@from, @to), 1850 + max(@from, @to))
+}
