@@ -18,5 +18,7 @@ pub type Tint = Int where 0 <= it < tint_count
 
 pub data District { name: Name, tint: Tint }
 
+pub type RegisterId = distinct Int
+
 // A surviving book. The note says where to find it.
 pub data Register { title: Name, district: DistrictId, years: Span, note: Text = "" }

@@ -1,0 +1,71 @@
+import ./history { Clip }
+import ./samples { SmallClip, clip, history_of, new_parish, old_parish, town }
+
+fn shelf(covered: [Clip]) -> Map<RegisterId, Register> {
+  var registers = Map<RegisterId, Register>()
+  for i, cover in covered {
+    registers[RegisterId(i)] = Register {
+      title: "Book {i}",
+      district: cover.district,
+      years: cover.years,
+    }
+  }
+
+  registers
+}
+
+fn listed(found: Plan) -> List<Text> {
+  found.books.map(
+    book => "{book.register.title}: {book.years.map(span => span.label()).join(", ")}"
+  )
+}
+
+test "a split sends the search to two parishes, with a gap before the new book begins" {
+  history = history_of([clip(old_parish, 1800, 1852), clip(new_parish, 1853, 1899)])
+  registers = shelf([clip(new_parish, 1856, 1880), clip(old_parish, 1820, 1880)])
+  found = plan(history, registers, Span(1850, 1859))
+  expect listed(found) == ["Book 1: 1850–1852", "Book 0: 1856–1859"]
+  expect found.gaps == [Span(1853, 1855)]
+}
+
+test "a townland that leaves and comes back is listed once, for both stays" {
+  history = history_of([clip(old_parish, 1800, 1899), clip(new_parish, 1853, 1855)])
+  found = plan(history, shelf([clip(old_parish, 1820, 1880)]), Span(1850, 1859))
+  expect listed(found) == ["Book 0: 1850–1852, 1856–1859"]
+}
+
+test "books for the same years are all listed, and one is enough to close a gap" {
+  history = history_of([clip(old_parish, 1800, 1899), clip(town, 1864, 1899)])
+  registers =
+    shelf([clip(town, 1860, 1880), clip(old_parish, 1866, 1866), clip(old_parish, 1866, 1867)])
+  found = plan(history, registers, Span(1860, 1869))
+  expect listed(found) == ["Book 0: 1864–1869", "Book 1: 1866", "Book 2: 1866–1867"]
+  expect found.gaps == [Span(1860, 1863)]
+}
+
+test "with nothing entered, the whole search is one gap" {
+  expect plan(History(), Map(), Span(1500, 2099)) == Plan { books: [], gaps: [Span(1500, 2099)] }
+}
+
+test "a near miss is a book of the right years, from a district that the townland had left" {
+  history = history_of([clip(old_parish, 1800, 1849), clip(new_parish, 1850, 1899)])
+  registers = shelf([
+    clip(old_parish, 1840, 1860),
+    clip(old_parish, 1820, 1839),
+    clip(new_parish, 1850, 1860),
+    clip(town, 1850, 1860),
+  ])
+  expect near_misses(history, registers, Span(1850, 1859)).map(miss => miss.title) == ["Book 0"]
+}
+
+test "no book is listed twice, and they're in order" (
+  clips: List<SmallClip>,
+  books: List<SmallClip>,
+) {
+  history = history_of(clips.map(small => small.clip()))
+  found = books_for(history, shelf(books.map(small => small.clip())), Span(1852, 1859))
+  expect Set.of(found.map(book => book.id)).size == found.size
+  for i in 1..found.size {
+    expect found[i - 1].years[0].first <= found[i].years[0].first
+  }
+}
