@@ -1,6 +1,7 @@
 // Districts and clips that the rules' tests share.
 import ./districts { DistrictId }
 import ./history { Clip, History }
+import ./mesh { Point }
 import ./years { Span, Year }
 
 pub const old_parish = DistrictId { kind: :parish, number: 1 }
@@ -24,4 +25,8 @@ pub data SmallClip { district: Pick, from: Offset, to: Offset }
 
 pub fn SmallClip.clip(self) -> Clip {
   clip([old_parish, new_parish, town][@district], 1850 + min(@from, @to), 1850 + max(@from, @to))
+}
+
+pub fn box(left: F64, top: F64, right: F64, bottom: F64) -> List<Point> {
+  [(left, top), (right, top), (right, bottom), (left, bottom)].map(((x, y)) => Point { x, y })
 }
