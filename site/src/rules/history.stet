@@ -30,6 +30,11 @@ pub fn History.belongs(self, district: DistrictId, year: Int) -> Bool {
   places(@clips, district, year)
 }
 
+// Whether the townland was in the district at any time.
+pub fn History.was_ever_in(self, district: DistrictId) -> Bool {
+  @clips.any(clip => clip.district == district)
+}
+
 // A townland belongs to at most one district of each kind in any year.
 pub proof fn one_district_of_each_kind(history: History, a: DistrictId, b: DistrictId, year: Int) {
   claim if history.belongs(a, year) and history.belongs(b, year) { a == b or a.kind != b.kind }
@@ -82,8 +87,11 @@ pub fn History.clear(edit self, kind: Kind, years: Span) {
     }
   }
 
+  claim every clip in @clips { (old self).was_ever_in(clip.district) }
+
   var kept = List<Clip>()
   for at, clip in @clips {
+    invariant every piece in kept { @was_ever_in(piece.district) }
     invariant every district: DistrictId {
       every year: Int {
         is_cleared = district.kind == kind and years.has(year)
@@ -108,6 +116,10 @@ pub fn History.assign(edit self, clip: Clip) {
         @belongs(district, year) == (old self).belongs(district, year)
       }
     }
+  }
+
+  claim every other in @clips {
+    other.district == clip.district or (old self).was_ever_in(other.district)
   }
 
   var years = clip.years
@@ -138,6 +150,10 @@ pub fn History.forget(edit self, gone: DistrictId) {
     every year: Int {
       @belongs(district, year) == (district != gone and (old self).belongs(district, year))
     }
+  }
+
+  claim every clip in @clips {
+    clip.district != gone and (old self).was_ever_in(clip.district)
   }
 
   @clips.retain(clip => clip.district != gone)

@@ -83,9 +83,8 @@ pub fn near_misses(
   var misses = List<Register>()
   for _, register in registers {
     shared = register.years.shared_with(possible) else continue
-    was_ever_in = history.clips.any(clip => clip.district == register.district)
     has_birth_years = not shared.runs_where(year => records(register, history, year)).is_empty()
-    if was_ever_in and not has_birth_years { misses.push(register) }
+    if history.was_ever_in(register.district) and not has_birth_years { misses.push(register) }
   }
 
   misses.sorted_by(register => register.years.first)

@@ -1,0 +1,220 @@
+// Everything that someone has entered. It's one value, so saving it and undoing are simple.
+import unicode
+import ./districts { District, DistrictId, Kind, Name, Register, RegisterId }
+import ./history { Clip, History }
+import ./land { Land, TownlandId }
+import ./mesh { PlotIndex }
+import ./years { Span }
+
+pub data Townland { name: Name, history: History }
+
+pub type BirthId = distinct Int
+
+// Someone who's being looked for. The place is none until it's chosen, or once it's deleted.
+pub data Birth { name: Name, townland: TownlandId?, years: Span }
+
+pub type Refusal = name_taken(Text) | too_small | swallows(Text) | gone
+
+pub type Atlas {
+  pub readonly land: Land,
+  pub readonly townlands: Map<TownlandId, Townland>,
+  pub readonly districts: Map<DistrictId, District>,
+  pub readonly registers: Map<RegisterId, Register>,
+  pub readonly births: Map<BirthId, Birth>,
+  next_id: Int,
+}
+  // Nothing points at a district or a townland that isn't there.
+  claim every _, townland in @townlands {
+    every clip in townland.history.clips { @districts.has(clip.district) }
+  }
+  claim every _, register in @registers { @districts.has(register.district) }
+  claim every _, birth in @births {
+    if birth.townland is some(id) { @townlands.has(id) }
+  }
+  claim every owner in @land.owners {
+    if owner is some(id) { @townlands.has(id) }
+  }
+  // Adding something never overwrites what's there.
+  claim every id, _ in @townlands { Int(id) < @next_id }
+  claim every id, _ in @districts { id.number < @next_id }
+  claim every id, _ in @registers { Int(id) < @next_id }
+  claim every id, _ in @births { Int(id) < @next_id }
+
+pub fn Atlas.new() -> Atlas {
+  Atlas {
+    land: Land(),
+    townlands: Map(),
+    districts: Map(),
+    registers: Map(),
+    births: Map(),
+    next_id: 1,
+  }
+}
+
+fn is_same_name(a: Str, b: Str) -> Bool { unicode.name_key(a) == unicode.name_key(b) }
+
+// Townlands
+
+// Anything smaller is a slip of the pen, and too small to click.
+const least_plots = 4
+
+pub fn Atlas.townland(self, id: TownlandId) -> read Townland {
+  @townlands.get(id) else panic("no townland has this id")
+}
+
+pub fn Atlas.townland_named(self, name: Str) -> TownlandId? {
+  @townlands.keys().first_where(id => is_same_name(@townland(id).name, name))
+}
+
+// Fails if taking these plots would wipe a townland other than `taker` off the map.
+fn Atlas.check_taking(self, plots: [PlotIndex], taker: TownlandId?) {
+  var left = copy @land
+  left.give(plots, taker)
+  for id, townland in @townlands {
+    if @land.has(id) and not left.has(id) { fail Refusal.swallows(townland.name) }
+  }
+}
+
+pub fn Atlas.check_new_ground(self, plots: [PlotIndex]) {
+  if plots.size < least_plots { fail Refusal.too_small }
+  @check_taking(plots, none)
+}
+
+pub fn Atlas.add_townland(edit self, name: Name, plots: [PlotIndex]) -> TownlandId {
+  @check_new_ground(plots)
+  if @townland_named(name) is not none { fail Refusal.name_taken(name) }
+  id = TownlandId(@next_id)
+  @next_id += 1
+  @townlands[id] = Townland { name, history: History() }
+  @land.give(plots, id)
+  id
+}
+
+// With no owner, the plots become open ground.
+pub fn Atlas.give_ground(edit self, plots: [PlotIndex], owner: TownlandId?) {
+  if owner is some(id) and not @townlands.has(id) { fail Refusal.gone }
+  @check_taking(plots, owner)
+  @land.give(plots, owner)
+}
+
+pub fn Atlas.rename_townland(edit self, id: TownlandId, name: Name) {
+  if @townland_named(name) is some(other) and other != id { fail Refusal.name_taken(name) }
+  edit townland = @townlands.get(id) else fail Refusal.gone
+  townland.name = name
+}
+
+pub fn Atlas.remove_townland(edit self, id: TownlandId) {
+  @land.vacate(id)
+  for _, edit birth in @births {
+    if birth.townland == id { birth.townland = none }
+  }
+
+  @townlands.retain((other, _) => other != id)
+}
+
+// Districts
+
+pub fn Atlas.district(self, id: DistrictId) -> read District {
+  @districts.get(id) else panic("no district has this id")
+}
+
+pub fn Atlas.districts_of(self, kind: Kind) -> List<DistrictId> {
+  @districts.keys().filter(id => id.kind == kind)
+}
+
+pub fn Atlas.district_named(self, kind: Kind, name: Str) -> DistrictId? {
+  @districts_of(kind).first_where(id => is_same_name(@district(id).name, name))
+}
+
+pub fn Atlas.members(self, district: DistrictId, year: Int) -> List<TownlandId> {
+  @townlands.keys().filter(id => @townland(id).history.belongs(district, year))
+}
+
+// A new district gets the tint that its kind has used least.
+pub fn Atlas.find_or_add_district(edit self, kind: Kind, name: Name) -> DistrictId {
+  if @district_named(kind, name) is some(found) { return found }
+  var uses = [0; districts.tint_count]
+  for other in @districts_of(kind) { uses[@district(other).tint] += 1 }
+  tint = uses.find_where(count => count == uses.min()) else panic("some tint is used least")
+
+  id = DistrictId { kind, number: @next_id }
+  @next_id += 1
+  @districts[id] = District { name, tint }
+  id
+}
+
+pub fn Atlas.change_district(edit self, id: DistrictId, district: District) {
+  if not @districts.has(id) { fail Refusal.gone }
+  if @district_named(id.kind, district.name) is some(other) and other != id {
+    fail Refusal.name_taken(district.name)
+  }
+
+  @districts[id] = district
+}
+
+// Its clips and its registers go with it.
+pub fn Atlas.remove_district(edit self, id: DistrictId) {
+  for _, edit townland in @townlands { townland.history.forget(id) }
+  @registers.retain((_, register) => register.district != id)
+  @districts.retain((other, _) => other != id)
+}
+
+// Clips
+
+pub fn Atlas.assign(edit self, id: TownlandId, clip: Clip) {
+  if not @districts.has(clip.district) { fail Refusal.gone }
+  edit townland = @townlands.get(id) else fail Refusal.gone
+  townland.history.assign(clip)
+}
+
+pub fn Atlas.unassign(edit self, id: TownlandId, kind: Kind, years: Span) {
+  edit townland = @townlands.get(id) else fail Refusal.gone
+  townland.history.clear(kind, years)
+}
+
+// Registers and births
+
+pub fn Atlas.add_register(edit self, register: Register) {
+  claim every id, other in old @registers { @registers.get(id) == other }
+
+  if not @districts.has(register.district) { fail Refusal.gone }
+  @registers[RegisterId(@next_id)] = register
+  @next_id += 1
+}
+
+pub fn Atlas.change_register(edit self, id: RegisterId, register: Register) {
+  if not @registers.has(id) or not @districts.has(register.district) { fail Refusal.gone }
+  @registers[id] = register
+}
+
+pub fn Atlas.remove_register(edit self, id: RegisterId) {
+  @registers.retain((other, _) => other != id)
+}
+
+pub fn Atlas.add_birth(edit self, birth: Birth) -> BirthId {
+  if birth.townland is some(place) and not @townlands.has(place) { fail Refusal.gone }
+  id = BirthId(@next_id)
+  @next_id += 1
+  @births[id] = birth
+  id
+}
+
+pub fn Atlas.change_birth(edit self, id: BirthId, birth: Birth) {
+  if birth.townland is some(place) and not @townlands.has(place) { fail Refusal.gone }
+  if not @births.has(id) { fail Refusal.gone }
+  @births[id] = birth
+}
+
+pub fn Atlas.remove_birth(edit self, id: BirthId) { @births.retain((other, _) => other != id) }
+
+// The years that the timeline shows, which are whole decades that hold everything entered.
+pub fn Atlas.period(self) -> Span {
+  var period = Span(1800, 1919)
+  for _, townland in @townlands {
+    for clip in townland.history.clips { period = period.joined_with(clip.years) }
+  }
+
+  for _, register in @registers { period = period.joined_with(register.years) }
+  for _, birth in @births { period = period.joined_with(birth.years) }
+  Span(period.first / 10 * 10, period.last / 10 * 10 + 9)
+}

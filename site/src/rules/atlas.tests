@@ -1,0 +1,55 @@
+import ./samples { box, clip }
+
+fn square(left: F64) -> List<PlotIndex> { mesh.plots_inside(box(left, 100.0, left + 100.0, 200.0)) }
+
+test "a townland needs some ground and a name of its own, and can't swallow another" {
+  var atlas = Atlas()
+  _ = atlas.add_townland("Glebe", square(100.0))
+  expect atlas.add_townland("Cloon", []) fails :too_small
+  expect atlas.add_townland("GLEBE", square(300.0)) fails :name_taken("GLEBE")
+  expect atlas.add_townland("Cloon", square(100.0)) fails :swallows("Glebe")
+  expect atlas.give_ground(square(100.0), none) fails :swallows("Glebe")
+  expect atlas.townlands.size == 1
+}
+
+test "a district's name finds it again, but only among its own kind" {
+  var atlas = Atlas()
+  parish = atlas.find_or_add_district(:parish, "Kilmore")
+  expect atlas.find_or_add_district(:parish, "kilmore") == parish
+  expect atlas.find_or_add_district(:registration, "Kilmore") != parish
+  other = atlas.find_or_add_district(:parish, "Ardagh")
+  expect atlas.district(other).tint != atlas.district(parish).tint
+}
+
+test "a deleted district takes its own clips and registers, and no others" {
+  var atlas = Atlas()
+  glebe = atlas.add_townland("Glebe", square(100.0))
+  gone = atlas.find_or_add_district(:parish, "Kilmore")
+  kept = atlas.find_or_add_district(:parish, "Ardagh")
+  atlas.assign(glebe, clip(gone, 1800, 1849))
+  atlas.assign(glebe, clip(kept, 1850, 1899))
+  for district in [gone, kept] {
+    atlas.add_register(Register { title: "Baptisms", district, years: Span(1820, 1860) })
+  }
+
+  atlas.remove_district(gone)
+  expect atlas.townland(glebe).history.clips == [clip(kept, 1850, 1899)]
+  expect atlas.registers.values().map(register => register.district) == [kept]
+  expect atlas.assign(glebe, clip(gone, 1800, 1849)) fails :gone
+}
+
+test "a birth outlives its townland" {
+  var atlas = Atlas()
+  glebe = atlas.add_townland("Glebe", square(100.0))
+  _ = atlas.add_birth(Birth { name: "Nora", townland: glebe, years: Span(1850, 1859) })
+  atlas.remove_townland(glebe)
+  expect atlas.births.values() == [Birth { name: "Nora", townland: none, years: Span(1850, 1859) }]
+  expect not atlas.land.has(glebe)
+}
+
+test "the period grows by decades to hold what's entered" {
+  var atlas = Atlas()
+  expect atlas.period() == Span(1800, 1919)
+  _ = atlas.add_birth(Birth { name: "Nora", townland: none, years: Span(1799, 1920) })
+  expect atlas.period() == Span(1790, 1929)
+}
