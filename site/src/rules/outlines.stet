@@ -124,9 +124,20 @@ pub fn room_between(a: Point, b: Point) -> F64 {
   Point { x: a.x / 2.0, y: a.y }.distance_to(Point { x: b.x / 2.0, y: b.y })
 }
 
+pub fn middle_of(points: [Point]) -> Point {
+  count = F64(points.size)
+  Point { x: points.sum(point => point.x) / count, y: points.sum(point => point.y) / count }
+}
+
+// A place that's well clear of the townland's edge, and otherwise near its middle.
 fn roomiest(plots: [Plot], rings: [List<Point>]) -> Point {
   rim = rings.flat_map(ring => ring)
   centres = plots.map(plot => plot.centre())
-  best = centres.max_by(centre => rim.map(point => room_between(centre, point)).min() else 0.0)
+  middle = middle_of(centres)
+  best = centres.max_by(centre => {
+    room = rim.map(point => room_between(centre, point)).min() else 0.0
+    room - centre.distance_to(middle) / 4.0
+  })
+
   best else panic("a townland is only traced if it has a plot")
 }

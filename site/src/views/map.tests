@@ -1,0 +1,49 @@
+import test_tabs { BrowserTab, css, open_tab }
+
+with test_tabs
+
+fn tint_of(tab: BrowserTab, townland: Str) -> Text? {
+  tab.attribute(css(".ground[data-townland={townland}]"), "data-tint")
+}
+
+test "the map redraws in the year of a split, and not before" {
+  tab = open_tab("/")
+  tab.type("Year", "1859")
+  expect tint_of(tab, "Derrylea") == tint_of(tab, "Cloonagh")
+  expect tab.texts(css(".legend li")) == [
+    "Kilbrannan 5 townlands",
+    "Templemoyle 4 townlands",
+    "Killasheen 4 townlands",
+    "Kilcolm 3 townlands",
+    "Glenavarra –",
+  ]
+  expect tab.count(css(".district-name")) == 4
+  before = tab.count(css(".boundary.inked"))
+
+  // Lisheen and Derrylea part from Ardnagree and Cloonagh, along three borders.
+  tab.type("Year", "1860")
+  expect tint_of(tab, "Derrylea") != tint_of(tab, "Cloonagh")
+  expect tint_of(tab, "Derrylea") == tint_of(tab, "Lisheen")
+  expect tab.count(css(".district-name")) == 5
+  expect tab.count(css(".boundary.inked")) == before + 3
+}
+
+test "a district is hatched until its register begins" {
+  tab = open_tab("/")
+  tab.type("Year", "1861")
+  expect tab.count(css(".unrecorded")) == 3
+  expect tab.count(css(".unrecorded[data-townland=Derrylea]")) == 1
+  tab.type("Year", "1862")
+  expect tab.count(css(".unrecorded")) == 0
+}
+
+test "there are no registration districts before 1864" {
+  tab = open_tab("/")
+  tab.click("Show registration district boundaries")
+  tab.type("Year", "1863")
+  expect tab.is_visible("No townland is in a registration district in 1863.")
+  expect tab.count(css(".boundary.inked")) == 0 and tint_of(tab, "Faha") is none
+  tab.type("Year", "1864")
+  expect tab.texts(css(".legend li"))
+    == ["Ballinroe 8 townlands", "Castlederry 8 townlands", "Loughbawn –"]
+}
