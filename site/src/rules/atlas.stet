@@ -191,6 +191,10 @@ pub fn Atlas.remove_register(edit self, id: RegisterId) {
   @registers.retain((other, _) => other != id)
 }
 
+pub fn Atlas.birth(self, id: BirthId) -> read Birth {
+  @births.get(id) else panic("no birth has this id")
+}
+
 pub fn Atlas.add_birth(edit self, birth: Birth) -> BirthId {
   if birth.townland is some(place) and not @townlands.has(place) { fail Refusal.gone }
   id = BirthId(@next_id)

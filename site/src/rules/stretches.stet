@@ -1,0 +1,34 @@
+// A townland's history of one kind, laid end to end as the timeline shows it.
+import ./districts { DistrictId, Kind }
+import ./history { History }
+import ./years { Span }
+
+// Years in one district, or in none.
+pub data Stretch { district: DistrictId?, years: Span }
+
+// The stretches are in order, and between them they have each year of the period once.
+pub fn stretches(history: History, kind: Kind, period: Span) -> List<Stretch> {
+  claim every stretch in result {
+    every year: Int {
+      if stretch.years.has(year) {
+        period.has(year) and history.district_in(kind, year) == stretch.district
+      }
+    }
+  }
+
+  claim not result.is_empty() and result[0].years.first == period.first
+  claim result[result.size - 1].years.last == period.last
+  claim every i in 1..result.size { result[i].years.first == result[i - 1].years.last + 1 }
+
+  var found = List<Stretch>()
+  for year in period.first..=period.last {
+    district = history.district_in(kind, year)
+    if found.last() is some(last) and last.district == district {
+      found[found.size - 1] = Stretch { district, years: Span(last.years.first, year) }
+    } else {
+      found.push(Stretch { district, years: Span(year, year) })
+    }
+  }
+
+  found
+}

@@ -1,0 +1,56 @@
+// The sentences that the page says about an atlas.
+import ./atlas { Atlas }
+import ./districts { DistrictId, Kind }
+import ./history { History }
+import ./search { Plan }
+import ./stretches { stretches }
+import ./years { Span }
+
+// Joins ["a", "b", "c"] as "a, b and c".
+pub fn listed(items: [Text]) -> Text {
+  last = items.last() else return ""
+  if items.size == 1 { last } else { "{items[..items.size - 1].join(", ")} and {last}" }
+}
+
+pub fn years_listed(spans: [Span]) -> Text { listed(spans.map(span => span.label())) }
+
+pub fn district_title(atlas: Atlas, id: DistrictId) -> Text {
+  "{atlas.district(id).name} {id.kind.noun}"
+}
+
+pub fn summary(plan: Plan) -> Text {
+  books = if plan.books.is_empty() {
+    "No books"
+  } else {
+    plan.books.size.with_noun("book", "books")
+  }
+
+  lost = plan.gaps.sum(gap => gap.size())
+  "{books} to search, and "
+    + if lost == 0 { "no gaps" } else { "{lost.with_noun("year", "years")} with no register" }
+}
+
+// Says where the townland was during a gap, which tells a lost book from a missing clip.
+pub fn gap_reason(atlas: Atlas, history: History, gap: Span) -> Text {
+  var places = List<Text>(), missing = List<Text>()
+  for kind in Kind.all {
+    during = stretches(history, kind, gap)
+    for stretch in during {
+      when = if during.size == 1 { "" } else { " in {stretch.years.label()}" }
+      if stretch.district is some(id) {
+        places.push(district_title(atlas, id) + when)
+      } else {
+        missing.push(" No {kind.noun} is entered for the townland{when}.")
+      }
+    }
+  }
+
+  lost = if places.is_empty() { "" } else { "Nothing survives for {listed(places)}." }
+  (lost + missing.join("")).trim()
+}
+
+// Says when the townland really was in a district whose register looks right and isn't.
+pub fn miss_reason(atlas: Atlas, history: History, district: DistrictId) -> Text {
+  stays = history.track(district.kind).filter(clip => clip.district == district)
+  "The townland was in {atlas.district(district).name} only in {years_listed(stays.map(clip => clip.years))}."
+}

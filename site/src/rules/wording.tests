@@ -1,0 +1,17 @@
+import ./samples { clip, history_of }
+
+expect listed([]) == ""
+expect listed(["Faha"]) == "Faha"
+expect listed(["Faha", "Glebe", "Illaun"]) == "Faha, Glebe and Illaun"
+
+expect summary(Plan { books: [], gaps: [Span(1850, 1850)] })
+  == "No books to search, and 1 year with no register"
+
+test "a gap that runs across a change says which years were where" {
+  var made = Atlas()
+  history = history_of([clip(made.find_or_add_district(:parish, "Ardagh"), 1800, 1852)])
+  expect gap_reason(made, history, Span(1850, 1853))
+    == "Nothing survives for Ardagh parish in 1850–1852."
+      + " No parish is entered for the townland in 1853."
+      + " No registration district is entered for the townland."
+}

@@ -1,0 +1,102 @@
+// The answer to a search: the books, the gaps, and the books that would waste an afternoon.
+import ../rules/atlas { Townland }
+import ../rules/districts { Kind }
+import ../rules/search { Book }
+import ../rules/stretches { stretches }
+import ../rules/wording
+import ../rules/years { Span }
+import ../state/document
+import ../state/playhead
+import ./bar { Bar }
+
+pub view Results(townland: Townland, possible: Span) {
+  live plan = search.plan(townland.history, document.atlas.registers, possible)
+  live misses = search.near_misses(townland.history, document.atlas.registers, possible)
+
+  <h2 class="summary" role="status">{wording.summary(@plan)}</h2>
+  <Chart townland={townland} possible={possible} plan={@plan}/>
+  <ol class="books">
+    for i, book in @plan.books { <BookCard book={book} number={i + 1}/> }
+  </ol>
+  <ul class="gaps">
+    for gap in @plan.gaps key gap.first {
+      <li>
+        <span class="mark gap" aria-hidden="true"></span>
+        <div>
+          <h3>"Gap: {gap.label()}"</h3>
+          <p>{wording.gap_reason(document.atlas, townland.history, gap)}</p>
+        </div>
+      </li>
+    }
+  </ul>
+  if not @misses.is_empty() {
+    <h3 class="aside">"Right years, wrong district"</h3>
+    <ul class="misses">
+      for i, register in @misses key i {
+        <li>
+          <s>{register.title}</s>
+          " "
+          {wording.miss_reason(document.atlas, townland.history, register.district)}
+        </li>
+      }
+    </ul>
+  }
+}
+
+view BookCard(book: Book, number: Int) {
+  live register = book.register
+
+  fn show_on_map() {
+    playhead.show(@register.district.kind)
+    playhead.go_to(book.years[0].first)
+  }
+
+  <li data-tint={document.atlas.district(@register.district).tint}>
+    <span class="mark" aria-hidden="true">{number}</span>
+    <div>
+      <h3>{@register.title}</h3>
+      <p>
+        {wording.district_title(document.atlas, @register.district)}
+        if not @register.note.is_empty() { " · {@register.note}" }
+      </p>
+    </div>
+    <button class="link" title="Show this on the map" on.click={show_on_map()}>
+      {wording.years_listed(book.years)}
+    </button>
+  </li>
+}
+
+// The possible years, with the townland's districts above the books that cover them.
+view Chart(townland: Townland, possible: Span, plan: search.Plan) {
+  <div class="chart" aria-hidden="true" style.--years={possible.size()}>
+    <div class="scale"><span>{possible.first}</span><span>{possible.last}</span></div>
+    for kind in Kind.all {
+      <div class="places">
+        for stretch in stretches(townland.history, kind, possible) key stretch.years.first {
+          district = stretch.district.map(id => document.atlas.district(id))
+          <Bar years={stretch.years} within={possible} tint={district?.tint}>
+            {district?.name else "no {kind.noun}"}
+          </Bar>
+        }
+      </div>
+    }
+    <div class="coverage">
+      for gap in plan.gaps key gap.first {
+        <Bar years={gap} within={possible} class="gap">"gap"</Bar>
+      }
+      for i, book in plan.books {
+        <div class="book">
+          for run in book.years key run.first {
+            <Bar
+              years={run}
+              within={possible}
+              tint={document.atlas.district(book.register.district).tint}
+            >
+              {i + 1}
+            </Bar>
+          }
+        </div>
+      }
+    </div>
+  </div>
+}

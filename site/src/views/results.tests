@@ -1,0 +1,46 @@
+import test_tabs { css, open_tab }
+
+with test_tabs
+
+test "a birth across a split needs three books, and has a gap" {
+  tab = open_tab("/")
+  expect tab.texts(css(".summary")) == ["3 books to search, and 2 years with no register"]
+  expect tab.texts(css(".books li")) == [
+    "1 Kilbrannan baptisms, vol. 2 Kilbrannan parish · Microfilm 4211/02 1857–1859",
+    "2 Glenavarra baptisms Glenavarra parish · Kept at the parochial house 1862–1866",
+    "3 Ballinroe civil births Ballinroe registration district · General Register Office 1864–1866",
+  ]
+  expect tab.texts(css(".gaps li")) == [
+    "Gap: 1860–1861 Nothing survives for Glenavarra parish. No registration district is entered for the townland.",
+  ]
+  expect tab.texts(css(".misses li"))
+    == ["Castlederry civil births The townland was in Castlederry only in 1872–1919."]
+}
+
+test "the chart draws the districts, the books and the gap to scale" {
+  tab = open_tab("/")
+  chart = tab.bounding_box(css(".chart"))
+  in_years = tab.bounding_boxes(css(".chart .bar")).map(bar => {
+    ((bar.x - chart.x) * 10.0 / chart.width).to_fixed(0)
+      + "+"
+      + (bar.width * 10.0 / chart.width).to_fixed(0)
+  })
+
+  expect tab.texts(css(".chart .bar"))
+    == ["Kilbrannan", "Glenavarra", "no registration district", "Ballinroe", "gap", "1", "2", "3"]
+  expect in_years == ["0+3", "3+7", "0+7", "7+3", "3+2", "0+3", "5+5", "7+3"]
+}
+
+test "each person has their own list" {
+  tab = open_tab("/")
+  tab.type("Looking for", "Patrick Gallagher")
+  expect tab.texts(css(".books h3")) == ["Kilbrannan baptisms, vol. 1", "Kilcolm baptisms"]
+  expect tab.texts(css(".books button")) == ["1835–1837", "1841–1844"]
+  expect tab.texts(css(".gaps h3")) == ["Gap: 1838–1840"]
+}
+
+test "a book's years take the map to its district" {
+  tab = open_tab("/")
+  tab.click("1864–1866")
+  expect tab.name_of(css("#sheet")) == "Registration districts in 1864"
+}
