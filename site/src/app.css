@@ -4,17 +4,6 @@
   height: 100dvh;
 }
 
-header {
-  align-items: center;
-  border-bottom: 3px double color-mix(in srgb, var(--ink) 45%, transparent);
-  display: flex;
-  gap: 0.4rem;
-  grid-area: header;
-  padding: 0.35rem 0.9rem;
-}
-
-h1 { font-size: 1.3rem; margin: 0; }
-
 main { grid-area: main; min-height: 0; }
 
 aside {

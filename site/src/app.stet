@@ -1,11 +1,15 @@
+import widgets/tooltips
 import ./state/document
+import ./state/forms
 import ./state/playhead
+import ./views/birth_form { BirthForm }
 import ./views/finder { Finder }
+import ./views/header { Header }
 import ./views/stage { Stage }
 
 view Page() {
   <div class="app">
-    <header><h1>"Shifting Parish Boundaries"</h1></header>
+    <Header/>
     <main>
       <div style.height="30rem"><Stage/></div>
       <input
@@ -18,5 +22,13 @@ view Page() {
       />
     </main>
     <aside><Finder/></aside>
+    if forms.current is some(form) { <OpenForm form={form}/> }
+    <tooltips.Tooltips/>
   </div>
+}
+
+view OpenForm(form: forms.Form) {
+  match form {
+    :birth(id) => <BirthForm id={id}/>
+  }
 }

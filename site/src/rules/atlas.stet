@@ -1,9 +1,11 @@
 // Everything that someone has entered. It's one value, so saving it and undoing are simple.
+import json { Json }
 import unicode
 import ./districts { District, DistrictId, Kind, Name, Register, RegisterId }
 import ./history { Clip, History }
 import ./land { Land, TownlandId }
 import ./mesh { PlotIndex }
+import ./refusal { Refusal }
 import ./years { Span }
 
 pub data Townland { name: Name, history: History }
@@ -12,8 +14,6 @@ pub type BirthId = distinct Int
 
 // Someone who's being looked for. The place is none until it's chosen, or once it's deleted.
 pub data Birth { name: Name, townland: TownlandId?, years: Span }
-
-pub type Refusal = name_taken(Text) | too_small | swallows(Text) | gone
 
 pub type Atlas {
   pub readonly land: Land,
@@ -39,6 +39,8 @@ pub type Atlas {
   claim every id, _ in @districts { id.number < @next_id }
   claim every id, _ in @registers { Int(id) < @next_id }
   claim every id, _ in @births { Int(id) < @next_id }
+
+pub Atlas is Json
 
 pub fn Atlas.new() -> Atlas {
   Atlas {

@@ -1,4 +1,5 @@
 // Which districts one townland has belonged to, and when.
+import json { Json }
 import ./districts { DistrictId, Kind }
 import ./years { Span }
 
@@ -19,6 +20,8 @@ pub type History { pub readonly clips: List<Clip> }
   claim every i in 0..@clips.size {
     every j in 0..i { not clash(@clips[i], @clips[j]) }
   }
+
+pub History is Json
 
 pub fn History.new() -> History { History { clips: [] } }
 

@@ -1,10 +1,13 @@
 // Which townland each plot of the sheet lies in.
+import json { Json }
 import ./mesh { Plot, PlotIndex, Point }
 
 pub type TownlandId = distinct Int
 
 // A plot has one owner or none, so townlands can't overlap.
 pub type Land { pub readonly owners: List<TownlandId?> } where owners.size == mesh.plot_count
+
+pub Land is Json
 
 pub fn Land.new() -> Land { Land { owners: List.filled_by(mesh.plot_count, _ => none) } }
 

@@ -1,23 +1,61 @@
 // The panel for finding a birth.
-import ../rules/atlas { BirthId }
+import icons { Icon }
+import ../rules/atlas { Birth, BirthId }
 import ../state/births
 import ../state/document
+import ../state/forms
 import ./results { Results }
 
 pub view Finder() {
   <div class="finder">
     if births.id is some(id) and births.current is some(birth) {
-      <label>
-        "Looking for"
-        <select value={Int(id)} on.change={births.choose(BirthId(value))}>
-          for other, entry in document.atlas.births key Int(other) {
-            <option value={Int(other)}>{entry.name}</option>
-          }
-        </select>
-      </label>
+      <Person id={id}/>
+      <Question id={id} birth={birth}/>
       if birth.townland is some(place) {
         <Results townland={document.atlas.townland(place)} possible={birth.years}/>
+      } else {
+        <p class="muted">"Choose the townland, and the books to search will be listed here."</p>
       }
+    } else {
+      <p class="muted">
+        "Say where someone was born and roughly when, and the books to search will be listed here."
+      </p>
+      <button class="primary" on.click={forms.open(:birth(none))}>"Look for someone"</button>
     }
+  </div>
+}
+
+view Person(id: BirthId) {
+  <div class="person">
+    <select aria-label="Looking for" value={Int(id)} on.change={births.choose(BirthId(value))}>
+      for other, birth in document.atlas.births key Int(other) {
+        <option value={Int(other)}>{birth.name}</option>
+      }
+    </select>
+    <button
+      class="icon"
+      aria-label="Look for someone"
+      data-tip="Look for someone new"
+      on.click={forms.open(:birth(none))}
+    >
+      <Icon name={icons.user_plus}/>
+    </button>
+  </div>
+}
+
+view Question(id: BirthId, birth: Birth) {
+  live place = birth.townland.map(townland => document.atlas.townland(townland).name)
+  live when = if birth.years.size() == 1 { "in" } else { "some time in" }
+
+  <div class="question">
+    <p>
+      "Born in "
+      <b>{@place else "an unknown townland"}</b>
+      ", {@when} "
+      <b>{birth.years.label()}</b>
+    </p>
+    <button class="link" aria-label="Edit this birth" on.click={forms.open(:birth(id))}>
+      "Edit"
+    </button>
   </div>
 }

@@ -1,0 +1,47 @@
+// Why an edit wasn't made, and the checks on what's typed into a form.
+import unicode
+import ./districts { Name }
+import ./years { Span, Year }
+
+pub type Refusal =
+  | name_taken(Text)
+  | too_small
+  | swallows(Text)
+  | gone
+  | blank(Text)
+  | not_a_year
+  | backwards
+
+pub fn Refusal.message(self) -> Text {
+  match self {
+    :name_taken(name) => "There's already one called {name}. Add a word to tell them apart."
+    :too_small => "That's too small for a townland. Draw a wider loop."
+    :swallows(name) =>
+      "That would leave {name} with no ground. To be rid of it, select it and delete it."
+    :gone => "That has been changed or deleted, perhaps in another tab."
+    :blank(what) => "Enter {what}."
+    :not_a_year => "Give each year in full, from {years.earliest} to {years.latest}."
+    :backwards => "The last year can't be before the first."
+  }
+}
+
+// `what` finishes the sentence that asks for a name which was left blank.
+pub fn read_name(typed: Str, what: Str) -> Name {
+  Name.of(unicode.trim(typed)) else fail Refusal.blank(what)
+}
+
+pub fn read_year(typed: Str) -> Year {
+  number = typed.trim().to_int() else fail Refusal.not_a_year
+  Year.of(number) else fail Refusal.not_a_year
+}
+
+pub fn read_span(typed_first: Str, typed_last: Str) -> Span {
+  (first, last) = (read_year(typed_first), read_year(typed_last))
+  if last < first { fail Refusal.backwards }
+  Span(first, last)
+}
+
+expect read_span(" 1850", "1850 ") == Span(1850, 1850)
+expect read_span("1850", "59") fails :not_a_year
+expect read_span("1850", "1849") fails :backwards
+expect read_name(" \u{a0}", "a name") fails :blank("a name")

@@ -1,0 +1,56 @@
+import ../rules/atlas { Birth, BirthId }
+import ../rules/land { TownlandId }
+import ../rules/refusal { read_name, read_span }
+import ../state/births
+import ../state/document
+import ../state/forms
+import ./form { FormDialog, YearFields }
+
+pub view BirthForm(id: BirthId?) {
+  live saved = if id is some(known) { document.atlas.births.get(known) } else { none }
+  var name = @saved?.name else ""
+  var place: Int? = @saved?.townland.map(townland => Int(townland))
+  var first = @saved.map(birth => "{birth.years.first}") else ""
+  var last = @saved.map(birth => "{birth.years.last}") else ""
+
+  fn save() {
+    forms.submit(it => {
+      birth = Birth {
+        name: read_name(@name, "the person's name"),
+        townland: @place.map(number => TownlandId(number)),
+        years: read_span(@first, @last),
+      }
+
+      if id is some(known) {
+        it.change_birth(known, birth)
+      } else {
+        births.choose(it.add_birth(birth))
+      }
+    })
+  }
+
+  <FormDialog
+    title={if id is none { "Look for someone new" } else { "What's known of the birth" }}
+    accept="Save"
+    remove={if id is none { none } else { "Delete" }}
+    on.submit={save()}
+    on.remove={if id is some(known) { forms.submit(it => it.remove_birth(known)) }}
+  >
+    <label>"Name" <input autofocus autocomplete="off" value={edit @name}/></label>
+    <label>
+      "Townland"
+      <select value={edit @place}>
+        <option value="">"Not known yet"</option>
+        for townland in document.townlands key Int(townland) {
+          <option value={Int(townland)}>{document.atlas.townland(townland).name}</option>
+        }
+      </select>
+    </label>
+    <YearFields
+      first={edit @first}
+      last={edit @last}
+      first_label="Earliest year"
+      last_label="Latest year"
+    />
+  </FormDialog>
+}

@@ -1,0 +1,87 @@
+import test_tabs { BrowserTab, css, open_blank_tab, open_tab }
+import ./steps { answer, bridget, fill, problem }
+
+with test_tabs
+
+fn add_nora(tab: BrowserTab) {
+  tab.click("Look for someone")
+  fill(tab, [
+    ("Name", "Nora"), ("Townland", "Cloonagh"), ("Earliest year", "1845"), ("Latest year", "1854"),
+  ])
+  tab.click("Save")
+}
+
+test "someone new gets their own list, and is still there after a reload" {
+  tab = open_tab("/")
+  add_nora(tab)
+  expected: List<Text> = [
+    "Kilbrannan baptisms, vol. 1: 1845–1846",
+    "Kilbrannan baptisms, vol. 2: 1849–1854",
+    "Gap: 1847–1848",
+  ]
+  expect tab.texts(css(".question p")) == ["Born in Cloonagh, some time in 1845–1854"]
+  expect answer(tab) == expected
+  tab.reload()
+  tab.type("Looking for", "Nora")
+  expect answer(tab) == expected
+}
+
+test "a form with a mistake stays open and says what it is, and Cancel changes nothing" {
+  tab = open_tab("/")
+  tab.click("Edit this birth")
+  fill(tab, [("Name", " "), ("Latest year", "66")])
+  tab.click("Save")
+  expect problem(tab) == "Enter the person's name."
+  tab.type("Name", "Biddy")
+  tab.click("Save")
+  expect problem(tab) == "Give each year in full, from 1500 to 2099."
+  tab.type("Latest year", "1856")
+  tab.click("Save")
+  expect problem(tab) == "The last year can't be before the first."
+  tab.click("Cancel")
+  expect answer(tab) == bridget and tab.is_disabled("Undo")
+
+  tab.click("Edit this birth")
+  expect problem(tab) == "" and tab.value("Name") == "Bridget Moran"
+}
+
+test "deleting can be undone and redone" {
+  tab = open_tab("/")
+  for _ in 0..2 {
+    tab.click("Edit this birth")
+    tab.click("Delete")
+  }
+
+  expect answer(tab).is_empty() and tab.is_visible("Look for someone")
+  tab.click("Undo")
+  tab.click("Undo")
+  expect answer(tab) == bridget and tab.is_disabled("Undo")
+  tab.click("Redo")
+  expect tab.texts(css(".gaps h3")) == ["Gap: 1838–1840"]
+}
+
+test "two tabs editing at once keep each other's work" {
+  (tab, other) = (open_tab("/"), open_tab("/"))
+  tab.click("Edit this birth")
+  tab.type("Name", "Biddy")
+  add_nora(other)
+  tab.click("Save")
+  expect other.texts(css(".person option")) == ["Biddy", "Patrick Gallagher", "Nora"]
+  expect other.is_disabled("Undo")
+}
+
+test "a form for someone that another tab has deleted says so" {
+  (tab, other) = (open_tab("/"), open_tab("/"))
+  tab.click("Edit this birth")
+  other.click("Edit this birth")
+  other.click("Delete")
+  tab.click("Save")
+  expect problem(tab) == "That has been changed or deleted, perhaps in another tab."
+}
+
+test "a damaged save is reported" {
+  tab = open_blank_tab()
+  tab.store(:local, "atlas", `{"townlands": 7}`)
+  tab.visit("/")
+  expect tab.has_text(css("header"), "couldn't be read")
+}

@@ -1,0 +1,13 @@
+header {
+  align-items: center;
+  border-bottom: 3px double color-mix(in srgb, var(--ink) 45%, transparent);
+  display: flex;
+  flex-wrap: wrap;
+  gap: 0.25rem;
+  grid-area: header;
+  padding: 0.35rem 0.9rem;
+}
+
+h1 { flex: 1; font-size: 1.3rem; line-height: 1.1; margin: 0; }
+
+.alert { flex-basis: 100%; margin: 0; }

@@ -1,0 +1,23 @@
+// Steps and readings that the page's tests share.
+import test_tabs { BrowserTab, css }
+
+// Each book's title and the years to read in it, and then each gap.
+pub fn answer(tab: BrowserTab) -> List<Text> {
+  years = tab.texts(css(".books button"))
+  var lines = List<Text>()
+  for i, title in tab.texts(css(".books h3")) { lines.push("{title}: {years[i]}") }
+  lines + tab.texts(css(".gaps h3"))
+}
+
+pub const bridget: List<Text> = [
+  "Kilbrannan baptisms, vol. 2: 1857–1859",
+  "Glenavarra baptisms: 1862–1866",
+  "Ballinroe civil births: 1864–1866",
+  "Gap: 1860–1861",
+]
+
+pub fn fill(tab: BrowserTab, fields: [(Str, Str)]) {
+  for (label, text) in fields { tab.type(label, text) }
+}
+
+pub fn problem(tab: BrowserTab) -> Text { tab.texts(css("dialog [role=alert]")).join("") }
