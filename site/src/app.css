@@ -7,7 +7,7 @@
 main { grid-area: main; min-height: 0; }
 
 aside {
-  background: var(--card);
+  background: color-mix(in srgb, var(--card) 55%, var(--paper));
   border-left: 1px solid var(--border);
   grid-area: aside;
   overflow-y: auto;

@@ -1,25 +1,26 @@
+import extra/panes { Pane, Panes }
 import widgets/tooltips
-import ./state/document
 import ./state/forms
-import ./state/playhead
 import ./views/birth_form { BirthForm }
 import ./views/finder { Finder }
 import ./views/header { Header }
 import ./views/stage { Stage }
+import ./views/timeline { Timeline }
+
+const layout = [
+  Pane { label: "Map", least: 240 },
+  Pane { label: "Timeline", size: 280, least: 100 },
+]
 
 view Page() {
   <div class="app">
     <Header/>
     <main>
-      <div style.height="30rem"><Stage/></div>
-      <input
-        type="range"
-        aria-label="Year"
-        min={document.period.first}
-        max={document.period.last}
-        value={Int(playhead.year)}
-        on.input={playhead.go_to(value)}
-      />
+      <Panes panes={layout} is_stacked={true}>
+        view pane(index) {
+          if index == 0 { <Stage/> } else { <Timeline/> }
+        }
+      </Panes>
     </main>
     <aside><Finder/></aside>
     if forms.current is some(form) { <OpenForm form={form}/> }

@@ -1,7 +1,7 @@
 // Everything that someone has entered. It's one value, so saving it and undoing are simple.
 import json { Json }
 import unicode
-import ./districts { District, DistrictId, Kind, Name, Register, RegisterId }
+import ./districts { District, DistrictId, Kind, Name, Register, RegisterId, Tint }
 import ./history { Clip, History }
 import ./land { Land, TownlandId }
 import ./mesh { PlotIndex }
@@ -132,14 +132,23 @@ pub fn Atlas.members(self, district: DistrictId, year: Int) -> List<TownlandId> 
   @townlands.keys().filter(id => @townland(id).history.belongs(district, year))
 }
 
-// A new district gets the tint that its kind has used least.
+// The tint that this kind has used least, and of those, the one that any kind has.
+fn Atlas.freshest_tint(self, kind: Kind) -> Tint {
+  fewest = List
+    .filled_by(districts.tint_count, tint => tint)
+    .min_by(
+      tint => (
+        @districts.count((id, district) => district.tint == tint and id.kind == kind),
+        @districts.count((_, district) => district.tint == tint),
+      )
+    )
+
+  fewest else panic("there are tints to choose from")
+}
+
 pub fn Atlas.find_or_add_district(edit self, kind: Kind, name: Name) -> DistrictId {
   if @district_named(kind, name) is some(found) { return found }
-  var uses = [0; districts.tint_count]
-  for other in @districts_of(kind) { uses[@district(other).tint] += 1 }
-  tint = uses.find_where(count => count == uses.min()) else panic("some tint is used least")
-
-  id = DistrictId { kind, number: @next_id }
+  (id, tint) = (DistrictId { kind, number: @next_id }, @freshest_tint(kind))
   @next_id += 1
   @districts[id] = District { name, tint }
   id

@@ -8,7 +8,8 @@ ol:empty, ul:empty { display: none; }
 li > div { flex: 1; min-width: 0; overflow-wrap: anywhere; }
 li h3 { font-size: 1rem; line-height: 1.3; margin: 0; }
 li p, .misses { color: var(--muted-foreground); font-size: 0.8rem; line-height: 1.35; margin: 0; }
-li .link { font-weight: 700; max-width: 6rem; text-align: right; white-space: normal; }
+.title { align-items: baseline; display: flex; flex-wrap: wrap; gap: 0 0.5rem; justify-content: space-between; }
+.title .link { font-weight: 700; text-align: start; white-space: normal; }
 .gaps h3 { color: var(--madder); }
 
 .mark {

@@ -54,15 +54,17 @@ view BookCard(book: Book, number: Int) {
   <li data-tint={document.atlas.district(@register.district).tint}>
     <span class="mark" aria-hidden="true">{number}</span>
     <div>
-      <h3>{@register.title}</h3>
+      <div class="title">
+        <h3>{@register.title}</h3>
+        <button class="link" data-tip="Show on the map" on.click={show_on_map()}>
+          {wording.years_listed(book.years)}
+        </button>
+      </div>
       <p>
         {wording.district_title(document.atlas, @register.district)}
         if not @register.note.is_empty() { " · {@register.note}" }
       </p>
     </div>
-    <button class="link" title="Show this on the map" on.click={show_on_map()}>
-      {wording.years_listed(book.years)}
-    </button>
   </li>
 }
 

@@ -6,9 +6,9 @@ test "a birth across a split needs three books, and has a gap" {
   tab = open_tab("/")
   expect tab.texts(css(".summary")) == ["3 books to search, and 2 years with no register"]
   expect tab.texts(css(".books li")) == [
-    "1 Kilbrannan baptisms, vol. 2 Kilbrannan parish · Microfilm 4211/02 1857–1859",
-    "2 Glenavarra baptisms Glenavarra parish · Kept at the parochial house 1862–1866",
-    "3 Ballinroe civil births Ballinroe registration district · General Register Office 1864–1866",
+    "1 Kilbrannan baptisms, vol. 2 1857–1859 Kilbrannan parish · Microfilm 4211/02",
+    "2 Glenavarra baptisms 1862–1866 Glenavarra parish · Kept at the parochial house",
+    "3 Ballinroe civil births 1864–1866 Ballinroe registration district · General Register Office",
   ]
   expect tab.texts(css(".gaps li")) == [
     "Gap: 1860–1861 Nothing survives for Glenavarra parish. No registration district is entered for the townland.",

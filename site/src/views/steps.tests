@@ -21,3 +21,14 @@ pub fn fill(tab: BrowserTab, fields: [(Str, Str)]) {
 }
 
 pub fn problem(tab: BrowserTab) -> Text { tab.texts(css("dialog [role=alert]")).join("") }
+
+// What a townland's track shows, where "+" stands for years in no district.
+pub fn track(tab: BrowserTab, townland: Str) -> List<Text> {
+  tab.texts(css(".track[data-townland={townland}] .block"))
+}
+
+// Moves the pointer to where a year begins, at the height of `target`. The period is 120 years.
+pub fn point_at_year(tab: BrowserTab, target: Str, year: F64) {
+  (lanes, box) = (tab.bounding_box(css("#lanes")), tab.bounding_box(target))
+  tab.point_at(target, lanes.x + (year - 1800.0) * lanes.width / 120.0 - box.x, box.height / 2.0)
+}

@@ -1,0 +1,37 @@
+// The scale of years, which is also the slider that scrubs through them.
+import ../state/document
+import ../state/playhead
+import ./bar { offset }
+import ./track { Track }
+
+const most_labels = 12
+
+pub view Ruler() {
+  live period = document.period
+  live years_between_labels = 10 * @period.size().ceil_div(10 * most_labels)
+
+  <Track class="ruler">
+    view heading() { <span class="muted">"Drag to change year"</span> }
+    <div class="ticks" aria-hidden="true">
+      for year in @period.first..=@period.last by 10 {
+        <span style.left="{offset(year, @period)}%">
+          is_under_playhead = year - 3 <= playhead.year < year + @years_between_labels * 3 / 4
+          if (year - @period.first) % @years_between_labels == 0 and not is_under_playhead {
+            {year}
+          }
+        </span>
+      }
+      <b style.left="{(offset(playhead.year, @period) + offset(playhead.year + 1, @period)) / 2.0}%">
+        {playhead.year}
+      </b>
+    </div>
+    <input
+      type="range"
+      aria-label="Year"
+      min={@period.first}
+      max={@period.last}
+      value={Int(playhead.year)}
+      on.input={playhead.go_to(value)}
+    />
+  </Track>
+}
