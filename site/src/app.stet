@@ -1,4 +1,5 @@
 import extra/panes { Pane, Panes }
+import widgets/toasts
 import widgets/tooltips
 import ./state/forms
 import ./views/birth_form { BirthForm }
@@ -24,6 +25,7 @@ view Page() {
     </main>
     <aside><Finder/></aside>
     if forms.current is some(form) { <OpenForm form={form}/> }
+    <toasts.ToastList/>
     <tooltips.Tooltips/>
   </div>
 }

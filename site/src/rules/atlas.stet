@@ -6,6 +6,7 @@ import ./history { Clip, History }
 import ./land { Land, TownlandId }
 import ./mesh { PlotIndex }
 import ./refusal { Refusal }
+import ./stretches { Stretch }
 import ./years { Span }
 
 pub data Townland { name: Name, history: History }
@@ -181,6 +182,14 @@ pub fn Atlas.assign(edit self, id: TownlandId, clip: Clip) {
 pub fn Atlas.unassign(edit self, id: TownlandId, kind: Kind, years: Span) {
   edit townland = @townlands.get(id) else fail Refusal.gone
   townland.history.clear(kind, years)
+}
+
+pub fn Atlas.hand_over(edit self, id: TownlandId, kind: Kind, stretch: Stretch) {
+  if stretch.district is some(district) {
+    @assign(id, Clip { district, years: stretch.years })
+  } else {
+    @unassign(id, kind, stretch.years)
+  }
 }
 
 // Registers and births

@@ -40,13 +40,6 @@ pub fn Span.nearest(self, year: Int) -> Year { year.clamp(@first, @last) }
 
 pub type End = first | last
 
-pub fn Span.year_at(self, end: End) -> Year {
-  match end {
-    :first => @first
-    :last => @last
-  }
-}
-
 // Moves one end. It stops at the other, so at least a year is left.
 pub fn Span.trimmed(self, end: End, to: Year) -> Span {
   match end {

@@ -9,18 +9,22 @@ import ../rules/outlines
 
 var history = undo.History<Atlas>.new(max_steps: 200)
 
-// Undoing past another tab's edit would erase that edit.
-live store = storage.slot("atlas", example.atlas(), on.outside_change: @history.clear())
+// The atlas as it would be if the handle that's being dragged were let go now.
+var draft: Atlas? = none
 
-pub live atlas = @store.value
+// Undoing past another tab's edit would erase that edit.
+live store = storage.slot("atlas", example.atlas(), on.outside_change: start_afresh())
+
+pub live saved = @store.value
+pub live atlas = @draft else @saved
 pub live is_unreadable = @store.is_unreadable
 pub live can_undo = @history.can_undo()
 pub live can_redo = @history.can_redo()
 
-pub live period = @atlas.period()
+pub live period = @saved.period()
 
 // In the order of their names.
-pub live townlands = by_name(@atlas)
+pub live townlands = by_name(@saved)
 
 fn by_name(atlas: Atlas) -> List<TownlandId> {
   var ids = atlas.townlands.keys()
@@ -29,13 +33,31 @@ fn by_name(atlas: Atlas) -> List<TownlandId> {
 }
 
 // Tracing is the slow part of drawing, so it follows the land alone and not the whole atlas.
-live land = @atlas.land
+live land = @saved.land
 pub live map = outlines.trace(@land)
+
+fn start_afresh() {
+  @history.clear()
+  @draft = none
+}
+
+// Drops any draft, and catches up with what other tabs have saved.
+fn latest() -> Atlas {
+  @draft = none
+  @store.read_again()
+  @store.value
+}
+
+// Shows an edit without making it.
+pub fn preview<E>(make_change: fn(edit Atlas) fails E) fails E {
+  var next = copy @saved
+  make_change(edit next)
+  @draft = next
+}
 
 // An edit that fails partway leaves the atlas as it was.
 pub fn change<E>(make_change: fn(edit Atlas) fails E) fails E {
-  @store.read_again()
-  var next = copy @store.value
+  var next = latest()
   make_change(edit next)
   if next == @store.value { return }
   @history.record(@store.value)
@@ -43,13 +65,11 @@ pub fn change<E>(make_change: fn(edit Atlas) fails E) fails E {
 }
 
 pub fn step_back() {
-  @store.read_again()
-  var next = copy @store.value
+  var next = latest()
   if @history.undo(edit next) { @store.set(next) }
 }
 
 pub fn step_forward() {
-  @store.read_again()
-  var next = copy @store.value
+  var next = latest()
   if @history.redo(edit next) { @store.set(next) }
 }

@@ -1,4 +1,5 @@
-// Which form is open, and what's wrong with it.
+// Which form is open, and how an edit that's refused is reported.
+import widgets/toasts
 import ../rules/atlas { Atlas, BirthId }
 import ../rules/refusal { Refusal }
 import ./document
@@ -25,3 +26,16 @@ pub fn submit(make_change: fn(edit Atlas) fails Refusal) {
 
   close()
 }
+
+// For an edit that has no form.
+pub fn attempt(make_change: fn(edit Atlas) fails Refusal) {
+  document.change(it => make_change(edit it)) catch refusal { warn(refusal) }
+}
+
+// A drag's edit is only shown until the handle is dropped.
+pub fn drag(is_dropped: Bool, make_change: fn(edit Atlas) fails Refusal) {
+  if is_dropped { return attempt(it => make_change(edit it)) }
+  document.preview(it => make_change(edit it)) catch refusal { warn(refusal) }
+}
+
+pub fn warn(refusal: Refusal) { toasts.show(refusal.message(), kind: :warning) }

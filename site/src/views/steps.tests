@@ -32,3 +32,10 @@ pub fn point_at_year(tab: BrowserTab, target: Str, year: F64) {
   (lanes, box) = (tab.bounding_box(css("#lanes")), tab.bounding_box(target))
   tab.point_at(target, lanes.x + (year - 1800.0) * lanes.width / 120.0 - box.x, box.height / 2.0)
 }
+
+// Presses a handle and carries it to the start of a year, without letting go.
+pub fn carry(tab: BrowserTab, handle: Str, year: Int) {
+  tab.hover(handle)
+  tab.pointer_down()
+  point_at_year(tab, handle, F64(year))
+}

@@ -49,3 +49,6 @@
 }
 
 .playhead { background: linear-gradient(var(--madder) 0 0) center / 2px 100% no-repeat; }
+
+.person { font-style: italic; }
+.birth { background: color-mix(in srgb, var(--ink) 70%, var(--paper)); margin-block: 0.4rem; }

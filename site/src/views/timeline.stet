@@ -1,13 +1,17 @@
 // The editor's lower half, where the years run from left to right.
 import widgets/tabs
+import ../rules/atlas { Birth, BirthId }
 import ../rules/districts { Kind }
 import ../rules/years { Span }
 import ../state/births
 import ../state/document
+import ../state/forms
 import ../state/playhead
 import ./bar { Bar }
 import ./clips { ClipTracks }
+import ./handle { SpanHandles }
 import ./ruler { Ruler }
+import ./track { Track }
 
 pub view Timeline() {
   <section class="timeline" aria-label="Timeline" style.--years={document.period.size()}>
@@ -24,12 +28,34 @@ pub view Timeline() {
     </div>
     <tabs.Panel id="tracks" class="scroller">
       <div class="tracks">
-        <div class="pinned"><Ruler/></div>
+        <div class="pinned">
+          <Ruler/>
+          if births.id is some(id) { <BirthTrack id={id}/> }
+        </div>
         <ClipTracks/>
         <Guides/>
       </div>
     </tabs.Panel>
   </section>
+}
+
+view BirthTrack(id: BirthId) {
+  live birth = document.atlas.birth(id)
+
+  fn trim(years: Span, is_dropped: Bool) {
+    forms.drag(is_dropped, it => it.change_birth(id, Birth { ..@birth, years }))
+  }
+
+  <Track>
+    view heading() { <span class="person">"Birth of {@birth.name}"</span> }
+    <Bar class="birth" years={@birth.years} within={document.period}>""</Bar>
+    <SpanHandles
+      name="the birth"
+      years={document.saved.birth(id).years}
+      on.drag={trim(value, false)}
+      on.drop={trim(value, true)}
+    />
+  </Track>
 }
 
 // The possible years of the birth and the map's year, drawn down through every track.

@@ -1,0 +1,75 @@
+// Grips that are dragged along a track, or moved a year at a time with the arrow keys.
+import page
+import extra/panes/divider { Divider }
+import ../rules/years { Span }
+import ../state/document
+import ./bar { offset }
+
+// It sits at the start of `year`. One that `ends` something is known by the year before.
+pub view Handle(
+  label: Str,
+  year: Int,
+  least: Int,
+  most: Int,
+  ends: Bool,
+  on.drag: Int,
+  on.drop: Int,
+) {
+  var held_at: Int? = none
+  var pixels_a_year = 1.0
+  live at = @held_at else year
+  live shift = if ends { 1 } else { 0 }
+
+  fn measure() {
+    lanes = page.rect("#lanes") else return
+    @pixels_a_year = lanes.width / F64(document.period.size())
+  }
+
+  fn move(pixels: Int) {
+    to = (F64(year) + F64(pixels) / @pixels_a_year).round().to_int_clamped(least, most)
+    if to == @at { return }
+    @held_at = to
+    on.drag(to)
+  }
+
+  <div
+    class="handle"
+    class.held={@held_at is not none}
+    data-year={@at - @shift}
+    style.left="{offset(@at, document.period)}%"
+  >
+    <Divider
+      label={label}
+      size={@at - @shift}
+      least={least - @shift}
+      most={most - @shift}
+      step={@pixels_a_year.round().to_int_clamped(1, 100)}
+      on.focus={measure()}
+      on.grab={measure()}
+      on.move={move(value)}
+      on.release={if @held_at.take() is some(to) { on.drop(to) }}
+    />
+  </div>
+}
+
+// A handle for each end of a span.
+pub view SpanHandles(name: Str, years: Span, on.drag: Span, on.drop: Span) {
+  <Handle
+    label="First year of {name}"
+    year={years.first}
+    least={document.period.first}
+    most={years.last}
+    ends={false}
+    on.drag={on.drag(years.trimmed(:first, value))}
+    on.drop={on.drop(years.trimmed(:first, value))}
+  />
+  <Handle
+    label="Last year of {name}"
+    year={years.last + 1}
+    least={years.first + 1}
+    most={document.period.last + 1}
+    ends={true}
+    on.drag={on.drag(years.trimmed(:last, value - 1))}
+    on.drop={on.drop(years.trimmed(:last, value - 1))}
+  />
+}

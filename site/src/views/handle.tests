@@ -1,0 +1,71 @@
+import test_tabs { css, open_tab }
+import ./steps { answer, bridget, carry, point_at_year, track }
+
+with test_tabs
+
+const transfer = "Derrylea enters Glenavarra"
+
+test "the map and the list follow a drag, which is one step to undo" {
+  tab = open_tab("/")
+  carry(tab, transfer, 1861)
+  expect tab.texts(css(".gaps h3")) == ["Gap: 1861"]
+  expect tab.texts(css(".legend li"))[0] == "Kilbrannan 3 townlands"
+  point_at_year(tab, transfer, 1863.0)
+  tab.pointer_up()
+  expect track(tab, "Derrylea") == ["Kilbrannan 1800–1862", "Glenavarra 1863–1919"]
+  expect tab.texts(css(".summary")) == ["3 books to search, and no gaps"]
+  tab.click("Undo")
+  expect answer(tab) == bridget and tab.is_disabled("Undo")
+}
+
+test "a drag stops short of wiping out the next clip" {
+  tab = open_tab("/")
+  carry(tab, transfer, 1795)
+  tab.pointer_up()
+  expect track(tab, "Derrylea") == ["Kilbrannan 1800", "Glenavarra 1801–1919"]
+}
+
+test "trimming a free end leaves the townland in no parish" {
+  tab = open_tab("/")
+  carry(tab, "Derrylea leaves Glenavarra", 1865)
+  tab.pointer_up()
+  expect track(tab, "Derrylea") == ["Kilbrannan 1800–1859", "Glenavarra 1860–1864", "+"]
+  expect answer(tab)[1] == "Glenavarra baptisms: 1862–1864"
+}
+
+test "Escape, or a call that interrupts a finger, puts the handle back" {
+  tab = open_tab("/")
+  carry(tab, transfer, 1870)
+  tab.press("escape")
+  tab.pointer_up()
+  expect answer(tab) == bridget and tab.is_disabled("Undo")
+
+  tab.finger_down(transfer, 6.0, 10.0)
+  tab.finger_move(transfer, 60.0, 10.0)
+  expect answer(tab) != bridget
+  tab.cancel_touch()
+  expect answer(tab) == bridget and tab.is_disabled("Undo")
+}
+
+test "the arrow keys move a handle by a year" {
+  tab = open_tab("/")
+  tab.press_in(transfer, "right")
+  tab.press("right")
+  tab.press("right")
+  tab.press("left")
+  expect track(tab, "Derrylea") == ["Kilbrannan 1800–1861", "Glenavarra 1862–1919"]
+}
+
+test "the possible years can be dragged too" {
+  tab = open_tab("/")
+  carry(tab, "Last year of the birth", 1861)
+  tab.pointer_up()
+  carry(tab, "First year of the birth", 1845)
+  tab.pointer_up()
+  expect answer(tab) == [
+    "Kilbrannan baptisms, vol. 1: 1845–1846",
+    "Kilbrannan baptisms, vol. 2: 1849–1859",
+    "Gap: 1847–1848",
+    "Gap: 1860",
+  ]
+}
