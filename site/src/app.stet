@@ -3,6 +3,7 @@ import widgets/toasts
 import widgets/tooltips
 import ./state/forms
 import ./views/birth_form { BirthForm }
+import ./views/clip_form { ClipForm }
 import ./views/finder { Finder }
 import ./views/header { Header }
 import ./views/stage { Stage }
@@ -33,5 +34,6 @@ view Page() {
 view OpenForm(form: forms.Form) {
   match form {
     :birth(id) => <BirthForm id={id}/>
+    :clip(townland, kind, stretch) => <ClipForm id={townland} kind={kind} stretch={stretch}/>
   }
 }

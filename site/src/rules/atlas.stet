@@ -184,6 +184,13 @@ pub fn Atlas.unassign(edit self, id: TownlandId, kind: Kind, years: Span) {
   townland.history.clear(kind, years)
 }
 
+// It fails if the clip is no longer as it was seen, since its years may now be another's.
+pub fn Atlas.remove_clip(edit self, id: TownlandId, clip: Clip) {
+  is_there = @townlands.get(id) is some(townland) and townland.history.clips.has(clip)
+  if not is_there { fail Refusal.gone }
+  @unassign(id, clip.district.kind, clip.years)
+}
+
 pub fn Atlas.hand_over(edit self, id: TownlandId, kind: Kind, stretch: Stretch) {
   if stretch.district is some(district) {
     @assign(id, Clip { district, years: stretch.years })

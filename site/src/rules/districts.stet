@@ -1,9 +1,9 @@
 // The districts that townlands are grouped into, and the registers that they kept.
 import ./years { Span }
 
-pub table Kind | noun: Str               | plural: Str {
-  parish       | "parish"                | "Parishes"
-  registration | "registration district" | "Registration districts"
+pub table Kind | noun: Str               | title: Str              | plural: Str {
+  parish       | "parish"                | "Parish"                | "Parishes"
+  registration | "registration district" | "Registration district" | "Registration districts"
 }
 
 // The kind is part of the id, so a district can't be filed under the wrong one.

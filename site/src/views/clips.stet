@@ -24,7 +24,12 @@ view ClipTrack(id: TownlandId) {
   <Track data-townland={@townland.name}>
     view heading() { <span>{@townland.name}</span> }
     for i, stretch in stretches(@townland.history, playhead.kind, document.period) key i {
-      <Block district={stretch.district} years={stretch.years} aria-label={describe(stretch)}/>
+      <Block
+        district={stretch.district}
+        years={stretch.years}
+        aria-label={describe(stretch)}
+        on.click={forms.open(:clip(id, playhead.kind, stretch))}
+      />
     }
     // The handles come from the saved clips, so that the one being dragged stays the same handle.
     for i, cut in cuts(document.saved.townland(id).history, playhead.kind, document.period) key i {

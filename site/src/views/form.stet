@@ -1,5 +1,9 @@
 // The parts that every form shares.
+import text_search
+import widgets/combobox
 import widgets/dialog
+import ../rules/districts { Kind }
+import ../state/document
 import ../state/forms
 
 // A stray click outside doesn't close it, so nothing that's half typed is lost that way.
@@ -37,4 +41,32 @@ pub view YearFields(
     <label>{first_label} <input inputmode="numeric" autocomplete="off" value={edit @first}/></label>
     <label>{last_label} <input inputmode="numeric" autocomplete="off" value={edit @last}/></label>
   </div>
+}
+
+// Typing a name that isn't on the list is how a district is founded.
+pub view DistrictField(kind: Kind, edit name: Text) {
+  live is_known = document.atlas.district_named(kind, @name) is not none
+  live names = document.atlas.districts_of(kind).map(id => document.atlas.district(id).name)
+  live offered = @names.filter(other => @is_known or text_search.contains(other, @name))
+
+  <label>
+    {kind.title}
+    <combobox.Combobox
+      aria-label={kind.title}
+      text={@name}
+      options={@offered}
+      no_options=""
+      on.input={@name = value}
+      on.pick={@name = value}
+    >
+      view row(other) { {other} }
+    </combobox.Combobox>
+    <small>
+      if @is_known or @name.is_blank() {
+        "Pick one, or type a new name."
+      } else {
+        "This will be a new {kind.noun}."
+      }
+    </small>
+  </label>
 }

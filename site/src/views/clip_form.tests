@@ -1,0 +1,62 @@
+import test_tabs { css, open_tab, role }
+import ./steps { answer, fill, problem, track }
+
+with test_tabs
+
+const later_clip = "Derrylea in Glenavarra, 1860–1919"
+
+test "a clip that's stretched over another takes its years, and gives up the ones that it left" {
+  tab = open_tab("/")
+  tab.click(later_clip)
+  fill(tab, [("First year", "1858"), ("Last year", "1863")])
+  tab.click("Save")
+  expect track(tab, "Derrylea") == ["Kilbrannan 1800–1857", "Glenavarra 1858–1863", "+"]
+  expect tab.texts(css(".gaps h3")) == ["Gap: 1858–1861"]
+}
+
+test "a new name founds a district, and a known one in other capitals doesn't" {
+  tab = open_tab("/")
+  tab.click(later_clip)
+  tab.type(role(:field, "Parish"), "Newtown")
+  expect tab.is_visible("This will be a new parish.")
+  tab.click("Save")
+  expect tab.texts(css(".legend li")).last() == "Newtown 1 townland"
+
+  tab.click("Derrylea in Newtown, 1860–1919")
+  tab.type(role(:field, "Parish"), "kilbrannan ")
+  tab.click("Save")
+  expect track(tab, "Derrylea") == ["Kilbrannan 1800–1919"]
+  expect tab.count(css(".legend li")) == 6
+}
+
+test "a refused form founds no district and removes no clip" {
+  tab = open_tab("/")
+  tab.click(later_clip)
+  fill(tab, [(role(:field, "Parish"), "Newtown"), ("Last year", "")])
+  tab.click("Save")
+  expect problem(tab) == "Give each year in full, from 1500 to 2099."
+  tab.press("escape")
+  expect tab.count(css(".legend li")) == 5 and tab.is_disabled("Undo")
+}
+
+test "a clip can be deleted, and its hole filled again" {
+  tab = open_tab("/")
+  tab.click(later_clip)
+  tab.click("Delete")
+  expect answer(tab).last() == "Gap: 1860–1863"
+  tab.click("Derrylea in no parish, 1860–1919")
+  tab.type(role(:field, "Parish"), "Temp")
+  tab.click(role(:option, "Templemoyle"))
+  tab.click("Save")
+  expect answer(tab)[1] == "Templemoyle baptisms: 1860–1866"
+}
+
+test "a clip that another tab has changed isn't overwritten" {
+  (tab, other) = (open_tab("/"), open_tab("/"))
+  tab.click(later_clip)
+  other.click(later_clip)
+  other.type("First year", "1870")
+  other.click("Save")
+  tab.click("Save")
+  expect problem(tab) == "That has been changed or deleted, perhaps in another tab."
+}
