@@ -6,6 +6,7 @@ import ./views/birth_form { BirthForm }
 import ./views/clip_form { ClipForm }
 import ./views/finder { Finder }
 import ./views/header { Header }
+import ./views/register_form { RegisterForm }
 import ./views/stage { Stage }
 import ./views/timeline { Timeline }
 
@@ -35,5 +36,6 @@ view OpenForm(form: forms.Form) {
   match form {
     :birth(id) => <BirthForm id={id}/>
     :clip(townland, kind, stretch) => <ClipForm id={townland} kind={kind} stretch={stretch}/>
+    :register(id) => <RegisterForm id={id}/>
   }
 }

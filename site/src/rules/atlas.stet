@@ -201,6 +201,10 @@ pub fn Atlas.hand_over(edit self, id: TownlandId, kind: Kind, stretch: Stretch) 
 
 // Registers and births
 
+pub fn Atlas.register(self, id: RegisterId) -> read Register {
+  @registers.get(id) else panic("no register has this id")
+}
+
 pub fn Atlas.add_register(edit self, register: Register) {
   claim every id, other in old @registers { @registers.get(id) == other }
 

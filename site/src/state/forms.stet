@@ -1,14 +1,14 @@
 // Which form is open, and how an edit that's refused is reported.
 import widgets/toasts
 import ../rules/atlas { Atlas, BirthId }
-import ../rules/districts { Kind }
+import ../rules/districts { Kind, RegisterId }
 import ../rules/land { TownlandId }
 import ../rules/refusal { Refusal }
 import ../rules/stretches { Stretch }
 import ./document
 
 // A form that holds no id adds something new.
-pub type Form = birth(BirthId?) | clip(TownlandId, Kind, Stretch)
+pub type Form = birth(BirthId?) | clip(TownlandId, Kind, Stretch) | register(RegisterId?)
 
 pub var current: Form? = none
 pub var problem: Text? = none

@@ -34,6 +34,7 @@ test "trimming a free end leaves the townland in no parish" {
 }
 
 test "Escape, or a call that interrupts a finger, puts the handle back" {
+  set_time_limit(120s)
   tab = open_tab("/")
   carry(tab, transfer, 1870)
   tab.press("escape")

@@ -52,3 +52,5 @@
 
 .person { font-style: italic; }
 .birth { background: color-mix(in srgb, var(--ink) 70%, var(--paper)); margin-block: 0.4rem; }
+
+.tracks :global(.nothing-yet) { color: var(--muted-foreground); margin: 1rem 1rem 0 var(--heading-width); }

@@ -1,4 +1,5 @@
 // The editor's lower half, where the years run from left to right.
+import icons { Icon }
 import widgets/tabs
 import ../rules/atlas { Birth, BirthId }
 import ../rules/districts { Kind }
@@ -10,21 +11,45 @@ import ../state/playhead
 import ./bar { Bar }
 import ./clips { ClipTracks }
 import ./handle { SpanHandles }
+import ./registers { RegisterTracks }
 import ./ruler { Ruler }
 import ./track { Track }
 
+type Tab = clips(Kind) | registers
+
+const all_tabs: List<Tab> = [:clips(:parish), :clips(:registration), :registers]
+
 pub view Timeline() {
+  var shows_registers = false
+  live selected: Tab = if @shows_registers { :registers } else { :clips(playhead.kind) }
+
+  fn select(tab: Tab) {
+    @shows_registers = tab is :registers
+    if tab is :clips(kind) { playhead.show(kind) }
+  }
+
   <section class="timeline" aria-label="Timeline" style.--years={document.period.size()}>
     <div class="top">
       <tabs.Tabs
         id="tracks"
         aria-label="Tracks"
-        items={Kind.all}
-        selected={playhead.kind}
-        on.select={playhead.show(value)}
+        items={all_tabs}
+        selected={@selected}
+        on.select={select(value)}
       >
-        view label(kind) { {kind.plural} }
+        view label(tab) {
+          if tab is :clips(kind) { {kind.plural} } else { "Registers" }
+        }
       </tabs.Tabs>
+      <button
+        class="small"
+        on.click={
+          @shows_registers = true
+          forms.open(:register(none))
+        }
+      >
+        <Icon name={icons.book_plus}/>"Add a register"
+      </button>
     </div>
     <tabs.Panel id="tracks" class="scroller">
       <div class="tracks">
@@ -32,7 +57,7 @@ pub view Timeline() {
           <Ruler/>
           if births.id is some(id) { <BirthTrack id={id}/> }
         </div>
-        <ClipTracks/>
+        if @shows_registers { <RegisterTracks/> } else { <ClipTracks/> }
         <Guides/>
       </div>
     </tabs.Panel>

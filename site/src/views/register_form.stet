@@ -1,0 +1,53 @@
+import ../rules/districts { Kind, Register, RegisterId }
+import ../rules/refusal { read_name, read_span }
+import ../state/document
+import ../state/forms
+import ../state/playhead
+import ./form { DistrictField, FormDialog, YearFields }
+
+pub view RegisterForm(id: RegisterId?) {
+  live saved = if id is some(known) { document.atlas.registers.get(known) } else { none }
+  var title = @saved?.title else ""
+  var kind = @saved?.district.kind else playhead.kind
+  var district = @saved.map(register => document.atlas.district(register.district).name) else ""
+  var first = @saved.map(register => "{register.years.first}") else ""
+  var last = @saved.map(register => "{register.years.last}") else ""
+  var note = @saved?.note else ""
+
+  fn save() {
+    forms.submit(it => {
+      register = Register {
+        title: read_name(@title, "the register's title"),
+        district: it.find_or_add_district(@kind, read_name(@district, "the {@kind.noun}'s name")),
+        years: read_span(@first, @last),
+        note: @note.trim(),
+      }
+
+      if id is some(known) {
+        it.change_register(known, register)
+      } else {
+        it.add_register(register)
+      }
+    })
+  }
+
+  <FormDialog
+    title={if id is none { "Add a register" } else { "Edit a register" }}
+    accept="Save"
+    remove={if id is none { none } else { "Delete" }}
+    on.submit={save()}
+    on.remove={if id is some(known) { forms.submit(it => it.remove_register(known)) }}
+  >
+    <label>"Title" <input autofocus autocomplete="off" value={edit @title}/></label>
+    <label>
+      "Kept by"
+      <select value={edit @kind}>
+        for choice in Kind.all { <option value={choice.name}>"A {choice.noun}"</option> }
+      </select>
+    </label>
+    <DistrictField kind={@kind} name={edit @district}/>
+    <YearFields first={edit @first} last={edit @last}/>
+    <label>"Where to find it" <input autocomplete="off" value={edit @note}/></label>
+    <p class="muted">"If years are missing from the middle of a book, add each surviving part."</p>
+  </FormDialog>
+}

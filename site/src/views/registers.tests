@@ -1,0 +1,57 @@
+import test_tabs { BrowserTab, css, open_tab, role }
+import ./steps { answer, bridget, carry, fill, problem }
+
+with test_tabs
+
+fn add_register(tab: BrowserTab, title: Str, parish: Str, first: Str, last: Str) {
+  tab.click("Add a register")
+  fill(tab, [
+    ("Title", title),
+    (role(:field, "Parish"), parish),
+    ("First year", first),
+    ("Last year", last),
+  ])
+  tab.click("Save")
+}
+
+test "a register that turns up closes the years of a gap that it covers" {
+  tab = open_tab("/")
+  add_register(tab, "The curate's notebook", "Glenavarra", "1855", "1860")
+  expect answer(tab)
+    == [bridget[0], "The curate's notebook: 1860", bridget[1], bridget[2], "Gap: 1861"]
+  expect tab.texts(css(".register"))[6] == "The curate's notebook Glenavarra 1855–1860"
+}
+
+test "a register of another parish changes nothing" {
+  tab = open_tab("/")
+  add_register(tab, "Kilcolm strays", "Kilcolm", "1855", "1870")
+  expect answer(tab) == bridget
+}
+
+test "a register needs a district" {
+  tab = open_tab("/")
+  add_register(tab, "Strays", "", "1855", "1870")
+  expect problem(tab) == "Enter the parish's name."
+}
+
+test "a register can be trimmed, moved to another district and deleted" {
+  set_time_limit(120s)
+  tab = open_tab("/")
+  tab.click(role(:tab, "Registers"))
+  carry(tab, "Last year of Kilbrannan baptisms, vol. 2", 1859)
+  tab.pointer_up()
+  expect answer(tab).first() == "Kilbrannan baptisms, vol. 2: 1857–1858"
+  expect answer(tab).last() == "Gap: 1859–1861"
+
+  tab.click("Templemoyle baptisms, 1825–1919")
+  fill(tab, [
+    ("Kept by", "A registration district"),
+    (role(:field, "Registration district"), "Ballinroe"),
+  ])
+  tab.click("Save")
+  expect answer(tab).has("Templemoyle baptisms: 1864–1866")
+
+  tab.click("Glenavarra baptisms, 1862–1919")
+  tab.click("Delete")
+  expect answer(tab).last() == "Gap: 1859–1863"
+}
