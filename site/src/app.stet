@@ -9,6 +9,7 @@ import ./views/header { Header }
 import ./views/register_form { RegisterForm }
 import ./views/stage { Stage }
 import ./views/timeline { Timeline }
+import ./views/transfer_form { TransferForm }
 
 const layout = [
   Pane { label: "Map", least: 240 },
@@ -37,5 +38,6 @@ view OpenForm(form: forms.Form) {
     :birth(id) => <BirthForm id={id}/>
     :clip(townland, kind, stretch) => <ClipForm id={townland} kind={kind} stretch={stretch}/>
     :register(id) => <RegisterForm id={id}/>
+    :transfer => <TransferForm/>
   }
 }

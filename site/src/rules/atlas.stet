@@ -6,8 +6,8 @@ import ./history { Clip, History }
 import ./land { Land, TownlandId }
 import ./mesh { PlotIndex }
 import ./refusal { Refusal }
-import ./stretches { Stretch }
-import ./years { Span }
+import ./stretches { Stretch, stretches }
+import ./years { Span, Year }
 
 pub data Townland { name: Name, history: History }
 
@@ -197,6 +197,17 @@ pub fn Atlas.hand_over(edit self, id: TownlandId, kind: Kind, stretch: Stretch) 
   } else {
     @unassign(id, kind, stretch.years)
   }
+}
+
+// With no last year, the townland stays until its next change, so what's known of later years is
+// kept when an earlier transfer is entered.
+pub fn Atlas.transfer(edit self, id: TownlandId, to: DistrictId, first: Year, last: Year?) {
+  require first <= (last else first)
+
+  townland = @townlands.get(id) else fail Refusal.gone
+  ahead = Span(first, max(@period().last, first / 10 * 10 + 9))
+  until = last else stretches(townland.history, to.kind, ahead)[0].years.last
+  @assign(id, Clip { district: to, years: Span(first, until) })
 }
 
 // Registers and births

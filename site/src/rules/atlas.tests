@@ -53,3 +53,15 @@ test "the period grows by decades to hold what's entered" {
   _ = atlas.add_birth(Birth { name: "Nora", townland: none, years: Span(1799, 1920) })
   expect atlas.period() == Span(1790, 1929)
 }
+
+test "a transfer with no last year lasts until the townland's next change" {
+  var atlas = Atlas()
+  glebe = atlas.add_townland("Glebe", square(100.0))
+  (a, b) =
+    (atlas.find_or_add_district(:parish, "Ardagh"), atlas.find_or_add_district(:parish, "Bekan"))
+  atlas.transfer(glebe, a, 1870, none)
+  atlas.transfer(glebe, b, 1820, none)
+  atlas.transfer(glebe, b, 2095, none)
+  expect atlas.townland(glebe).history.track(:parish)
+    == [clip(b, 1820, 1869), clip(a, 1870, 1919), clip(b, 2095, 2099)]
+}

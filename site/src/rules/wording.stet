@@ -2,6 +2,7 @@
 import ./atlas { Atlas }
 import ./districts { DistrictId, Kind }
 import ./history { History }
+import ./land { TownlandId }
 import ./search { Plan }
 import ./stretches { stretches }
 import ./years { Span }
@@ -13,6 +14,10 @@ pub fn listed(items: [Text]) -> Text {
 }
 
 pub fn years_listed(spans: [Span]) -> Text { listed(spans.map(span => span.label())) }
+
+pub fn townlands_listed(atlas: Atlas, ids: [TownlandId]) -> Text {
+  listed(ids.map(id => atlas.townland(id).name).sorted())
+}
 
 pub fn district_title(atlas: Atlas, id: DistrictId) -> Text {
   "{atlas.district(id).name} {id.kind.noun}"

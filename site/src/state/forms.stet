@@ -8,7 +8,7 @@ import ../rules/stretches { Stretch }
 import ./document
 
 // A form that holds no id adds something new.
-pub type Form = birth(BirthId?) | clip(TownlandId, Kind, Stretch) | register(RegisterId?)
+pub type Form = birth(BirthId?) | clip(TownlandId, Kind, Stretch) | register(RegisterId?) | transfer
 
 pub var current: Form? = none
 pub var problem: Text? = none

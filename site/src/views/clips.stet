@@ -5,6 +5,7 @@ import ../rules/stretches { Stretch, stretches }
 import ../state/document
 import ../state/forms
 import ../state/playhead
+import ../state/selection
 import ./handle { Handle }
 import ./track { Block, Track }
 
@@ -21,8 +22,17 @@ view ClipTrack(id: TownlandId) {
     "{@townland.name} in {district}, {stretch.years.label()}"
   }
 
-  <Track data-townland={@townland.name}>
-    view heading() { <span>{@townland.name}</span> }
+  <Track id="track-{Int(id)}" data-townland={@townland.name}>
+    view heading() {
+      <button
+        class="plain name"
+        aria-pressed={selection.townlands.has(id)}
+        aria-label="Select {@townland.name}"
+        on.click={selection.pick(id, adds: event.shift or event.ctrl or event.meta)}
+      >
+        {@townland.name}
+      </button>
+    }
     for i, stretch in stretches(@townland.history, playhead.kind, document.period) key i {
       <Block
         district={stretch.district}

@@ -43,6 +43,15 @@ pub view YearFields(
   </div>
 }
 
+pub view KindField(label: Str, edit kind: Kind) {
+  <label>
+    {label}
+    <select value={edit @kind}>
+      for choice in Kind.all { <option value={choice.name}>"A {choice.noun}"</option> }
+    </select>
+  </label>
+}
+
 // Typing a name that isn't on the list is how a district is founded.
 pub view DistrictField(kind: Kind, edit name: Text) {
   live is_known = document.atlas.district_named(kind, @name) is not none

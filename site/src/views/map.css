@@ -53,6 +53,12 @@ pattern line {
 
 .boundary.inked { stroke-dashoffset: 0; }
 
+.ground { cursor: pointer; }
+.ground:hover .wash { fill-opacity: 0.75; }
+
+.selected { fill: none; pointer-events: none; stroke: var(--madder); stroke-width: 4; }
+.cottage { fill: var(--madder); paint-order: stroke; pointer-events: none; stroke: var(--paper); stroke-width: 3; }
+
 text {
   dominant-baseline: middle;
   fill: var(--ink);

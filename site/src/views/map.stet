@@ -3,8 +3,10 @@
 import ../rules/districts { DistrictId }
 import ../rules/mesh { Point }
 import ../rules/outlines { Shape }
+import ../state/births
 import ../state/document
 import ../state/playhead
+import ../state/selection
 
 pub fn line_through(points: [Point]) -> Text {
   "M" + points.map(point => "{point.x.to_fixed(1)} {point.y.to_fixed(1)}").join("L")
@@ -30,6 +32,10 @@ pub view Drawing() {
   for shape in document.map.shapes { <Ground shape={shape}/> }
   <Borders/>
   for shape in document.map.shapes {
+    if selection.townlands.has(shape.id) { <path class="selected" d={outline_of(shape)}/> }
+    if births.current?.townland == shape.id { <Cottage at={shape.label_at}/> }
+  }
+  for shape in document.map.shapes {
     if document.atlas.townlands.get(shape.id) is some(townland) {
       <text class="townland-name" x={shape.label_at.x} y={shape.label_at.y}>{townland.name}</text>
     }
@@ -53,10 +59,18 @@ view Ground(shape: Shape) {
   live district = playhead.shown.district_of(shape.id)
   live borders = document.map.borders.filter(it => it.inside == shape.id or it.outside == shape.id)
 
+  fn select(event: PointerEvent) {
+    selection.pick(shape.id, adds: event.shift or event.ctrl or event.meta)
+
+    // On a phone the track is further down the page, and going there would lose the map.
+    if not event.touch { Window.scroll_into_view("track-{@number}") }
+  }
+
   <g
     class="ground"
     class.unrecorded={playhead.shown.is_unrecorded(shape.id)}
     data-townland={document.atlas.townlands.get(shape.id)?.name}
+    on.click={select(event)}
     data-tint={@district.map(id => document.atlas.district(id).tint)}
   >
     <clipPath id="ground-{@number}"><path d={@outline}/></clipPath>
@@ -84,6 +98,15 @@ view Borders() {
       />
     }
   }
+}
+
+// Marks where the family lived.
+view Cottage(at: Point) {
+  <path
+    class="cottage"
+    transform="translate({at.x} {at.y + 25.0})"
+    d="M-11 9V-1H-14L-8 -9H3V-13H7V-9H8L14 -1H11V9H2V1H-3V9Z"
+  />
 }
 
 view DistrictName(id: DistrictId) {

@@ -1,9 +1,9 @@
-import ../rules/districts { Kind, Register, RegisterId }
+import ../rules/districts { Register, RegisterId }
 import ../rules/refusal { read_name, read_span }
 import ../state/document
 import ../state/forms
 import ../state/playhead
-import ./form { DistrictField, FormDialog, YearFields }
+import ./form { DistrictField, FormDialog, KindField, YearFields }
 
 pub view RegisterForm(id: RegisterId?) {
   live saved = if id is some(known) { document.atlas.registers.get(known) } else { none }
@@ -39,12 +39,7 @@ pub view RegisterForm(id: RegisterId?) {
     on.remove={if id is some(known) { forms.submit(it => it.remove_register(known)) }}
   >
     <label>"Title" <input autofocus autocomplete="off" value={edit @title}/></label>
-    <label>
-      "Kept by"
-      <select value={edit @kind}>
-        for choice in Kind.all { <option value={choice.name}>"A {choice.noun}"</option> }
-      </select>
-    </label>
+    <KindField label="Kept by" kind={edit @kind}/>
     <DistrictField kind={@kind} name={edit @district}/>
     <YearFields first={edit @first} last={edit @last}/>
     <label>"Where to find it" <input autocomplete="off" value={edit @note}/></label>

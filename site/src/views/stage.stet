@@ -2,12 +2,13 @@
 import extra/zoomable { Zoomable }
 import ../rules/mesh
 import ../state/playhead
+import ./inspector { Inspector }
 import ./legend { Legend }
 import ./map { Drawing }
 
 pub view Stage() {
   <section class="stage" aria-label="Map">
-    <div class="rail"><Legend/></div>
+    <div class="rail"><Legend/><Inspector/></div>
     <div class="frame">
       <Zoomable label="Map of the townlands" fills={true} wheel_zooms={true} most={6.0}>
         <svg

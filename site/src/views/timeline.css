@@ -1,5 +1,5 @@
 .timeline {
-  --heading-width: 11rem;
+  --heading-width: 13rem;
   --lane-margin: 1.4rem;
   --track-height: 1.5rem;
   display: grid;

@@ -1,0 +1,1 @@
+.chips { display: grid; gap: 0.35rem; }

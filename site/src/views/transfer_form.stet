@@ -1,0 +1,61 @@
+import text_search
+import widgets/combobox { MultiSelect, Option }
+import ../rules/land { TownlandId }
+import ../rules/refusal { Refusal, read_name, read_span, read_year }
+import ../state/document
+import ../state/forms
+import ../state/playhead
+import ../state/selection
+import ./form { DistrictField, FormDialog, KindField, YearFields }
+
+fn option_for(id: TownlandId) -> Option {
+  Option { value: "{Int(id)}", label: document.atlas.townland(id).name }
+}
+
+fn townland_of(option: Option) -> TownlandId {
+  TownlandId(option.value.to_int() else panic("an option's value is an id"))
+}
+
+// A split is a transfer to a district that has a new name.
+pub view TransferForm() {
+  var chosen = selection.townlands.map(id => option_for(id))
+  var typed = ""
+  var kind = playhead.kind
+  var district = ""
+  var first = "{playhead.year}"
+  var last = ""
+  live offered = document.townlands
+    .map(id => option_for(id))
+    .filter(option => text_search.contains(option.label, @typed))
+
+  fn save() {
+    forms.submit(it => {
+      if @chosen.is_empty() { fail Refusal.blank("at least one townland") }
+      to = it.find_or_add_district(@kind, read_name(@district, "the {@kind.noun}'s name"))
+      (from, until) = (
+        read_year(@first),
+        if @last.is_blank() { none } else { some(read_span(@first, @last).last) },
+      )
+      for option in @chosen { it.transfer(townland_of(option), to, from, until) }
+      playhead.show(@kind)
+      playhead.go_to(from)
+    })
+  }
+
+  <FormDialog title="Split or transfer" accept="Transfer" on.submit={save()}>
+    <div class="chips">
+      <label for="moving">"Townlands that move"</label>
+      <MultiSelect
+        id="moving"
+        chosen={@chosen}
+        options={@offered}
+        on.search={@typed = value}
+        on.change={@chosen = value}
+      />
+    </div>
+    <KindField label="They move to" kind={edit @kind}/>
+    <DistrictField kind={@kind} name={edit @district}/>
+    <YearFields first={edit @first} last={edit @last} last_label="Last year, if known"/>
+    <p class="muted">"With no last year, each townland stays until its next change."</p>
+  </FormDialog>
+}

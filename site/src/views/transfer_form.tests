@@ -1,0 +1,68 @@
+import test_tabs { BrowserTab, css, open_tab, role }
+import ./steps { answer, fill, problem, track }
+
+with test_tabs
+
+fn recorders(tab: BrowserTab) -> List<Text> { tab.texts(css(".inspector :is(h3, dt, dd)")) }
+
+fn ground(townland: Str) -> Text { css(".ground[data-townland={townland}]") }
+
+test "the family's townland is followed through the years, until another is clicked" {
+  tab = open_tab("/")
+  expect recorders(tab)
+    == ["Derrylea in 1860", "Glenavarra parish", "No register survives", "No registration district"]
+  tab.type("Year", "1872")
+  expect recorders(tab) == [
+    "Derrylea in 1872",
+    "Glenavarra parish",
+    "Glenavarra baptisms",
+    "Castlederry registration district",
+    "Castlederry civil births",
+  ]
+  tab.click(ground("Shanvally"))
+  expect recorders(tab)[..2] == ["Shanvally in 1872", "Killasheen parish"]
+}
+
+test "a townland that's clicked on the map has its track scrolled into sight" {
+  tab = open_tab("/")
+  tab.click(ground("Shanvally"))
+  row = tab.bounding_box(css(".track[data-townland=Shanvally]"))
+  expect row.y + row.height <= 801.0
+}
+
+test "a split moves every selected townland to a new parish from its year" {
+  tab = open_tab("/")
+  tab.key_down("shift")
+  tab.click(ground("Cloonagh"))
+  tab.key_up("shift")
+  expect tab.texts(css(".inspector p")) == ["Cloonagh and Derrylea"]
+  tab.click("Split or transfer")
+  fill(tab, [(role(:field, "Parish"), "Newtown"), ("First year", "1858")])
+  tab.click("Transfer")
+  expect track(tab, "Derrylea")
+    == ["Kilbrannan 1800–1857", "Newtown 1858–1859", "Glenavarra 1860–1919"]
+  expect track(tab, "Cloonagh")
+    == ["Kilbrannan 1800–1857", "Newtown 1858–1901", "Kilcolm 1902–1919"]
+  expect answer(tab).last() == "Gap: 1858–1861"
+  expect tab.name_of(css("#sheet")) == "Parishes in 1858"
+  tab.click("Undo")
+  expect tab.count(css(".legend li")) == 5 and tab.is_disabled("Undo")
+}
+
+test "townlands can be chosen in the form, and can move for a few years only" {
+  tab = open_tab("/")
+  tab.click("Split or transfer")
+  tab.press_in("Townlands that move", "backspace")
+  tab.click("Transfer")
+  expect problem(tab) == "Enter at least one townland."
+  tab.type("Townlands that move", "fah")
+  tab.click(role(:option, "Faha"))
+  fill(tab, [
+    ("They move to", "A registration district"),
+    (role(:field, "Registration district"), "Castlederry"),
+  ])
+  fill(tab, [("First year", "1870"), ("Last year, if known", "1874")])
+  tab.click("Transfer")
+  expect track(tab, "Faha")
+    == ["+", "Ballinroe 1864–1869", "Castlederry 1870–1874", "Ballinroe 1875–1919"]
+}
