@@ -9,6 +9,7 @@ import ./views/header { Header }
 import ./views/register_form { RegisterForm }
 import ./views/stage { Stage }
 import ./views/timeline { Timeline }
+import ./views/townland_form { NewTownlandForm, TownlandForm }
 import ./views/transfer_form { TransferForm }
 
 const layout = [
@@ -39,5 +40,7 @@ view OpenForm(form: forms.Form) {
     :clip(townland, kind, stretch) => <ClipForm id={townland} kind={kind} stretch={stretch}/>
     :register(id) => <RegisterForm id={id}/>
     :transfer => <TransferForm/>
+    :new_townland(plots, _) => <NewTownlandForm plots={plots}/>
+    :townland(id) => <TownlandForm id={id}/>
   }
 }

@@ -3,12 +3,19 @@ import widgets/toasts
 import ../rules/atlas { Atlas, BirthId }
 import ../rules/districts { Kind, RegisterId }
 import ../rules/land { TownlandId }
+import ../rules/mesh { PlotIndex, Point }
 import ../rules/refusal { Refusal }
 import ../rules/stretches { Stretch }
 import ./document
 
 // A form that holds no id adds something new.
-pub type Form = birth(BirthId?) | clip(TownlandId, Kind, Stretch) | register(RegisterId?) | transfer
+pub type Form =
+  | birth(BirthId?)
+  | clip(TownlandId, Kind, Stretch)
+  | register(RegisterId?)
+  | transfer
+  | new_townland(plots: List<PlotIndex>, stroke: List<Point>)
+  | townland(TownlandId)
 
 pub var current: Form? = none
 pub var problem: Text? = none

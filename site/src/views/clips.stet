@@ -11,6 +11,11 @@ import ./track { Block, Track }
 
 pub view ClipTracks() {
   for id in document.townlands key Int(id) { <ClipTrack id={id}/> }
+  if document.townlands.is_empty() {
+    <p class="nothing-yet">
+      "Each townland that you sketch gets a track here, to fill with its districts."
+    </p>
+  }
 }
 
 view ClipTrack(id: TownlandId) {

@@ -1,9 +1,11 @@
 import icons { Icon }
 import ../state/document
+import ./toolbox { Toolbox }
 
 pub view Header() {
   <header>
     <h1>"Shifting Parish Boundaries"</h1>
+    <Toolbox/>
     <button
       class="ghost icon"
       aria-label="Undo"

@@ -7,6 +7,8 @@
   padding-top: 0.6rem;
 }
 
+.title { align-items: baseline; display: flex; font-size: 0.85rem; gap: 0.5rem; justify-content: space-between; }
+.title .link { flex: none; }
 h3 { font-size: 1.1rem; margin: 0; }
 p, dl { display: block; font-size: 0.8rem; line-height: 1.35; margin: 0; }
 

@@ -36,7 +36,12 @@ view Recorders(id: TownlandId) {
     Span(playhead.year, playhead.year),
   )
 
-  <h3>"{@townland.name} in {playhead.year}"</h3>
+  <div class="title">
+    <h3>"{@townland.name} in {playhead.year}"</h3>
+    <button class="link" aria-label="Edit this townland" on.click={forms.open(:townland(id))}>
+      "Edit"
+    </button>
+  </div>
   <dl>
     for kind in Kind.all {
       if @townland.history.district_in(kind, playhead.year) is some(district) {

@@ -17,3 +17,17 @@
   background: var(--water);
   position: relative;
 }
+
+.caption {
+  background: color-mix(in srgb, var(--paper) 92%, transparent);
+  border: 1px solid var(--border);
+  border-radius: var(--radius);
+  bottom: 0.5rem;
+  font: italic 0.98rem/1.3 var(--font-heading);
+  left: 0.6rem;
+  margin: 0;
+  max-width: calc(100% - 9rem);
+  padding: 0.25rem 0.6rem;
+  pointer-events: none;
+  position: absolute;
+}

@@ -39,3 +39,14 @@ pub fn carry(tab: BrowserTab, handle: Str, year: Int) {
   tab.pointer_down()
   point_at_year(tab, handle, F64(year))
 }
+
+// Draws three sides of a box on the sheet, without lifting the pen.
+pub fn draw(tab: BrowserTab, left: F64, top: F64, right: F64, bottom: F64) {
+  tab.point_at(css("#sheet"), left, top)
+  tab.pointer_down()
+  for (x, y) in [(right, top), (right, bottom), (left, bottom)] {
+    tab.point_at(css("#sheet"), x, y)
+  }
+}
+
+pub fn ground(townland: Str) -> Text { css(".ground[data-townland={townland}]") }

@@ -1,11 +1,9 @@
 import test_tabs { BrowserTab, css, open_tab, role }
-import ./steps { answer, fill, problem, track }
+import ./steps { answer, fill, ground, problem, track }
 
 with test_tabs
 
 fn recorders(tab: BrowserTab) -> List<Text> { tab.texts(css(".inspector :is(h3, dt, dd)")) }
-
-fn ground(townland: Str) -> Text { css(".ground[data-townland={townland}]") }
 
 test "the family's townland is followed through the years, until another is clicked" {
   tab = open_tab("/")

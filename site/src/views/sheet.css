@@ -1,0 +1,19 @@
+svg { overflow: visible; user-select: none; }
+svg:has(.paper) { touch-action: none; }
+
+.paper {
+  cursor: crosshair;
+  fill: transparent;
+  stroke: var(--water-line);
+  stroke-dasharray: 6 5;
+  stroke-width: 2;
+}
+
+.stroke {
+  fill: color-mix(in srgb, var(--madder) 14%, transparent);
+  pointer-events: none;
+  stroke: var(--madder);
+  stroke-linecap: round;
+  stroke-linejoin: round;
+  stroke-width: 2.5;
+}

@@ -1,0 +1,51 @@
+// The sheet that the map is drawn on, which takes the pen's strokes.
+import page
+import ../rules/mesh { Point }
+import ../state/forms
+import ../state/pen
+import ../state/playhead
+import ./map { Drawing, line_through }
+
+pub view Sheet() {
+  <svg
+    id="sheet"
+    viewBox="0 0 {mesh.width} {mesh.height}"
+    width={mesh.width}
+    height={mesh.height}
+    role="img"
+    aria-label="{playhead.kind.plural} in {playhead.year}"
+  >
+    <Drawing/>
+    if pen.tool != :select { <Paper/> }
+    if forms.current is some(:new_townland(_, drawn)) { <Stroke points={drawn}/> }
+  </svg>
+}
+
+// The sheet may be zoomed, so it's measured as it's drawn now.
+fn point_of(event: PointerEvent) -> Point {
+  box = page.rect("#sheet") else panic("the sheet is on the page")
+  Point {
+    x: (event.client_x - box.x) * mesh.width / box.width,
+    y: (event.client_y - box.y) * mesh.height / box.height,
+  }
+}
+
+// It lies over the map while a pen is in hand, so that a drag draws and doesn't pan.
+view Paper() {
+  <rect
+    class="paper"
+    width={mesh.width}
+    height={mesh.height}
+    on.pointerdown={
+      if event.button != 0 { return }
+      event.stop_propagation()
+      pen.press(event.id, point_of(event))
+    }
+    on.pointermove={pen.move(event.id, point_of(event))}
+    on.pointerup={pen.lift(event.id)}
+    on.pointercancel={pen.cancel()}
+  />
+  if not pen.stroke.is_empty() { <Stroke points={pen.stroke}/> }
+}
+
+view Stroke(points: [Point]) { <path class="stroke" d={line_through(points)}/> }
