@@ -4,9 +4,9 @@ import widgets/tooltips
 import ./state/forms
 import ./views/birth_form { BirthForm }
 import ./views/clip_form { ClipForm }
-import ./views/finder { Finder }
 import ./views/header { Header }
 import ./views/register_form { RegisterForm }
+import ./views/sidebar { Sidebar }
 import ./views/stage { Stage }
 import ./views/timeline { Timeline }
 import ./views/townland_form { NewTownlandForm, TownlandForm }
@@ -27,7 +27,7 @@ view Page() {
         }
       </Panes>
     </main>
-    <aside><Finder/></aside>
+    <Sidebar/>
     if forms.current is some(form) { <OpenForm form={form}/> }
     <toasts.ToastList/>
     <tooltips.Tooltips/>

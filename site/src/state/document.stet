@@ -3,6 +3,7 @@ import locale
 import storage
 import extra/undo
 import ../rules/atlas { Atlas }
+import ../rules/chronicle
 import ../rules/example
 import ../rules/land { TownlandId }
 import ../rules/outlines
@@ -22,6 +23,8 @@ pub live can_undo = @history.can_undo()
 pub live can_redo = @history.can_redo()
 
 pub live period = @saved.period()
+
+pub live changes = chronicle.changes(@atlas)
 
 // In the order of their names.
 pub live townlands = by_name(@saved)

@@ -7,6 +7,7 @@ import ../rules/mesh { PlotIndex, Point }
 import ../rules/refusal { Refusal }
 import ../rules/stretches { Stretch }
 import ./document
+import ./playhead
 
 // A form that holds no id adds something new.
 pub type Form =
@@ -21,6 +22,7 @@ pub var current: Form? = none
 pub var problem: Text? = none
 
 pub fn open(form: Form) {
+  playhead.pause()
   @current = form
   @problem = none
 }

@@ -3,12 +3,43 @@ import ../rules/districts { Kind }
 import ../rules/layer { Layer }
 import ./document
 
+const time_for_a_year = 110ms
+const time_to_read_a_change = 2200ms
+
 var wanted_year = 1860
 pub var kind = Kind.parish
+pub var is_playing = false
 
 pub live year = document.period.nearest(@wanted_year)
 pub live shown = Layer(document.atlas, @kind, @year)
 
-pub fn go_to(year: Int) { @wanted_year = year }
+pub live changes = document.changes.filter(change => change.move.kind == @kind)
+pub live changes_now = @changes.filter(change => change.move.year == @year)
+pub live previous_change = @changes.last_where(change => change.move.year < @year)?.move.year
+pub live next_change = @changes.first_where(change => change.move.year > @year)?.move.year
+
+pub fn go_to(year: Int) {
+  pause()
+  @wanted_year = year
+}
 
 pub fn show(kind: Kind) { @kind = kind }
+
+pub fn pause() { @is_playing = false }
+
+pub fn play_or_pause() {
+  if not @is_playing and @year == document.period.last { @wanted_year = document.period.first }
+  @is_playing = not @is_playing
+}
+
+task play {
+  run while @is_playing
+
+  await sleep(time_for_a_year)
+  while @year < document.period.last {
+    @wanted_year = @year + 1
+    await sleep(if @changes_now.is_empty() { time_for_a_year } else { time_to_read_a_change })
+  }
+
+  pause()
+}

@@ -1,4 +1,6 @@
-.ruler { --track-height: 1.9rem; }
+.ruler { --track-height: 2.3rem; }
+
+.play { flex: 1; }
 
 .ticks {
   background: linear-gradient(90deg, var(--border) 1px, transparent 1px) 0 100% / calc(100% / var(--years)) 4px repeat-x;
@@ -17,6 +19,16 @@
   position: absolute;
 }
 
+.ticks i {
+  background: var(--madder);
+  height: 6px;
+  position: absolute;
+  rotate: 45deg;
+  top: 0.35rem;
+  translate: -50%;
+  width: 6px;
+}
+
 .ticks b {
   background: var(--madder);
   border-radius: 4px;
@@ -24,7 +36,7 @@
   font-size: 0.78rem;
   padding: 0.1rem 0.35rem;
   position: absolute;
-  top: 0.2rem;
+  bottom: 0.1rem;
   translate: -50%;
 }
 

@@ -1,4 +1,5 @@
 // The scale of years, which is also the slider that scrubs through them.
+import icons { Icon }
 import ../state/document
 import ../state/playhead
 import ./bar { offset }
@@ -11,7 +12,7 @@ pub view Ruler() {
   live years_between_labels = 10 * @period.size().ceil_div(10 * most_labels)
 
   <Track class="ruler">
-    view heading() { <span class="muted">"Drag to change year"</span> }
+    view heading() { <Transport/> }
     <div class="ticks" aria-hidden="true">
       for year in @period.first..=@period.last by 10 {
         <span style.left="{offset(year, @period)}%">
@@ -20,6 +21,9 @@ pub view Ruler() {
             {year}
           }
         </span>
+      }
+      for i, change in playhead.changes key i {
+        <i style.left="{offset(change.move.year, @period)}%"></i>
       }
       <b style.left="{(offset(playhead.year, @period) + offset(playhead.year + 1, @period)) / 2.0}%">
         {playhead.year}
@@ -34,4 +38,28 @@ pub view Ruler() {
       on.input={playhead.go_to(value)}
     />
   </Track>
+}
+
+view Transport() {
+  <Skip label="Previous change" icon={icons.skip_back} to={playhead.previous_change}/>
+  <button class="primary small play" on.click={playhead.play_or_pause()}>
+    if playhead.is_playing {
+      <Icon name={icons.pause}/>"Pause"
+    } else {
+      <Icon name={icons.play}/>"Play"
+    }
+  </button>
+  <Skip label="Next change" icon={icons.skip_forward} to={playhead.next_change}/>
+}
+
+view Skip(label: Str, icon: icons.Drawing, to: Int?) {
+  <button
+    class="ghost icon small"
+    aria-label={label}
+    data-tip={label}
+    disabled={to is none}
+    on.click={playhead.go_to(to else return)}
+  >
+    <Icon name={icon}/>
+  </button>
 }

@@ -1,6 +1,8 @@
 // The map in its frame, with its key beside it.
 import extra/zoomable { Zoomable }
+import ../state/document
 import ../state/pen
+import ../state/playhead
 import ./inspector { Inspector }
 import ./legend { Legend }
 import ./sheet { Sheet }
@@ -12,7 +14,13 @@ pub view Stage() {
       <Zoomable label="Map of the townlands" fills={true} wheel_zooms={true} most={6.0}>
         <Sheet/>
       </Zoomable>
-      if pen.tool != :select { <p class="caption">{pen.tool.hint}</p> }
+      if pen.tool != :select {
+        <p class="caption">{pen.tool.hint}</p>
+      } else if not playhead.changes_now.is_empty() {
+        <p class="caption">
+          {playhead.changes_now.map(change => change.sentence(document.atlas)).join(" ")}
+        </p>
+      }
     </div>
   </section>
 }

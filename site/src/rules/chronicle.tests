@@ -1,0 +1,40 @@
+import ./example
+import ./years { Span }
+
+fn told(atlas: Atlas) -> List<Text> {
+  changes(atlas).map(change => "{change.move.year} {change.sentence(atlas)}")
+}
+
+expect changes(Atlas()).is_empty()
+
+test "the example's clips tell its story" {
+  expect told(example.atlas()) == [
+    "1821 Glebe is transferred from Kilbrannan to Killasheen parish.",
+    "1838 Kilcolm parish is split from Kilbrannan, taking Faha, Illaun and Rinnmore.",
+    "1860 Glenavarra parish is split from Kilbrannan, taking Derrylea, Knockroe and Lisheen.",
+    "1864 Ballinroe registration district begins, with 8 townlands.",
+    "1864 Castlederry registration district begins, with 8 townlands.",
+    "1872 Derrylea is transferred from Ballinroe to Castlederry registration district.",
+    "1878 Tullybeg is transferred from Templemoyle to Glenavarra parish.",
+    "1889 Loughbawn registration district is split from Ballinroe, taking Glebe.",
+    "1889 Loughbawn registration district is split from Castlederry, taking Ballyara, Moneen and Shanvally.",
+    "1902 Kilbrannan parish is merged into Kilcolm.",
+  ]
+}
+
+test "a townland can leave and rejoin, and a whole parish can change its name" {
+  var made = example.atlas()
+  made.unassign(
+    made.townland_named("Faha") else panic("it's on the map"),
+    :parish,
+    Span(1905, 1906),
+  )
+  renamed = made.find_or_add_district(:parish, "St Senan's")
+  killasheen = made.find_or_add_district(:parish, "Killasheen")
+  for id in made.members(killasheen, 1910) { made.transfer(id, renamed, 1910, none) }
+  expect told(made)[10..] == [
+    "1905 Faha leaves Kilcolm parish.",
+    "1907 Faha joins Kilcolm parish.",
+    "1910 Killasheen parish becomes St Senan's.",
+  ]
+}
