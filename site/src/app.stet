@@ -4,6 +4,7 @@ import widgets/tooltips
 import ./state/forms
 import ./views/birth_form { BirthForm }
 import ./views/clip_form { ClipForm }
+import ./views/district_form { DistrictForm }
 import ./views/header { Header }
 import ./views/register_form { RegisterForm }
 import ./views/sidebar { Sidebar }
@@ -40,6 +41,7 @@ view OpenForm(form: forms.Form) {
     :clip(townland, kind, stretch) => <ClipForm id={townland} kind={kind} stretch={stretch}/>
     :register(id) => <RegisterForm id={id}/>
     :transfer => <TransferForm/>
+    :district(id) => <DistrictForm id={id}/>
     :new_townland(plots, _) => <NewTownlandForm plots={plots}/>
     :townland(id) => <TownlandForm id={id}/>
   }

@@ -1,7 +1,7 @@
 // Which form is open, and how an edit that's refused is reported.
 import widgets/toasts
 import ../rules/atlas { Atlas, BirthId }
-import ../rules/districts { Kind, RegisterId }
+import ../rules/districts { DistrictId, Kind, RegisterId }
 import ../rules/land { TownlandId }
 import ../rules/mesh { PlotIndex, Point }
 import ../rules/refusal { Refusal }
@@ -15,6 +15,7 @@ pub type Form =
   | clip(TownlandId, Kind, Stretch)
   | register(RegisterId?)
   | transfer
+  | district(DistrictId)
   | new_townland(plots: List<PlotIndex>, stroke: List<Point>)
   | townland(TownlandId)
 

@@ -15,10 +15,22 @@
   align-items: center;
   display: flex;
   gap: 0.5rem;
-  min-height: 1.5rem;
+  min-height: 1.4rem;
 }
 
-.name { flex: 1; overflow: hidden; text-overflow: ellipsis; white-space: nowrap; }
+.name {
+  display: block;
+  flex: 1;
+  font-size: 0.9rem;
+  min-height: 0;
+  overflow: hidden;
+  padding: 0;
+  text-align: start;
+  text-overflow: ellipsis;
+  white-space: nowrap;
+}
+
+.name:hover { text-decoration: underline; }
 .legend small { color: var(--muted-foreground); white-space: nowrap; }
 .absent .name { color: var(--muted-foreground); }
 .absent .swatch { background: none; }

@@ -1,6 +1,7 @@
 // The map's key: the year, the kind of district, and the districts that there were.
 import ../rules/districts { DistrictId, Kind }
 import ../state/document
+import ../state/forms
 import ../state/playhead
 
 pub view Legend() {
@@ -35,7 +36,7 @@ view Entry(id: DistrictId) {
 
   <li class.absent={@size == 0} data-tint={@district.tint}>
     <span class="swatch"></span>
-    <span class="name">{@district.name}</span>
+    <button class="plain name" aria-label="Edit {@district.name}" data-tip="Rename, recolour or delete" on.click={forms.open(:district(id))}>{@district.name}</button>
     " "
     <small>
       if @size == 0 { "–" } else { {@size.with_noun("townland", "townlands")} }
