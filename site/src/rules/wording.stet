@@ -1,6 +1,6 @@
 // The sentences that the page says about an atlas.
-import ./atlas { Atlas }
-import ./districts { DistrictId, Kind }
+import ./atlas { Atlas, Townland }
+import ./districts { DistrictId, Kind, Register }
 import ./history { History }
 import ./land { TownlandId }
 import ./search { Plan }
@@ -33,6 +33,19 @@ pub fn summary(plan: Plan) -> Text {
   lost = plan.gaps.sum(gap => gap.size())
   "{books} to search, and "
     + if lost == 0 { "no gaps" } else { "{lost.with_noun("year", "years")} with no register" }
+}
+
+// The search as plain text, to take to the library.
+pub fn checklist(atlas: Atlas, name: Str, townland: Townland, possible: Span) -> Text {
+  found = search.plan(townland.history, atlas.registers, possible)
+  books = found.books.map(book => "[ ] {book.register.title}: {years_listed(book.years)} ({whereabouts(atlas, book.register)})")
+  gaps = found.gaps.map(gap => "Gap: {gap.label()}. {gap_reason(atlas, townland.history, gap)}")
+  "{name}, born in {townland.name}, {possible.label()}\n" + (books + gaps).join("\n")
+}
+
+pub fn whereabouts(atlas: Atlas, register: Register) -> Text {
+  district = district_title(atlas, register.district)
+  if register.note.is_empty() { district } else { "{district} · {register.note}" }
 }
 
 // Says where the townland was during a gap, which tells a lost book from a missing clip.

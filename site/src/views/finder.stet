@@ -1,10 +1,22 @@
 // The panel for finding a birth.
 import icons { Icon }
+import widgets/toasts
 import ../rules/atlas { Birth, BirthId }
+import ../rules/wording
 import ../state/births
 import ../state/document
 import ../state/forms
 import ./results { Results }
+
+action copy_list(text: Text) {
+  skip if running
+
+  if await Clipboard.write(text) {
+    toasts.show("The checklist is copied.", kind: :success)
+  } else {
+    toasts.show("This browser wouldn't copy it.", kind: :error)
+  }
+}
 
 pub view Finder() {
   <div class="finder">
@@ -13,6 +25,9 @@ pub view Finder() {
       <Question id={id} birth={birth}/>
       if birth.townland is some(place) {
         <Results townland={document.atlas.townland(place)} possible={birth.years}/>
+        <button class="copy" on.click={copy_list(wording.checklist(document.atlas, birth.name, document.atlas.townland(place), birth.years))}>
+          <Icon name={icons.clipboard_list}/>"Copy as a checklist"
+        </button>
       } else {
         <p class="muted">"Choose the townland, and the books to search will be listed here."</p>
       }

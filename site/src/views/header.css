@@ -8,6 +8,8 @@ header {
   padding: 0.35rem 0.9rem;
 }
 
-h1 { flex: 1; font-size: 1.3rem; line-height: 1.1; margin: 0; }
+h1 { font-size: 1.3rem; line-height: 1.1; margin: 0 1.5rem 0 0; }
+
+.tools { margin-right: auto; }
 
 .alert { flex-basis: 100%; margin: 0; }

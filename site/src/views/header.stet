@@ -1,11 +1,14 @@
 import icons { Icon }
+import uploads
+import widgets/menus { Menu, MenuItem }
 import ../state/document
+import ../state/files
 import ./toolbox { Toolbox }
 
 pub view Header() {
   <header>
     <h1>"Shifting Parish Boundaries"</h1>
-    <Toolbox/>
+    <div class="tools"><Toolbox/></div>
     <button
       class="ghost icon"
       aria-label="Undo"
@@ -24,10 +27,28 @@ pub view Header() {
     >
       <Icon name={icons.redo_2}/>
     </button>
+    <FileButtons/>
     if document.is_unreadable {
       <p class="alert warning" role="alert">
         "The atlas that this browser had saved couldn't be read, so this is the example."
       </p>
     }
   </header>
+}
+
+view FileButtons() {
+  <uploads.FileButton
+    class="ghost"
+    accept=".json"
+    multiple={false}
+    on.files={for file in value { files.open(file) }}
+  >
+    <Icon name={icons.folder_open}/>"Open"
+  </uploads.FileButton>
+  <button class="ghost" on.click={files.download()}><Icon name={icons.download}/>"Download"</button>
+  <Menu class="ghost">
+    view label() { <Icon name={icons.file_plus}/>"New" }
+    <MenuItem on.click={files.start_blank()}>"Blank atlas"</MenuItem>
+    <MenuItem on.click={files.open_example()}>"The example"</MenuItem>
+  </Menu>
 }

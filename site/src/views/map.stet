@@ -66,7 +66,9 @@ view Ground(shape: Shape) {
     if not event.touch { Window.scroll_into_view("track-{@number}") }
   }
 
+  // The keyboard selects a townland by its name on the timeline.
   <g
+    role="presentation"
     class="ground"
     class.unrecorded={playhead.shown.is_unrecorded(shape.id)}
     data-townland={document.atlas.townlands.get(shape.id)?.name}

@@ -60,10 +60,7 @@ view BookCard(book: Book, number: Int) {
           {wording.years_listed(book.years)}
         </button>
       </div>
-      <p>
-        {wording.district_title(document.atlas, @register.district)}
-        if not @register.note.is_empty() { " · {@register.note}" }
-      </p>
+      <p>{wording.whereabouts(document.atlas, @register)}</p>
     </div>
   </li>
 }

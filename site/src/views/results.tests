@@ -44,3 +44,15 @@ test "a book's years take the map to its district" {
   tab.click("1864–1866")
   expect tab.name_of(css("#sheet")) == "Registration districts in 1864"
 }
+
+test "the list can be copied" {
+  tab = open_tab("/")
+  tab.type("Looking for", "Patrick Gallagher")
+  tab.click("Copy as a checklist")
+  expect tab.copied() == """
+    Patrick Gallagher, born in Faha, 1835–1844
+    [ ] Kilbrannan baptisms, vol. 1: 1835–1837 (Kilbrannan parish · Microfilm 4211/01)
+    [ ] Kilcolm baptisms: 1841–1844 (Kilcolm parish · Microfilm 4218/03)
+    Gap: 1838–1840. Nothing survives for Kilcolm parish. No registration district is entered for the townland.
+    """
+}

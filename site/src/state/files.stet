@@ -1,0 +1,52 @@
+// Atlases that come from, or go to, somewhere other than this browser.
+import json
+import widgets/dialog
+import widgets/toasts
+import ../rules/atlas { Atlas }
+import ../rules/example
+import ./document
+import ./pen
+import ./playhead
+import ./selection
+
+pub fn download() {
+  Files.download(Files.from_bytes("parish-atlas.json", "application/json", json.encode(document.saved)))
+}
+
+pub action open(file: File) {
+  queue if running
+
+  text = await Files.read_text(file)
+  if json.try_decode<Atlas>(text else "") is some(opened) {
+    await switch_to(opened, "Open {Files.name(file)}?")
+  } else {
+    toasts.show("{Files.name(file)} isn't an atlas, or it's damaged.", kind: :error)
+  }
+}
+
+pub action start_blank() {
+  skip if running
+
+  await switch_to(Atlas(), "Start a blank atlas?")
+}
+
+pub action open_example() {
+  skip if running
+
+  await switch_to(example.atlas(), "Open the example?")
+}
+
+// Undo doesn't outlast a reload, so this asks before it replaces someone's own work.
+fn switch_to(next: Atlas, question: Str) {
+  if document.saved != example.atlas() and document.saved != Atlas() {
+    detail = "It will replace the atlas that's open. To keep that one, download it first."
+    if not await dialog.confirm(question, detail: detail, accept: "Replace", is_destructive: true) {
+      return
+    }
+  }
+
+  document.change(it => it = copy next)
+  selection.clear()
+  pen.take_up(if next.townlands.is_empty() { :sketch } else { :select })
+  playhead.go_to(next.births.values().first()?.years.first else document.period.first)
+}

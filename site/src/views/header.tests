@@ -1,0 +1,84 @@
+import test_tabs { BrowserTab, css, open_tab, role }
+import ./steps { answer, bridget, draw, fill, track }
+
+with test_tabs
+
+fn start_blank(tab: BrowserTab) {
+  tab.click("New")
+  tab.click("Blank atlas")
+}
+
+fn open_file(tab: BrowserTab, text: Str) {
+  tab.add_file("mine.json", "application/json", text.bytes)
+  tab.type(css("header input[type=file]"), "mine.json")
+}
+
+fn downloaded(tab: BrowserTab) -> Text {
+  tab.click("Download")
+  tab.downloads()[0].text()
+}
+
+test "a blank sheet is taken all the way to a search" {
+  set_time_limit(120s)
+  tab = open_tab("/")
+  start_blank(tab)
+  expect tab.count(css(".ground")) == 0
+  draw(tab, 300.0, 200.0, 600.0, 400.0)
+  tab.pointer_up()
+  tab.type("Name", "Cloon")
+  tab.click("Add")
+  tab.click("Split or transfer")
+  tab.type(role(:field, "Parish"), "Bekan")
+  tab.click("Transfer")
+  expect track(tab, "Cloon") == ["Bekan 1800–1919"]
+
+  tab.click("Add a register")
+  fill(tab, [
+    ("Title", "Baptisms"), (role(:field, "Parish"), "Bekan"), ("First year", "1832"),
+    ("Last year", "1844"),
+  ])
+  tab.click("Save")
+  tab.click("Look for someone")
+  fill(tab, [
+    ("Name", "Nora"), ("Townland", "Cloon"), ("Earliest year", "1830"), ("Latest year", "1839"),
+  ])
+  tab.click("Save")
+  expect answer(tab) == ["Baptisms: 1832–1839", "Gap: 1830–1831"]
+}
+
+test "someone's own work is only replaced if they agree" {
+  tab = open_tab("/")
+  tab.click("Edit this birth")
+  tab.type("Name", "Biddy")
+  tab.click("Save")
+  start_blank(tab)
+  tab.click("Cancel")
+  expect answer(tab) == bridget
+  start_blank(tab)
+  tab.click("Replace")
+  expect tab.count(css(".ground, .legend li")) == 0
+  tab.click("Undo")
+  expect tab.texts(css(".person option"))[0] == "Biddy"
+}
+
+test "a downloaded atlas opens again" {
+  tab = open_tab("/")
+  text = downloaded(tab)
+  start_blank(tab)
+  open_file(tab, text)
+  expect answer(tab) == bridget and tab.count(css(".ground")) == 16
+}
+
+test "a file that breaks the rules is refused" {
+  tab = open_tab("/")
+  text = downloaded(tab)
+  in_two_parishes = text.replace(`"first":1800,"last":1859`, `"first":1800,"last":1860`)
+  in_no_such_district =
+    text.replace(`"district":{"kind":"parish"`, `"district":{"kind":"registration"`)
+  for i, damaged in [in_two_parishes, in_no_such_district, "not an atlas"] {
+    open_file(tab, damaged)
+    expect tab.count(css(".toast"), showing: "mine.json isn't an atlas") == i + 1
+  }
+
+  expect answer(tab) == bridget and tab.is_disabled("Undo")
+}
