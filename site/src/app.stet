@@ -2,11 +2,14 @@ import extra/panes { Pane, Panes }
 import widgets/dialog
 import widgets/toasts
 import widgets/tooltips
+import ./state/commands
+import ./state/document
 import ./state/forms
 import ./views/birth_form { BirthForm }
 import ./views/clip_form { ClipForm }
 import ./views/district_form { DistrictForm }
 import ./views/header { Header }
+import ./views/help { Help }
 import ./views/register_form { RegisterForm }
 import ./views/sidebar { Sidebar }
 import ./views/stage { Stage }
@@ -20,7 +23,14 @@ const layout = [
 ]
 
 view Page() {
-  <div class="app">
+  // A handle that's taken off the page in the middle of a drag never hears it end, so the page
+  // does.
+  <div
+    class="app"
+    on.keydown={commands.press(event)}
+    on.pointerup={document.drop_preview()}
+    on.pointercancel={document.drop_preview()}
+  >
     <Header/>
     <main>
       <Panes panes={layout} is_stacked={true}>
@@ -46,5 +56,6 @@ view OpenForm(form: forms.Form) {
     :district(id) => <DistrictForm id={id}/>
     :new_townland(plots, _) => <NewTownlandForm plots={plots}/>
     :townland(id) => <TownlandForm id={id}/>
+    :help => <Help/>
   }
 }

@@ -17,6 +17,7 @@ fn clash(a: Clip, b: Clip) -> Bool {
 // Other files can't write `clips`, so only the functions here have to keep them from clashing. A
 // file that's opened is held to the same claim.
 pub type History { pub readonly clips: List<Clip> }
+  // allow(slow-guard): a townland has a handful of clips, and there are only 600 years to fill.
   claim every i in 0..@clips.size {
     every j in 0..i { not clash(@clips[i], @clips[j]) }
   }

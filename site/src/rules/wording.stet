@@ -38,7 +38,9 @@ pub fn summary(plan: Plan) -> Text {
 // The search as plain text, to take to the library.
 pub fn checklist(atlas: Atlas, name: Str, townland: Townland, possible: Span) -> Text {
   found = search.plan(townland.history, atlas.registers, possible)
-  books = found.books.map(book => "[ ] {book.register.title}: {years_listed(book.years)} ({whereabouts(atlas, book.register)})")
+  books = found.books.map(
+    book => "[ ] {book.register.title}: {years_listed(book.years)} ({whereabouts(atlas, book.register)})"
+  )
   gaps = found.gaps.map(gap => "Gap: {gap.label()}. {gap_reason(atlas, townland.history, gap)}")
   "{name}, born in {townland.name}, {possible.label()}\n" + (books + gaps).join("\n")
 }

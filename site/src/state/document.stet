@@ -51,6 +51,8 @@ fn latest() -> Atlas {
   @store.value
 }
 
+pub fn drop_preview() { @draft = none }
+
 // Shows an edit without making it.
 pub fn preview<E>(make_change: fn(edit Atlas) fails E) fails E {
   var next = copy @saved

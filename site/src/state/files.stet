@@ -10,7 +10,9 @@ import ./playhead
 import ./selection
 
 pub fn download() {
-  Files.download(Files.from_bytes("parish-atlas.json", "application/json", json.encode(document.saved)))
+  Files.download(
+    Files.from_bytes("parish-atlas.json", "application/json", json.encode(document.saved))
+  )
 }
 
 pub action open(file: File) {

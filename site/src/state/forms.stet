@@ -18,6 +18,7 @@ pub type Form =
   | district(DistrictId)
   | new_townland(plots: List<PlotIndex>, stroke: List<Point>)
   | townland(TownlandId)
+  | help
 
 pub var current: Form? = none
 pub var problem: Text? = none

@@ -47,7 +47,8 @@ view ClipTrack(id: TownlandId) {
       />
     }
     // The handles come from the saved clips, so that the one being dragged stays the same handle.
-    for i, cut in cuts(document.saved.townland(id).history, playhead.kind, document.period) key i {
+    for i, cut in cuts(document.saved.townland(id).history, playhead.kind, document.period)
+        key "{playhead.kind.name} {i}" {
       <CutHandle id={id} cut={cut}/>
     }
   </Track>

@@ -25,7 +25,17 @@ pub view Finder() {
       <Question id={id} birth={birth}/>
       if birth.townland is some(place) {
         <Results townland={document.atlas.townland(place)} possible={birth.years}/>
-        <button class="copy" on.click={copy_list(wording.checklist(document.atlas, birth.name, document.atlas.townland(place), birth.years))}>
+        <button
+          class="copy"
+          on.click={copy_list(
+            wording.checklist(
+              document.atlas,
+              birth.name,
+              document.atlas.townland(place),
+              birth.years,
+            )
+          )}
+        >
           <Icon name={icons.clipboard_list}/>"Copy as a checklist"
         </button>
       } else {

@@ -13,3 +13,11 @@ h1 { font-size: 1.3rem; line-height: 1.1; margin: 0 1.5rem 0 0; }
 .tools { margin-right: auto; }
 
 .alert { flex-basis: 100%; margin: 0; }
+
+@media (width < 44rem) {
+  header { gap: 0.25rem 0; justify-content: space-between; }
+  h1 { flex: 1; font-size: 1.2rem; margin: 0; min-width: 75%; }
+  .tools { flex-basis: 100%; order: 1; }
+  .tools > :global(*) { display: flex; }
+  .tools :global(button) { flex: 1; }
+}

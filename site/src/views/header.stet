@@ -3,6 +3,7 @@ import uploads
 import widgets/menus { Menu, MenuItem }
 import ../state/document
 import ../state/files
+import ../state/forms
 import ./toolbox { Toolbox }
 
 pub view Header() {
@@ -28,6 +29,7 @@ pub view Header() {
       <Icon name={icons.redo_2}/>
     </button>
     <FileButtons/>
+    <button class="ghost" on.click={forms.open(:help)}><Icon name={icons.info}/>"Help"</button>
     if document.is_unreadable {
       <p class="alert warning" role="alert">
         "The atlas that this browser had saved couldn't be read, so this is the example."

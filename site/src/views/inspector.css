@@ -16,3 +16,8 @@ dt { align-items: baseline; color: inherit; display: flex; font-size: inherit; g
 dt .swatch { translate: 0 2px; }
 dd { color: var(--muted-foreground); font-style: italic; margin: 0 0 0 1.3rem; }
 dd.lost { color: var(--madder); }
+
+@media (width < 44rem) {
+  .inspector { align-content: start; border: 0; margin: 0; padding: 0; }
+  h3 { font-size: 1rem; }
+}

@@ -1,3 +1,5 @@
+.map-key { align-content: start; display: grid; gap: 0.6rem; grid-template-columns: minmax(0, 1fr); }
+
 .year {
   font-size: 2.9rem;
   font-variant-numeric: lining-nums tabular-nums;
@@ -42,4 +44,13 @@
   font-size: 0.75rem;
   gap: 0.5rem;
   margin: 0;
+}
+
+@media (width < 44rem) {
+  .map-key { gap: 0.35rem; }
+  .year { font-size: 1.7rem; }
+  .legend small { display: none; }
+  .legend { column-gap: 0.5rem; display: flex; flex-wrap: wrap; }
+  .legend li { gap: 0.25rem; min-width: 0; }
+  .name { font-size: 0.8rem; }
 }

@@ -56,7 +56,14 @@ pattern line {
 .ground { cursor: pointer; }
 .ground:hover .wash { fill-opacity: 0.75; }
 
-.selected { fill: none; pointer-events: none; stroke: var(--madder); stroke-width: 4; }
+.selected {
+  fill: light-dark(#ffffff38, #ffffff0d);
+  pointer-events: none;
+  stroke: light-dark(#fffdf5, #00000080);
+  stroke-width: 8;
+}
+
+.townland-border, .boundary { pointer-events: none; }
 .cottage { fill: var(--madder); paint-order: stroke; pointer-events: none; stroke: var(--paper); stroke-width: 3; }
 
 text {
@@ -68,6 +75,7 @@ text {
 }
 
 .townland-name { font-size: 18px; font-style: italic; }
+.townland-name.chosen { fill: var(--madder); font-weight: 700; }
 
 .district-name {
   fill: color-mix(in oklab, var(--tint) 35%, var(--ink));
@@ -82,4 +90,8 @@ text {
   transition: translate var(--redraw), opacity var(--redraw);
 
   @starting-style { opacity: 0; }
+}
+
+@media (width < 44rem) {
+  .townland-name, .district-name { font-size: 23px; letter-spacing: 0; }
 }

@@ -30,14 +30,25 @@ pub view Drawing() {
   </defs>
   <WaterLines/>
   for shape in document.map.shapes { <Ground shape={shape}/> }
-  <Borders/>
+
+  // The glow goes under the borders, so that it can't be mistaken for one or hide one.
   for shape in document.map.shapes {
     if selection.townlands.has(shape.id) { <path class="selected" d={outline_of(shape)}/> }
+  }
+  <Borders/>
+  for shape in document.map.shapes {
     if births.current?.townland == shape.id { <Cottage at={shape.label_at}/> }
   }
   for shape in document.map.shapes {
     if document.atlas.townlands.get(shape.id) is some(townland) {
-      <text class="townland-name" x={shape.label_at.x} y={shape.label_at.y}>{townland.name}</text>
+      <text
+        class="townland-name"
+        class.chosen={selection.townlands.has(shape.id)}
+        x={shape.label_at.x}
+        y={shape.label_at.y}
+      >
+        {townland.name}
+      </text>
     }
   }
   for id in document.atlas.districts_of(playhead.kind) key id.number { <DistrictName id={id}/> }

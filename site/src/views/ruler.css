@@ -60,3 +60,9 @@ input {
 
 input::-webkit-slider-thumb { appearance: none; border: 0; height: 30px; width: var(--thumb); }
 input::-moz-range-thumb { border: 0; height: 30px; width: var(--thumb); }
+
+@media (width < 44rem) {
+  .ticks span { font-size: 0.6rem; padding-left: 1px; }
+  .ticks span:nth-of-type(even) { color: transparent; }
+  .play { padding: 0; }
+}

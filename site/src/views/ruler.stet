@@ -11,6 +11,8 @@ pub view Ruler() {
   live period = document.period
   live years_between_labels = 10 * @period.size().ceil_div(10 * most_labels)
 
+  fn middle_of(year: Int) -> F64 { (offset(year, @period) + offset(year + 1, @period)) / 2.0 }
+
   <Track class="ruler">
     view heading() { <Transport/> }
     <div class="ticks" aria-hidden="true">
@@ -23,11 +25,9 @@ pub view Ruler() {
         </span>
       }
       for i, change in playhead.changes key i {
-        <i style.left="{offset(change.move.year, @period)}%"></i>
+        <i style.left="{middle_of(change.move.year)}%"></i>
       }
-      <b style.left="{(offset(playhead.year, @period) + offset(playhead.year + 1, @period)) / 2.0}%">
-        {playhead.year}
-      </b>
+      <b style.left="{middle_of(playhead.year)}%">{playhead.year}</b>
     </div>
     <input
       type="range"
@@ -42,11 +42,15 @@ pub view Ruler() {
 
 view Transport() {
   <Skip label="Previous change" icon={icons.skip_back} to={playhead.previous_change}/>
-  <button class="primary small play" on.click={playhead.play_or_pause()}>
+  <button
+    class="primary small play"
+    aria-label={if playhead.is_playing { "Pause" } else { "Play" }}
+    on.click={playhead.play_or_pause()}
+  >
     if playhead.is_playing {
-      <Icon name={icons.pause}/>"Pause"
+      <Icon name={icons.pause}/><span class="wide-only">"Pause"</span>
     } else {
-      <Icon name={icons.play}/>"Play"
+      <Icon name={icons.play}/><span class="wide-only">"Play"</span>
     }
   </button>
   <Skip label="Next change" icon={icons.skip_forward} to={playhead.next_change}/>

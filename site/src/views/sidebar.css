@@ -7,3 +7,7 @@ aside {
 }
 
 .panel { margin: 0; padding: 0.8rem 0 0; }
+
+@media (width < 66rem) {
+  aside { border-left: 0; border-top: 1px solid var(--border); min-height: 30rem; }
+}

@@ -23,11 +23,25 @@
   border: 1px solid var(--border);
   border-radius: var(--radius);
   bottom: 0.5rem;
-  font: italic 0.98rem/1.3 var(--font-heading);
+  font: italic 0.9rem/1.3 var(--font-heading);
   left: 0.6rem;
   margin: 0;
-  max-width: calc(100% - 9rem);
-  padding: 0.25rem 0.6rem;
+  max-width: calc(100% - 8.5rem);
+  padding: 0.2rem 0.5rem;
   pointer-events: none;
   position: absolute;
+}
+
+@media (width < 44rem) {
+  .stage { grid-template: minmax(0, 1fr) 13.6rem / minmax(0, 1fr); }
+
+  .rail {
+    border-right: 0;
+    border-top: 1px solid var(--border);
+    display: grid;
+    grid-template-columns: 1fr 1fr;
+    order: 1;
+  }
+
+  .caption { bottom: auto; font-size: 0.8rem; max-width: calc(100% - 1.2rem); top: 0.4rem; }
 }

@@ -54,3 +54,9 @@
 .birth { background: color-mix(in srgb, var(--ink) 70%, var(--paper)); margin-block: 0.4rem; }
 
 .tracks :global(.nothing-yet) { color: var(--muted-foreground); margin: 1rem 1rem 0 var(--heading-width); }
+
+@media (width < 44rem) {
+  .timeline { --heading-width: 7.2rem; --lane-margin: 1rem; --track-height: 1.9rem; }
+  .top { flex-wrap: nowrap; gap: 0.3rem; }
+  .top :global([role="tablist"]) { font-size: 0.85rem; min-width: 0; }
+}

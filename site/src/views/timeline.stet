@@ -43,19 +43,20 @@ pub view Timeline() {
       </tabs.Tabs>
       <button
         class="small"
+        aria-label="Add a register"
         on.click={
           @shows_registers = true
           forms.open(:register(none))
         }
       >
-        <Icon name={icons.book_plus}/>"Add a register"
+        <Icon name={icons.book_plus}/><span class="wide-only">"Add a register"</span>
       </button>
     </div>
     <tabs.Panel id="tracks" class="scroller">
       <div class="tracks">
         <div class="pinned">
           <Ruler/>
-          if births.id is some(id) { <BirthTrack id={id}/> }
+          if births.id is some(id) { <BirthTrack key={Int(id)} id={id}/> }
         </div>
         if @shows_registers { <RegisterTracks/> } else { <ClipTracks/> }
         <Guides/>

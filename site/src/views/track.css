@@ -41,7 +41,7 @@
   width: 100%;
 }
 
-.block b { font-weight: 600; margin-left: 0.6rem; }
+.block b { font-weight: 600; margin-left: 0.6rem; min-width: 0; overflow: hidden; text-overflow: ellipsis; }
 .block span { opacity: 0.75; }
 .block:hover { background: color-mix(in oklab, var(--tint) 58%, var(--paper)); }
 
@@ -54,3 +54,7 @@
 }
 
 .block.vacant:hover { background: var(--muted); }
+
+@media (width < 44rem) {
+  .heading { gap: 0; padding: 0 0.8rem 0 0.5rem; }
+}
