@@ -174,6 +174,17 @@ pub fn Atlas.remove_district(edit self, id: DistrictId) {
 // Clips
 
 pub fn Atlas.assign(edit self, id: TownlandId, clip: Clip) {
+  claim succeeds == (old @townlands.has(id) and old @districts.has(clip.district))
+  claim if succeeds {
+    @townlands.get(id) is some(moved) and every year in clip.years.first..=clip.years.last {
+      moved.history.belongs(clip.district, year)
+    }
+  }
+
+  // Moving one townland never disturbs another, and never loses a register or a birth.
+  claim every other, townland in old @townlands { other == id or @townlands.get(other) == townland }
+  claim identical(self, Atlas { ..old self, townlands: @townlands })
+
   if not @districts.has(clip.district) { fail Refusal.gone }
   edit townland = @townlands.get(id) else fail Refusal.gone
   townland.history.assign(clip)

@@ -6,22 +6,28 @@ import ./years { Span }
 // Years in one district, or in none.
 pub data Stretch { district: DistrictId?, years: Span }
 
-// The stretches are in order, and between them they have each year of the period once.
-pub fn stretches(history: History, kind: Kind, period: Span) -> List<Stretch> {
-  claim every stretch in result {
-    every year: Int {
-      if stretch.years.has(year) {
-        period.has(year) and history.district_in(kind, year) == stretch.district
-      }
+spec fn Stretch.is_true_of(self, history: History, kind: Kind, period: Span) -> Bool {
+  every year: Int {
+    if @years.has(year) {
+      period.has(year) and history.district_in(kind, year) == @district
     }
   }
+}
 
+// The stretches are in order, and between them they have each year of the period once.
+pub fn stretches(history: History, kind: Kind, period: Span) -> List<Stretch> {
+  claim every stretch in result { stretch.is_true_of(history, kind, period) }
   claim not result.is_empty() and result[0].years.first == period.first
   claim result[result.size - 1].years.last == period.last
   claim every i in 1..result.size { result[i].years.first == result[i - 1].years.last + 1 }
 
   var found = List<Stretch>()
   for year in period.first..=period.last {
+    invariant found.is_empty() == (year == period.first)
+    invariant if found.last() is some(last) { last.years.last == year - 1 }
+    invariant every i in 1..found.size { found[i].years.first == found[i - 1].years.last + 1 }
+    invariant every stretch in found { stretch.is_true_of(history, kind, period) }
+
     district = history.district_in(kind, year)
     if found.last() is some(last) and last.district == district {
       found[found.size - 1] = Stretch { district, years: Span(last.years.first, year) }
