@@ -17,3 +17,5 @@ svg:has(.paper) { touch-action: none; }
   stroke-linejoin: round;
   stroke-width: 2.5;
 }
+
+.tracing { height: 100%; object-fit: contain; opacity: 0.55; width: 100%; }

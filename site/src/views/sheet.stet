@@ -4,6 +4,7 @@ import ../rules/mesh { Point }
 import ../state/forms
 import ../state/pen
 import ../state/playhead
+import ../state/tracing
 import ./map { Drawing, line_through }
 
 pub view Sheet() {
@@ -32,6 +33,11 @@ fn point_of(event: PointerEvent) -> Point {
 
 // It lies over the map while a pen is in hand, so that a drag draws and doesn't pan.
 view Paper() {
+  if tracing.picture is some(file) {
+    <foreignObject width={mesh.width} height={mesh.height}>
+      <img class="tracing" file={file} alt="" on.error={tracing.reject()}/>
+    </foreignObject>
+  }
   <rect
     class="paper"
     width={mesh.width}

@@ -1,4 +1,4 @@
-import test_tabs { BrowserTab, css, open_tab, wait }
+import test_tabs { BrowserTab, becomes_true, css, open_tab, wait }
 import ./steps { answer, bridget, draw, ground, problem, track }
 
 with test_tabs
@@ -104,4 +104,26 @@ test "a townland can be renamed, and deleting it leaves its birth to be placed a
   expect tab.texts(css(".question b"))[0] == "an unknown townland"
   tab.click("Undo")
   expect answer(tab) == bridget
+}
+
+test "a picture lies under the pen until it's taken away, and any other file is refused" {
+  set_time_limit(120s)
+  tab = open_tab("/")
+  picture =
+    `<svg xmlns="http://www.w3.org/2000/svg" width="9" height="6"><path d="M1 1H8V5Z"/></svg>`
+  tab.add_file("survey.svg", "image/svg+xml", picture.bytes)
+  tab.add_file("notes.png", "image/png", "not a picture".bytes)
+  tab.click("Sketch")
+  tab.type(css(".corner input"), "survey.svg")
+  expect tab.bounding_box(css(".tracing")).width.round()
+    == tab.bounding_box(css("#sheet")).width.round()
+  tab.click("Stop tracing")
+  expect tab.count(css(".tracing")) == 0
+
+  tab.type(css(".corner input"), "notes.png")
+  expect becomes_true(
+    5s,
+    () => tab.is_visible("That file isn't a picture that this browser can show."),
+  )
+  expect tab.count(css(".tracing")) == 0
 }

@@ -32,6 +32,14 @@
   position: absolute;
 }
 
+.corner {
+  background: var(--paper);
+  border-radius: var(--radius);
+  left: 0.6rem;
+  position: absolute;
+  top: 0.5rem;
+}
+
 @media (width < 44rem) {
   .stage { grid-template: minmax(0, 1fr) 13.6rem / minmax(0, 1fr); }
 
@@ -43,5 +51,6 @@
     order: 1;
   }
 
+  .corner { bottom: 0.5rem; top: auto; }
   .caption { bottom: auto; font-size: 0.8rem; max-width: calc(100% - 1.2rem); top: 0.4rem; }
 }

@@ -1,8 +1,11 @@
 // The map in its frame, with its key beside it.
+import icons { Icon }
+import uploads
 import extra/zoomable { Zoomable }
 import ../state/document
 import ../state/pen
 import ../state/playhead
+import ../state/tracing
 import ./inspector { Inspector }
 import ./legend { Legend }
 import ./sheet { Sheet }
@@ -16,6 +19,7 @@ pub view Stage() {
       </Zoomable>
       if pen.tool != :select {
         <p class="caption">{pen.tool.hint}</p>
+        <div class="corner"><TracingButton/></div>
       } else if not playhead.changes_now.is_empty() {
         <p class="caption">
           {playhead.changes_now.map(change => change.sentence(document.atlas)).join(" ")}
@@ -23,4 +27,14 @@ pub view Stage() {
       }
     </div>
   </section>
+}
+
+view TracingButton() {
+  if tracing.picture is none {
+    <uploads.FileButton class="small" accept="image/*" multiple={false} on.files={for file in value { tracing.lay(file) }}>
+      <Icon name={icons.image}/>"Trace an old map"
+    </uploads.FileButton>
+  } else {
+    <button class="small" on.click={tracing.remove()}><Icon name={icons.image_off}/>"Stop tracing"</button>
+  }
 }
