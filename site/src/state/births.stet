@@ -1,6 +1,8 @@
 // The birth that's being looked for.
-import ../rules/atlas { BirthId }
+import ../rules/atlas { Birth, BirthId }
 import ./document
+import ./playhead
+import ./selection
 
 var chosen: BirthId? = none
 
@@ -13,4 +15,9 @@ pub live id = if @chosen is some(id) and document.atlas.births.has(id) {
 
 pub live current = @id.map(id => document.atlas.birth(id))
 
-pub fn choose(id: BirthId) { @chosen = id }
+// The map turns to this person's townland, in the first year that they could have been born.
+pub fn choose(id: BirthId, birth: Birth) {
+  @chosen = id
+  selection.clear()
+  playhead.go_to(birth.years.first)
+}

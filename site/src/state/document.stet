@@ -14,11 +14,13 @@ var history = undo.History<Atlas>.new(max_steps: 200)
 var draft: Atlas? = none
 
 // Undoing past another tab's edit would erase that edit.
-live store = storage.slot("atlas", example.atlas(), on.outside_change: start_afresh())
+live store =
+  storage.slot("atlas", example.atlas(), shows_notice: false, on.outside_change: start_afresh())
 
 pub live saved = @store.value
 pub live atlas = @draft else @saved
 pub live is_unreadable = @store.is_unreadable
+pub live is_unsaved = @store.has_failed
 pub live can_undo = @history.can_undo()
 pub live can_redo = @history.can_redo()
 

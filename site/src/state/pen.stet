@@ -6,7 +6,7 @@ import ./forms
 
 pub table Tool | label: Str | hint: Str {
   select       | "Select"   | ""
-  sketch       | "Sketch"   | "Draw a loop round a new townland. It fits itself to its neighbours."
+  sketch       | "Sketch"   | "Draw a loop. It fits against its neighbours, or is carved out of one."
   extend       | "Extend"   | "Start inside a townland, and draw a loop round the ground to add to it."
   erase        | "Erase"    | "Draw a loop round ground that's in no townland, such as a lake."
 }

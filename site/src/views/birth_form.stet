@@ -4,12 +4,14 @@ import ../rules/refusal { read_name, read_span }
 import ../state/births
 import ../state/document
 import ../state/forms
+import ../state/selection
 import ./form { FormDialog, YearFields }
 
 pub view BirthForm(id: BirthId?) {
   live saved = if id is some(known) { document.atlas.births.get(known) } else { none }
   var name = @saved?.name else ""
-  var place: Int? = @saved?.townland.map(townland => Int(townland))
+  live likely_place = if id is none { selection.townlands.first() } else { @saved?.townland }
+  var place: Int? = @likely_place.map(townland => Int(townland))
   var first = @saved.map(birth => "{birth.years.first}") else ""
   var last = @saved.map(birth => "{birth.years.last}") else ""
 
@@ -24,7 +26,7 @@ pub view BirthForm(id: BirthId?) {
       if id is some(known) {
         it.change_birth(known, birth)
       } else {
-        births.choose(it.add_birth(birth))
+        births.choose(it.add_birth(birth), birth)
       }
     })
   }

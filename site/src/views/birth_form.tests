@@ -85,3 +85,28 @@ test "a damaged save is reported" {
   tab.visit("/")
   expect tab.has_text(css("header"), "couldn't be read")
 }
+
+test "someone new starts in the selected townland, and the map follows whoever is chosen" {
+  tab = open_tab("/")
+  tab.click("Select Moneen")
+  tab.click("Look for someone")
+  fill(tab, [("Name", "Nora"), ("Earliest year", "1925"), ("Latest year", "1925")])
+  tab.click("Save")
+  expect tab.texts(css(".question p, .inspector h3"))
+    == ["Moneen in 1925", "Born in Moneen, in 1925"]
+  expect answer(tab) == ["Gap: 1925"]
+  tab.type("Looking for", "Patrick Gallagher")
+  expect tab.texts(css(".inspector h3")) == ["Faha in 1835"]
+}
+
+test "when the browser can't save, the page says so and keeps the work to download" {
+  tab = open_tab("/")
+  tab.set_storage_full(true)
+  add_nora(tab)
+  expect tab.has_text(css("header"), "This browser couldn't save")
+  tab.click("Edit this birth")
+  tab.type("Name", "Honora")
+  tab.click("Save")
+  tab.click("Download")
+  expect tab.downloads()[0].text().contains("Honora")
+}

@@ -52,7 +52,11 @@ pub view Finder() {
 
 view Person(id: BirthId) {
   <div class="person">
-    <select aria-label="Looking for" value={Int(id)} on.change={births.choose(BirthId(value))}>
+    <select
+      aria-label="Looking for"
+      value={Int(id)}
+      on.change={births.choose(BirthId(value), document.atlas.birth(BirthId(value)))}
+    >
       for other, birth in document.atlas.births key Int(other) {
         <option value={Int(other)}>{birth.name}</option>
       }

@@ -30,7 +30,11 @@ pub view Header() {
     </button>
     <FileButtons/>
     <button class="ghost" on.click={forms.open(:help)}><Icon name={icons.info}/>"Help"</button>
-    if document.is_unreadable {
+    if document.is_unsaved {
+      <p class="alert danger" role="alert">
+        "This browser couldn't save your changes. Download the atlas to keep them."
+      </p>
+    } else if document.is_unreadable {
       <p class="alert warning" role="alert">
         "The atlas that this browser had saved couldn't be read, so this is the example."
       </p>

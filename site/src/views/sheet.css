@@ -19,3 +19,5 @@ svg:has(.paper) { touch-action: none; }
 }
 
 .tracing { height: 100%; object-fit: contain; opacity: 0.55; width: 100%; }
+
+.invitation { fill: var(--ink); font: italic 34px var(--font-heading); opacity: 0.6; text-anchor: middle; }

@@ -1,6 +1,7 @@
 // The sheet that the map is drawn on, which takes the pen's strokes.
 import page
 import ../rules/mesh { Point }
+import ../state/document
 import ../state/forms
 import ../state/pen
 import ../state/playhead
@@ -17,6 +18,9 @@ pub view Sheet() {
     aria-label="{playhead.kind.plural} in {playhead.year}"
   >
     <Drawing/>
+    if document.townlands.is_empty() and pen.stroke.is_empty() and tracing.picture is none {
+      <text class="invitation" x="50%" y="50%">"Sketch the townland where your family lived"</text>
+    }
     if pen.tool != :select { <Paper/> }
     if forms.current is some(:new_townland(_, drawn)) { <Stroke points={drawn}/> }
   </svg>

@@ -31,10 +31,17 @@ pub view Stage() {
 
 view TracingButton() {
   if tracing.picture is none {
-    <uploads.FileButton class="small" accept="image/*" multiple={false} on.files={for file in value { tracing.lay(file) }}>
+    <uploads.FileButton
+      class="small"
+      accept="image/*"
+      multiple={false}
+      on.files={for file in value { tracing.lay(file) }}
+    >
       <Icon name={icons.image}/>"Trace an old map"
     </uploads.FileButton>
   } else {
-    <button class="small" on.click={tracing.remove()}><Icon name={icons.image_off}/>"Stop tracing"</button>
+    <button class="small" on.click={tracing.remove()}>
+      <Icon name={icons.image_off}/>"Stop tracing"
+    </button>
   }
 }

@@ -53,7 +53,7 @@
 .person { font-style: italic; }
 .birth { background: color-mix(in srgb, var(--ink) 70%, var(--paper)); margin-block: 0.4rem; }
 
-.tracks :global(.nothing-yet) { color: var(--muted-foreground); margin: 1rem 1rem 0 var(--heading-width); }
+.tracks :global(.nothing-yet) { color: var(--muted-foreground); margin: 1rem 1rem 0 calc(var(--heading-width) + 1rem); }
 
 @media (width < 44rem) {
   .timeline { --heading-width: 7.2rem; --lane-margin: 1rem; --track-height: 1.9rem; }
