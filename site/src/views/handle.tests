@@ -60,6 +60,7 @@ test "the arrow keys move a handle by a year" {
 test "the possible years can be dragged too" {
   tab = open_tab("/")
   carry(tab, "Last year of the birth", 1861)
+  expect tab.texts(css(".question b"))[1] == "1857–1860"
   tab.pointer_up()
   carry(tab, "First year of the birth", 1845)
   tab.pointer_up()

@@ -47,3 +47,25 @@ test "there are no registration districts before 1864" {
   expect tab.texts(css(".legend li"))
     == ["Ballinroe 8 townlands", "Castlederry 8 townlands", "Loughbawn –"]
 }
+
+fn inked(tab: BrowserTab, within: Str) -> Int { tab.count(css("{within} .inked")) }
+
+test "a townland's band of colour runs along just the sides that are boundaries" {
+  tab = open_tab("/")
+  derrylea = ".ground[data-townland=Derrylea]"
+
+  // At first it faces the lough, and Glebe and Moneen in Killasheen. Then Cloonagh is foreign too.
+  tab.type("Year", "1859")
+  expect inked(tab, derrylea) == 3
+  tab.type("Year", "1860")
+  expect inked(tab, derrylea) == 4
+}
+
+test "the cottage and the glow are on the family's townland" {
+  tab = open_tab("/")
+  tab.type("Looking for", "Patrick Gallagher")
+  expect tab.attribute(css(".selected"), "d")
+    == tab.attribute(css("[data-townland=Faha] .wash"), "d")
+  expect tab.bounding_box(css(".cottage"))
+    .overlaps(tab.bounding_box(css(".ground[data-townland=Faha]")))
+}

@@ -1,4 +1,4 @@
-import test_tabs { css, open_tab, role }
+import test_tabs { BrowserTab, css, open_tab, role }
 import ./steps { point_at_year, track }
 
 with test_tabs
@@ -26,4 +26,20 @@ test "clips are drawn to scale, and the ruler scrubs to the year under the point
   }
 
   tab.pointer_up()
+}
+
+// The year under the middle of each match.
+fn years_under(tab: BrowserTab, selector: Str) -> List<F64> {
+  lanes = tab.bounding_box(css("#lanes"))
+  tab.bounding_boxes(css(selector))
+    .map(box => (1800.0 + (box.x + box.width / 2.0 - lanes.x) * 120.0 / lanes.width).floor())
+}
+
+test "the playhead, the marks for changes and the birth are drawn at their years" {
+  tab = open_tab("/")
+  tab.type("Year", "1893")
+  tab.press_in("Last year of the birth", "right")
+  expect years_under(tab, ".playhead, .ticks b") == [1893.0, 1893.0]
+  expect years_under(tab, ".ticks i") == [1821.0, 1838.0, 1860.0, 1878.0, 1902.0]
+  expect years_under(tab, ".birth, .possible") == [1862.0, 1862.0]
 }
