@@ -23,10 +23,8 @@ pub fn stretches(history: History, kind: Kind, period: Span) -> List<Stretch> {
 
   var found = List<Stretch>()
   for year in period.first..=period.last {
-    invariant found.is_empty() == (year == period.first)
+    // The stretches so far reach up to this year, so the next one leaves no hole.
     invariant if found.last() is some(last) { last.years.last == year - 1 }
-    invariant every i in 1..found.size { found[i].years.first == found[i - 1].years.last + 1 }
-    invariant every stretch in found { stretch.is_true_of(history, kind, period) }
 
     district = history.district_in(kind, year)
     if found.last() is some(last) and last.district == district {

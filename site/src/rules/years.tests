@@ -1,3 +1,4 @@
+expect [1849, 1850, 1859, 1860].filter(year => Span(1850, 1859).has(year)) == [1850, 1859]
 expect Span(1850, 1859).size() == 10
 expect Span(1850, 1859).label() == "1850–1859"
 expect Span(1850, 1850).label() == "1850"
