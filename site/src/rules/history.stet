@@ -95,6 +95,15 @@ pub fn History.clear(edit self, kind: Kind, years: Span) {
 
   var kept = List<Clip>()
   for at, clip in @clips {
+    // The pieces clash neither with each other nor with the clips that are still to come.
+    invariant every i in 0..kept.size {
+      every j in 0..i { not clash(kept[i], kept[j]) }
+    }
+
+    invariant every piece in kept {
+      every later in at..@clips.size { not clash(piece, @clips[later]) }
+    }
+
     invariant every piece in kept { @was_ever_in(piece.district) }
     invariant every district: DistrictId {
       every year: Int {
