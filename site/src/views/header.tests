@@ -1,22 +1,7 @@
-import test_tabs { BrowserTab, css, open_tab, role }
-import ./steps { answer, bridget, draw, fill, track }
+import test_tabs { css, open_tab, role }
+import ./steps { answer, bridget, downloaded, draw, fill, open_file, start_blank, track }
 
 with test_tabs
-
-fn start_blank(tab: BrowserTab) {
-  tab.click("New")
-  tab.click("Blank atlas")
-}
-
-fn open_file(tab: BrowserTab, text: Str) {
-  tab.add_file("mine.json", "application/json", text.bytes)
-  tab.type(css("header input[type=file]"), "mine.json")
-}
-
-fn downloaded(tab: BrowserTab) -> Text {
-  tab.click("Download")
-  tab.downloads()[0].text()
-}
 
 test "a blank sheet is taken all the way to a search" {
   set_time_limit(120s)

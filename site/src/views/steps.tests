@@ -50,3 +50,18 @@ pub fn draw(tab: BrowserTab, left: F64, top: F64, right: F64, bottom: F64) {
 }
 
 pub fn ground(townland: Str) -> Text { css(".ground[data-townland={townland}]") }
+
+pub fn start_blank(tab: BrowserTab) {
+  tab.click("New")
+  tab.click("Blank atlas")
+}
+
+pub fn open_file(tab: BrowserTab, text: Str) {
+  tab.add_file("mine.json", "application/json", text.bytes)
+  tab.type(css("header input[type=file]"), "mine.json")
+}
+
+pub fn downloaded(tab: BrowserTab) -> Text {
+  tab.click("Download")
+  tab.downloads()[0].text()
+}
