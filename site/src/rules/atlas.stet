@@ -148,6 +148,8 @@ fn Atlas.freshest_tint(self, kind: Kind) -> Tint {
 }
 
 pub fn Atlas.find_or_add_district(edit self, kind: Kind, name: Name) -> DistrictId {
+  claim identical(@townlands, old @townlands)
+
   if @district_named(kind, name) is some(found) { return found }
   (id, tint) = (DistrictId { kind, number: @next_id }, @freshest_tint(kind))
   @next_id += 1
@@ -210,10 +212,39 @@ pub fn Atlas.hand_over(edit self, id: TownlandId, kind: Kind, stretch: Stretch) 
   }
 }
 
+// Whether a townland is in the same district of this kind, or in none, from `first` to `last`.
+spec fn is_unchanged(history: History, kind: Kind, first: Int, last: Int) -> Bool {
+  every year in first..=last {
+    history.district_in(kind, year) == history.district_in(kind, first)
+  }
+}
+
 // With no last year, the townland stays until its next change, so what's known of later years is
 // kept when an earlier transfer is entered.
 pub fn Atlas.transfer(edit self, id: TownlandId, to: DistrictId, first: Year, last: Year?) {
   require first <= (last else first)
+  claim succeeds == (old @townlands.has(id) and old @districts.has(to))
+
+  // The years that move depend on the townland's own past, and on nothing else in the atlas.
+  claim if succeeds and old @townlands.get(id) is some(was) {
+    @townlands.get(id) is some(moved) and every year: Year {
+      is_moved = first <= year
+        and if last is some(until) {
+          year <= until
+        } else {
+          is_unchanged(was.history, to.kind, first, year)
+        }
+
+      every district: DistrictId {
+        moved.history.belongs(district, year)
+          == if is_moved and district.kind == to.kind {
+            district == to
+          } else {
+            was.history.belongs(district, year)
+          }
+      }
+    }
+  }
 
   townland = @townlands.get(id) else fail Refusal.gone
   ahead = Span(first, max(@period().last, first / 10 * 10 + 9))
@@ -221,7 +252,7 @@ pub fn Atlas.transfer(edit self, id: TownlandId, to: DistrictId, first: Year, la
   @assign(id, Clip { district: to, years: Span(first, until) })
 }
 
-// Registers and births
+// Registers and births. No edit to one moves a townland, in any year.
 
 pub fn Atlas.register(self, id: RegisterId) -> read Register {
   @registers.get(id) else panic("no register has this id")
@@ -229,6 +260,7 @@ pub fn Atlas.register(self, id: RegisterId) -> read Register {
 
 pub fn Atlas.add_register(edit self, register: Register) {
   claim every id, other in old @registers { @registers.get(id) == other }
+  claim identical(@townlands, old @townlands)
 
   if not @districts.has(register.district) { fail Refusal.gone }
   @registers[RegisterId(@next_id)] = register
@@ -236,11 +268,15 @@ pub fn Atlas.add_register(edit self, register: Register) {
 }
 
 pub fn Atlas.change_register(edit self, id: RegisterId, register: Register) {
+  claim identical(@townlands, old @townlands)
+
   if not @registers.has(id) or not @districts.has(register.district) { fail Refusal.gone }
   @registers[id] = register
 }
 
 pub fn Atlas.remove_register(edit self, id: RegisterId) {
+  claim identical(@townlands, old @townlands)
+
   @registers.retain((other, _) => other != id)
 }
 
@@ -249,6 +285,8 @@ pub fn Atlas.birth(self, id: BirthId) -> read Birth {
 }
 
 pub fn Atlas.add_birth(edit self, birth: Birth) -> BirthId {
+  claim identical(@townlands, old @townlands)
+
   if birth.townland is some(place) and not @townlands.has(place) { fail Refusal.gone }
   id = BirthId(@next_id)
   @next_id += 1
@@ -257,12 +295,18 @@ pub fn Atlas.add_birth(edit self, birth: Birth) -> BirthId {
 }
 
 pub fn Atlas.change_birth(edit self, id: BirthId, birth: Birth) {
+  claim identical(@townlands, old @townlands)
+
   if birth.townland is some(place) and not @townlands.has(place) { fail Refusal.gone }
   if not @births.has(id) { fail Refusal.gone }
   @births[id] = birth
 }
 
-pub fn Atlas.remove_birth(edit self, id: BirthId) { @births.retain((other, _) => other != id) }
+pub fn Atlas.remove_birth(edit self, id: BirthId) {
+  claim identical(@townlands, old @townlands)
+
+  @births.retain((other, _) => other != id)
+}
 
 // The years that the timeline shows, which are whole decades that hold everything entered.
 pub fn Atlas.period(self) -> Span {
