@@ -50,7 +50,7 @@ view Page() {
 view OpenForm(form: forms.Form) {
   match form {
     :birth(id) => <BirthForm id={id}/>
-    :clip(townland, kind, stretch) => <ClipForm id={townland} kind={kind} stretch={stretch}/>
+    :clip(townland, kind, stay) => <ClipForm id={townland} kind={kind} stay={stay}/>
     :register(id) => <RegisterForm id={id}/>
     :transfer => <TransferForm/>
     :district(id) => <DistrictForm id={id}/>

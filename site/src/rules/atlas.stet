@@ -2,12 +2,12 @@
 import json { Json }
 import unicode
 import ./districts { District, DistrictId, Kind, Name, Register, RegisterId, Tint }
-import ./history { Clip, History }
+import ./history { Clip, History, Stay }
 import ./land { Land, TownlandId }
 import ./mesh { PlotIndex }
 import ./refusal { Refusal }
-import ./stretches { Stretch, stretches }
-import ./years { Span, Year }
+import ./stretches { stretches }
+import ./years { Span, Term, Year }
 
 pub data Townland { name: Name, history: History }
 
@@ -178,7 +178,7 @@ pub fn Atlas.remove_district(edit self, id: DistrictId) {
 pub fn Atlas.assign(edit self, id: TownlandId, clip: Clip) {
   claim succeeds == (old @townlands.has(id) and old @districts.has(clip.district))
   claim if succeeds {
-    @townlands.get(id) is some(moved) and every year in clip.years.first..=clip.years.last {
+    @townlands.get(id) is some(moved) and every year in clip.years.first..=clip.years.span().last {
       moved.history.belongs(clip.district, year)
     }
   }
@@ -192,7 +192,7 @@ pub fn Atlas.assign(edit self, id: TownlandId, clip: Clip) {
   townland.history.assign(clip)
 }
 
-pub fn Atlas.unassign(edit self, id: TownlandId, kind: Kind, years: Span) {
+pub fn Atlas.unassign(edit self, id: TownlandId, kind: Kind, years: Term) {
   edit townland = @townlands.get(id) else fail Refusal.gone
   townland.history.clear(kind, years)
 }
@@ -204,11 +204,11 @@ pub fn Atlas.remove_clip(edit self, id: TownlandId, clip: Clip) {
   @unassign(id, clip.district.kind, clip.years)
 }
 
-pub fn Atlas.hand_over(edit self, id: TownlandId, kind: Kind, stretch: Stretch) {
-  if stretch.district is some(district) {
-    @assign(id, Clip { district, years: stretch.years })
+pub fn Atlas.hand_over(edit self, id: TownlandId, kind: Kind, stay: Stay) {
+  if stay.district is some(district) {
+    @assign(id, Clip { district, years: stay.years })
   } else {
-    @unassign(id, kind, stretch.years)
+    @unassign(id, kind, stay.years)
   }
 }
 
@@ -249,7 +249,7 @@ pub fn Atlas.transfer(edit self, id: TownlandId, to: DistrictId, first: Year, la
   townland = @townlands.get(id) else fail Refusal.gone
   ahead = Span(first, max(@period().last, first / 10 * 10 + 9))
   until = last else stretches(townland.history, to.kind, ahead)[0].years.last
-  @assign(id, Clip { district: to, years: Span(first, until) })
+  @assign(id, Clip { district: to, years: Term(first, until) })
 }
 
 // Registers and births. No edit to one moves a townland, in any year.
@@ -308,11 +308,14 @@ pub fn Atlas.remove_birth(edit self, id: BirthId) {
   @births.retain((other, _) => other != id)
 }
 
-// The years that the timeline shows, which are whole decades that hold everything entered.
+// The years that the timeline shows, which are whole decades that hold every year that was entered.
+// Of a clip with no end, that's only its first.
 pub fn Atlas.period(self) -> Span {
   var period = Span(1800, 1919)
   for _, townland in @townlands {
-    for clip in townland.history.clips { period = period.joined_with(clip.years) }
+    for clip in townland.history.clips {
+      period = period.joined_with(Span(clip.years.first, clip.years.last else clip.years.first))
+    }
   }
 
   for _, register in @registers { period = period.joined_with(register.years) }

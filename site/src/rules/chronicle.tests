@@ -1,5 +1,5 @@
 import ./example
-import ./years { Span }
+import ./years { Term }
 
 fn told(atlas: Atlas) -> List<Text> {
   changes(atlas).map(change => "{change.move.year} {change.sentence(atlas)}")
@@ -27,7 +27,7 @@ test "a townland can leave and rejoin, and a whole parish can change its name" {
   made.unassign(
     made.townland_named("Faha") else panic("it's on the map"),
     :parish,
-    Span(1905, 1906),
+    Term(1905, 1906),
   )
   renamed = made.find_or_add_district(:parish, "St Senan's")
   killasheen = made.find_or_add_district(:parish, "Killasheen")

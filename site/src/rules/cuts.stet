@@ -1,12 +1,20 @@
 // The ends of clips, which can be dragged. Where two clips meet they share one cut, so moving it
 // changes the date of the transfer and leaves no hole.
 import ./districts { DistrictId, Kind }
-import ./history { History }
+import ./history { History, Stay }
 import ./stretches { Stretch, stretches }
-import ./years { Span }
+import ./years { Span, Term }
 
 // A cut lies at the start of `year`, and can go anywhere from `least` to `most`.
-pub data Cut { year: Int, least: Int, most: Int, before: DistrictId?, after: DistrictId? }
+pub data Cut {
+  year: Int,
+  least: Int,
+  most: Int,
+  before: DistrictId?,
+  after: DistrictId?,
+  // The clip before it has no end, so the cut is only where the timeline stops.
+  is_open: Bool,
+}
 
 pub fn cuts(history: History, kind: Kind, period: Span) -> List<Cut> {
   track = stretches(history, kind, period)
@@ -21,6 +29,7 @@ pub fn cuts(history: History, kind: Kind, period: Span) -> List<Cut> {
       most: year + (after.map(stretch => years_to_spare(stretch)) else 0),
       before: before?.district,
       after: after?.district,
+      is_open: after is none and history.stay_from(kind, period.last).years.last is none,
     })
   }
 
@@ -33,14 +42,14 @@ fn years_to_spare(stretch: Stretch) -> Int {
 }
 
 // The years that change hands when the cut moves, and who gets them.
-pub fn Cut.handover(self, to: Int) -> Stretch? {
+pub fn Cut.handover(self, to: Int) -> Stay? {
   year = to.clamp(@least, @most)
   if year < @year {
-    return Stretch { district: @after, years: Span(year, @year - 1) }
+    return Stay { district: @after, years: Term(year, if @is_open { none } else { @year - 1 }) }
   }
 
   if year > @year {
-    return Stretch { district: @before, years: Span(@year, year - 1) }
+    return Stay { district: @before, years: Term(@year, year - 1) }
   }
 
   none

@@ -3,7 +3,7 @@ import ./atlas { Atlas, Birth }
 import ./districts { Kind, Name, Register }
 import ./history { Clip }
 import ./mesh { Point }
-import ./years { Span, Year }
+import ./years { Span, Term, Year }
 
 // Each plot goes to the nearest of these places. Those with no name are water.
 const places: List<(Text, F64, F64)> = [
@@ -121,7 +121,7 @@ fn add_registration_districts(edit made: Atlas) {
 }
 
 fn move(edit made: Atlas, kind: Kind, name: Name, year: Year, townlands: Str) {
-  clip = Clip { district: made.find_or_add_district(kind, name), years: Span(year, 1919) }
+  clip = Clip { district: made.find_or_add_district(kind, name), years: Term(year, 1919) }
   for townland in townlands.words() {
     made.assign(made.townland_named(townland) else panic("{townland} isn't on the map"), clip)
   }

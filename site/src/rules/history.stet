@@ -1,10 +1,10 @@
 // Which districts one townland has belonged to, and when.
 import json { Json }
 import ./districts { DistrictId, Kind }
-import ./years { Span }
+import ./years { Term, Year, latest }
 
 // A stretch of years that a townland spent in one district.
-pub data Clip { district: DistrictId, years: Span }
+pub data Clip { district: DistrictId, years: Term }
 
 pub fn Clip.covers(self, kind: Kind, year: Int) -> Bool {
   @district.kind == kind and @years.has(year)
@@ -56,13 +56,29 @@ pub fn History.district_in(self, kind: Kind, year: Int) -> DistrictId? {
   @clip_at(kind, year)?.district
 }
 
+// Years in one district, or in none.
+pub data Stay { district: DistrictId?, years: Term }
+
+// Where the townland is from `first` until its next change of this kind, if it has one.
+pub fn History.stay_from(self, kind: Kind, first: Year) -> Stay {
+  district = @district_in(kind, first)
+  for year in first..latest {
+    if @district_in(kind, year + 1) != district {
+      return Stay { district, years: Term(first, year) }
+    }
+  }
+
+  // A clip that was typed to end in the latest year of all still has that end.
+  Stay { district, years: Term(first, @clip_at(kind, latest)?.years.last) }
+}
+
 // The clips of one kind, earliest first.
 pub fn History.track(self, kind: Kind) -> List<Clip> {
   @clips.filter(clip => clip.district.kind == kind).sorted_by(clip => clip.years.first)
 }
 
 // What's left of a clip on each side of some years that are cut out of it.
-fn Clip.without(self, cut: Span) -> List<Clip> {
+fn Clip.without(self, cut: Term) -> List<Clip> {
   claim every district: DistrictId {
     every year: Int {
       places(result, district, year)
@@ -70,20 +86,21 @@ fn Clip.without(self, cut: Span) -> List<Clip> {
     }
   }
 
+  (own, gone) = (@years.span(), cut.span())
   var pieces = List<Clip>()
   if @years.first < cut.first {
-    pieces.push(Clip { ..self, years: Span(@years.first, min(@years.last, cut.first - 1)) })
+    pieces.push(Clip { ..self, years: Term(@years.first, min(own.last, cut.first - 1)) })
   }
 
-  if cut.last < @years.last {
-    pieces.push(Clip { ..self, years: Span(max(@years.first, cut.last + 1), @years.last) })
+  if gone.last < own.last {
+    pieces.push(Clip { ..self, years: Term(max(@years.first, gone.last + 1), @years.last) })
   }
 
   pieces
 }
 
 // Takes the townland out of every district of this kind for these years.
-pub fn History.clear(edit self, kind: Kind, years: Span) {
+pub fn History.clear(edit self, kind: Kind, years: Term) {
   claim every district: DistrictId {
     every year: Int {
       is_cleared = district.kind == kind and years.has(year)
@@ -137,12 +154,13 @@ pub fn History.assign(edit self, clip: Clip) {
 
   var years = clip.years
   for other in @clips {
-    invariant years.first <= clip.years.first and clip.years.last <= years.last
+    invariant years.first <= clip.years.first and clip.years.span().last <= years.span().last
     invariant every year: Int {
       if years.has(year) { clip.years.has(year) or @belongs(clip.district, year) }
     }
 
-    meets = other.years.first <= clip.years.last + 1 and clip.years.first <= other.years.last + 1
+    (laid, found) = (clip.years.span(), other.years.span())
+    meets = found.first <= laid.last + 1 and laid.first <= found.last + 1
     if other.district == clip.district and meets { years = years.joined_with(other.years) }
   }
 

@@ -20,8 +20,24 @@ test "clips for one district join when they meet, but not across a gap" {
 
 test "clips can reach the first and last years that there are" {
   var history = history_of([clip(town, 1500, 2099)])
-  history.clear(:registration, Span(1501, 2098))
+  history.clear(:registration, Term(1501, 2098))
   expect history.clips == [clip(town, 1500, 1500), clip(town, 2099, 2099)]
+}
+
+test "a clip with no end goes on after one that's laid in it, and replaces all that it's laid over" {
+  var history = history_of([clip(old_parish, 1800, none), clip(new_parish, 1850, 1859)])
+  expect history.track(:parish)
+    == [clip(old_parish, 1800, 1849), clip(new_parish, 1850, 1859), clip(old_parish, 1860, none)]
+  history.assign(clip(new_parish, 1840, none))
+  expect history.track(:parish) == [clip(old_parish, 1800, 1839), clip(new_parish, 1840, none)]
+}
+
+test "a last year of 2099 isn't taken for no end" {
+  for last in [some(2099), none] {
+    history = history_of([clip(town, 1864, last)])
+    expect history.stay_from(:registration, 1900)
+      == Stay { district: town, years: Term(1900, last) }
+  }
 }
 
 test "a history matches a table of years" (edits: List<(SmallClip, Bool)>) {
@@ -30,7 +46,7 @@ test "a history matches a table of years" (edits: List<(SmallClip, Bool)>) {
   for (small, is_cleared) in edits {
     Clip { district, years } = small.clip()
     if is_cleared { history.clear(district.kind, years) } else { history.assign(small.clip()) }
-    for year in years.first..=years.last {
+    for year in years.first..=(years.last else 1862) {
       by_year[(district.kind, year)] = if is_cleared { none } else { some(district) }
     }
   }
@@ -40,10 +56,14 @@ test "a history matches a table of years" (edits: List<(SmallClip, Bool)>) {
       expect history.district_in(kind, year) == (by_year.get((kind, year)) else none)
     }
 
+    // Only a clip with no end gets as far as 1862.
+    expect history.district_in(kind, 2099) == history.district_in(kind, 1862)
+    expect history.clip_at(kind, 1862)?.years.last is none
+
     track = history.track(kind)
     for i in 1..track.size {
       (before, after) = (track[i - 1], track[i])
-      expect before.district != after.district or before.years.last + 1 < after.years.first
+      expect before.district != after.district or before.years.span().last + 1 < after.years.first
     }
   }
 }

@@ -1,7 +1,7 @@
 // Why an edit wasn't made, and the checks on what's typed into a form.
 import unicode
 import ./districts { Name }
-import ./years { Span, Year }
+import ./years { Span, Term, Year }
 
 pub type Refusal =
   | name_taken(Text)
@@ -41,7 +41,17 @@ pub fn read_span(typed_first: Str, typed_last: Str) -> Span {
   Span(first, last)
 }
 
+// A blank last year is none.
+pub fn read_term(typed_first: Str, typed_last: Str) -> Term {
+  if typed_last.is_blank() { return Term(read_year(typed_first), none) }
+  span = read_span(typed_first, typed_last)
+  Term(span.first, span.last)
+}
+
 expect read_span(" 1850", "1850 ") == Span(1850, 1850)
 expect read_span("1850", "59") fails :not_a_year
 expect read_span("1850", "1849") fails :backwards
+expect read_term("1864", " ") == Term(1864, none)
+expect read_term("1864", "1919") == Term(1864, 1919)
+expect read_term("", "") fails :not_a_year
 expect read_name(" \u{a0}", "a name") fails :blank("a name")

@@ -7,7 +7,7 @@ fn shelf(covered: [Clip]) -> Map<RegisterId, Register> {
     registers[RegisterId(i)] = Register {
       title: "Book {i}",
       district: cover.district,
-      years: cover.years,
+      years: cover.years.span(),
     }
   }
 

@@ -3,7 +3,7 @@ import ./districts { DistrictId, Kind }
 import ./history { History }
 import ./years { Span }
 
-// Years in one district, or in none.
+// The part of a stay that falls within a period.
 pub data Stretch { district: DistrictId?, years: Span }
 
 spec fn Stretch.is_true_of(self, history: History, kind: Kind, period: Span) -> Bool {

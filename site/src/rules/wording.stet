@@ -72,5 +72,7 @@ pub fn gap_reason(atlas: Atlas, history: History, gap: Span) -> Text {
 // Says when the townland really was in a district whose register looks right and isn't.
 pub fn miss_reason(atlas: Atlas, history: History, district: DistrictId) -> Text {
   stays = history.track(district.kind).filter(clip => clip.district == district)
-  "The townland was in {atlas.district(district).name} only in {years_listed(stays.map(clip => clip.years))}."
+  years = listed(stays.map(clip => clip.years.label()))
+  when = if stays.first()?.years.last is none { years } else { "in {years}" }
+  "The townland was in {atlas.district(district).name} only {when}."
 }

@@ -15,3 +15,15 @@ test "a gap that runs across a change says which years were where" {
       + " No parish is entered for the townland in 1853."
       + " No registration district is entered for the townland."
 }
+
+test "a stay with no end is told by its first year" {
+  var made = Atlas()
+  ardagh = made.find_or_add_district(:parish, "Ardagh")
+  (before, since) = (clip(ardagh, 1800, 1852), clip(ardagh, 1872, none))
+  histories = [history_of([before]), history_of([since]), history_of([before, since])]
+  expect histories.map(history => miss_reason(made, history, ardagh)) == [
+    "The townland was in Ardagh only in 1800–1852.",
+    "The townland was in Ardagh only from 1872.",
+    "The townland was in Ardagh only in 1800–1852 and from 1872.",
+  ]
+}

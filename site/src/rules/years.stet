@@ -73,3 +73,29 @@ pub fn Span.runs_where(self, passes: pure fn(Int) -> Bool) -> List<Span> {
 
   runs
 }
+
+// Years that may have no end. With no last year, they go on however far the timeline grows.
+pub data Term { first: Year, last: Year? } where first <= (last else first)
+
+pub fn Term.new(first: Year, last: Year?) -> Term {
+  require first <= (last else first)
+
+  Term { first, last }
+}
+
+// Every year that the term holds, of those that an atlas can name.
+pub fn Term.span(self) -> Span { Span(@first, @last else latest) }
+
+pub fn Term.has(self, year: Int) -> Bool { @span().has(year) }
+
+pub fn Term.overlaps(self, other: Term) -> Bool { @span().overlaps(other.span()) }
+
+// The shortest term that holds both.
+pub fn Term.joined_with(self, other: Term) -> Term {
+  first = min(@first, other.first)
+  if (@last, other.last) is (some(a), some(b)) { Term(first, max(a, b)) } else { Term(first, none) }
+}
+
+pub fn Term.label(self) -> Text {
+  if @last is none { "from {@first}" } else { @span().label() }
+}

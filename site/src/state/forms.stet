@@ -2,17 +2,17 @@
 import widgets/toasts
 import ../rules/atlas { Atlas, BirthId }
 import ../rules/districts { DistrictId, Kind, RegisterId }
+import ../rules/history { Stay }
 import ../rules/land { TownlandId }
 import ../rules/mesh { PlotIndex, Point }
 import ../rules/refusal { Refusal }
-import ../rules/stretches { Stretch }
 import ./document
 import ./playhead
 
 // A form that holds no id adds something new.
 pub type Form =
   | birth(BirthId?)
-  | clip(TownlandId, Kind, Stretch)
+  | clip(TownlandId, Kind, Stay)
   | register(RegisterId?)
   | transfer
   | district(DistrictId)

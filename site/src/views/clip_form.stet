@@ -1,30 +1,29 @@
 import ../rules/districts { Kind }
-import ../rules/history { Clip }
+import ../rules/history { Clip, Stay }
 import ../rules/land { TownlandId }
-import ../rules/refusal { read_name, read_span }
-import ../rules/stretches { Stretch }
+import ../rules/refusal { read_name, read_term }
 import ../state/document
 import ../state/forms
 import ./form { DistrictField, FormDialog, YearFields }
 
-// Edits a clip, or fills a stretch that has none.
-pub view ClipForm(id: TownlandId, kind: Kind, stretch: Stretch) {
-  live saved = stretch.district.map(district => Clip { district, years: stretch.years })
+// Edits a clip, or fills years that have none.
+pub view ClipForm(id: TownlandId, kind: Kind, stay: Stay) {
+  live saved = stay.district.map(district => Clip { district, years: stay.years })
   live townland = document.atlas.townlands.get(id)?.name else "a deleted townland"
-  var name = if stretch.district is some(district) {
+  var name = if stay.district is some(district) {
     document.atlas.district(district).name
   } else {
     ""
   }
 
-  var first = "{stretch.years.first}"
-  var last = "{stretch.years.last}"
+  var first = "{stay.years.first}"
+  var last = stay.years.last.map(year => "{year}") else ""
 
   fn save() {
     forms.submit(it => {
       district = it.find_or_add_district(kind, read_name(@name, "the {kind.noun}'s name"))
       if @saved is some(clip) { it.remove_clip(id, clip) }
-      it.assign(id, Clip { district, years: read_span(@first, @last) })
+      it.assign(id, Clip { district, years: read_term(@first, @last) })
     })
   }
 
@@ -38,7 +37,8 @@ pub view ClipForm(id: TownlandId, kind: Kind, stretch: Stretch) {
     <DistrictField kind={kind} name={edit @name}/>
     <YearFields first={edit @first} last={edit @last}/>
     <p class="muted">
-      "A townland is in one {kind.noun} at a time, so any other clip for these years gives way."
+      "A townland is in one {kind.noun} at a time, so any other clip for these years gives way. "
+      "With no last year, the clip has no end."
     </p>
   </FormDialog>
 }

@@ -32,7 +32,7 @@ test "a new name founds a district, and a known one in other capitals doesn't" {
 test "a refused form founds no district and removes no clip" {
   tab = open_tab("/")
   tab.click(later_clip)
-  fill(tab, [(role(:field, "Parish"), "Newtown"), ("Last year", "")])
+  fill(tab, [(role(:field, "Parish"), "Newtown"), ("Last year", "19")])
   tab.click("Save")
   expect problem(tab) == "Give each year in full, from 1500 to 2099."
   tab.press("escape")
@@ -44,11 +44,23 @@ test "a clip can be deleted, and its hole filled again" {
   tab.click(later_clip)
   tab.click("Delete")
   expect answer(tab).last() == "Gap: 1860–1863"
-  tab.click("Derrylea in no parish, 1860–1919")
+  tab.click("Derrylea in no parish, from 1860")
   tab.type(role(:field, "Parish"), "Temp")
   tab.click(role(:option, "Templemoyle"))
   tab.click("Save")
   expect answer(tab)[1] == "Templemoyle baptisms: 1860–1866"
+}
+
+test "a blank last year gives a clip no end, and later clips give way" {
+  tab = open_tab("/")
+  tab.click("Derrylea in Kilbrannan, 1800–1859")
+  tab.type("Last year", "")
+  tab.click("Save")
+  expect track(tab, "Derrylea") == ["Kilbrannan from 1800"]
+  tab.click("Derrylea in Kilbrannan, from 1800")
+  expect tab.value("First year") == "1800" and tab.value("Last year") == ""
+  tab.click("Delete")
+  expect track(tab, "Derrylea") == ["+"] and tab.attribute("Year", "max") == "1919"
 }
 
 test "a clip that another tab has changed isn't overwritten" {

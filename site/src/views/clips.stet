@@ -1,7 +1,8 @@
 // A track for each townland, with its clips of the kind that the map is showing.
 import ../rules/cuts { Cut, cuts }
+import ../rules/history { Stay }
 import ../rules/land { TownlandId }
-import ../rules/stretches { Stretch, stretches }
+import ../rules/stretches { stretches }
 import ../state/document
 import ../state/forms
 import ../state/playhead
@@ -21,10 +22,10 @@ pub view ClipTracks() {
 view ClipTrack(id: TownlandId) {
   live townland = document.atlas.townland(id)
 
-  fn describe(stretch: Stretch) -> Text {
+  fn describe(stay: Stay) -> Text {
     district =
-      stretch.district.map(it => document.atlas.district(it).name) else "no {playhead.kind.noun}"
-    "{@townland.name} in {district}, {stretch.years.label()}"
+      stay.district.map(it => document.atlas.district(it).name) else "no {playhead.kind.noun}"
+    "{@townland.name} in {district}, {stay.years.label()}"
   }
 
   <Track id="track-{Int(id)}" data-townland={@townland.name}>
@@ -39,11 +40,13 @@ view ClipTrack(id: TownlandId) {
       </button>
     }
     for i, stretch in stretches(@townland.history, playhead.kind, document.period) key i {
+      stay = @townland.history.stay_from(playhead.kind, stretch.years.first)
       <Block
         district={stretch.district}
         years={stretch.years}
-        aria-label={describe(stretch)}
-        on.click={forms.open(:clip(id, playhead.kind, stretch))}
+        caption={stay.years.label()}
+        aria-label={describe(stay)}
+        on.click={forms.open(:clip(id, playhead.kind, stay))}
       />
     }
     // The handles come from the saved clips, so that the one being dragged stays the same handle.
@@ -63,7 +66,7 @@ view CutHandle(id: TownlandId, cut: Cut) {
 
   fn move(to: Int, is_dropped: Bool) {
     forms.drag(is_dropped, it => {
-      if cut.handover(to) is some(stretch) { it.hand_over(id, playhead.kind, stretch) }
+      if cut.handover(to) is some(stay) { it.hand_over(id, playhead.kind, stay) }
     })
   }
 
@@ -73,6 +76,7 @@ view CutHandle(id: TownlandId, cut: Cut) {
     least={cut.least}
     most={cut.most}
     ends={cut.after is none}
+    is_open={cut.is_open}
     on.drag={move(value, false)}
     on.drop={move(value, true)}
   />

@@ -6,12 +6,14 @@ import ../state/document
 import ./bar { offset }
 
 // It sits at the start of `year`. One that `ends` something is known by the year before.
+// One that `is_open` stands for no year until it's moved.
 pub view Handle(
   label: Str,
   year: Int,
   least: Int,
   most: Int,
   ends: Bool,
+  is_open: Bool = false,
   on.drag: Int,
   on.drop: Int,
 ) {
@@ -19,6 +21,7 @@ pub view Handle(
   var pixels_a_year = 1.0
   live at = @held_at else year
   live shift = if ends { 1 } else { 0 }
+  live reading = if is_open and @at == year { "no end" } else { "{@at - @shift}" }
 
   fn measure() {
     lanes = page.rect("#lanes") else return
@@ -35,12 +38,13 @@ pub view Handle(
   <div
     class="handle"
     class.held={@held_at is not none}
-    data-year={@at - @shift}
+    data-year={@reading}
     style.left="{offset(@at, document.period)}%"
   >
     <Divider
       label={label}
       size={@at - @shift}
+      aria-valuetext={@reading}
       least={least - @shift}
       most={most - @shift}
       step={@pixels_a_year.round().to_int_clamped(1, 100)}

@@ -35,6 +35,7 @@ view RegisterTrack(id: RegisterId) {
     <Block
       district={@register.district}
       years={@register.years}
+      caption={@register.years.label()}
       aria-label="{@register.title}, {@register.years.label()}"
       on.click={forms.open(:register(id))}
     />

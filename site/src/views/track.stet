@@ -11,13 +11,13 @@ pub view Track(heading: view(), children: view(), ...div) {
   </div>
 }
 
-// Years in a district's colour, or in none.
-pub view Block(district: DistrictId?, years: Span, ...button) {
+// Years in a district's colour, or in none. `caption` is how they're written.
+pub view Block(district: DistrictId?, years: Span, caption: Str, ...button) {
   live shown = district.map(id => document.atlas.district(id))
 
   <Bar years={years} within={document.period} tint={@shown?.tint}>
     <button class="plain block" class.vacant={district is none} ...>
-      if @shown is some(it) { <b>{it.name}</b> " " <span>{years.label()}</span> } else { "+" }
+      if @shown is some(it) { <b>{it.name}</b> " " <span>{caption}</span> } else { "+" }
     </button>
   </Bar>
 }
