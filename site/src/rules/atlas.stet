@@ -6,7 +6,6 @@ import ./history { Clip, History, Stay }
 import ./land { Land, TownlandId }
 import ./mesh { PlotIndex }
 import ./refusal { Refusal }
-import ./stretches { stretches }
 import ./years { Span, Term, Year }
 
 pub data Townland { name: Name, history: History }
@@ -220,7 +219,7 @@ spec fn is_unchanged(history: History, kind: Kind, first: Int, last: Int) -> Boo
 }
 
 // With no last year, the townland stays until its next change, so what's known of later years is
-// kept when an earlier transfer is entered.
+// kept when an earlier transfer is entered. If there's no such change, the clip has no end.
 pub fn Atlas.transfer(edit self, id: TownlandId, to: DistrictId, first: Year, last: Year?) {
   require first <= (last else first)
   claim succeeds == (old @townlands.has(id) and old @districts.has(to))
@@ -247,9 +246,13 @@ pub fn Atlas.transfer(edit self, id: TownlandId, to: DistrictId, first: Year, la
   }
 
   townland = @townlands.get(id) else fail Refusal.gone
-  ahead = Span(first, max(@period().last, first / 10 * 10 + 9))
-  until = last else stretches(townland.history, to.kind, ahead)[0].years.last
-  @assign(id, Clip { district: to, years: Term(first, until) })
+  years = if last is none {
+    townland.history.stay_from(to.kind, first).years
+  } else {
+    Term(first, last)
+  }
+
+  @assign(id, Clip { district: to, years })
 }
 
 // Registers and births. No edit to one moves a townland, in any year.

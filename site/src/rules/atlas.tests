@@ -74,7 +74,17 @@ test "a transfer with no last year lasts until the townland's next change" {
   atlas.transfer(glebe, b, 1820, none)
   atlas.transfer(glebe, b, 2095, none)
   expect atlas.townland(glebe).history.track(:parish)
-    == [clip(b, 1820, 1869), clip(a, 1870, 1919), clip(b, 2095, 2099)]
+    == [clip(b, 1820, 1869), clip(a, 1870, 2094), clip(b, 2095, none)]
+}
+
+test "leaving a district is a change, even where the timeline stops short of showing it" {
+  var atlas = Atlas()
+  glebe = atlas.add_townland("Glebe", square(100.0))
+  (a, b) =
+    (atlas.find_or_add_district(:parish, "Ardagh"), atlas.find_or_add_district(:parish, "Bekan"))
+  atlas.transfer(glebe, a, 1870, 1919)
+  atlas.transfer(glebe, b, 1900, none)
+  expect atlas.townland(glebe).history.track(:parish) == [clip(a, 1870, 1899), clip(b, 1900, 1919)]
 }
 
 // Generated entries can fall in any year, so that the timeline grows at both ends.

@@ -121,7 +121,7 @@ fn add_registration_districts(edit made: Atlas) {
 }
 
 fn move(edit made: Atlas, kind: Kind, name: Name, year: Year, townlands: Str) {
-  clip = Clip { district: made.find_or_add_district(kind, name), years: Term(year, 1919) }
+  clip = Clip { district: made.find_or_add_district(kind, name), years: Term(year, none) }
   for townland in townlands.words() {
     made.assign(made.townland_named(townland) else panic("{townland} isn't on the map"), clip)
   }

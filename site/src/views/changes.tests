@@ -45,7 +45,7 @@ test "the skip buttons visit the changes of the kind that's shown" {
 test "the list of changes follows the clips, and leads to the map" {
   tab = open_tab("/")
   tab.click(role(:tab, "Splits and transfers"))
-  tab.click("Glebe in Killasheen, 1821–1919")
+  tab.click("Glebe in Killasheen, from 1821")
   tab.type("First year", "1815")
   tab.click("Save")
   expect tab.texts(css(".changes li"))[0]

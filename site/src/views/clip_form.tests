@@ -3,7 +3,7 @@ import ./steps { answer, fill, problem, track }
 
 with test_tabs
 
-const later_clip = "Derrylea in Glenavarra, 1860–1919"
+const later_clip = "Derrylea in Glenavarra, from 1860"
 
 test "a clip that's stretched over another takes its years, and gives up the ones that it left" {
   tab = open_tab("/")
@@ -22,10 +22,10 @@ test "a new name founds a district, and a known one in other capitals doesn't" {
   tab.click("Save")
   expect tab.texts(css(".legend li")).last() == "Newtown 1 townland"
 
-  tab.click("Derrylea in Newtown, 1860–1919")
+  tab.click("Derrylea in Newtown, from 1860")
   tab.type(role(:field, "Parish"), "kilbrannan ")
   tab.click("Save")
-  expect track(tab, "Derrylea") == ["Kilbrannan 1800–1919"]
+  expect track(tab, "Derrylea") == ["Kilbrannan from 1800"]
   expect tab.count(css(".legend li")) == 6
 }
 

@@ -12,7 +12,7 @@ test "a district can be renamed and recoloured, but not given another's name" {
   tab.type("Name", "The Glen")
   tab.click("Pink")
   tab.click("Save")
-  expect track(tab, "Derrylea")[1] == "The Glen 1860–1919"
+  expect track(tab, "Derrylea")[1] == "The Glen from 1860"
   expect tab.attribute(ground("Derrylea"), "data-tint") == "7"
 }
 
@@ -21,7 +21,7 @@ test "deleting a district takes what the form says it will" {
   tab.click("Edit Kilbrannan")
   expect tab.texts(css("dialog p")) == ["Deleting it also deletes its clips and its 2 registers."]
   tab.click("Delete")
-  expect track(tab, "Derrylea") == ["+", "Glenavarra 1860–1919"]
+  expect track(tab, "Derrylea") == ["+", "Glenavarra from 1860"]
   expect answer(tab) == [bridget[1], bridget[2], "Gap: 1857–1861"]
   tab.click("Undo")
   expect answer(tab) == bridget

@@ -12,7 +12,7 @@ test "the map and the list follow a drag, which is one step to undo" {
   expect tab.texts(css(".legend li"))[0] == "Kilbrannan 3 townlands"
   point_at_year(tab, transfer, 1863.0)
   tab.pointer_up()
-  expect track(tab, "Derrylea") == ["Kilbrannan 1800–1862", "Glenavarra 1863–1919"]
+  expect track(tab, "Derrylea") == ["Kilbrannan 1800–1862", "Glenavarra from 1863"]
   expect tab.texts(css(".summary")) == ["3 books to search, and no gaps"]
   tab.click("Undo")
   expect answer(tab) == bridget and tab.is_disabled("Undo")
@@ -22,7 +22,7 @@ test "a drag stops short of wiping out the next clip" {
   tab = open_tab("/")
   carry(tab, transfer, 1795)
   tab.pointer_up()
-  expect track(tab, "Derrylea") == ["Kilbrannan 1800", "Glenavarra 1801–1919"]
+  expect track(tab, "Derrylea") == ["Kilbrannan 1800", "Glenavarra from 1801"]
 }
 
 test "trimming a free end leaves the townland in no parish" {
@@ -54,7 +54,7 @@ test "the arrow keys move a handle by a year" {
   tab.press("right")
   tab.press("right")
   tab.press("left")
-  expect track(tab, "Derrylea") == ["Kilbrannan 1800–1861", "Glenavarra 1862–1919"]
+  expect track(tab, "Derrylea") == ["Kilbrannan 1800–1861", "Glenavarra from 1862"]
 }
 
 test "the possible years can be dragged too" {

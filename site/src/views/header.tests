@@ -15,7 +15,7 @@ test "a blank sheet is taken all the way to a search" {
   tab.click("Split or transfer")
   tab.type(role(:field, "Parish"), "Bekan")
   tab.click("Transfer")
-  expect track(tab, "Cloon") == ["Bekan 1800–1919"]
+  expect track(tab, "Cloon") == ["Bekan from 1800"]
 
   tab.click("Add a register")
   fill(tab, [

@@ -14,7 +14,7 @@ test "a birth across a split needs three books, and has a gap" {
     "Gap: 1860–1861 Nothing survives for Glenavarra parish. No registration district is entered for the townland.",
   ]
   expect tab.texts(css(".misses li"))
-    == ["Castlederry civil births The townland was in Castlederry only in 1872–1919."]
+    == ["Castlederry civil births The townland was in Castlederry only from 1872."]
 }
 
 test "the chart draws the districts, the books and the gap to scale" {

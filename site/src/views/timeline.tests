@@ -5,16 +5,16 @@ with test_tabs
 
 test "a townland's track shows its clips of each kind" {
   tab = open_tab("/")
-  expect track(tab, "Derrylea") == ["Kilbrannan 1800–1859", "Glenavarra 1860–1919"]
+  expect track(tab, "Derrylea") == ["Kilbrannan 1800–1859", "Glenavarra from 1860"]
   tab.click(role(:tab, "Registration districts"))
-  expect track(tab, "Derrylea") == ["+", "Ballinroe 1864–1871", "Castlederry 1872–1919"]
+  expect track(tab, "Derrylea") == ["+", "Ballinroe 1864–1871", "Castlederry from 1872"]
   expect tab.name_of(css("#sheet")) == "Registration districts in 1860"
 }
 
 test "clips are drawn to scale, and the ruler scrubs to the year under the pointer" {
   tab = open_tab("/")
   lanes = tab.bounding_box(css("#lanes"))
-  clip = tab.bounding_box("Derrylea in Glenavarra, 1860–1919")
+  clip = tab.bounding_box("Derrylea in Glenavarra, from 1860")
   expect (clip.x - lanes.x - lanes.width / 2.0).abs() < 1.0
     and (clip.width - lanes.width / 2.0).abs() < 1.0
 

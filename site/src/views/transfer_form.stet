@@ -1,7 +1,7 @@
 import text_search
 import widgets/combobox { MultiSelect, Option }
 import ../rules/land { TownlandId }
-import ../rules/refusal { Refusal, read_name, read_span, read_year }
+import ../rules/refusal { Refusal, read_name, read_term }
 import ../state/document
 import ../state/forms
 import ../state/playhead
@@ -32,13 +32,13 @@ pub view TransferForm() {
     forms.submit(it => {
       if @chosen.is_empty() { fail Refusal.blank("at least one townland") }
       to = it.find_or_add_district(@kind, read_name(@district, "the {@kind.noun}'s name"))
-      (from, until) = (
-        read_year(@first),
-        if @last.is_blank() { none } else { some(read_span(@first, @last).last) },
-      )
-      for option in @chosen { it.transfer(townland_of(option), to, from, until) }
+      years = read_term(@first, @last)
+      for option in @chosen {
+        it.transfer(townland_of(option), to, years.first, years.last)
+      }
+
       playhead.show(@kind)
-      playhead.go_to(from)
+      playhead.go_to(years.first)
     })
   }
 

@@ -38,9 +38,9 @@ test "a split moves every selected townland to a new parish from its year" {
   fill(tab, [(role(:field, "Parish"), "Newtown"), ("First year", "1858")])
   tab.click("Transfer")
   expect track(tab, "Derrylea")
-    == ["Kilbrannan 1800–1857", "Newtown 1858–1859", "Glenavarra 1860–1919"]
+    == ["Kilbrannan 1800–1857", "Newtown 1858–1859", "Glenavarra from 1860"]
   expect track(tab, "Cloonagh")
-    == ["Kilbrannan 1800–1857", "Newtown 1858–1901", "Kilcolm 1902–1919"]
+    == ["Kilbrannan 1800–1857", "Newtown 1858–1901", "Kilcolm from 1902"]
   expect answer(tab).last() == "Gap: 1858–1861"
   expect tab.name_of(css("#sheet")) == "Parishes in 1858"
   tab.click("Undo")
@@ -62,5 +62,5 @@ test "townlands can be chosen in the form, and can move for a few years only" {
   fill(tab, [("First year", "1870"), ("Last year, if known", "1874")])
   tab.click("Transfer")
   expect track(tab, "Faha")
-    == ["+", "Ballinroe 1864–1869", "Castlederry 1870–1874", "Ballinroe 1875–1919"]
+    == ["+", "Ballinroe 1864–1869", "Castlederry 1870–1874", "Ballinroe from 1875"]
 }
