@@ -1,6 +1,6 @@
 // Clips with no end, followed from the forms to the search list.
-import test_tabs { BrowserTab, css, open_tab, role }
-import ./steps { answer, draw, fill, start_blank }
+import test_tabs { BrowserTab, css, open_blank_tab, open_tab, role }
+import ./steps { answer, bridget, carry, downloaded, draw, fill, open_file, start_blank, track }
 
 with test_tabs
 
@@ -54,7 +54,19 @@ fn changes(tab: BrowserTab) -> List<Text> {
 
 const ballyhaunis_begins = "1864 Ballyhaunis registration district begins, with 1 townland."
 
+fn clips(tab: BrowserTab) -> List<Text> {
+  tab.click(role(:tab, "Registration districts"))
+  track(tab, "Cloon")
+}
+
+fn set_last_year(tab: BrowserTab, clip: Str, last: Str) {
+  tab.click(clip)
+  tab.type("Last year", last)
+  tab.click("Save")
+}
+
 fn expect_nothing_ends(tab: BrowserTab) {
+  expect clips(tab) == ["+", "Ballyhaunis from 1864"]
   expect answer(tab) == ["Civil births: 1915–1924"]
   expect changes(tab) == [ballyhaunis_begins]
 }
@@ -63,8 +75,87 @@ test "a transfer with no last year reaches a register and a birth that are enter
   set_time_limit(120s)
   tab = sketch_cloon()
   transfer(tab, "Ballyhaunis", "1864")
+  expect tab.attribute("Year", "min") == "1800" and tab.attribute("Year", "max") == "1919"
+  expect clips(tab) == ["+", "Ballyhaunis from 1864"]
   add_register_and_nora(tab)
   expect_nothing_ends(tab)
+
+  tab.reload()
+  expect_nothing_ends(tab)
+  text = downloaded(tab)
+  start_blank(tab)
+  tab.click("Replace")
+  open_file(tab, text)
+  expect_nothing_ends(tab)
+}
+
+test "the answer is the same if the register is entered before the transfer" {
+  set_time_limit(120s)
+  tab = sketch_cloon()
+  add_register_and_nora(tab)
+  transfer(tab, "Ballyhaunis", "1864")
+  expect_nothing_ends(tab)
+}
+
+fn look_for_nora() -> BrowserTab {
+  tab = sketch_cloon()
+  transfer(tab, "Ballyhaunis", "1864")
+  add_register_and_nora(tab)
+  tab.click(role(:tab, "Registration districts"))
+  tab
+}
+
+test "a last year of 1919 that's typed is kept, until it's blanked" {
+  set_time_limit(120s)
+  tab = look_for_nora()
+  set_last_year(tab, "Cloon in Ballyhaunis, from 1864", "1919")
+  expect answer(tab) == ["Civil births: 1915–1919", "Gap: 1920–1924"]
+  expect changes(tab)
+    == [ballyhaunis_begins, "1920 Cloon leaves Ballyhaunis registration district."]
+  set_last_year(tab, "Cloon in Ballyhaunis, 1864–1919", "")
+  expect_nothing_ends(tab)
+}
+
+test "a last year of 1919 that's set by dragging is kept when the timeline grows" {
+  set_time_limit(120s)
+  tab = sketch_cloon()
+  transfer(tab, "Ballyhaunis", "1864")
+  end = "Cloon leaves Ballyhaunis"
+  carry(tab, end, 1900)
+  expect tab.attribute(end, "aria-valuetext") == "1899"
+  tab.press("escape")
+  tab.pointer_up()
+  expect tab.attribute(end, "aria-valuetext") == "no end"
+
+  for year in [1900, 1920] {
+    carry(tab, end, year)
+    tab.pointer_up()
+  }
+
+  add_register_and_nora(tab)
+  expect clips(tab) == ["+", "Ballyhaunis 1864–1919", "+"]
+  expect answer(tab) == ["Civil births: 1915–1919", "Gap: 1920–1924"]
+}
+
+test "after a few years elsewhere, the townland comes back with no end" {
+  set_time_limit(120s)
+  tab = look_for_nora()
+  transfer(tab, "Claremorris", "1921", last: "1922")
+  expect clips(tab)
+    == ["+", "Ballyhaunis 1864–1920", "Claremorris 1921–1922", "Ballyhaunis from 1923"]
+  expect answer(tab) == ["Civil births: 1915–1920 and 1923–1924", "Gap: 1921–1922"]
+}
+
+test "a later transfer with no last year ends the earlier one for good" {
+  set_time_limit(120s)
+  tab = look_for_nora()
+  transfer(tab, "Claremorris", "1890")
+  add_register(tab, "Claremorris births", "Claremorris", "1958")
+  tab.click("Edit this birth")
+  fill(tab, [("Earliest year", "1935"), ("Latest year", "1944")])
+  tab.click("Save")
+  expect clips(tab) == ["+", "Ballyhaunis 1864–1889", "Claremorris from 1890"]
+  expect answer(tab) == ["Claremorris births: 1935–1944"]
 }
 
 test "filling an empty track doesn't make the timeline's edge a last year" {
@@ -89,4 +180,21 @@ test "the example's townlands stay in their districts when its timeline grows" {
   fill(tab, [("Earliest year", "1915"), ("Latest year", "1924")])
   tab.click("Save")
   expect answer(tab) == ["Glenavarra baptisms: 1915–1919", "Castlederry civil births: 1915–1924"]
+}
+
+// The example, as it was saved and downloaded when every clip had a last year.
+const old_example: Str = embed "example_with_ends.json"
+
+test "an older atlas keeps its years, from a file or from the browser, until an end is taken off" {
+  from_file = open_tab("/")
+  open_file(from_file, old_example)
+  from_browser = open_blank_tab(browser: "other")
+  from_browser.store(:local, "atlas", old_example)
+  from_browser.visit("/")
+  for tab in [from_file, from_browser] {
+    expect track(tab, "Derrylea") == ["Kilbrannan 1800–1859", "Glenavarra 1860–1919"]
+    expect answer(tab) == bridget
+    set_last_year(tab, "Derrylea in Glenavarra, 1860–1919", "")
+    expect track(tab, "Derrylea") == ["Kilbrannan 1800–1859", "Glenavarra from 1860"]
+  }
 }
