@@ -15,6 +15,10 @@ make your own, choose **New**, and then:
 
 There's no server. The atlas is saved in the browser, and **Download** keeps it as a file.
 
+**An atlas from before clips could have no end** opens with its years as they are, since nobody can
+tell whether its 1919 was meant. To take the end off a clip, click it, blank **Last year**, and save.
+Do that to a townland's last clip of each kind, since any later ones give way.
+
     stet run --watch    # serves it at http://127.0.0.1:8080
     stet test           # some of the tests need Chromium
     stet prove
@@ -27,6 +31,9 @@ It's written in Stet, whose pages are experimental. It has only been tried in Ch
 - A townland belongs to at most one district of each kind in any year.
 - The search list includes every entered register that overlaps both the place and the possible dates.
 - Years with no surviving register are listed as gaps.
+- Adding, changing or deleting a register or a birth never changes which district a townland is in.
+- The same transfers, registers and births give the same books and gaps, whether the transfers were
+  entered before the rest or after.
 
 Where the brief is silent, this is what was decided.
 
@@ -39,7 +46,15 @@ Where the brief is silent, this is what was decided.
   district. The page says which it is. Every register counts, whatever its title says it records.
 - **The newer clip wins.** Others of its kind are cut back to make room. Where two clips meet,
   dragging moves both ends, and a drag always leaves a clip one year.
-- **A transfer with no last year** lasts until the townland's next change, or the timeline's end.
+- **A transfer with no last year** lasts until the townland's next change of that kind, and has no
+  end if there's none. Leaving a district is a change, so a transfer made within a clip that ends in
+  1919 stops there too.
+- **A clip with no end** reads "from 1864", and runs to the timeline's edge. The timeline grows only
+  to show its first year. Saving a clip with its last year blank gives it no end, and later clips
+  give way. The form for a track's last "+" starts with that field blank.
+- **A last year that's typed or dragged is kept,** even 1919 or 2099, unless the townland is in the
+  same district the next year, when the two clips join. Dragging the edge of a clip with no end gives
+  it a last year, unless it's let go where it began.
 - **A townland's shape is the same in every year.** A loop that's at least a third on open ground
   stops at its neighbours, and any other is carved out of them. No stroke can wipe out a townland.
 - **Names can't repeat** among townlands, or among districts of one kind.
@@ -53,6 +68,10 @@ These hold for every input, and are in site/src/rules.
 - Laying a clip puts the townland in that district for those years, and changes none of its other
   years and nothing of the other kind. Clearing years removes just those (history.stet). Laying a
   clip changes no other townland, and no register or birth (atlas.stet).
+- A transfer moves the townland for just the years given or, with no last year, for every year until
+  its next change, up to 2099. Its other years stay as they were, and the timeline, the registers
+  and the births play no part (atlas.stet).
+- Adding, changing or deleting a register or a birth leaves every clip as it was (atlas.stet).
 - The search lists each entered register for every possible year that it covers while the townland
   was in its district. It lists no other register, and no other year (search.stet).
 - The gaps are exactly the possible years that no such register covers. So each possible year is in
@@ -70,10 +89,12 @@ and one that breaks them is refused.
 Everything else, which includes:
 
 - that the page hands the search the right townland and years, and shows its answer;
-- the years that a drag, a form or a transfer turns into a clip;
+- the years that a drag or a form hands to a clip or a transfer;
+- that a clip with no end is told from one that ends in 2099, and doesn't lengthen the timeline;
+- that the books and gaps don't depend on whether the transfers were entered first;
 - the order of the books, that none is listed twice, and the "wrong district" list;
 - sketching, the map's borders, colours and hatching, and the sentences about changes;
-- saving, undo, files, two tabs at once, and gestures that are interrupted.
+- saving, undo, files, older atlases, two tabs at once, and gestures that are interrupted.
 
 Where names sit on the map, and the dark theme, were only checked by eye. Sketching needs a mouse, a
 pen or a finger.

@@ -224,7 +224,7 @@ pub fn Atlas.transfer(edit self, id: TownlandId, to: DistrictId, first: Year, la
   require first <= (last else first)
   claim succeeds == (old @townlands.has(id) and old @districts.has(to))
 
-  // The years that move depend on the townland's own past, and on nothing else in the atlas.
+  // The years that move depend on the townland's own history, and on nothing else in the atlas.
   claim if succeeds and old @townlands.get(id) is some(was) {
     @townlands.get(id) is some(moved) and every year: Year {
       is_moved = first <= year
