@@ -255,15 +255,20 @@ pub fn Atlas.transfer(edit self, id: TownlandId, to: DistrictId, first: Year, la
   @assign(id, Clip { district: to, years })
 }
 
-// Registers and births. No edit to one moves a townland, in any year.
+// Registers and births. An edit to one changes nothing else, so it moves no townland in any year.
 
 pub fn Atlas.register(self, id: RegisterId) -> read Register {
   @registers.get(id) else panic("no register has this id")
 }
 
 pub fn Atlas.add_register(edit self, register: Register) {
+  claim succeeds == old @districts.has(register.district)
+
+  // It's kept as it was entered, beside all the others, even one that's just like it.
+  claim if succeeds { @registers.values() == old @registers.values() + [register] }
   claim every id, other in old @registers { @registers.get(id) == other }
-  claim identical(@townlands, old @townlands)
+  claim if fails { identical(self, old self) }
+  claim identical(self, Atlas { ..old self, registers: @registers, next_id: @next_id })
 
   if not @districts.has(register.district) { fail Refusal.gone }
   @registers[RegisterId(@next_id)] = register
@@ -271,14 +276,25 @@ pub fn Atlas.add_register(edit self, register: Register) {
 }
 
 pub fn Atlas.change_register(edit self, id: RegisterId, register: Register) {
-  claim identical(@townlands, old @townlands)
+  claim succeeds == (old @registers.has(id) and old @districts.has(register.district))
+  claim if succeeds { @registers.get(id) == register } else { identical(self, old self) }
+  claim every other: RegisterId {
+    other == id or @registers.get(other) == (old @registers).get(other)
+  }
+
+  claim identical(self, Atlas { ..old self, registers: @registers })
 
   if not @registers.has(id) or not @districts.has(register.district) { fail Refusal.gone }
   @registers[id] = register
 }
 
 pub fn Atlas.remove_register(edit self, id: RegisterId) {
-  claim identical(@townlands, old @townlands)
+  claim not @registers.has(id)
+  claim every other: RegisterId {
+    other == id or @registers.get(other) == (old @registers).get(other)
+  }
+
+  claim identical(self, Atlas { ..old self, registers: @registers })
 
   @registers.retain((other, _) => other != id)
 }
@@ -288,7 +304,11 @@ pub fn Atlas.birth(self, id: BirthId) -> read Birth {
 }
 
 pub fn Atlas.add_birth(edit self, birth: Birth) -> BirthId {
-  claim identical(@townlands, old @townlands)
+  claim succeeds == if birth.townland is some(place) { old @townlands.has(place) } else { true }
+  claim if succeeds { @births.values() == old @births.values() + [birth] }
+  claim if succeeds { @births.get(result) == birth } else { identical(self, old self) }
+  claim every id, other in old @births { @births.get(id) == other }
+  claim identical(self, Atlas { ..old self, births: @births, next_id: @next_id })
 
   if birth.townland is some(place) and not @townlands.has(place) { fail Refusal.gone }
   id = BirthId(@next_id)
@@ -298,7 +318,14 @@ pub fn Atlas.add_birth(edit self, birth: Birth) -> BirthId {
 }
 
 pub fn Atlas.change_birth(edit self, id: BirthId, birth: Birth) {
-  claim identical(@townlands, old @townlands)
+  spec has_place = if birth.townland is some(place) { old @townlands.has(place) } else { true }
+  claim succeeds == (old @births.has(id) and has_place)
+  claim if succeeds { @births.get(id) == birth } else { identical(self, old self) }
+  claim every other: BirthId {
+    other == id or @births.get(other) == (old @births).get(other)
+  }
+
+  claim identical(self, Atlas { ..old self, births: @births })
 
   if birth.townland is some(place) and not @townlands.has(place) { fail Refusal.gone }
   if not @births.has(id) { fail Refusal.gone }
@@ -306,7 +333,12 @@ pub fn Atlas.change_birth(edit self, id: BirthId, birth: Birth) {
 }
 
 pub fn Atlas.remove_birth(edit self, id: BirthId) {
-  claim identical(@townlands, old @townlands)
+  claim not @births.has(id)
+  claim every other: BirthId {
+    other == id or @births.get(other) == (old @births).get(other)
+  }
+
+  claim identical(self, Atlas { ..old self, births: @births })
 
   @births.retain((other, _) => other != id)
 }
