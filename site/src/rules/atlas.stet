@@ -68,21 +68,39 @@ pub fn Atlas.townland_named(self, name: Str) -> TownlandId? {
   @townlands.keys().first_where(id => is_same_name(@townland(id).name, name))
 }
 
-// Fails if taking these plots would wipe a townland other than `taker` off the map.
-fn Atlas.check_taking(self, plots: [PlotIndex], taker: TownlandId?) {
+// The land once `taker` has these plots. It fails if that would wipe another townland off the map.
+fn Atlas.land_after(self, plots: [PlotIndex], taker: TownlandId?) -> Land {
   var left = copy @land
   left.give(plots, taker)
   for id, townland in @townlands {
     if @land.has(id) and not left.has(id) { fail Refusal.swallows(townland.name) }
   }
+
+  left
 }
 
 pub fn Atlas.check_new_ground(self, plots: [PlotIndex]) {
   if plots.size < least_plots { fail Refusal.too_small }
-  @check_taking(plots, none)
+  _ = @land_after(plots, none)
 }
 
 pub fn Atlas.add_townland(edit self, name: Name, plots: [PlotIndex]) -> TownlandId {
+  claim if succeeds {
+    not old @townlands.has(result)
+      and @townlands.get(result) is some(added)
+      and added.name == name
+      and added.history.clips.is_empty()
+      and @land.has(result)
+  }
+
+  claim every id, other in old @townlands { @townlands.get(id) == other }
+  claim identical(self, Atlas { ..old self, land: @land, townlands: @townlands, next_id: @next_id })
+
+  // No stroke wipes out a townland.
+  claim every id: TownlandId {
+    if old @land.has(id) { @land.has(id) }
+  }
+
   @check_new_ground(plots)
   if @townland_named(name) is not none { fail Refusal.name_taken(name) }
   id = TownlandId(@next_id)
@@ -94,18 +112,51 @@ pub fn Atlas.add_townland(edit self, name: Name, plots: [PlotIndex]) -> Townland
 
 // With no owner, the plots become open ground.
 pub fn Atlas.give_ground(edit self, plots: [PlotIndex], owner: TownlandId?) {
+  claim every index: PlotIndex {
+    @land.owners[index]
+      == if succeeds and plots.has(index) { owner } else { old @land.owners[index] }
+  }
+
+  claim identical(self, Atlas { ..old self, land: @land })
+
+  // No stroke wipes out a townland.
+  claim every id: TownlandId {
+    if old @land.has(id) { @land.has(id) }
+  }
+
   if owner is some(id) and not @townlands.has(id) { fail Refusal.gone }
-  @check_taking(plots, owner)
-  @land.give(plots, owner)
+  @land = @land_after(plots, owner)
 }
 
 pub fn Atlas.rename_townland(edit self, id: TownlandId, name: Name) {
+  claim if succeeds and old @townlands.get(id) is some(was) {
+    @townlands.get(id) == Townland { ..was, name }
+  }
+
+  claim if fails { identical(self, old self) }
+  claim every other, townland in old @townlands { other == id or @townlands.get(other) == townland }
+  claim identical(self, Atlas { ..old self, townlands: @townlands })
+
   if @townland_named(name) is some(other) and other != id { fail Refusal.name_taken(name) }
   edit townland = @townlands.get(id) else fail Refusal.gone
   townland.name = name
 }
 
+// Those who were born there are kept, to be placed again.
 pub fn Atlas.remove_townland(edit self, id: TownlandId) {
+  claim not @townlands.has(id)
+  claim every other, townland in old @townlands { other == id or @townlands.get(other) == townland }
+  claim every other: TownlandId {
+    if other != id and old @land.has(other) { @land.has(other) }
+  }
+
+  claim every person, birth in old @births {
+    @births.get(person)
+      == if birth.townland == id { Birth { ..birth, townland: none } } else { birth }
+  }
+
+  claim identical(self, Atlas { ..old self, land: @land, townlands: @townlands, births: @births })
+
   @land.vacate(id)
   for _, edit birth in @births {
     if birth.townland == id { birth.townland = none }
@@ -147,7 +198,11 @@ fn Atlas.freshest_tint(self, kind: Kind) -> Tint {
 }
 
 pub fn Atlas.find_or_add_district(edit self, kind: Kind, name: Name) -> DistrictId {
-  claim identical(@townlands, old @townlands)
+  claim result.kind == kind
+  claim @districts.get(result) is some(district)
+    and (district.name == name or is_same_name(district.name, name))
+  claim every id, other in old @districts { @districts.get(id) == other }
+  claim identical(self, Atlas { ..old self, districts: @districts, next_id: @next_id })
 
   if @district_named(kind, name) is some(found) { return found }
   (id, tint) = (DistrictId { kind, number: @next_id }, @freshest_tint(kind))
@@ -157,6 +212,10 @@ pub fn Atlas.find_or_add_district(edit self, kind: Kind, name: Name) -> District
 }
 
 pub fn Atlas.change_district(edit self, id: DistrictId, district: District) {
+  claim if succeeds { @districts.get(id) == district } else { identical(self, old self) }
+  claim every other, was in old @districts { other == id or @districts.get(other) == was }
+  claim identical(self, Atlas { ..old self, districts: @districts })
+
   if not @districts.has(id) { fail Refusal.gone }
   if @district_named(id.kind, district.name) is some(other) and other != id {
     fail Refusal.name_taken(district.name)
@@ -167,6 +226,25 @@ pub fn Atlas.change_district(edit self, id: DistrictId, district: District) {
 
 // Its clips and its registers go with it.
 pub fn Atlas.remove_district(edit self, id: DistrictId) {
+  claim not @districts.has(id)
+  claim every other, district in old @districts { other == id or @districts.get(other) == district }
+
+  // No other district loses a register, or a townland for any year.
+  claim every book, register in old @registers {
+    register.district == id or @registers.get(book) == register
+  }
+
+  claim every place, was in old @townlands {
+    @townlands.get(place) is some(townland) and every district: DistrictId {
+      every year: Int {
+        townland.history.belongs(district, year)
+          == (district != id and was.history.belongs(district, year))
+      }
+    }
+  }
+
+  claim identical(@land, old @land) and identical(@births, old @births)
+
   for _, edit townland in @townlands { townland.history.forget(id) }
   @registers.retain((_, register) => register.district != id)
   @districts.retain((other, _) => other != id)

@@ -18,10 +18,18 @@ pub fn Land.owner_at(self, point: Point) -> TownlandId? { @owners[try mesh.plot_
 pub fn Land.has(self, id: TownlandId) -> Bool { @owners.has(id) }
 
 pub fn Land.give(edit self, plots: [PlotIndex], owner: TownlandId?) {
+  claim every index: PlotIndex {
+    @owners[index] == if plots.has(index) { owner } else { old @owners[index] }
+  }
+
   for index in plots { @owners[index] = owner }
 }
 
 pub fn Land.vacate(edit self, id: TownlandId) {
+  claim every index: PlotIndex {
+    @owners[index] == if old @owners[index] == id { none } else { old @owners[index] }
+  }
+
   for index in 0..mesh.plot_count {
     if @owners[index] == id { @owners[index] = none }
   }
