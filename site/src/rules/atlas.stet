@@ -252,16 +252,35 @@ pub fn Atlas.remove_district(edit self, id: DistrictId) {
 
 // Clips
 
+// Whether this is the atlas `was`, but for one townland's clips. So no other townland has moved,
+// and no ground, district, register or birth has changed.
+spec fn Atlas.differs_only_in_clips(self, was: Atlas, id: TownlandId) -> Bool {
+  identical(@land, was.land)
+    and identical(@districts, was.districts)
+    and identical(@registers, was.registers)
+    and identical(@births, was.births)
+    and @townlands.get(id)?.name == was.townlands.get(id)?.name
+    and every other: TownlandId {
+      other == id or @townlands.get(other) == was.townlands.get(other)
+    }
+}
+
+// Whether the townland's years of this kind are as the stay says, and all else is as it was.
+spec fn Atlas.is_after(self, was: Atlas, id: TownlandId, kind: Kind, stay: Stay) -> Bool {
+  @differs_only_in_clips(was, id)
+    and was.townlands.get(id) is some(before)
+    and @townlands.get(id) is some(after)
+    and after.history.is_after(before.history, kind, stay)
+}
+
 pub fn Atlas.assign(edit self, id: TownlandId, clip: Clip) {
   claim succeeds == (old @townlands.has(id) and old @districts.has(clip.district))
   claim if succeeds {
-    @townlands.get(id) is some(moved) and every year in clip.years.first..=clip.years.span().last {
-      moved.history.belongs(clip.district, year)
-    }
+    @is_after(old self, id, clip.district.kind, Stay { district: clip.district, years: clip.years })
+  } else {
+    identical(self, old self)
   }
 
-  // Moving one townland never disturbs another, and never loses a register or a birth.
-  claim every other, townland in old @townlands { other == id or @townlands.get(other) == townland }
   claim identical(self, Atlas { ..old self, townlands: @townlands })
 
   if not @districts.has(clip.district) { fail Refusal.gone }
@@ -270,18 +289,53 @@ pub fn Atlas.assign(edit self, id: TownlandId, clip: Clip) {
 }
 
 pub fn Atlas.unassign(edit self, id: TownlandId, kind: Kind, years: Term) {
+  claim succeeds == old @townlands.has(id)
+  claim if succeeds {
+    @is_after(old self, id, kind, Stay { district: none, years })
+  } else {
+    identical(self, old self)
+  }
+
   edit townland = @townlands.get(id) else fail Refusal.gone
   townland.history.clear(kind, years)
 }
 
 // It fails if the clip is no longer as it was seen, since its years may now be another's.
 pub fn Atlas.remove_clip(edit self, id: TownlandId, clip: Clip) {
+  claim succeeds == (old @townlands.get(id) is some(was) and was.history.clips.has(clip))
+  claim if succeeds {
+    @is_after(old self, id, clip.district.kind, Stay { district: none, years: clip.years })
+  } else {
+    identical(self, old self)
+  }
+
+  // Deleting a clip never takes a year from another district.
+  claim if old @townlands.get(id) is some(was) and @townlands.get(id) is some(now) {
+    every district: DistrictId {
+      every year: Year {
+        if district != clip.district and was.history.belongs(district, year) {
+          now.history.belongs(district, year)
+        }
+      }
+    }
+  }
+
   is_there = @townlands.get(id) is some(townland) and townland.history.clips.has(clip)
   if not is_there { fail Refusal.gone }
   @unassign(id, clip.district.kind, clip.years)
 }
 
 pub fn Atlas.hand_over(edit self, id: TownlandId, kind: Kind, stay: Stay) {
+  require (stay.district?.kind else kind) == kind
+  spec has_district = if stay.district is some(district) {
+    old @districts.has(district)
+  } else {
+    true
+  }
+
+  claim succeeds == (old @townlands.has(id) and has_district)
+  claim if succeeds { @is_after(old self, id, kind, stay) } else { identical(self, old self) }
+
   if stay.district is some(district) {
     @assign(id, Clip { district, years: stay.years })
   } else {
@@ -301,6 +355,7 @@ spec fn is_unchanged(history: History, kind: Kind, first: Int, last: Int) -> Boo
 pub fn Atlas.transfer(edit self, id: TownlandId, to: DistrictId, first: Year, last: Year?) {
   require first <= (last else first)
   claim succeeds == (old @townlands.has(id) and old @districts.has(to))
+  claim @differs_only_in_clips(old self, id)
 
   // The years that move depend on the townland's own history, and on nothing else in the atlas.
   claim if succeeds and old @townlands.get(id) is some(was) {

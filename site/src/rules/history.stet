@@ -59,6 +59,20 @@ pub fn History.district_in(self, kind: Kind, year: Int) -> DistrictId? {
 // Years in one district, or in none.
 pub data Stay { district: DistrictId?, years: Term }
 
+// Whether this is the history `was`, but for the stay's years of this kind, which are as it says.
+pub spec fn History.is_after(self, was: History, kind: Kind, stay: Stay) -> Bool {
+  every district: DistrictId {
+    every year: Year {
+      @belongs(district, year)
+        == if district.kind == kind and stay.years.has(year) {
+          stay.district == district
+        } else {
+          was.belongs(district, year)
+        }
+    }
+  }
+}
+
 // Where the townland is from `first` until its next change of this kind, if it has one.
 pub fn History.stay_from(self, kind: Kind, first: Year) -> Stay {
   district = @district_in(kind, first)
