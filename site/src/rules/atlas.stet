@@ -254,7 +254,7 @@ pub fn Atlas.remove_district(edit self, id: DistrictId) {
 
 // Whether this is the atlas `was`, but for one townland's clips. So no other townland has moved,
 // and no ground, district, register or birth has changed.
-spec fn Atlas.differs_only_in_clips(self, was: Atlas, id: TownlandId) -> Bool {
+pub spec fn Atlas.differs_only_in_clips(self, was: Atlas, id: TownlandId) -> Bool {
   identical(@land, was.land)
     and identical(@districts, was.districts)
     and identical(@registers, was.registers)

@@ -1,7 +1,7 @@
 // Which districts one townland has belonged to, and when.
 import json { Json }
 import ./districts { DistrictId, Kind }
-import ./years { Term, Year, latest }
+import ./years { Span, Term, Year, latest }
 
 // A stretch of years that a townland spent in one district.
 pub data Clip { district: DistrictId, years: Term }
@@ -56,8 +56,26 @@ pub fn History.district_in(self, kind: Kind, year: Int) -> DistrictId? {
   @clip_at(kind, year)?.district
 }
 
+// Whether the townland is in this district, or in none of the kind, from `first` to `last`.
+pub fn History.stays_in(self, kind: Kind, district: DistrictId?, first: Int, last: Int) -> Bool {
+  claim result == every year in first..=last { @district_in(kind, year) == district }
+
+  for year in first..=last {
+    if @district_in(kind, year) != district { return false }
+  }
+
+  true
+}
+
 // Years in one district, or in none.
 pub data Stay { district: DistrictId?, years: Term }
+
+// Whether the townland is in the district for all these years, and not the one before or after.
+pub spec fn History.is_whole_stay(self, district: DistrictId, years: Span) -> Bool {
+  not @belongs(district, years.first - 1)
+    and not @belongs(district, years.last + 1)
+    and every year in years.first..=years.last { @belongs(district, year) }
+}
 
 // Whether this is the history `was`, but for the stay's years of this kind, which are as it says.
 pub spec fn History.is_after(self, was: History, kind: Kind, stay: Stay) -> Bool {
@@ -75,6 +93,11 @@ pub spec fn History.is_after(self, was: History, kind: Kind, stay: Stay) -> Bool
 
 // Where the townland is from `first` until its next change of this kind, if it has one.
 pub fn History.stay_from(self, kind: Kind, first: Year) -> Stay {
+  spec last = result.years.span().last
+  claim result.years.first == first
+  claim every year in first..=last { @district_in(kind, year) == result.district }
+  claim last == latest or @district_in(kind, last + 1) != result.district
+
   district = @district_in(kind, first)
   for year in first..latest {
     if @district_in(kind, year + 1) != district {

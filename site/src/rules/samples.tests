@@ -1,6 +1,8 @@
 // Districts and clips that the rules' tests share.
+import ./atlas { Atlas }
 import ./districts { DistrictId }
 import ./history { Clip, History }
+import ./land { TownlandId }
 import ./mesh { Point }
 import ./years { Term, Year }
 
@@ -16,6 +18,20 @@ pub fn history_of(clips: [Clip]) -> History {
   var history = History()
   for next in clips { history.assign(next) }
   history
+}
+
+pub const glebe = TownlandId(4)
+
+// An atlas with the three districts, and with one townland that has these clips.
+pub fn atlas_of(clips: [Clip]) -> Atlas {
+  var atlas = Atlas()
+  for i, id in [old_parish, new_parish, town] {
+    expect atlas.find_or_add_district(id.kind, "District {i}") == id
+  }
+
+  expect atlas.add_townland("Glebe", [0, 1, 2, 3]) == glebe
+  for next in clips { atlas.assign(glebe, next) }
+  atlas
 }
 
 // Generated clips share three districts and a dozen years, so that they often run into each other.

@@ -20,6 +20,14 @@ pub fn stretches(history: History, kind: Kind, period: Span) -> List<Stretch> {
   claim not result.is_empty() and result[0].years.first == period.first
   claim result[result.size - 1].years.last == period.last
   claim every i in 1..result.size { result[i].years.first == result[i - 1].years.last + 1 }
+  claim every i in 1..result.size { result[i].district != result[i - 1].district }
+
+  // Each change of district begins a stretch.
+  claim every year in (period.first + 1)..=period.last {
+    if history.district_in(kind, year - 1) != history.district_in(kind, year) {
+      any i in 1..result.size { result[i].years.first == year }
+    }
+  }
 
   var found = List<Stretch>()
   for year in period.first..=period.last {

@@ -1,5 +1,5 @@
 // A track for each townland, with its clips of the kind that the map is showing.
-import ../rules/cuts { Cut, cuts }
+import ../rules/cuts { Cut, cuts, drag }
 import ../rules/history { Stay }
 import ../rules/land { TownlandId }
 import ../rules/stretches { stretches }
@@ -64,11 +64,7 @@ view CutHandle(id: TownlandId, cut: Cut) {
     "{document.atlas.townland(id).name} leaves {cut.before.map(it => document.atlas.district(it).name) else ""}"
   }
 
-  fn move(to: Int, is_dropped: Bool) {
-    forms.drag(is_dropped, it => {
-      if cut.handover(to) is some(stay) { it.hand_over(id, playhead.kind, stay) }
-    })
-  }
+  fn move(to: Int, is_dropped: Bool) { forms.drag(is_dropped, it => drag(edit it, id, cut, to)) }
 
   <Handle
     label={@label}
