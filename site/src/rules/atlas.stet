@@ -302,7 +302,7 @@ pub fn Atlas.unassign(edit self, id: TownlandId, kind: Kind, years: Term) {
 
 // It fails if the clip is no longer as it was seen, since its years may now be another's.
 pub fn Atlas.remove_clip(edit self, id: TownlandId, clip: Clip) {
-  claim succeeds == (old @townlands.get(id) is some(was) and was.history.clips.has(clip))
+  claim succeeds == (old @townlands.get(id) is some(was) and was.history.shows(clip))
   claim if succeeds {
     @is_after(old self, id, clip.district.kind, Stay { district: none, years: clip.years })
   } else {
@@ -320,7 +320,7 @@ pub fn Atlas.remove_clip(edit self, id: TownlandId, clip: Clip) {
     }
   }
 
-  is_there = @townlands.get(id) is some(townland) and townland.history.clips.has(clip)
+  is_there = @townlands.get(id) is some(townland) and townland.history.shows(clip)
   if not is_there { fail Refusal.gone }
   @unassign(id, clip.district.kind, clip.years)
 }

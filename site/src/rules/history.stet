@@ -109,6 +109,30 @@ pub fn History.stay_from(self, kind: Kind, first: Year) -> Stay {
   Stay { district, years: Term(first, @clip_at(kind, latest)?.years.last) }
 }
 
+// Whether a track shows this as one clip. A file may have it in pieces that meet.
+pub fn History.shows(self, clip: Clip) -> Bool {
+  claim if result { @is_whole_stay(clip.district, clip.years.span()) }
+
+  // Past the latest year, only the clip itself can say whether it has an end.
+  claim if clip.years.span().last < latest and @is_whole_stay(clip.district, clip.years.span()) {
+    result
+  }
+
+  Clip { district, years } = clip
+  stay = @stay_from(district.kind, years.first)
+  prove if @is_whole_stay(district, years.span()) {
+    stay.district == district and stay.years.span().last == years.span().last
+  } by {
+    prove @district_in(district.kind, years.first) == district
+    prove @district_in(district.kind, years.span().last + 1) != district
+    prove if stay.years.span().last < years.span().last {
+      @belongs(district, stay.years.span().last + 1)
+    }
+  }
+
+  stay == Stay { district, years } and not @belongs(district, years.first - 1)
+}
+
 // The clips of one kind, earliest first.
 pub fn History.track(self, kind: Kind) -> List<Clip> {
   @clips.filter(clip => clip.district.kind == kind).sorted_by(clip => clip.years.first)

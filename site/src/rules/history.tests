@@ -67,3 +67,13 @@ test "a history matches a table of years" (edits: List<(SmallClip, Bool)>) {
     }
   }
 }
+
+test "a clip is shown only with both of its ends as they are" {
+  history = history_of([clip(old_parish, 1800, 1849), clip(new_parish, 1850, none)])
+  expect history.clips.all(it => history.shows(it))
+  for (first, last) in [(1799, 1849), (1801, 1849), (1800, 1848), (1800, 1850)] {
+    expect not history.shows(clip(old_parish, first, last))
+  }
+
+  expect not history.shows(clip(new_parish, 1850, 2099))
+}

@@ -1,5 +1,5 @@
 import test_tabs { css, open_tab, role }
-import ./steps { answer, fill, problem, track }
+import ./steps { answer, downloaded, fill, open_file, problem, track }
 
 with test_tabs
 
@@ -71,4 +71,17 @@ test "a clip that another tab has changed isn't overwritten" {
   other.click("Save")
   tab.click("Save")
   expect problem(tab) == "That has been changed or deleted, perhaps in another tab."
+}
+
+test "a clip that a file has in two pieces can be edited and deleted as the one that's shown" {
+  tab = open_tab("/")
+  second_piece = `},"years":{"first":1860}`
+  open_file(tab, downloaded(tab).replace(`21` + second_piece, `17` + second_piece))
+  tab.click("Derrylea in Kilbrannan, from 1800")
+  tab.type("Last year", "1900")
+  tab.click("Save")
+  expect track(tab, "Derrylea") == ["Kilbrannan 1800–1900", "+"]
+  tab.click("Lisheen in Kilbrannan, from 1800")
+  tab.click("Delete")
+  expect track(tab, "Lisheen") == ["+"]
 }
