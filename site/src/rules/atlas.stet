@@ -8,6 +8,8 @@ import ./mesh { PlotIndex }
 import ./refusal { Refusal }
 import ./years { Span, Term, Year }
 
+part reading
+
 pub data Townland { name: Name, history: History }
 
 pub type BirthId = distinct Int
@@ -34,13 +36,20 @@ pub type Atlas {
   claim every owner in @land.owners {
     if owner is some(id) { @townlands.has(id) }
   }
+  // Names can't repeat among townlands, or among districts of one kind.
+  claim every a, one in @townlands {
+    every b, other in @townlands { a == b or not is_same_name(one.name, other.name) }
+  }
+  claim every a, one in @districts {
+    every b, other in @districts {
+      a == b or a.kind != b.kind or not is_same_name(one.name, other.name)
+    }
+  }
   // Adding something never overwrites what's there.
   claim every id, _ in @townlands { Int(id) < @next_id }
   claim every id, _ in @districts { id.number < @next_id }
   claim every id, _ in @registers { Int(id) < @next_id }
   claim every id, _ in @births { Int(id) < @next_id }
-
-pub Atlas is Json
 
 pub fn Atlas.new() -> Atlas {
   Atlas {
@@ -137,7 +146,8 @@ pub fn Atlas.rename_townland(edit self, id: TownlandId, name: Name) {
   claim every other, townland in old @townlands { other == id or @townlands.get(other) == townland }
   claim identical(self, Atlas { ..old self, townlands: @townlands })
 
-  if @townland_named(name) is some(other) and other != id { fail Refusal.name_taken(name) }
+  is_taken = @townlands.any((other, it) => other != id and is_same_name(it.name, name))
+  if is_taken { fail Refusal.name_taken(name) }
   edit townland = @townlands.get(id) else fail Refusal.gone
   townland.name = name
 }
@@ -217,10 +227,10 @@ pub fn Atlas.change_district(edit self, id: DistrictId, district: District) {
   claim identical(self, Atlas { ..old self, districts: @districts })
 
   if not @districts.has(id) { fail Refusal.gone }
-  if @district_named(id.kind, district.name) is some(other) and other != id {
-    fail Refusal.name_taken(district.name)
-  }
-
+  is_taken = @districts.any(
+    (other, it) => other != id and other.kind == id.kind and is_same_name(it.name, district.name)
+  )
+  if is_taken { fail Refusal.name_taken(district.name) }
   @districts[id] = district
 }
 

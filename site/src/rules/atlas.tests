@@ -1,4 +1,4 @@
-import ./samples { Pick, box, clip }
+import ./samples { Pick, atlas_of, box, clip, new_parish, old_parish, town }
 import ./search
 
 fn square(left: F64) -> List<PlotIndex> { mesh.plots_inside(box(left, 100.0, left + 100.0, 200.0)) }
@@ -134,4 +134,43 @@ test "the books and gaps are the same whether transfers are entered first or las
   enter_the_rest(edit late, glebe, registers, birth)
   enter_transfers(edit late, glebe, transfers)
   expect answer(early, glebe, birth) == answer(late, glebe, birth)
+}
+
+test "a townland or a district can be renamed to any name but another's" {
+  var atlas = atlas_of([])
+  cloon = atlas.add_townland("Clúain", square(300.0))
+  expect atlas.rename_townland(cloon, "glebe") fails :name_taken("glebe")
+  expect atlas.rename_townland(samples.glebe, "CLU\u{301}AIN") fails :name_taken(_)
+  expect atlas.rename_townland(cloon, "CLÚAIN") succeeds
+  expect atlas.rename_townland(cloon, "District 0") succeeds
+
+  renamed = District { name: "DISTRICT 0", tint: 0 }
+  expect atlas.change_district(new_parish, renamed) fails :name_taken("DISTRICT 0")
+  expect atlas.change_district(old_parish, renamed) succeeds
+  expect atlas.change_district(town, renamed) succeeds
+}
+
+// Generated names are few, so that they often repeat, or are already numbered.
+const few_names: List<Name> = ["Cloon", "CLOON ", "Cloon (2)", "Faha"]
+type NamePick = Int where 0 <= it < 4
+
+test "a file is refused just if a name repeats, and a save is renamed only then" (
+  picks: [NamePick; 5],
+) {
+  var atlas = atlas_of([clip(old_parish, 1800, none)])
+  cloon = atlas.add_townland("Cloon", [4, 5, 6, 7])
+  var contents = atlas.contents()
+  for i, id in [samples.glebe, cloon] { contents.townlands[id].name = few_names[picks[i]] }
+  for i, id in [old_parish, new_parish, town] {
+    contents.districts[id].name = few_names[picks[i + 2]]
+  }
+
+  alike = picks.map(pick => max(pick, 1))
+  repeats = alike[0] == alike[1] or alike[2] == alike[3]
+  expect (Atlas.from_browser(contents).contents() != contents) == repeats
+  if repeats {
+    expect Atlas.from_file(json.encode(contents)) fails :repeats(_)
+  } else {
+    expect Atlas.from_file(json.encode(contents)).contents() == contents
+  }
 }

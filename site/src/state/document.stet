@@ -14,10 +14,14 @@ var history = undo.History<Atlas>.new(max_steps: 200)
 var draft: Atlas? = none
 
 // Undoing past another tab's edit would erase that edit.
-live store =
-  storage.slot("atlas", example.atlas(), shows_notice: false, on.outside_change: start_afresh())
+live store = storage.slot(
+  "atlas",
+  example.atlas().contents(),
+  shows_notice: false,
+  on.outside_change: start_afresh(),
+)
 
-pub live saved = @store.value
+pub live saved = Atlas.from_browser(@store.value)
 pub live atlas = @draft else @saved
 pub live is_unreadable = @store.is_unreadable
 pub live is_unsaved = @store.has_failed
@@ -50,7 +54,7 @@ fn start_afresh() {
 fn latest() -> Atlas {
   @draft = none
   @store.read_again()
-  @store.value
+  @saved
 }
 
 pub fn drop_preview() { @draft = none }
@@ -66,17 +70,17 @@ pub fn preview<E>(make_change: fn(edit Atlas) fails E) fails E {
 pub fn change<E>(make_change: fn(edit Atlas) fails E) fails E {
   var next = latest()
   make_change(edit next)
-  if next == @store.value { return }
-  @history.record(@store.value)
-  @store.set(next)
+  if next == @saved { return }
+  @history.record(@saved)
+  @store.set(next.contents())
 }
 
 pub fn step_back() {
   var next = latest()
-  if @history.undo(edit next) { @store.set(next) }
+  if @history.undo(edit next) { @store.set(next.contents()) }
 }
 
 pub fn step_forward() {
   var next = latest()
-  if @history.redo(edit next) { @store.set(next) }
+  if @history.redo(edit next) { @store.set(next.contents()) }
 }

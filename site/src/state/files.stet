@@ -11,7 +11,11 @@ import ./selection
 
 pub fn download() {
   Files.download(
-    Files.from_bytes("parish-atlas.json", "application/json", json.encode(document.saved))
+    Files.from_bytes(
+      "parish-atlas.json",
+      "application/json",
+      json.encode(document.saved.contents()),
+    )
   )
 }
 
@@ -19,11 +23,16 @@ pub action open(file: File) {
   queue if running
 
   text = await Files.read_text(file)
-  if json.try_decode<Atlas>(text else "") is some(opened) {
-    await switch_to(opened, "Open {Files.name(file)}?")
-  } else {
-    toasts.show("{Files.name(file)} isn't an atlas, or it's damaged.", kind: :error)
+  opened = Atlas.from_file(text else "") catch fault {
+    why = match fault {
+      :damaged => "isn't an atlas, or it's damaged."
+      :repeats(name) => "has two called {name}. Rename one in the file, and open it again."
+    }
+
+    return toasts.show("{Files.name(file)} {why}", kind: :error)
   }
+
+  await switch_to(opened, "Open {Files.name(file)}?")
 }
 
 pub action start_blank() {

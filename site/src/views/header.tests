@@ -1,4 +1,4 @@
-import test_tabs { css, open_tab, role }
+import test_tabs { css, open_blank_tab, open_tab, role }
 import ./steps { answer, bridget, downloaded, draw, fill, open_file, start_blank, track }
 
 with test_tabs
@@ -66,4 +66,33 @@ test "a file that breaks the rules is refused" {
   }
 
   expect answer(tab) == bridget and tab.is_disabled("Undo")
+}
+
+test "a file in which a name repeats is refused, and the page says which" {
+  tab = open_tab("/")
+  text = downloaded(tab)
+  for (was, now) in [("Templemoyle", "Kilbrannan"), ("Loughbawn", "BALLINROE"), ("Glebe", "faha")] {
+    open_file(tab, text.replace(was, now))
+    expect tab.count(css(".toast"), showing: "mine.json has two called {now}.") == 1
+  }
+
+  expect answer(tab) == bridget and tab.is_disabled("Undo")
+  open_file(tab, text.replace("Templemoyle", "Ballinroe"))
+  expect tab.texts(css(".legend li"))[1] == "Ballinroe 4 townlands"
+}
+
+test "a save in which a name repeats is kept, with the later one numbered" {
+  text = downloaded(open_tab("/")).replace("Glenavarra", "Kilbrannan").replace("Glebe", "Derrylea")
+  tab = open_blank_tab(browser: "other")
+  tab.store(:local, "atlas", text)
+  tab.visit("/")
+  expect track(tab, "Derrylea") == ["Kilbrannan 1800–1859", "Kilbrannan (2) from 1860"]
+  expect tab.is_visible("Select Derrylea (2)")
+
+  // The form finds a clip's district by its name, which used to lead to the first of the two.
+  tab.click("Derrylea in Kilbrannan (2), from 1860")
+  tab.type("First year", "1861")
+  tab.click("Save")
+  tab.reload()
+  expect track(tab, "Derrylea") == ["Kilbrannan 1800–1859", "+", "Kilbrannan (2) from 1861"]
 }

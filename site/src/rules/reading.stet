@@ -1,0 +1,127 @@
+// How an atlas is read from a file or from the browser.
+part of atlas
+
+// An atlas as it's written. Its names may repeat, since earlier builds opened such files and went
+// on to save them. A reader tests these claims, and if Atlas gains one that doesn't follow from
+// them, the proof of `checked` fails.
+pub type Contents {
+  land: Land,
+  townlands: Map<TownlandId, Townland>,
+  districts: Map<DistrictId, District>,
+  registers: Map<RegisterId, Register>,
+  births: Map<BirthId, Birth>,
+  next_id: Int,
+}
+  claim every _, townland in @townlands {
+    every clip in townland.history.clips { @districts.has(clip.district) }
+  }
+  claim every _, register in @registers { @districts.has(register.district) }
+  claim every _, birth in @births {
+    if birth.townland is some(id) { @townlands.has(id) }
+  }
+  claim every owner in @land.owners {
+    if owner is some(id) { @townlands.has(id) }
+  }
+  claim every id, _ in @townlands { Int(id) < @next_id }
+  claim every id, _ in @districts { id.number < @next_id }
+  claim every id, _ in @registers { Int(id) < @next_id }
+  claim every id, _ in @births { Int(id) < @next_id }
+
+pub Contents is Json
+
+pub fn Atlas.contents(self) -> Contents {
+  Contents {
+    land: @land,
+    townlands: @townlands,
+    districts: @districts,
+    registers: @registers,
+    births: @births,
+    next_id: @next_id,
+  }
+}
+
+pub type Unreadable = damaged | repeats(Name)
+
+fn Contents.checked(take self) -> Atlas {
+  claim if succeeds { identical(result.contents(), old self) }
+
+  check_townland_names(@townlands)
+  check_district_names(@districts)
+  Contents { land, townlands, districts, registers, births, next_id } = take self
+  Atlas { land, townlands, districts, registers, births, next_id }
+}
+
+// These make one pass, since comparing every pair takes most of a second for 300 townlands.
+fn check_townland_names(townlands: Map<TownlandId, Townland>) {
+  claim if succeeds {
+    every a, one in townlands {
+      every b, other in townlands { a == b or not is_same_name(one.name, other.name) }
+    }
+  }
+
+  var seen = Map<Text, TownlandId>()
+  for id, townland in townlands {
+    invariant every a, one in townlands {
+      _rest.has(a) or seen.get(unicode.name_key(one.name)) == a
+    }
+
+    key = unicode.name_key(townland.name)
+    if seen.has(key) { fail Unreadable.repeats(townland.name) }
+    seen[key] = id
+  }
+}
+
+fn check_district_names(districts: Map<DistrictId, District>) {
+  claim if succeeds {
+    every a, one in districts {
+      every b, other in districts {
+        a == b or a.kind != b.kind or not is_same_name(one.name, other.name)
+      }
+    }
+  }
+
+  var seen = Map<(Kind, Text), DistrictId>()
+  for id, district in districts {
+    invariant every a, one in districts {
+      _rest.has(a) or seen.get((a.kind, unicode.name_key(one.name))) == a
+    }
+
+    key = (id.kind, unicode.name_key(district.name))
+    if seen.has(key) { fail Unreadable.repeats(district.name) }
+    seen[key] = id
+  }
+}
+
+pub fn Atlas.from_file(text: Str) -> Atlas {
+  contents = json.try_decode<Contents>(text) else fail Unreadable.damaged
+  contents.checked()
+}
+
+// Refusing what the browser has saved would lose someone's work, so repeated names are numbered.
+pub fn Atlas.from_browser(take contents: Contents) -> Atlas {
+  claim identical(result.registers, old contents.registers)
+  claim identical(result.births, old contents.births) and identical(result.land, old contents.land)
+  claim every id, was in old contents.townlands { result.townlands.get(id)?.history == was.history }
+
+  contents.number_repeats()
+  contents.checked() catch _ { panic("no name repeats once they're numbered") }
+}
+
+fn Contents.number_repeats(edit self) {
+  var seen = Set<(Kind?, Text)>()
+  for _, edit townland in @townlands { townland.name = unseen_name(townland.name, none, edit seen) }
+  for id, edit district in @districts {
+    district.name = unseen_name(district.name, id.kind, edit seen)
+  }
+}
+
+// A townland has no kind.
+fn unseen_name(name: Name, kind: Kind?, edit seen: Set<(Kind?, Text)>) -> Name {
+  var tried: Name = copy name, number = 1
+  while not seen.add((kind, unicode.name_key(tried))) {
+    number += 1
+    tried = "{name} ({number})"
+  }
+
+  tried
+}
