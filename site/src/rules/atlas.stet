@@ -489,6 +489,20 @@ pub fn Atlas.remove_birth(edit self, id: BirthId) {
 // The years that the timeline shows, which are whole decades that hold every year that was entered.
 // Of a clip with no end, that's only its first.
 pub fn Atlas.period(self) -> Span {
+  claim every _, townland in @townlands {
+    every clip in townland.history.clips {
+      result.has(clip.years.first) and result.has(clip.years.last else clip.years.first)
+    }
+  }
+
+  claim every _, register in @registers {
+    result.has(register.years.first) and result.has(register.years.last)
+  }
+
+  claim every _, birth in @births {
+    result.has(birth.years.first) and result.has(birth.years.last)
+  }
+
   var period = Span(1800, 1919)
   for _, townland in @townlands {
     for clip in townland.history.clips {

@@ -31,6 +31,10 @@ fn places(clips: [Clip], district: DistrictId, year: Int) -> Bool {
 }
 
 pub fn History.belongs(self, district: DistrictId, year: Int) -> Bool {
+  claim result == any clip in @clips {
+    clip.district == district and clip.years.first <= year <= (clip.years.last else latest)
+  }
+
   places(@clips, district, year)
 }
 

@@ -8,8 +8,32 @@ import ./outlines { Border, Outlines }
 pub data Layer { district_by_townland: Map<TownlandId, DistrictId>, recorded: List<DistrictId> }
 
 pub fn Layer.new(atlas: Atlas, kind: Kind, year: Int) -> Layer {
+  claim every id: TownlandId {
+    every district: DistrictId {
+      (result.district_by_townland.get(id) == district)
+        == (district.kind == kind
+          and atlas.townlands.get(id) is some(townland)
+          and townland.history.belongs(district, year))
+    }
+  }
+
+  claim every district: DistrictId {
+    result.recorded.has(district) == any _, register in atlas.registers {
+      register.district == district and register.years.has(year)
+    }
+  }
+
   var district_by_townland = Map<TownlandId, DistrictId>()
   for id, townland in atlas.townlands {
+    invariant every other: TownlandId {
+      district_by_townland.get(other)
+        == if not _rest.has(other) and atlas.townlands.get(other) is some(done) {
+          done.history.district_in(kind, year)
+        } else {
+          none
+        }
+    }
+
     if townland.history.district_in(kind, year) is some(district) {
       district_by_townland[id] = district
     }

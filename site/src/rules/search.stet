@@ -13,7 +13,6 @@ fn records(register: Register, history: History, year: Int) -> Bool {
   register.years.has(year) and history.belongs(register.district, year)
 }
 
-// The books come in the order of the first year to read.
 pub fn books_for(
   history: History,
   registers: Map<RegisterId, Register>,
@@ -40,6 +39,13 @@ pub fn books_for(
       }
     }
   }
+
+  // None is listed twice, and the earliest years come first.
+  claim every i in 0..result.size {
+    every j in 0..i { result[j].id != result[i].id }
+  }
+
+  claim every i in 1..result.size { result[i - 1].years[0].first <= result[i].years[0].first }
 
   var books = List<Book>()
   for id, register in registers {
@@ -73,18 +79,48 @@ pub fn plan(history: History, registers: Map<RegisterId, Register>, possible: Sp
   Plan { books, gaps }
 }
 
-// The registers that look right and aren't. Each is for some of the possible years, and for a
-// district that held the townland at some time, but never for both at once.
+// It's for some of the possible years, and for a district that held the townland at some time, but
+// never for both at once.
+spec fn is_near_miss(register: Register, history: History, possible: Span) -> Bool {
+  register.years.first <= possible.last
+    and possible.first <= register.years.last
+    and (any clip in history.clips { clip.district == register.district })
+    and every year: Int {
+      not (possible.has(year)
+        and register.years.has(year)
+        and history.belongs(register.district, year))
+    }
+}
+
+// The registers that look right and aren't.
 pub fn near_misses(
   history: History,
   registers: Map<RegisterId, Register>,
   possible: Span,
 ) -> List<Register> {
+  claim every _, register in registers {
+    if is_near_miss(register, history, possible) { result.has(register) }
+  }
+
+  // A book that's worth opening is never struck out.
+  claim every miss in result {
+    registers.values().has(miss) and is_near_miss(miss, history, possible)
+  }
+
   var misses = List<Register>()
   for _, register in registers {
+    invariant every id, other in registers {
+      if not _rest.has(id) and is_near_miss(other, history, possible) { misses.has(other) }
+    }
+
+    invariant every miss in misses {
+      registers.values().has(miss) and is_near_miss(miss, history, possible)
+    }
+
     shared = register.years.shared_with(possible) else continue
-    has_birth_years = not shared.runs_where(year => records(register, history, year)).is_empty()
-    if history.was_ever_in(register.district) and not has_birth_years { misses.push(register) }
+    runs = shared.runs_where(year => records(register, history, year))
+    prove if runs.first() is some(run) { includes(runs, run.first) }
+    if history.was_ever_in(register.district) and runs.is_empty() { misses.push(register) }
   }
 
   misses.sorted_by(register => register.years.first)

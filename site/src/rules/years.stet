@@ -52,7 +52,11 @@ pub fn Span.label(self) -> Text {
   if @first == @last { "{@first}" } else { "{@first}–{@last}" }
 }
 
-pub fn includes(spans: [Span], year: Int) -> Bool { spans.any(span => span.has(year)) }
+pub fn includes(spans: [Span], year: Int) -> Bool {
+  claim result == any span in spans { span.first <= year <= span.last }
+
+  spans.any(span => span.has(year))
+}
 
 // The years of the span that pass a test, gathered into unbroken runs.
 pub fn Span.runs_where(self, passes: pure fn(Int) -> Bool) -> List<Span> {
@@ -89,6 +93,12 @@ pub fn Term.span(self) -> Span { Span(@first, @last else latest) }
 pub fn Term.has(self, year: Int) -> Bool { @span().has(year) }
 
 pub fn Term.overlaps(self, other: Term) -> Bool { @span().overlaps(other.span()) }
+
+// Nearly every other claim is worded with `has`, so this pins down what it means.
+pub proof fn both_ends_are_included(span: Span, term: Term, year: Int) {
+  claim span.has(year) == (span.first <= year and year <= span.last)
+  claim term.has(year) == (term.first <= year and year <= (term.last else 2099))
+}
 
 // The shortest term that holds both.
 pub fn Term.joined_with(self, other: Term) -> Term {
