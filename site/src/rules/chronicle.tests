@@ -1,4 +1,5 @@
 import ./example
+import ./samples { SmallClip, atlas_of, glebe }
 import ./years { Term }
 
 fn told(atlas: Atlas) -> List<Text> {
@@ -37,4 +38,22 @@ test "a townland can leave and rejoin, and a whole parish can change its name" {
     "1907 Faha joins Kilcolm parish.",
     "1910 Killasheen parish becomes St Senan's.",
   ]
+}
+
+test "a change is listed for just the years when a townland's district changes" (
+  clips: List<SmallClip>,
+) {
+  made = atlas_of(clips.map(small => small.clip()))
+  history = made.townland(glebe).history
+  var expected = List<Change>()
+  for year in 1849..=1863 {
+    for kind in Kind.all {
+      (from, to) = (history.district_in(kind, year - 1), history.district_in(kind, year))
+      if from != to {
+        expected.push(Change { move: Move { year, kind, from, to }, townlands: [glebe] })
+      }
+    }
+  }
+
+  expect changes(made) == expected
 }

@@ -1,0 +1,85 @@
+// Generated atlases, from the browser's storage to the list and the checklist that someone reads.
+import json
+import test_tabs { open_blank_tab }
+import ../rules/atlas { Birth }
+import ../rules/districts { DistrictId, Kind, Register }
+import ../rules/samples { Offset, SmallClip, atlas_of, clip, glebe, new_parish }
+import ../rules/years { Span }
+import ./steps { answer }
+
+with test_tabs
+
+// Reads "1850–1852, 1854 and 1856" back as years.
+fn years_in(text: Str) -> List<Int> {
+  var years = List<Int>()
+  for run in text.replace(",", "").replace(" and", "").words() {
+    (first, last) = run.cut_text("–")
+    ends = [first, last else first].map(end => end.to_int() else panic("{run} isn't some years"))
+    for year in ends[0]..=ends[1] { years.push(year) }
+  }
+
+  years
+}
+
+// Each line's heading, which is a book's title or "Gap", with each of its years.
+fn entries(lines: [Text]) -> List<(Text, Int)> {
+  lines
+    .flat_map(line => {
+      (heading, some(years)) = line.cut_text(": ") else panic("{line} has no years")
+      years_in(years).map(year => ("{heading}", year))
+    })
+    .sorted()
+}
+
+// The plain answer: the last clip laid over a year says where the townland was.
+fn expected(clips: [SmallClip], books: [SmallClip], born: Span) -> List<(Text, Int)> {
+  var found = List<(Text, Int)>()
+  for year in born.first..=born.last {
+    laid = clips
+      .map(small => small.clip())
+      .filter(it => it.years.first <= year <= (it.years.last else year))
+    homes = Kind.all.map(kind => laid.last_where(it => it.district.kind == kind)?.district)
+    before = found.size
+    for i, book in books.map(small => small.clip()) {
+      is_covered = book.years.first <= year <= (book.years.last else year)
+      if is_covered and homes.has(book.district) { found.push(("Book {i}", year)) }
+    }
+
+    if found.size == before { found.push(("Gap", year)) }
+  }
+
+  found.sorted()
+}
+
+test "the list and the checklist match a search that's made a year at a time" (
+  clips: [SmallClip; 4],
+  books: [SmallClip; 4],
+  from: Offset,
+) {
+  set_time_limit(300s)
+  var atlas = atlas_of(clips.map(small => small.clip()))
+  neighbour = atlas.add_townland("Cloon", [4, 5, 6, 7])
+  atlas.assign(neighbour, clip(new_parish, 1800, none))
+  for i, book in books.map(small => small.clip()) {
+    atlas.add_register(Register {
+      title: "Book {i}",
+      district: book.district,
+      years: book.years.span(),
+    })
+  }
+
+  born = Span(1845 + from, 1854 + from)
+  _ = atlas.add_birth(Birth { name: "Ann", townland: neighbour, years: Span(1830, 1839) })
+  _ = atlas.add_birth(Birth { name: "Nora", townland: glebe, years: born })
+
+  tab = open_blank_tab()
+  tab.store(:local, "atlas", json.encode(atlas.contents()))
+  tab.visit("/")
+  tab.type("Looking for", "Nora")
+  expect entries(answer(tab)) == expected(clips, books, born)
+
+  tab.click("Copy as a checklist")
+  copied = (tab.copied() else "").lines()[1..]
+    .map(line => "{line.replace("[ ] ", "").replace(" (", ".").cut('.').0}")
+  expect copied == answer(tab)
+}
