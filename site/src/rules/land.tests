@@ -42,3 +42,16 @@ test "each neighbour of a plot touches it, and has it as a neighbour" (index: Pl
     expect 9.9 < plot.neighbour(side).centre().distance_to(plot.centre()) < 10.4
   }
 }
+
+test "a loop that's just a third on open ground stops at its neighbour, and one with less doesn't" {
+  stroke = box(100.0, 100.0, 160.0, 150.0)
+  inside = mesh.plots_inside(stroke)
+  third = inside.size / 3
+  expect third * 3 == inside.size
+
+  var land = Land()
+  land.give(inside[third..], first)
+  expect land.ground_for(stroke) == inside[..third]
+  land.give([inside[0]], first)
+  expect land.ground_for(stroke) == inside
+}

@@ -96,3 +96,20 @@ test "a save in which a name repeats is kept, with the later one numbered" {
   tab.reload()
   expect track(tab, "Derrylea") == ["Kilbrannan 1800–1859", "+", "Kilbrannan (2) from 1861"]
 }
+
+test "Undo goes back 200 steps" {
+  set_time_limit(180s)
+  tab = open_tab("/")
+  start_blank(tab)
+  tab.click("Look for someone")
+  fill(tab, [("Name", "Nora"), ("Earliest year", "1850"), ("Latest year", "1850")])
+  tab.click("Save")
+  for year in 1851..=2050 {
+    tab.click("Edit this birth")
+    tab.type("Latest year", "{year}")
+    tab.click("Save")
+  }
+
+  for _ in 0..200 { tab.click("Undo") }
+  expect tab.texts(css(".question b"))[1] == "1850" and tab.is_disabled("Undo")
+}

@@ -55,3 +55,24 @@ test "a register can be trimmed, moved to another district and deleted" {
   tab.click("Delete")
   expect answer(tab).last() == "Gap: 1859–1863"
 }
+
+test "two tabs that add, change and delete registers at once keep each other's" {
+  (tab, other) = (open_tab("/"), open_tab("/"))
+  tab.click(role(:tab, "Registers"))
+  tab.click("Glenavarra baptisms, 1862–1919")
+  tab.type("First year", "1863")
+  add_register(other, "Strays", "Glenavarra", "1860", "1860")
+  other.click("Ballinroe civil births, 1864–1919")
+  tab.click("Save")
+  add_register(tab, "Strays", "Glenavarra", "1860", "1860")
+  other.click("Delete")
+  for each_tab in [tab, other] {
+    expect answer(each_tab) == [
+      bridget[0],
+      "Strays: 1860",
+      "Strays: 1860",
+      "Glenavarra baptisms: 1863–1866",
+      "Gap: 1861–1862",
+    ]
+  }
+}
