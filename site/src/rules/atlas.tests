@@ -174,3 +174,11 @@ test "a file is refused just if a name repeats, and a save is renamed only then"
     expect Atlas.from_file(json.encode(contents)).contents() == contents
   }
 }
+
+test "a file whose next id is in use, or has none after it, is damaged" {
+  text = json.encode(atlas_of([]).contents())
+  expect Atlas.from_file(text) == atlas_of([])
+  for next_id in [4, Int.max_value()] {
+    expect Atlas.from_file(text.replace(`"next_id":5`, "\"next_id\":{next_id}")) fails :damaged
+  }
+}

@@ -94,6 +94,9 @@ fn check_district_names(districts: Map<DistrictId, District>) {
 
 pub fn Atlas.from_file(text: Str) -> Atlas {
   contents = json.try_decode<Contents>(text) else fail Unreadable.damaged
+
+  // Nobody has made this many entries, and making more could overflow the count.
+  if contents.next_id > Int.max_value() / 2 { fail Unreadable.damaged }
   contents.checked()
 }
 
