@@ -158,7 +158,6 @@ pub fn drag(edit atlas: Atlas, id: TownlandId, cut: Cut, to: Int) {
       }
     }
   } by {
-    prove townland.history.district_in(cut.kind, stay.first) == district
     prove townland.history.district_in(cut.kind, stay.last) == district
     prove townland.history.district_in(cut.kind, stay.first - 1) != district
     prove townland.history.district_in(cut.kind, stay.last + 1) != district

@@ -127,11 +127,7 @@ pub fn History.shows(self, clip: Clip) -> Bool {
   prove if @is_whole_stay(district, years.span()) {
     stay.district == district and stay.years.span().last == years.span().last
   } by {
-    prove @district_in(district.kind, years.first) == district
     prove @district_in(district.kind, years.span().last + 1) != district
-    prove if stay.years.span().last < years.span().last {
-      @belongs(district, stay.years.span().last + 1)
-    }
   }
 
   stay == Stay { district, years } and not @belongs(district, years.first - 1)
@@ -186,6 +182,7 @@ pub fn History.clear(edit self, kind: Kind, years: Term) {
       every later in at..@clips.size { not clash(piece, @clips[later]) }
     }
 
+    // Each piece is of a district that the townland was already in.
     invariant every piece in kept { @was_ever_in(piece.district) }
     invariant every district: DistrictId {
       every year: Int {

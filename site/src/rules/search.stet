@@ -113,10 +113,6 @@ pub fn near_misses(
       if not _rest.has(id) and is_near_miss(other, history, possible) { misses.has(other) }
     }
 
-    invariant every miss in misses {
-      registers.values().has(miss) and is_near_miss(miss, history, possible)
-    }
-
     shared = register.years.shared_with(possible) else continue
     runs = shared.runs_where(year => records(register, history, year))
     prove if runs.first() is some(run) { includes(runs, run.first) }
