@@ -57,43 +57,95 @@ Where the brief is silent, this is what was decided.
   it a last year, unless it's let go where it began.
 - **A townland's shape is the same in every year.** A loop that's at least a third on open ground
   stops at its neighbours, and any other is carved out of them. No stroke can wipe out a townland.
-- **Names can't repeat** among townlands, or among districts of one kind.
+- **Names can't repeat** among townlands, or among districts of one kind. A file in which one does
+  isn't opened, and the page says which name it is. An atlas that an earlier build saved in the
+  browser is kept, and the later of two namesakes is numbered, as in "Kilbrannan (2)".
+- **A drag or a deletion is refused** if another edit has changed those clips since they were shown.
+  Clips of one district that meet in a file are shown and edited as one.
 - **Undo** goes back 200 steps, until a reload or an edit in another tab. A traced picture isn't saved.
 
 ## What's proved
 
-These hold for every input, and are in site/src/rules.
+These hold for every input, and are in site/src/rules. The proofs stop at that folder's functions.
+They don't say what the page passes to one or draws from its answer, nor that a call finishes.
 
-- A townland is never in two districts of one kind in the same year (history.stet).
-- Laying a clip puts the townland in that district for those years, and changes none of its other
-  years and nothing of the other kind. Clearing years removes just those (history.stet). Laying a
-  clip changes no other townland, and no register or birth (atlas.stet).
-- A transfer moves the townland for just the years given or, with no last year, for every year until
-  its next change, up to 2099. Its other years stay as they were, and the timeline, the registers
-  and the births play no part (atlas.stet).
-- Adding, changing or deleting a register or a birth leaves every clip as it was (atlas.stet).
-- The search lists each entered register for every possible year that it covers while the townland
-  was in its district. It lists no other register, and no other year (search.stet).
+**Of every atlas** (history.stet and atlas.stet)
+
+- A townland is never in two districts of one kind in the same year.
+- No clip, register, birth or piece of ground points at a district or a townland that isn't there.
+- No two townlands have the same name, nor do two districts of one kind. Which spellings count as
+  the same is only tested.
+
+**Of the search** (search.stet)
+
+- It lists each entered register for every possible year that it covers while the townland was in
+  its district. It lists no other register, and no other year.
+- No book is listed twice, and they're in order of the first year to read.
 - The gaps are exactly the possible years that no such register covers. So each possible year is in
-  a gap or has a book, and never both (search.stet).
-- The stretches that a track is drawn from cover each year once, with the district that the townland
-  was really in (stretches.stet).
-- No clip, register, birth or piece of ground points at a district or a townland that isn't there
-  (atlas.stet).
+  a gap or has a book, and never both.
+- "Right years, wrong district" has just the registers that its rule describes, so it never has one
+  that's worth opening.
 
-The first and the last are also checked whenever an atlas is read from a file or from the browser,
-and one that breaks them is refused.
+**Of registers and births** (atlas.stet)
+
+- One that's added or changed is kept as it was entered, and one that's deleted is gone. The others
+  stay as they were, and so does the rest of the atlas, including every clip.
+- It's refused only if it, its district or its townland isn't there, and then nothing changes.
+
+**Of clips** (atlas.stet and cuts.stet)
+
+- Laying a clip puts the townland in that district for those years. Clearing years, or deleting a
+  clip, takes it out for just those. Deleting a clip never takes a year from another district.
+- A transfer moves the townland for just the years given or, with no last year, for every year until
+  its next change, up to 2099. The timeline, the registers and the births play no part.
+- A drag hands over just the years that it passes. If it gives a clip its first end, the later years
+  leave too. It never wipes out a stay in a district.
+- Every change of district on the timeline can be dragged, and only the change on either side, or
+  the timeline's edge, limits how far.
+- Each of these leaves alone the townland's other years, its other kind of district, every other
+  townland, and all ground, districts, registers and births. It's refused only if the townland or
+  the district isn't there, or the clips are no longer as they were shown.
+
+**Of townlands and districts** (atlas.stet)
+
+- No stroke wipes out a townland. Adding or renaming a townland or a district changes no clip,
+  register or birth.
+- Deleting a townland leaves the others on the map with their clips, and keeps its births, with no
+  place. Deleting a district takes only its own clips and registers.
+
+**Of what the page is drawn from** (stretches.stet, layer.stet and atlas.stet)
+
+- A track's stretches cover each year once, with the district that the townland was really in.
+- The map is given each townland's district for the year, and just the districts that have a
+  register for it.
+- The timeline's years include every year that was entered.
+
+**Of reading** (reading.stet)
+
+- Checking a decoded atlas changes nothing in it, and numbering its names keeps all its ground,
+  clips, registers and births. The decoding is only tested.
+
+## What's checked as it runs
+
+Whenever an atlas is read from a file or from the browser, it's checked for the first two rules of
+every atlas, and refused if it breaks one. A file is checked for the third too. That numbering leaves
+no name repeated isn't proved, and is checked on every read from the browser.
 
 ## What's only tested
 
 Everything else, which includes:
 
-- that the page hands the search the right townland and years, and shows its answer;
-- the years that a drag or a form hands to a clip or a transfer;
-- that a clip with no end is told from one that ends in 2099, and doesn't lengthen the timeline;
+- that the page hands the search the right townland and years, and shows and copies its answer. This
+  is compared with a year-by-year answer, on generated atlases;
+- the years that the pointer, a key or a form's text hands to a drag, a clip or a transfer, and that
+  the clip form deletes the old clip as it lays the new one;
+- that a clip with no end is told from one that ends in 2099, can be deleted, and doesn't lengthen
+  the timeline;
+- that clips which meet are joined;
 - that the books and gaps don't depend on whether the transfers were entered first;
-- the order of the books, that none is listed twice, and the "wrong district" list;
-- sketching, the map's borders, colours and hatching, and the sentences about changes;
+- that a stroke, a name or a file is refused only for a good reason;
+- which ground a loop takes, and the map's borders, colours and hatching;
+- the sentences about changes;
 - saving, undo, files, older atlases, two tabs at once, and gestures that are interrupted.
 
 Where names sit on the map, and the dark theme, were only checked by eye. Sketching needs a mouse, a
