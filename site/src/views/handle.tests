@@ -1,4 +1,4 @@
-import test_tabs { css, open_tab }
+import test_tabs { BrowserTab, css, open_tab }
 import ./steps { answer, bridget, carry, point_at_year, track }
 
 with test_tabs
@@ -70,4 +70,27 @@ test "the possible years can be dragged too" {
     "Gap: 1847–1848",
     "Gap: 1860",
   ]
+}
+
+fn begin_glenavarra_in(tab: BrowserTab, year: Str) {
+  tab.click("Derrylea in Glenavarra, from 1860")
+  tab.type("First year", year)
+  tab.click("Save")
+}
+
+test "an arrow key that closes a hole goes on to move the same change" {
+  tab = open_tab("/")
+  begin_glenavarra_in(tab, "1862")
+  tab.focus(transfer)
+  for _ in 0..4 { tab.press("left") }
+  expect track(tab, "Derrylea") == ["Kilbrannan 1800–1857", "Glenavarra from 1858"]
+}
+
+test "a drag is dropped if Undo changes its clips before it's let go" {
+  tab = open_tab("/")
+  begin_glenavarra_in(tab, "1865")
+  carry(tab, transfer, 1870)
+  tab.press("ctrl+z")
+  tab.pointer_up()
+  expect track(tab, "Derrylea") == ["Kilbrannan 1800–1859", "Glenavarra from 1860"]
 }
