@@ -1,5 +1,9 @@
 import test_tabs { BrowserTab, css, open_tab }
-import ./steps { answer, bridget, carry, point_at_year, track }
+import ../rules/atlas { Atlas, Birth }
+import ../rules/districts { DistrictId, Register }
+import ../rules/samples { atlas_of, clip, glebe, new_parish, old_parish }
+import ../rules/years { Span, Year }
+import ./steps { answer, bridget, carry, open_on, point_at_year, save_in, saved_in, track }
 
 with test_tabs
 
@@ -93,4 +97,71 @@ test "a drag is dropped if Undo changes its clips before it's let go" {
   tab.press("ctrl+z")
   tab.pointer_up()
   expect track(tab, "Derrylea") == ["Kilbrannan 1800–1859", "Glenavarra from 1860"]
+}
+
+fn parish_in(atlas: Atlas, year: Int) -> DistrictId? {
+  atlas.townland(glebe).history.district_in(:parish, year)
+}
+
+test "whatever a handle meets, the arrow keys change just the years that it passes" {
+  set_time_limit(300s)
+
+  // Beyond a hole in 1850 is the same parish, or another one.
+  beyond = each(old_parish, new_parish)
+  was = atlas_of([
+    clip(old_parish, 1820, 1849),
+    clip(beyond, 1851, 1879),
+    clip(old_parish, 1890, none),
+  ])
+
+  (handle, key, passed) = each(
+    (1, "left", [1849, 1848, 1847]),
+    (1, "right", [1850, 1851, 1852]),
+    (2, "left", [1850, 1849, 1848]),
+    (2, "right", [1851, 1852, 1853]),
+  )
+
+  tab = open_on(was)
+  tab.focus(css("[data-townland] .handle:nth-child({handle + 1} of .handle) > *"))
+  for _ in passed { tab.press(key) }
+
+  // Two clips that join leave no handle to go any further.
+  expected = if beyond == old_parish and passed[0] == 1850 { passed[..1] } else { passed[..] }
+  now = saved_in(tab)
+  for year in 1500..=2099 {
+    expect (parish_in(now, year) != parish_in(was, year)) == expected.has(year)
+  }
+}
+
+// A clip, a register and a birth that all begin in this year.
+fn all_from(year: Year) -> Atlas {
+  var made = atlas_of([clip(old_parish, 1820, 1849), clip(new_parish, year, none)])
+  made.add_register(Register { title: "Baptisms", district: new_parish, years: Span(year, 1900) })
+  _ = made.add_birth(Birth { name: "Nora", townland: glebe, years: Span(year, 1900) })
+  made
+}
+
+test "no drag is made on years that another tab has changed since it began" {
+  set_time_limit(300s)
+
+  // The other tab moves the end that's held, or adds a cut before it, or takes one away.
+  (handle, from, to) = each(
+    ("Glebe enters District 1", 1855, 1860),
+    ("Glebe enters District 1", 1850, 1855),
+    ("Glebe enters District 1", 1855, 1850),
+    ("First year of Baptisms", 1855, 1860),
+    ("First year of the birth", 1855, 1860),
+  )
+
+  tab = open_on(all_from(from))
+  if handle.contains("Baptisms") { tab.click("Registers") }
+  carry(tab, handle, 1870)
+  save_in(tab, all_from(to))
+  point_at_year(tab, handle, 1875.0)
+  tab.pointer_up()
+  expect saved_in(tab) == all_from(to)
+  expect tab.attribute(handle, "aria-valuetext") == "{to}"
+
+  tab.press_in(handle, "right")
+  expect tab.attribute(handle, "aria-valuetext") == "{to + 1}"
 }

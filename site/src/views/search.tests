@@ -1,11 +1,10 @@
 // Generated atlases, from the browser's storage to the list and the checklist that someone reads.
-import json
-import test_tabs { open_blank_tab }
+import test_tabs
 import ../rules/atlas { Birth }
 import ../rules/districts { DistrictId, Kind, Register }
 import ../rules/samples { Offset, SmallClip, atlas_of, clip, glebe, new_parish }
 import ../rules/years { Span }
-import ./steps { answer }
+import ./steps { answer, open_on }
 
 with test_tabs
 
@@ -72,9 +71,7 @@ test "the list and the checklist match a search that's made a year at a time" (
   _ = atlas.add_birth(Birth { name: "Ann", townland: neighbour, years: Span(1830, 1839) })
   _ = atlas.add_birth(Birth { name: "Nora", townland: glebe, years: born })
 
-  tab = open_blank_tab()
-  tab.store(:local, "atlas", json.encode(atlas.contents()))
-  tab.visit("/")
+  tab = open_on(atlas)
   tab.type("Looking for", "Nora")
   expect entries(answer(tab)) == expected(clips, books, born)
 

@@ -1,5 +1,23 @@
 // Steps and readings that the page's tests share.
-import test_tabs { BrowserTab, css }
+import json
+import test_tabs { BrowserTab, css, open_blank_tab }
+import ../rules/atlas { Atlas }
+
+// A page that's open hears this as another tab's save.
+pub fn save_in(tab: BrowserTab, atlas: Atlas) {
+  tab.store(:local, "atlas", json.encode(atlas.contents()))
+}
+
+pub fn saved_in(tab: BrowserTab) -> Atlas {
+  Atlas.from_file(tab.stored(:local, "atlas") else panic("nothing has been saved"))
+}
+
+pub fn open_on(atlas: Atlas) -> BrowserTab {
+  tab = open_blank_tab()
+  save_in(tab, atlas)
+  tab.visit("/")
+  tab
+}
 
 // Each book's title and the years to read in it, and then each gap.
 pub fn answer(tab: BrowserTab) -> List<Text> {
