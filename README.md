@@ -60,7 +60,9 @@ Where the brief is silent, this is what was decided.
 - **Names can't repeat** among townlands, or among districts of one kind. A file in which one does
   isn't opened, and the page says which name it is. An atlas that an earlier build saved in the
   browser is kept, and the later of two namesakes is numbered, as in "Kilbrannan (2)".
-- **A drag or a deletion is refused** if another edit has changed those clips since they were shown.
+- **A drag is dropped** if Undo or another tab moves that end, or the clips beside it, before it's
+  let go. An arrow key goes on with the same change after it closes a hole, and stops if two clips join.
+- **A deletion is refused** if another edit has changed the clip since it was shown.
   Clips of one district that meet in a file are shown and edited as one.
 - **Undo** goes back 200 steps, until a reload or an edit in another tab. A traced picture isn't saved.
 

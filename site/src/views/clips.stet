@@ -50,8 +50,9 @@ view ClipTrack(id: TownlandId) {
       />
     }
     // The handles come from the saved clips, so that the one being dragged stays the same handle.
-    for i, cut in cuts(document.saved.townland(id).history, playhead.kind, document.period)
-        key "{playhead.kind.name} {i}" {
+    // Each is known by what lies on both sides, since its place in the list shifts as holes close.
+    for cut in cuts(document.saved.townland(id).history, playhead.kind, document.period)
+        key (cut.before, cut.after, cut.least, cut.most) {
       <CutHandle id={id} cut={cut}/>
     }
   </Track>
@@ -66,7 +67,15 @@ view CutHandle(id: TownlandId, cut: Cut) {
 
   fn move(to: Int, is_dropped: Bool) { forms.drag(is_dropped, it => drag(edit it, id, cut, to)) }
 
+  fn drop(to: Int) {
+    move(to, true)
+
+    // Closing a hole makes one new cut of two, and the arrow keys go on with that.
+    Window.focus_match("#cut-{Int(id)}-{to} > *", 0)
+  }
+
   <Handle
+    id="cut-{Int(id)}-{cut.year}"
     label={@label}
     year={cut.year}
     least={cut.least}
@@ -74,6 +83,6 @@ view CutHandle(id: TownlandId, cut: Cut) {
     ends={cut.after is none}
     is_open={cut.is_open}
     on.drag={move(value, false)}
-    on.drop={move(value, true)}
+    on.drop={drop(value)}
   />
 }

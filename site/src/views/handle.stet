@@ -16,10 +16,15 @@ pub view Handle(
   is_open: Bool = false,
   on.drag: Int,
   on.drop: Int,
+  ...div,
 ) {
+  var grabbed_at = year
   var held_at: Int? = none
   var pixels_a_year = 1.0
-  live at = @held_at else year
+
+  // Undo, or another tab, has moved it since the drag began.
+  live is_overtaken = year != @grabbed_at
+  live at = if @is_overtaken { year } else { @held_at else year }
   live shift = if ends { 1 } else { 0 }
   live reading = if is_open and @at == year { "no end" } else { "{@at - @shift}" }
 
@@ -28,11 +33,20 @@ pub view Handle(
     @pixels_a_year = lanes.width / F64(document.period.size())
   }
 
+  fn grab() {
+    measure()
+    @grabbed_at = year
+  }
+
   fn move(pixels: Int) {
     to = (F64(year) + F64(pixels) / @pixels_a_year).round().to_int_clamped(least, most)
-    if to == @at { return }
+    if to == @at or @is_overtaken { return }
     @held_at = to
     on.drag(to)
+  }
+
+  fn release() {
+    if @held_at.take() is some(to) and not @is_overtaken { on.drop(to) }
   }
 
   <div
@@ -40,6 +54,7 @@ pub view Handle(
     class.held={@held_at is not none}
     data-year={@reading}
     style.left="{offset(@at, document.period)}%"
+    ...
   >
     <Divider
       label={label}
@@ -49,9 +64,9 @@ pub view Handle(
       most={most - @shift}
       step={@pixels_a_year.round().to_int_clamped(1, 100)}
       on.focus={measure()}
-      on.grab={measure()}
+      on.grab={grab()}
       on.move={move(value)}
-      on.release={if @held_at.take() is some(to) { on.drop(to) }}
+      on.release={release()}
     />
   </div>
 }
