@@ -76,3 +76,19 @@ test "two tabs that add, change and delete registers at once keep each other's" 
     ]
   }
 }
+
+test "a form that was left open doesn't put back years that another tab has corrected" {
+  (tab, other) = (open_tab("/"), open_tab("/"))
+  for each_tab in [tab, other] {
+    each_tab.click(role(:tab, "Registers"))
+    each_tab.click("Glenavarra baptisms, 1862–1919")
+  }
+
+  other.type("First year", "1860")
+  other.click("Save")
+  tab.type("Where to find it", "At the library")
+  tab.click("Save")
+  expect answer(other) == [bridget[0], "Glenavarra baptisms: 1860–1866", bridget[2]]
+  expect problem(tab) == "That has been changed or deleted, perhaps in another tab."
+  expect tab.value("Where to find it") == "At the library"
+}
