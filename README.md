@@ -62,8 +62,9 @@ Where the brief is silent, this is what was decided.
   browser is kept, and the later of two namesakes is numbered, as in "Kilbrannan (2)".
 - **A drag is dropped** if Undo or another tab moves that end, or the clips beside it, before it's
   let go. An arrow key goes on with the same change after it closes a hole, and stops if two clips join.
-- **A deletion is refused** if another edit has changed the clip since it was shown.
-  Clips of one district that meet in a file are shown and edited as one.
+- **A form is refused** if another tab has changed what it was filled in from. It stays open with
+  what was typed, and has to be opened again.
+- **Clips of one district that meet** in a file are shown and edited as one.
 - **Undo** goes back 200 steps, until a reload or an edit in another tab. A traced picture isn't saved.
 
 ## What's proved

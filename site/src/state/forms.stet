@@ -20,20 +20,49 @@ pub type Form =
   | townland(TownlandId)
   | help
 
+// Whether what the form was filled in from is still so. If not, saving it would undo another edit.
+fn Form.is_up_to_date(self, was: Atlas, now: Atlas) -> Bool {
+  match self {
+    :birth(some(id)) => now.births.get(id) == was.births.get(id)
+    :register(some(id)) => now.registers.get(id) == was.registers.get(id)
+      and keeps_name(was.registers.get(id)?.district, was, now)
+    :clip(id, kind, stay) => now.townlands.get(id) is some(townland)
+      and townland.name == was.townlands.get(id)?.name
+      and townland.history.stay_from(kind, stay.years.first) == stay
+      and keeps_name(stay.district, was, now)
+    :district(id) => now.districts.get(id) == was.districts.get(id)
+    :townland(id) => now.townlands.get(id)?.name == was.townlands.get(id)?.name
+    :new_townland(plots, _) => plots.all(plot => now.land.owners[plot] == was.land.owners[plot])
+    // A transfer's townlands are chosen in its form, which checks them itself.
+    :birth(none) | :register(none) | :transfer | :help => true
+  }
+}
+
+// A form finds its district by name, so an old name would found a new one.
+fn keeps_name(district: DistrictId?, was: Atlas, now: Atlas) -> Bool {
+  id = district else return true
+  now.districts.get(id)?.name == was.districts.get(id)?.name
+}
+
 pub var current: Form? = none
 pub var problem: Text? = none
+var opened_on = Atlas()
 
 pub fn open(form: Form) {
   playhead.pause()
   @current = form
   @problem = none
+  @opened_on = document.saved
 }
 
 pub fn close() { @current = none }
 
 // Makes the form's change and closes it, or leaves it open to say why not.
 pub fn submit(make_change: fn(edit Atlas) fails Refusal) {
-  document.change(it => make_change(edit it)) catch refusal {
+  document.change(it => {
+    if @current is some(form) and not form.is_up_to_date(@opened_on, it) { fail Refusal.gone }
+    make_change(edit it)
+  }) catch refusal {
     @problem = refusal.message()
     return
   }

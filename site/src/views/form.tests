@@ -60,21 +60,21 @@ test "a form is refused just if what it shows has changed, and then it changes n
   ]
 
   (opener, buttons, shown) = cases[each(0..cases.size)]
+  tab = open_on(at_first())
+  if opener.starts_with("Baptisms") { tab.click("Registers") }
   for button in buttons.words() {
     for change in Edit.all {
-      tab = open_on(at_first())
-      if opener.starts_with("Baptisms") { tab.click("Registers") }
+      save_in(tab, at_first())
       tab.click(opener)
       if buttons != "Save Delete" { tab.type(role(:field, "Parish"), "Newtown") }
       save_in(tab, edited(change))
       tab.press_in(button, "enter")
       if shown.has(change) {
         expect problem(tab) == refused and saved_in(tab) == edited(change)
+        tab.press_in("Cancel", "enter")
       } else {
         expect not tab.is_visible(button)
       }
-
-      tab.close()
     }
   }
 }

@@ -34,7 +34,9 @@ pub view TransferForm() {
       to = it.find_or_add_district(@kind, read_name(@district, "the {@kind.noun}'s name"))
       years = read_term(@first, @last)
       for option in @chosen {
-        it.transfer(townland_of(option), to, years.first, years.last)
+        id = townland_of(option)
+        if it.townlands.get(id)?.name != option.label { fail Refusal.gone }
+        it.transfer(id, to, years.first, years.last)
       }
 
       playhead.show(@kind)
