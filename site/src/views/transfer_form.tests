@@ -64,3 +64,16 @@ test "townlands can be chosen in the form, and can move for a few years only" {
   expect track(tab, "Faha")
     == ["+", "Ballinroe 1864–1869", "Castlederry 1870–1874", "Ballinroe from 1875"]
 }
+
+test "a townland whose name is typed in full moves, though it wasn't picked from the list" {
+  tab = open_tab("/")
+  tab.click("Split or transfer")
+  fill(tab, [
+    ("Townlands that move", "Faha"),
+    (role(:field, "Parish"), "Newtown"),
+    ("First year", "1870"),
+  ])
+  tab.click("Transfer")
+  expect track(tab, "Derrylea").last() == "Newtown from 1870"
+  expect track(tab, "Faha").last() == "Newtown from 1870"
+}
