@@ -77,3 +77,31 @@ test "a townland whose name is typed in full moves, though it wasn't picked from
   expect track(tab, "Derrylea").last() == "Newtown from 1870"
   expect track(tab, "Faha").last() == "Newtown from 1870"
 }
+
+test "either every townland that the field shows is moved, or none is and the form says why" {
+  set_time_limit(120s)
+  (typed, is_known) =
+    each((" faha ", true), ("Derrylea", true), ("Fah", false), ("Faha, Glebe", false))
+  keeps_chip = each(true, false)
+
+  tab = open_tab("/")
+  tab.click("Split or transfer")
+  if not keeps_chip { tab.press_in("Townlands that move", "backspace") }
+  fill(tab, [
+    ("Townlands that move", typed),
+    (role(:field, "Parish"), "Newtown"),
+    ("First year", "1870"),
+  ])
+  tab.click("Transfer")
+  expect problem(tab)
+    == if is_known {
+      ""
+    } else {
+      "No townland is called {typed}. Pick each one from the list."
+    }
+
+  for name in ["Derrylea", "Faha", "Glebe"] {
+    is_shown = typed.trim().equals_no_case_ascii(name) or (keeps_chip and name == "Derrylea")
+    expect track(tab, name).has("Newtown from 1870") == (is_known and is_shown)
+  }
+}
