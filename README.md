@@ -46,6 +46,8 @@ Where the brief is silent, this is what was decided.
   district. The page says which it is. Every register counts, whatever its title says it records.
 - **The newer clip wins.** Others of its kind are cut back to make room. Where two clips meet,
   dragging moves both ends, and a drag always leaves a clip one year.
+- **A townland's name that's typed into a transfer** counts without being picked from the list. Any
+  other text there stops the transfer.
 - **A transfer with no last year** lasts until the townland's next change of that kind, and has no
   end if there's none. Leaving a district is a change, so a transfer made within a clip that ends in
   1919 stops there too.

@@ -5,6 +5,7 @@ import ./years { Span, Term, Year }
 
 pub type Refusal =
   | name_taken(Text)
+  | no_such_townland(Text)
   | too_small
   | swallows(Text)
   | gone
@@ -15,6 +16,7 @@ pub type Refusal =
 pub fn Refusal.message(self) -> Text {
   match self {
     :name_taken(name) => "There's already one called {name}. Add a word to tell them apart."
+    :no_such_townland(name) => "No townland is called {name}. Pick each one from the list."
     :too_small => "That's too small for a townland. Draw a wider loop."
     :swallows(name) =>
       "That would leave {name} with no ground. To be rid of it, select it and delete it."

@@ -1,5 +1,6 @@
 import text_search
 import widgets/combobox { MultiSelect, Option }
+import ../rules/atlas { Atlas }
 import ../rules/land { TownlandId }
 import ../rules/refusal { Refusal, read_name, read_term }
 import ../state/document
@@ -16,6 +17,23 @@ fn townland_of(option: Option) -> TownlandId {
   TownlandId(option.value.to_int() else panic("an option's value is an id"))
 }
 
+// All that the field shows, which may end with a name that was typed and never picked.
+fn read_townlands(atlas: Atlas, chosen: [Option], typed: Str) -> List<TownlandId> {
+  var ids = List<TownlandId>()
+  for option in chosen {
+    id = townland_of(option)
+    if atlas.townlands.get(id)?.name != option.label { fail Refusal.gone }
+    ids.push(id)
+  }
+
+  if not typed.is_blank() {
+    ids.push(atlas.townland_named(typed) else fail Refusal.no_such_townland(typed.trim()))
+  }
+
+  if ids.is_empty() { fail Refusal.blank("at least one townland") }
+  ids
+}
+
 // A split is a transfer to a district that has a new name.
 pub view TransferForm() {
   var chosen = selection.townlands.map(id => option_for(id))
@@ -30,15 +48,10 @@ pub view TransferForm() {
 
   fn save() {
     forms.submit(it => {
-      if @chosen.is_empty() { fail Refusal.blank("at least one townland") }
+      moving = read_townlands(it, @chosen, @typed)
       to = it.find_or_add_district(@kind, read_name(@district, "the {@kind.noun}'s name"))
       years = read_term(@first, @last)
-      for option in @chosen {
-        id = townland_of(option)
-        if it.townlands.get(id)?.name != option.label { fail Refusal.gone }
-        it.transfer(id, to, years.first, years.last)
-      }
-
+      for id in moving { it.transfer(id, to, years.first, years.last) }
       playhead.show(@kind)
       playhead.go_to(years.first)
     })
