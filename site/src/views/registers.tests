@@ -1,5 +1,5 @@
 import test_tabs { BrowserTab, css, open_tab, role }
-import ./steps { answer, bridget, carry, fill, problem }
+import ./steps { answer, bridget, carry, click_middle_of, fill, problem }
 
 with test_tabs
 
@@ -91,4 +91,14 @@ test "a form that was left open doesn't put back years that another tab has corr
   expect answer(other) == [bridget[0], "Glenavarra baptisms: 1860–1866", bridget[2]]
   expect problem(tab) == "That has been changed or deleted, perhaps in another tab."
   expect tab.value("Where to find it") == "At the library"
+}
+
+test "a register of one year can be clicked, though its handles cover it" {
+  tab = open_tab("/")
+  tab.click(role(:tab, "Registers"))
+  tab.click("Kilbrannan baptisms, vol. 1, 1812–1846")
+  tab.type("Last year", "1812")
+  tab.click("Save")
+  click_middle_of(tab, "Kilbrannan baptisms, vol. 1, 1812")
+  expect tab.texts(css("dialog h2")) == ["Edit a register"]
 }

@@ -51,6 +51,14 @@ pub fn point_at_year(tab: BrowserTab, target: Str, year: F64) {
   tab.point_at(target, lanes.x + (year - 1800.0) * lanes.width / 120.0 - box.x, box.height / 2.0)
 }
 
+// Clicks whatever is on top at the middle of `target`, as a person would.
+pub fn click_middle_of(tab: BrowserTab, target: Str) {
+  box = tab.bounding_box(target)
+  tab.point_at(target, box.width / 2.0, box.height / 2.0)
+  tab.pointer_down()
+  tab.pointer_up()
+}
+
 // Presses a handle and carries it to the start of a year, without letting go.
 pub fn carry(tab: BrowserTab, handle: Str, year: Int) {
   tab.hover(handle)
