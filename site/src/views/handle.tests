@@ -3,7 +3,9 @@ import ../rules/atlas { Atlas, Birth }
 import ../rules/districts { DistrictId, Register }
 import ../rules/samples { atlas_of, clip, glebe, new_parish, old_parish }
 import ../rules/years { Span, Year }
-import ./steps { answer, bridget, carry, open_on, point_at_year, save_in, saved_in, track }
+import ./steps {
+  answer, bridget, carry, click_middle_of, open_on, point_at_year, save_in, saved_in, track,
+}
 
 with test_tabs
 
@@ -164,4 +166,28 @@ test "no drag is made on years that another tab has changed since it began" {
 
   tab.press_in(handle, "right")
   expect tab.attribute(handle, "aria-valuetext") == "{to + 1}"
+}
+
+test "a click on any clip or hole opens its own form, however short it is" {
+  set_time_limit(300s)
+  size = each(1, 2, 3)
+  tab = open_on(atlas_of([
+    clip(old_parish, 1800, 1799 + size),
+    clip(new_parish, 1800 + size, 1799 + 2 * size),
+    clip(old_parish, 1800 + 3 * size, 1919 - size),
+  ]))
+
+  for i, first in [1800, 1800 + size, 1800 + 2 * size, 1800 + 3 * size, 1920 - size] {
+    click_middle_of(tab, css("[data-townland] .bar:nth-child({i + 1}) .block"))
+    expect tab.is_visible("First year") and tab.value("First year") == "{first}"
+    tab.press_in("Cancel", "enter")
+  }
+}
+
+test "a drag opens no form, even if it ends where it began" {
+  tab = open_tab("/")
+  carry(tab, transfer, 1870)
+  point_at_year(tab, transfer, each(1860.0, 1865.0))
+  tab.pointer_up()
+  expect tab.count(css("dialog")) == 0
 }

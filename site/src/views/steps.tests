@@ -53,8 +53,8 @@ pub fn point_at_year(tab: BrowserTab, target: Str, year: F64) {
 
 // Clicks whatever is on top at the middle of `target`, as a person would.
 pub fn click_middle_of(tab: BrowserTab, target: Str) {
-  box = tab.bounding_box(target)
-  tab.point_at(target, box.width / 2.0, box.height / 2.0)
+  (app, box) = (tab.bounding_box(css(".app")), tab.bounding_box(target))
+  tab.point_at(css(".app"), box.x + box.width / 2.0 - app.x, box.y + box.height / 2.0 - app.y)
   tab.pointer_down()
   tab.pointer_up()
 }
