@@ -62,6 +62,7 @@ Where the brief is silent, this is what was decided.
 - **Names can't repeat** among townlands, or among districts of one kind. A file in which one does
   isn't opened, and the page says which name it is. An atlas that an earlier build saved in the
   browser is kept, and the later of two namesakes is numbered, as in "Kilbrannan (2)".
+- **A click on a handle,** with no drag, opens the clip or the register that's under it.
 - **A drag is dropped** if Undo or another tab moves that end, or the clips beside it, before it's
   let go. An arrow key goes on with the same change after it closes a hole, and stops if two clips join.
 - **A form is refused** if another tab has changed what it was filled in from. It stays open with

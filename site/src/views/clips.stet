@@ -3,6 +3,7 @@ import ../rules/cuts { Cut, cuts, drag }
 import ../rules/history { Stay }
 import ../rules/land { TownlandId }
 import ../rules/stretches { stretches }
+import ../rules/years { Year }
 import ../state/document
 import ../state/forms
 import ../state/playhead
@@ -74,6 +75,13 @@ view CutHandle(id: TownlandId, cut: Cut) {
     Window.focus_match("#cut-{Int(id)}-{to} > *", 0)
   }
 
+  fn open_clip_in(year: Year) {
+    history = document.saved.townland(id).history
+    stretch = stretches(history, cut.kind, document.period).first_where(it => it.years.has(year))
+      else panic("a track's stretches have every year of the period")
+    forms.open(:clip(id, cut.kind, history.stay_from(cut.kind, stretch.years.first)))
+  }
+
   <Handle
     id="cut-{Int(id)}-{cut.year}"
     label={@label}
@@ -84,5 +92,6 @@ view CutHandle(id: TownlandId, cut: Cut) {
     is_open={cut.is_open}
     on.drag={move(value, false)}
     on.drop={drop(value)}
+    on.tap={open_clip_in(value)}
   />
 }

@@ -1,12 +1,13 @@
 // Grips that are dragged along a track, or moved a year at a time with the arrow keys.
 import page
 import extra/panes/divider { Divider }
-import ../rules/years { Span }
+import ../rules/years { Span, Year }
 import ../state/document
 import ./bar { offset }
 
 // It sits at the start of `year`. One that `ends` something is known by the year before.
-// One that `is_open` stands for no year until it's moved.
+// One that `is_open` stands for no year until it's moved. Handles can cover a short block
+// completely, so a click that isn't a drag goes to `on.tap`, with the year that's under it.
 pub view Handle(
   label: Str,
   year: Int,
@@ -16,10 +17,12 @@ pub view Handle(
   is_open: Bool = false,
   on.drag: Int,
   on.drop: Int,
+  on.tap: Year,
   ...div,
 ) {
   var grabbed_at = year
   var held_at: Int? = none
+  var has_moved = false
   var pixels_a_year = 1.0
 
   // Undo, or another tab, has moved it since the drag began.
@@ -36,12 +39,14 @@ pub view Handle(
   fn grab() {
     measure()
     @grabbed_at = year
+    @has_moved = false
   }
 
   fn move(pixels: Int) {
     to = (F64(year) + F64(pixels) / @pixels_a_year).round().to_int_clamped(least, most)
     if to == @at or @is_overtaken { return }
     @held_at = to
+    @has_moved = true
     on.drag(to)
   }
 
@@ -49,11 +54,23 @@ pub view Handle(
     if @held_at.take() is some(to) and not @is_overtaken { on.drop(to) }
   }
 
+  fn click(event: PointerEvent) {
+    if @has_moved { return }
+    lanes = page.rect("#lanes") else return
+    Span { first, last } = document.period
+    on.tap(
+      (F64(first) + (event.client_x - lanes.x) / @pixels_a_year).floor().to_int_clamped(first, last)
+    )
+  }
+
+  // The keyboard reaches the block itself.
   <div
+    role="presentation"
     class="handle"
     class.held={@held_at is not none}
     data-year={@reading}
     style.left="{offset(@at, document.period)}%"
+    on.click={click(event)}
     ...
   >
     <Divider
@@ -72,7 +89,7 @@ pub view Handle(
 }
 
 // A handle for each end of a span.
-pub view SpanHandles(name: Str, years: Span, on.drag: Span, on.drop: Span) {
+pub view SpanHandles(name: Str, years: Span, on.drag: Span, on.drop: Span, on.tap) {
   <Handle
     label="First year of {name}"
     year={years.first}
@@ -81,6 +98,7 @@ pub view SpanHandles(name: Str, years: Span, on.drag: Span, on.drop: Span) {
     ends={false}
     on.drag={on.drag(years.trimmed(:first, value))}
     on.drop={on.drop(years.trimmed(:first, value))}
+    on.tap={on.tap()}
   />
   <Handle
     label="Last year of {name}"
@@ -90,5 +108,6 @@ pub view SpanHandles(name: Str, years: Span, on.drag: Span, on.drop: Span) {
     ends={true}
     on.drag={on.drag(years.trimmed(:last, value - 1))}
     on.drop={on.drop(years.trimmed(:last, value - 1))}
+    on.tap={on.tap()}
   />
 }

@@ -44,6 +44,7 @@ view RegisterTrack(id: RegisterId) {
       years={document.saved.register(id).years}
       on.drag={trim(value, false)}
       on.drop={trim(value, true)}
+      on.tap={forms.open(:register(id))}
     />
   </Track>
 }

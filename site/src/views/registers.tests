@@ -101,4 +101,7 @@ test "a register of one year can be clicked, though its handles cover it" {
   tab.click("Save")
   click_middle_of(tab, "Kilbrannan baptisms, vol. 1, 1812")
   expect tab.texts(css("dialog h2")) == ["Edit a register"]
+  tab.click("Cancel")
+  tab.tap("Last year of Kilbrannan baptisms, vol. 1")
+  expect tab.value("Last year") == "1812"
 }
