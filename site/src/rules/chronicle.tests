@@ -1,5 +1,5 @@
 import ./example
-import ./samples { SmallClip, atlas_of, glebe }
+import ./samples { SmallClip, atlas_of, clip, glebe, old_parish }
 import ./years { Term }
 
 fn told(atlas: Atlas) -> List<Text> {
@@ -56,4 +56,13 @@ test "a change is listed for just the years when a townland's district changes" 
   }
 
   expect changes(made) == expected
+}
+
+test "a parish doesn't begin again when its only townland comes back" {
+  made = atlas_of([clip(old_parish, 1820, 1840), clip(old_parish, 1850, none)])
+  expect told(made) == [
+    "1820 District 0 parish begins, with 1 townland.",
+    "1841 Glebe leaves District 0 parish.",
+    "1850 Glebe joins District 0 parish.",
+  ]
 }
