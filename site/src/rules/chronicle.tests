@@ -66,3 +66,21 @@ test "a parish doesn't begin again when its only townland comes back" {
     "1850 Glebe joins District 0 parish.",
   ]
 }
+
+test "a district is only called new in its first year, and begins with all that it then has" (
+  clips: List<SmallClip>,
+  neighbours: List<SmallClip>,
+) {
+  var made = atlas_of(clips.map(small => small.clip()))
+  cloon = made.add_townland("Cloon", [4, 5, 6, 7])
+  for small in neighbours { made.assign(cloon, small.clip()) }
+  for change in changes(made) {
+    to = change.move.to else continue
+    (said, year) = (change.sentence(made), change.move.year)
+    if ["begins", "becomes", "is split from"].any(words => said.contains(words)) {
+      for earlier in 1850..year { expect made.members(to, earlier).is_empty() }
+    }
+
+    if said.contains("begins") { expect said.contains("with {made.members(to, year).size} ") }
+  }
+}
