@@ -57,6 +57,8 @@ Where the brief is silent, this is what was decided.
 - **A last year that's typed or dragged is kept,** even 1919 or 2099, unless the townland is in the
   same district the next year, when the two clips join. Dragging the edge of a clip with no end gives
   it a last year, unless it's let go where it began.
+- **The list of changes is read from the clips.** A district is founded in the first year that any
+  townland on the map is in it.
 - **A townland's shape is the same in every year.** A loop that's at least a third on open ground
   stops at its neighbours, and any other is carved out of them. No stroke can wipe out a townland.
 - **Names can't repeat** among townlands, or among districts of one kind. A file in which one does

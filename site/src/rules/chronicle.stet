@@ -41,7 +41,7 @@ pub fn Change.sentence(self, atlas: Atlas) -> Text {
   is_one = @townlands.size == 1
   match (@move.from, @move.to) {
     (some(from), some(to)) => @exchange(atlas, from, to)
-    (none, some(to)) if @founds(atlas, to) => "{district_title(atlas, to)} begins, with {@townlands.size.with_noun("townland", "townlands")}."
+    (none, some(to)) if @founds(atlas, to) and atlas.members(to, @move.year) == @townlands => "{district_title(atlas, to)} begins, with {@townlands.size.with_noun("townland", "townlands")}."
     (none, some(to)) =>
       "{names} {if is_one { "joins" } else { "join" }} {district_title(atlas, to)}."
     (some(from), none) =>
@@ -51,7 +51,9 @@ pub fn Change.sentence(self, atlas: Atlas) -> Text {
 }
 
 fn Change.founds(self, atlas: Atlas, to: DistrictId) -> Bool {
-  atlas.members(to, @move.year - 1).is_empty()
+  not atlas.townlands.any(
+    (_, it) => it.history.clips.any(clip => clip.district == to and clip.years.first < @move.year)
+  )
 }
 
 fn Change.exchange(self, atlas: Atlas, from: DistrictId, to: DistrictId) -> Text {
@@ -61,8 +63,9 @@ fn Change.exchange(self, atlas: Atlas, from: DistrictId, to: DistrictId) -> Text
     and atlas.members(from, @move.year).is_empty()
   match (moves_whole, @founds(atlas, to)) {
     (true, true) => "{district_title(atlas, from)} becomes {target}."
-    (true, false) => "{district_title(atlas, from)} is merged into {target}."
+    (true, false) if not atlas.members(to, @move.year - 1).is_empty() =>
+      "{district_title(atlas, from)} is merged into {target}."
     (false, true) => "{district_title(atlas, to)} is split from {source}, taking {names}."
-    (false, false) => "{names} {if @townlands.size == 1 { "is" } else { "are" }} transferred from {source} to {district_title(atlas, to)}."
+    (_, false) => "{names} {if @townlands.size == 1 { "is" } else { "are" }} transferred from {source} to {district_title(atlas, to)}."
   }
 }
