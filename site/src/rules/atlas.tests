@@ -175,6 +175,33 @@ test "a file is refused just if a name repeats, and a save is renamed only then"
   }
 }
 
+// The names that a save comes back with, if its three townlands, or three parishes, have these.
+fn names_read(names: [Name], of_parishes: Bool) -> List<Name> {
+  var atlas = Atlas()
+  towns =
+    [0, 1, 2].map(i => atlas.add_townland("Townland {i}", [4 * i, 4 * i + 1, 4 * i + 2, 4 * i + 3]))
+  parishes = [0, 1, 2].map(i => atlas.find_or_add_district(:parish, "Parish {i}"))
+  var contents = atlas.contents()
+  for i, name in names {
+    if of_parishes {
+      contents.districts[parishes[i]].name = name
+    } else {
+      contents.townlands[towns[i]].name = name
+    }
+  }
+
+  opened = Atlas.from_browser(contents)
+  if of_parishes {
+    parishes.map(id => opened.district(id).name)
+  } else {
+    towns.map(id => opened.townland(id).name)
+  }
+}
+
+test "numbering a repeat doesn't give it another townland's name" {
+  expect names_read(["Cloon", "Cloon", "Cloon (2)"], false) == ["Cloon", "Cloon (3)", "Cloon (2)"]
+}
+
 test "a file whose next id is in use, or has none after it, is damaged" {
   text = json.encode(atlas_of([]).contents())
   expect Atlas.from_file(text) == atlas_of([])
