@@ -202,6 +202,16 @@ test "numbering a repeat doesn't give it another townland's name" {
   expect names_read(["Cloon", "Cloon", "Cloon (2)"], false) == ["Cloon", "Cloon (3)", "Cloon (2)"]
 }
 
+test "a name in a save is changed just if an earlier one is the same" (
+  picks: [NamePick; 3],
+  of_parishes: Bool,
+) {
+  names = picks.map(pick => few_names[pick])
+  for i, name in names_read(names, of_parishes) {
+    expect (name != names[i]) == picks[..i].any(pick => max(pick, 1) == max(picks[i], 1))
+  }
+}
+
 test "a file whose next id is in use, or has none after it, is damaged" {
   text = json.encode(atlas_of([]).contents())
   expect Atlas.from_file(text) == atlas_of([])
