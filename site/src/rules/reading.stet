@@ -110,21 +110,31 @@ pub fn Atlas.from_browser(take contents: Contents) -> Atlas {
   contents.checked() catch _ { panic("no name repeats once they're numbered") }
 }
 
+// A name as it's compared, with its district's kind. A townland has no kind.
+type NameKeys = Set<(Kind?, Text)>
+
 fn Contents.number_repeats(edit self) {
-  var seen = Set<(Kind?, Text)>()
-  for _, edit townland in @townlands { townland.name = unseen_name(townland.name, none, edit seen) }
+  var given = NameKeys(), seen = NameKeys()
+  for _, townland in @townlands { given.add((none, unicode.name_key(townland.name))) }
+  for id, district in @districts { given.add((id.kind, unicode.name_key(district.name))) }
+
+  for _, edit townland in @townlands {
+    townland.name = unseen_name(townland.name, none, given, edit seen)
+  }
+
   for id, edit district in @districts {
-    district.name = unseen_name(district.name, id.kind, edit seen)
+    district.name = unseen_name(district.name, id.kind, given, edit seen)
   }
 }
 
-// A townland has no kind.
-fn unseen_name(name: Name, kind: Kind?, edit seen: Set<(Kind?, Text)>) -> Name {
-  var tried: Name = copy name, number = 1
-  while not seen.add((kind, unicode.name_key(tried))) {
+// A number is skipped if it would make a name that was `given` to another.
+fn unseen_name(name: Name, kind: Kind?, given: NameKeys, edit seen: NameKeys) -> Name {
+  if seen.add((kind, unicode.name_key(name))) { return name }
+  var number = 1
+  loop {
     number += 1
-    tried = "{name} ({number})"
+    tried: Name = "{name} ({number})"
+    key = (kind, unicode.name_key(tried))
+    if not given.has(key) and seen.add(key) { return tried }
   }
-
-  tried
 }
