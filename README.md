@@ -7,7 +7,8 @@ it lists which books to search, which years to read in each, and which years hav
 It opens on a made-up barony. Press **Play** or drag along the ruler, and the borders redraw. To
 make your own, choose **New**, and then:
 
-1. **Sketch** each townland as a rough loop, over a scan of an old map if you have one.
+1. **Sketch** each townland as a rough loop, over a scan of an old map if you have one. Without a
+   pointer, go to **Draw with the keys**, and use the arrows and Enter.
 2. **Split or transfer** puts townlands in a district from a given year. A new name founds one.
 3. **Trim** a clip on the timeline by dragging its end, or click it to type the years.
 4. **Add a register** for each book that survives.
@@ -156,8 +157,7 @@ Everything else, which includes:
 - the sentences about changes;
 - saving, undo, files, older atlases, two tabs at once, and gestures that are interrupted.
 
-Where names sit on the map, and the dark theme, were only checked by eye. Sketching needs a mouse, a
-pen or a finger.
+Where names sit on the map, and the dark theme, were only checked by eye.
 
 ## The code
 

@@ -17,8 +17,14 @@ pub var stroke = List<Point>()
 // Only the pointer that began a stroke can add to it, so a resting palm leaves no mark.
 var pointer: Int? = none
 
+// The keys draw as one more pointer, whose place is the nib.
+const keys = -2
+pub var nib = Point { x: mesh.width / 2.0, y: mesh.height / 2.0 }
+pub var uses_keys = false
+
 pub fn take_up(tool: Tool) {
   cancel()
+  if tool == :select { @uses_keys = false }
   @tool = tool
 }
 
@@ -47,6 +53,27 @@ pub fn lift(id: Int) {
     :extend => extend(drawn)
     :erase => forms.attempt(it => it.give_ground(mesh.plots_inside(drawn), none))
   }
+}
+
+pub fn use_keys(is_on: Bool) {
+  @uses_keys = is_on
+  if @pointer == keys { cancel() }
+}
+
+pub fn steer(key: KeyEvent) {
+  step = if key.shift { 50.0 } else { 10.0 }
+  match key.key {
+    "ArrowLeft" => @nib.x = max(@nib.x - step, 0.0)
+    "ArrowRight" => @nib.x = min(@nib.x + step, mesh.width)
+    "ArrowUp" => @nib.y = max(@nib.y - step, 0.0)
+    "ArrowDown" => @nib.y = min(@nib.y + step, mesh.height)
+    "Enter" | " " if key.repeat => {}
+    "Enter" | " " => if @pointer == keys { lift(keys) } else { press(keys, @nib) }
+    else => return
+  }
+
+  key.prevent_default()
+  move(keys, @nib)
 }
 
 fn sketch(drawn: [Point]) {

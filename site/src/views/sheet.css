@@ -18,6 +18,8 @@ svg:has(.paper) { touch-action: none; }
   stroke-width: 2.5;
 }
 
+.nib { fill: var(--madder); pointer-events: none; stroke: var(--paper); stroke-width: 2; }
+
 .tracing { height: 100%; object-fit: contain; opacity: 0.55; width: 100%; }
 
 .invitation { fill: var(--ink); font: italic 34px var(--font-heading); opacity: 0.6; text-anchor: middle; }

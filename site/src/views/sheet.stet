@@ -56,6 +56,9 @@ view Paper() {
     on.pointercancel={pen.cancel()}
   />
   if not pen.stroke.is_empty() { <Stroke points={pen.stroke}/> }
+  if pen.uses_keys {
+    <circle class="nib" cx={pen.nib.x} cy={pen.nib.y} r="7"/>
+  }
 }
 
 view Stroke(points: [Point]) { <path class="stroke" d={line_through(points)}/> }

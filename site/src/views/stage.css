@@ -35,6 +35,8 @@
 .corner {
   background: var(--paper);
   border-radius: var(--radius);
+  display: flex;
+  gap: 2px;
   left: 0.6rem;
   position: absolute;
   top: 0.5rem;
@@ -51,6 +53,6 @@
     order: 1;
   }
 
-  .corner { bottom: 0.5rem; top: auto; }
+  .corner { bottom: 0.5rem; flex-direction: column; top: auto; }
   .caption { bottom: auto; font-size: 0.8rem; max-width: calc(100% - 1.2rem); top: 0.4rem; }
 }

@@ -18,8 +18,13 @@ pub view Stage() {
         <Sheet/>
       </Zoomable>
       if pen.tool != :select {
-        <p class="caption">{pen.tool.hint}</p>
-        <div class="corner"><TracingButton/></div>
+        <p class="caption">
+          {pen.tool.hint}
+          if pen.uses_keys {
+            " The arrows move the pen, further with Shift. Enter begins the loop, and ends it."
+          }
+        </p>
+        <div class="corner"><TracingButton/><KeysButton/></div>
       } else if not playhead.changes_now.is_empty() {
         <p class="caption">
           {playhead.changes_now.map(change => change.sentence(document.atlas)).join(" ")}
@@ -27,6 +32,20 @@ pub view Stage() {
       }
     </div>
   </section>
+}
+
+// The keys move the pen for as long as this has the focus.
+view KeysButton() {
+  <button
+    id="keys"
+    class="small"
+    on.click={Window.focus("keys")}
+    on.focus={pen.use_keys(true)}
+    on.blur={pen.use_keys(false)}
+    on.keydown={pen.steer(event)}
+  >
+    <Icon name={icons.keyboard}/>"Draw with the keys"
+  </button>
 }
 
 view TracingButton() {
