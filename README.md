@@ -92,6 +92,7 @@ They don't say what the page passes to one or draws from its answer, nor that a 
 - No book is listed twice, and they're in order of the first year to read.
 - The gaps are exactly the possible years that no such register covers. So each possible year is in
   a gap or has a book, and never both.
+- The gaps, and each book's years, are in order and in the fewest runs, with no year given twice.
 - "Right years, wrong district" has just the registers that its rule describes, so it never has one
   that's worth opening.
 
@@ -119,8 +120,9 @@ They don't say what the page passes to one or draws from its answer, nor that a 
 
 - No stroke wipes out a townland. Adding or renaming a townland or a district changes no clip,
   register or birth.
-- Deleting a townland leaves the others on the map with their clips, and keeps its births, with no
-  place. Deleting a district takes only its own clips and registers.
+- A new townland gets just the ground that it's given, and all other ground keeps its owner.
+- Deleting a townland leaves the others with all their ground and clips, and keeps its births, with
+  no place. Deleting a district takes only its own clips and registers.
 
 **Of what the page is drawn from** (stretches.stet, layer.stet and atlas.stet)
 

@@ -102,6 +102,13 @@ pub fn Atlas.add_townland(edit self, name: Name, plots: [PlotIndex]) -> Townland
       and @land.has(result)
   }
 
+  claim every index: PlotIndex {
+    if succeeds {
+      @land.owners[index] == if plots.has(index) { some(result) } else { old @land.owners[index] }
+    }
+  }
+
+  claim if fails { identical(self, old self) }
   claim every id, other in old @townlands { @townlands.get(id) == other }
   claim identical(self, Atlas { ..old self, land: @land, townlands: @townlands, next_id: @next_id })
 
@@ -156,6 +163,11 @@ pub fn Atlas.rename_townland(edit self, id: TownlandId, name: Name) {
 pub fn Atlas.remove_townland(edit self, id: TownlandId) {
   claim not @townlands.has(id)
   claim every other, townland in old @townlands { other == id or @townlands.get(other) == townland }
+  claim every index: PlotIndex {
+    @land.owners[index]
+      == if old @land.owners[index] == id { none } else { old @land.owners[index] }
+  }
+
   claim every other: TownlandId {
     if other != id and old @land.has(other) { @land.has(other) }
   }
@@ -253,6 +265,7 @@ pub fn Atlas.remove_district(edit self, id: DistrictId) {
     }
   }
 
+  claim every place, was in old @townlands { @townlands.get(place)?.name == was.name }
   claim identical(@land, old @land) and identical(@births, old @births)
 
   for _, edit townland in @townlands { townland.history.forget(id) }
@@ -366,6 +379,7 @@ pub fn Atlas.transfer(edit self, id: TownlandId, to: DistrictId, first: Year, la
   require first <= (last else first)
   claim succeeds == (old @townlands.has(id) and old @districts.has(to))
   claim @differs_only_in_clips(old self, id)
+  claim if fails { identical(self, old self) }
 
   // The years that move depend on the townland's own history, and on nothing else in the atlas.
   claim if succeeds and old @townlands.get(id) is some(was) {

@@ -13,6 +13,11 @@ fn records(register: Register, history: History, year: Int) -> Bool {
   register.years.has(year) and history.belongs(register.district, year)
 }
 
+// The runs are in order, no year is in two of them, and no two could be joined.
+spec fn are_apart(runs: [Span]) -> Bool {
+  every i in 1..runs.size { runs[i - 1].last + 1 < runs[i].first }
+}
+
 pub fn books_for(
   history: History,
   registers: Map<RegisterId, Register>,
@@ -46,6 +51,7 @@ pub fn books_for(
   }
 
   claim every i in 1..result.size { result[i - 1].years[0].first <= result[i].years[0].first }
+  claim every book in result { are_apart(book.years) }
 
   var books = List<Book>()
   for id, register in registers {
@@ -68,6 +74,9 @@ pub fn plan(history: History, registers: Map<RegisterId, Register>, possible: Sp
 
     includes(result.gaps, year) == (possible.has(year) and not is_recorded)
   }
+
+  // Adding up the gaps counts no year twice.
+  claim are_apart(result.gaps)
 
   // No possible year goes unmentioned, and none is written off while there's a book to read for it.
   claim every year in possible.first..=possible.last {
