@@ -1,5 +1,7 @@
+import ./example
 import ./samples { Pick, atlas_of, box, clip, new_parish, old_parish, town }
 import ./search
+import ./wording
 
 fn square(left: F64) -> List<PlotIndex> { mesh.plots_inside(box(left, 100.0, left + 100.0, 200.0)) }
 
@@ -217,5 +219,26 @@ test "a file whose next id is in use, or has none after it, is damaged" {
   expect Atlas.from_file(text) == atlas_of([])
   for next_id in [4, Int.max_value()] {
     expect Atlas.from_file(text.replace(`"next_id":5`, "\"next_id\":{next_id}")) fails :damaged
+  }
+}
+
+const example_file = json.encode(example.atlas().contents())
+const odd_values: List<Text> = ["null", "-1", "0", "17", "1499", "1500", "1860", "2099", "2100"]
+type ValuePick = Int where 0 <= it < 9
+
+test "a file with any one number changed is refused, or can be searched and saved again" (
+  at: u16,
+  pick: ValuePick,
+) {
+  set_time_limit(120s)
+  var parts = example_file.split(':').list().map(text => "{text}")
+  numbered = List.filled_by(parts.size, i => i).filter(i => parts[i][0].is_digit())
+  i = numbered[Int(at) % numbered.size]
+  parts[i] = odd_values[pick] + parts[i][parts[i].bytes.skip(0, ascii_set("0123456789"))..]
+
+  opened = Atlas.from_file(parts.join(":")) catch :damaged { return }
+  expect Atlas.from_file(json.encode(opened.contents())) == opened
+  for _, townland in opened.townlands {
+    expect wording.checklist(opened, "Nora", townland, opened.period()).lines().size > 1
   }
 }
