@@ -27,6 +27,29 @@ Do that to a townland's last clip of each kind, since any later ones give way.
 
 It's written in Stet, whose pages are experimental. It has only been tried in Chromium.
 
+## Questions for the owner
+
+The brief doesn't settle these. The first four can leave someone with the wrong idea of where to
+look, while every proof holds.
+
+1. **Should the year of a transfer list both districts' books?** After a transfer in June 1860, a
+   birth that March is in the old district's book, and only the new one's is listed for 1860.
+2. **Should a book be struck out when nothing is entered for those years?** If a townland's first
+   clip begins in 1860, that parish's book for the 1850s goes under "Right years, wrong district".
+   It could be listed as worth a look.
+3. **Should a register say what it records?** A book of marriages closes a gap in a search for a birth.
+4. **Should a transfer to where a townland already is be remembered, or refused?** Enter "back to A
+   in 1870" before "to B in 1850", and the first changes nothing, so the townland stays in B for good.
+5. **Should saving be sturdier?** A browser that's killed can lose its last minute of saves, and
+   preventing that means moving everyone's atlas to another store. A tab that has failed to save
+   ignores other tabs, and overwrites their edits once it can save again. A save that can't be read is
+   put aside in the browser as "atlas.unread", and the page offers no way to download it.
+6. **Should changes at the timeline's edges be listed?** A district that begins in 1800, or a clip
+   that ends in 1919, is in the list of changes only once the timeline has grown past that year.
+7. **Should a hand-edited file be held to more?** A townland with no ground opens and can be searched,
+   but can't be sketched without deleting it and its clips. A misspelt field that's optional is ignored.
+   A file whose `next_id` is just under 2^62 opens, but after more entries its download doesn't.
+
 ## The rules
 
 - A townland belongs to at most one district of each kind in any year.
@@ -67,7 +90,8 @@ Where the brief is silent, this is what was decided.
   browser is kept, and the later of two namesakes is numbered, as in "Kilbrannan (2)".
 - **A click on a handle,** with no drag, opens the clip or the register that's under it.
 - **A drag is dropped** if Undo or another tab moves that end, or the clips beside it, before it's
-  let go. An arrow key goes on with the same change after it closes a hole, and stops if two clips join.
+  let go. An arrow key goes on with the same change after it closes a hole, and stops if two clips
+  join.
 - **A form is refused** if another tab has changed what it was filled in from. It stays open with
   what was typed, and has to be opened again.
 - **Clips of one district that meet** in a file are shown and edited as one.
@@ -148,13 +172,14 @@ Everything else, which includes:
 
 - that the page hands the search the right townland and years, and shows and copies its answer. This
   is compared with a year-by-year answer, on generated atlases;
-- the years that the pointer, a key or a form's text hands to a drag, a clip or a transfer, and that
-  the clip form deletes the old clip as it lays the new one;
+- which end of a clip a handle moves, the years and townlands that the pointer, a key or a form hands
+  to a drag, a clip or a transfer, and that the clip form deletes the old clip as it lays the new one;
+- that a form or a drag gives way to another tab's edit;
 - that a clip with no end is told from one that ends in 2099, can be deleted, and doesn't lengthen
   the timeline;
 - that clips which meet are joined;
 - that the books and gaps don't depend on whether the transfers were entered first;
-- that a stroke, a name or a file is refused only for a good reason;
+- that a stroke, a name or a file is refused only for a good reason, and which names are numbered;
 - which ground a loop takes, and the map's borders, colours and hatching;
 - the sentences about changes;
 - saving, undo, files, older atlases, two tabs at once, and gestures that are interrupted.
