@@ -184,10 +184,18 @@ test "a click on any clip or hole opens its own form, however short it is" {
   }
 }
 
-test "a drag opens no form, even if it ends where it began" {
-  tab = open_tab("/")
-  carry(tab, transfer, 1870)
-  point_at_year(tab, transfer, each(1860.0, 1865.0))
+test "a drag opens no form, even if it ends where it began or the handle can't follow it" {
+  set_time_limit(120s)
+  tab = open_on(atlas_of([clip(old_parish, 1850, 1850), clip(new_parish, 1860, none)]))
+  (handle, by_way_of, to) = each(
+    ("Glebe enters District 1", 1870, 1860.0),
+    ("Glebe enters District 1", 1870, 1865.0),
+    ("Glebe enters District 1", 1855, 1851.0),
+    ("Glebe enters District 0", 1855, 1870.0),
+  )
+
+  carry(tab, handle, by_way_of)
+  point_at_year(tab, handle, to)
   tab.pointer_up()
   expect tab.count(css("dialog")) == 0
 }
