@@ -5,6 +5,8 @@ import ../rules/years { Span, Year }
 import ../state/document
 import ./bar { offset }
 
+const most_pixels_in_a_click = 4
+
 // It sits at the start of `year`. One that `ends` something is known by the year before.
 // One that `is_open` stands for no year until it's moved. Handles can cover a short block
 // completely, so a click that isn't a drag goes to `on.tap`, with the year that's under it.
@@ -44,9 +46,9 @@ pub view Handle(
 
   fn move(pixels: Int) {
     to = (F64(year) + F64(pixels) / @pixels_a_year).round().to_int_clamped(least, most)
+    if to != year or pixels.abs() > most_pixels_in_a_click { @has_moved = true }
     if to == @at or @is_overtaken { return }
     @held_at = to
-    @has_moved = true
     on.drag(to)
   }
 
