@@ -1,8 +1,15 @@
 // What becomes of someone's work when the browser can't save it.
+import json
+import random
 import test_tabs { BrowserTab, css, open_tab, role }
-import ./steps { answer, downloaded, fill }
+import ../rules/atlas { Atlas, Birth }
+import ../rules/samples { atlas_of, glebe }
+import ../rules/years { Span }
+import ./steps { answer, downloaded, fill, open_file, open_on, saved_in, start_blank }
 
 with test_tabs
+
+const failed = "This browser couldn't save your changes. Download the atlas to keep them."
 
 const overtaken = "Your changes aren't saved, because another tab has changed the atlas."
   + " Download this one to keep them, or reload to see the other tab's."
@@ -61,4 +68,94 @@ test "if no other tab has saved, the next edit saves both changes" {
   expect warnings(tab).is_empty()
   tab.reload()
   expect_biddy_in_1867(tab)
+}
+
+fn atlas_with(name: Str) -> Atlas {
+  var made = atlas_of([])
+  _ = made.add_birth(Birth { name, townland: glebe, years: Span(1850, 1859) })
+  made
+}
+
+fn text_of(atlas: Atlas) -> Text { json.encode(atlas.contents()) }
+
+type Write = form | undo | redo | file | blank
+type OtherTab = is_idle | saves | saves_unheard
+
+test "after a failed save, every way of changing the atlas is saved just if no other tab has saved" {
+  set_time_limit(120s)
+  (write, other) = (Write.all[each(0..Write.all.size)], OtherTab.all[each(0..OtherTab.all.size)])
+  tab = open_on(atlas_with("Nora"))
+  tab.set_storage_full(true)
+  for name in ["First", "Second", "Third"] { edit_birth(tab, "Name", name) }
+  tab.click("Undo")
+  tab.set_storage_full(false)
+  if other != :is_idle {
+    tab.store(:local, "atlas", text_of(atlas_with("Theirs")), is_heard: other == :saves)
+  }
+
+  match write {
+    :form => edit_birth(tab, "Name", "Typed")
+    :undo => tab.click("Undo")
+    :redo => tab.click("Redo")
+    :file => open_file(tab, text_of(atlas_with("Opened")))
+    :blank => start_blank(tab)
+  }
+
+  if write is :file | :blank { tab.click("Replace") }
+  mine = match write {
+    :form => atlas_with("Typed")
+    :undo => atlas_with("First")
+    :redo => atlas_with("Third")
+    :file => atlas_with("Opened")
+    :blank => Atlas()
+  }
+
+  expect downloaded(tab) == text_of(mine)
+  if other == :is_idle {
+    expect saved_in(tab) == mine and warnings(tab).is_empty()
+  } else {
+    expect saved_in(tab) == atlas_with("Theirs") and warnings(tab) == [overtaken]
+  }
+}
+
+type Step = save | fail_to_save | reload
+
+// A name that a tab couldn't save, and how many saves the browser had taken by then.
+data Pending { name: Text, saves: Int }
+
+// Opening tabs is slow, so this takes a few long walks and not many short ones.
+test "two tabs agree with a plain account of what each has saved" {
+  set_time_limit(180s)
+  var rng = random.new(each(1, 2, 3, 4))
+  tabs = [open_on(atlas_with("Nora")), open_tab("/")]
+  var stored = "Nora", saves = 0
+  var pending: List<Pending?> = [none, none]
+  for i in 0..40 {
+    (side, step, name) = (rng.below(2), Step.all[rng.below(Step.all.size)], "Name {i}")
+    if step == :reload {
+      tabs[side].reload()
+      pending[side] = none
+    } else {
+      tabs[side].set_storage_full(step == :fail_to_save)
+      edit_birth(tabs[side], "Name", name)
+      tabs[side].set_storage_full(false)
+      seen = pending[side]?.saves else saves
+      if step == :fail_to_save or seen < saves {
+        pending[side] = Pending { name, saves: seen }
+      } else {
+        pending[side] = none
+        stored = name
+        saves += 1
+      }
+    }
+
+    expect saved_in(tabs[0]) == atlas_with(stored)
+    for at, tab in tabs {
+      expect people(tab) == [pending[at]?.name else stored]
+      expect warnings(tab).join("") == match pending[at] {
+        none => ""
+        some(unsaved) => if unsaved.saves < saves { overtaken } else { failed }
+      }
+    }
+  }
 }
