@@ -41,8 +41,7 @@ look, while every proof holds.
 4. **Should a transfer to where a townland already is be remembered, or refused?** Enter "back to A
    in 1870" before "to B in 1850", and the first changes nothing, so the townland stays in B for good.
 5. **Should saving be sturdier?** A browser that's killed can lose its last minute of saves, and
-   preventing that means moving everyone's atlas to another store. A tab that has failed to save
-   ignores other tabs, and overwrites their edits once it can save again. A save that can't be read is
+   preventing that means moving everyone's atlas to another store. A save that can't be read is
    put aside in the browser as "atlas.unread", and the page offers no way to download it.
 6. **Should changes at the timeline's edges be listed?** A district that begins in 1800, or a clip
    that ends in 1919, is in the list of changes only once the timeline has grown past that year.
@@ -58,6 +57,7 @@ look, while every proof holds.
 - Adding, changing or deleting a register or a birth never changes which district a townland is in.
 - The same transfers, registers and births give the same books and gaps, whether the transfers were
   entered before the rest or after.
+- A failed save never erases saved work.
 
 Where the brief is silent, this is what was decided.
 
@@ -94,6 +94,9 @@ Where the brief is silent, this is what was decided.
   join.
 - **A form is refused** if another tab has changed what it was filled in from. It stays open with
   what was typed, and has to be opened again.
+- **A tab that has failed to save** keeps its changes on screen and in **Download**, and tries again
+  at its next edit. Once another tab has saved, it says so and writes nothing more, even if that
+  edit is undone. A reload shows the other tab's atlas.
 - **Clips of one district that meet** in a file are shown and edited as one.
 - **Undo** goes back 200 steps, until a reload or an edit in another tab. A traced picture isn't saved.
 

@@ -8,23 +8,35 @@ import ../rules/example
 import ../rules/land { TownlandId }
 import ../rules/outlines
 
+const storage_key = "atlas"
+
 var history = undo.History<Atlas>.new(max_steps: 200)
 
 // The atlas as it would be if the handle that's being dragged were let go now.
 var draft: Atlas? = none
 
+// The atlas with changes that the browser doesn't have, and what it held when it refused them.
+var unsaved: Atlas? = none
+var stored_at_failure: Text? = none
+
+// Another tab has saved since then, so this one writes nothing more until it's reloaded.
+pub var is_overtaken = false
+
 // Undoing past another tab's edit would erase that edit.
 live store = storage.slot(
-  "atlas",
+  storage_key,
   example.atlas().contents(),
   shows_notice: false,
   on.outside_change: start_afresh(),
 )
 
-pub live saved = Atlas.from_browser(@store.value)
+// A slot that has failed to save stops following other tabs.
+live other_tabs = storage.watch(storage_key, on.outside_change: check_if_overtaken())
+
+pub live saved = @unsaved else Atlas.from_browser(@store.value)
 pub live atlas = @draft else @saved
 pub live is_unreadable = @store.is_unreadable
-pub live is_unsaved = @store.has_failed
+pub live is_unsaved = @unsaved is not none
 pub live can_undo = @history.can_undo()
 pub live can_redo = @history.can_redo()
 
@@ -57,6 +69,24 @@ fn latest() -> Atlas {
   @saved
 }
 
+fn check_if_overtaken() {
+  if @is_unsaved and Storage.get(:local, storage_key) is some(text) and text != @stored_at_failure {
+    @is_overtaken = true
+  }
+}
+
+fn save(next: Atlas) {
+  // A tab that was frozen may not have heard of another's save.
+  check_if_overtaken()
+  if not @is_overtaken { @store.set(next.contents()) }
+  if @is_overtaken or @store.has_failed {
+    @unsaved = next
+    @stored_at_failure = Storage.get(:local, storage_key)
+  } else {
+    @unsaved = none
+  }
+}
+
 pub fn drop_preview() { @draft = none }
 
 // Shows an edit without making it.
@@ -72,15 +102,15 @@ pub fn change<E>(make_change: fn(edit Atlas) fails E) fails E {
   make_change(edit next)
   if next == @saved { return }
   @history.record(@saved)
-  @store.set(next.contents())
+  save(next)
 }
 
 pub fn step_back() {
   var next = latest()
-  if @history.undo(edit next) { @store.set(next.contents()) }
+  if @history.undo(edit next) { save(next) }
 }
 
 pub fn step_forward() {
   var next = latest()
-  if @history.redo(edit next) { @store.set(next.contents()) }
+  if @history.redo(edit next) { save(next) }
 }

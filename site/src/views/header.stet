@@ -30,7 +30,12 @@ pub view Header() {
     </button>
     <FileButtons/>
     <button class="ghost" on.click={forms.open(:help)}><Icon name={icons.info}/>"Help"</button>
-    if document.is_unsaved {
+    if document.is_overtaken {
+      <p class="alert danger" role="alert">
+        "Your changes aren't saved, because another tab has changed the atlas. "
+        "Download this one to keep them, or reload to see the other tab's."
+      </p>
+    } else if document.is_unsaved {
       <p class="alert danger" role="alert">
         "This browser couldn't save your changes. Download the atlas to keep them."
       </p>
