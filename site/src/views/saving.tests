@@ -1,8 +1,9 @@
-// What becomes of someone's work when the browser can't save it.
+// What becomes of someone's work when the browser can't save it, or the page can't read it.
 import json
 import random
-import test_tabs { BrowserTab, css, open_tab, role }
+import test_tabs { BrowserTab, css, open_blank_tab, open_tab, role, wait }
 import ../rules/atlas { Atlas, Birth }
+import ../rules/example
 import ../rules/samples { atlas_of, glebe }
 import ../rules/years { Span }
 import ./steps { answer, downloaded, fill, open_file, open_on, saved_in, start_blank }
@@ -158,4 +159,53 @@ test "two tabs agree with a plain account of what each has saved" {
       }
     }
   }
+}
+
+fn open_on_text(text: Str) -> BrowserTab {
+  tab = open_blank_tab()
+  tab.store(:local, "atlas", text)
+  tab.visit("/")
+  tab
+}
+
+// What each of the warnings' download buttons gives, in the order that they're shown.
+fn offered(tab: BrowserTab) -> List<Text> {
+  before = tab.downloads().size
+  for label in tab.texts(css("header .alert button")) {
+    if label.starts_with("Download") { tab.click(label) }
+  }
+
+  // A browser begins only so many downloads at once.
+  wait(2s)
+  tab.downloads()[before..].map(file => file.body.utf8() else panic("it isn't text"))
+}
+
+test "a save that can't be read is offered as it was stored, until it's discarded" {
+  set_time_limit(120s)
+  var broken = example.atlas()
+  bridget = broken.births.keys()[0]
+  broken.change_birth(bridget, Birth { ..broken.birth(bridget), name: "Nora" })
+  (before, some(after)) = text_of(broken).cut_text(`"Derrylea"`) else panic("there's no Derrylea")
+  (between, some(rest)) = after.cut_text("1859") else panic("its clip doesn't end in 1859")
+  text = "{before}\"Derrylea\"{between}1860{rest}"
+
+  tab = open_on_text(text)
+  expect offered(tab) == [text]
+  edit_birth(tab, "Name", "Biddy")
+  expect offered(tab) == [text]
+  tab.reload()
+  expect offered(tab) == [text] and people(tab)[0] == "Biddy"
+
+  open_file(tab, text.replace(`"first":1800,"last":1860`, `"first":1800,"last":1859`))
+  tab.click("Replace")
+  expect people(tab)[0] == "Nora"
+
+  tab.click("Discard the unreadable save")
+  tab.click("Cancel")
+  expect offered(tab) == [text]
+  tab.click("Discard the unreadable save")
+  tab.click("Discard")
+  expect warnings(tab).is_empty()
+  tab.reload()
+  expect warnings(tab).is_empty() and people(tab)[0] == "Nora"
 }
