@@ -180,6 +180,11 @@ fn offered(tab: BrowserTab) -> List<Text> {
   tab.downloads()[before..].map(file => file.body.utf8() else panic("it isn't text"))
 }
 
+fn discard_first(tab: BrowserTab) {
+  tab.click("Discard the unreadable save")
+  tab.click("Discard")
+}
+
 test "a save that can't be read is offered as it was stored, until it's discarded" {
   set_time_limit(120s)
   var broken = example.atlas()
@@ -203,9 +208,92 @@ test "a save that can't be read is offered as it was stored, until it's discarde
   tab.click("Discard the unreadable save")
   tab.click("Cancel")
   expect offered(tab) == [text]
-  tab.click("Discard the unreadable save")
-  tab.click("Discard")
+  discard_first(tab)
   expect warnings(tab).is_empty()
   tab.reload()
   expect warnings(tab).is_empty() and people(tab)[0] == "Nora"
+}
+
+type Mishap = damage | save | fail_to_save | reload | discard
+
+test "every save that can't be read is offered in every tab, until that one is discarded" {
+  set_time_limit(180s)
+  var rng = random.new(each(1, 2, 3, 4))
+  tabs = [open_on(atlas_with("Nora")), open_tab("/")]
+  var kept = List<Text>()
+  for i in 0..30 {
+    (tab, step) = (tabs[rng.below(2)], Mishap.all[rng.below(Mishap.all.size)])
+    match step {
+      // Whatever writes over a save that's still in place isn't this page.
+      :damage => if not kept.has(tab.stored(:local, "atlas") else "") {
+        kept.push("\u{feff} \{\"Clúain\":\r\n{i}\u{0} ")
+        tab.store(:local, "atlas", kept[kept.size - 1])
+      }
+      :save | :fail_to_save => {
+        tab.set_storage_full(step == :fail_to_save)
+        edit_birth(tab, "Name", "Name {i}")
+        tab.set_storage_full(false)
+      }
+      :reload => tab.reload()
+      :discard => if offered(tab).first() is some(first) {
+        discard_first(tab)
+        kept.retain(text => text != first)
+      }
+    }
+
+    for either in tabs { expect offered(either).sorted() == kept.sorted() }
+  }
+}
+
+test "saves that an earlier build put aside are offered, even an empty one" {
+  tab = open_on(atlas_with("Nora"))
+  for (key, text) in [("atlas.unread", "\{"), ("atlas.unread.2", "")] {
+    tab.store(:local, key, text)
+  }
+
+  tab.reload()
+  expect offered(tab) == ["\{", ""]
+}
+
+test "a save that there's no room to put aside isn't written over, and discarding it makes room" {
+  set_time_limit(120s)
+  text = "x".repeat(3_000_000)
+  tab = open_on_text(text)
+  edit_birth(tab, "Name", "Biddy")
+  expect warnings(tab)[0] == failed and offered(tab) == [text]
+  discard_first(tab)
+  expect warnings(tab).is_empty()
+  tab.reload()
+  expect warnings(tab).is_empty() and people(tab)[0] == "Biddy"
+}
+
+test "discarding takes neither the open atlas nor one that's saved while the page is asking" {
+  is_saved_meanwhile = each(false, true)
+  tab = open_on(atlas_with("Nora"))
+  tab.store(:local, "atlas", "damaged")
+  tab.click("Discard the unreadable save")
+  if is_saved_meanwhile {
+    tab.store(:local, "atlas", text_of(atlas_with("Theirs")), is_heard: false)
+  }
+
+  tab.click("Discard")
+  tab.reload()
+  expect people(tab) == [if is_saved_meanwhile { "Theirs" } else { "Nora" }]
+  expect warnings(tab).is_empty()
+}
+
+test "an unreadable save can be discarded before any edit, though the browser is full" {
+  tab = open_on_text("damaged")
+  tab.set_storage_full(true)
+  discard_first(tab)
+  expect warnings(tab).is_empty()
+  tab.reload()
+  expect warnings(tab).is_empty()
+}
+
+test "an unreadable save that a frozen tab never heard of is offered once its edit puts that aside" {
+  tab = open_on(atlas_with("Nora"))
+  tab.store(:local, "atlas", "damaged", is_heard: false)
+  edit_birth(tab, "Name", "Biddy")
+  expect offered(tab) == ["damaged"]
 }
