@@ -41,8 +41,7 @@ look, while every proof holds.
 4. **Should a transfer to where a townland already is be remembered, or refused?** Enter "back to A
    in 1870" before "to B in 1850", and the first changes nothing, so the townland stays in B for good.
 5. **Should saving be sturdier?** A browser that's killed can lose its last minute of saves, and
-   preventing that means moving everyone's atlas to another store. A save that can't be read is
-   put aside in the browser as "atlas.unread", and the page offers no way to download it.
+   preventing that means moving everyone's atlas to another store.
 6. **Should changes at the timeline's edges be listed?** A district that begins in 1800, or a clip
    that ends in 1919, is in the list of changes only once the timeline has grown past that year.
 7. **Should a hand-edited file be held to more?** A townland with no ground opens and can be searched,
@@ -57,7 +56,7 @@ look, while every proof holds.
 - Adding, changing or deleting a register or a birth never changes which district a townland is in.
 - The same transfers, registers and births give the same books and gaps, whether the transfers were
   entered before the rest or after.
-- A failed save never erases saved work.
+- Neither a failed save nor an unreadable one erases saved work without its owner's say.
 
 Where the brief is silent, this is what was decided.
 
@@ -97,6 +96,9 @@ Where the brief is silent, this is what was decided.
 - **A tab that has failed to save** keeps its changes on screen and in **Download**, and tries again
   at its next edit. Once another tab has saved, it says so and writes nothing more, even if that
   edit is undone. A reload shows the other tab's atlas.
+- **A save that can't be read** is offered as a download, exactly as it was stored, through edits and
+  reloads, until it's discarded and that's confirmed. If there are several, each has its own warning.
+  While there's no room to keep one beside the open atlas, edits aren't saved, and the page says so.
 - **Clips of one district that meet** in a file are shown and edited as one.
 - **Undo** goes back 200 steps, until a reload or an edit in another tab. A traced picture isn't saved.
 

@@ -7,8 +7,9 @@ import ../rules/chronicle
 import ../rules/example
 import ../rules/land { TownlandId }
 import ../rules/outlines
+import ./unreadable
 
-const storage_key = "atlas"
+pub const storage_key = "atlas"
 
 var history = undo.History<Atlas>.new(max_steps: 200)
 
@@ -35,7 +36,6 @@ live other_tabs = storage.watch(storage_key, on.outside_change: check_if_overtak
 
 pub live saved = @unsaved else Atlas.from_browser(@store.value)
 pub live atlas = @draft else @saved
-pub live is_unreadable = @store.is_unreadable
 pub live is_unsaved = @unsaved is not none
 pub live can_undo = @history.can_undo()
 pub live can_redo = @history.can_redo()
@@ -66,6 +66,7 @@ fn start_afresh() {
 fn latest() -> Atlas {
   @draft = none
   @store.read_again()
+  if @store.is_unreadable { unreadable.look_again() }
   @saved
 }
 
@@ -85,6 +86,13 @@ fn save(next: Atlas) {
   } else {
     @unsaved = none
   }
+}
+
+// Erases what the browser holds. The open atlas takes its place, unless that's just the example.
+pub fn replace_stored() {
+  open = copy @saved
+  _ = Storage.set(:local, storage_key, none)
+  if @is_unsaved or open != example.atlas() { save(open) }
 }
 
 pub fn drop_preview() { @draft = none }

@@ -13,6 +13,8 @@ h1 { font-size: 1.3rem; line-height: 1.1; margin: 0 1.5rem 0 0; }
 .tools { margin-right: auto; }
 
 .alert { flex-basis: 100%; margin: 0; }
+.unreadable { align-items: center; display: flex; flex-wrap: wrap; gap: 0.4rem; }
+.unreadable p { margin: 0 auto 0 0; }
 
 @media (width < 44rem) {
   header { gap: 0.25rem 0; justify-content: space-between; }

@@ -4,6 +4,7 @@ import widgets/menus { Menu, MenuItem }
 import ../state/document
 import ../state/files
 import ../state/forms
+import ../state/unreadable
 import ./toolbox { Toolbox }
 
 pub view Header() {
@@ -39,12 +40,22 @@ pub view Header() {
       <p class="alert danger" role="alert">
         "This browser couldn't save your changes. Download the atlas to keep them."
       </p>
-    } else if document.is_unreadable {
-      <p class="alert warning" role="alert">
-        "The atlas that this browser had saved couldn't be read, so this is the example."
-      </p>
     }
+    for i, text in unreadable.texts key i { <UnreadableSave text={text} number={i + 1}/> }
   </header>
+}
+
+view UnreadableSave(text: Str, number: Int) {
+  live name = if number == 1 { "the unreadable save" } else { "unreadable save {number}" }
+
+  <div class="alert warning unreadable">
+    <p role="alert">
+      "An atlas that this browser had saved couldn't be read, so it wasn't opened. "
+      "It's kept until you discard it."
+    </p>
+    <button class="small" on.click={unreadable.download(text)}>"Download {@name}"</button>
+    <button class="small" on.click={unreadable.ask_to_discard(text)}>"Discard {@name}"</button>
+  </div>
 }
 
 view FileButtons() {
