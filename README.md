@@ -104,7 +104,7 @@ Where the brief is silent, this is what was decided.
 
 ## What's proved
 
-These hold for every input, and are in site/src/rules. The proofs stop at that folder's functions.
+These hold for every input. All but the last are in site/src/rules, and stop at its functions.
 They don't say what the page passes to one or draws from its answer, nor that a call finishes.
 
 **Of every atlas** (history.stet and atlas.stet)
@@ -164,6 +164,11 @@ They don't say what the page passes to one or draws from its answer, nor that a 
 
 - Checking a decoded atlas changes nothing in it, and numbering its names keeps all its ground,
   clips, registers and births. The decoding is only tested.
+
+**Of the page** (app.stet)
+
+- An unreadable save is discarded only after a yes, and the page changes what the browser holds in no
+  other way but saving the atlas. Which text goes, and that a save spares it, are only tested.
 
 ## What's checked as it runs
 

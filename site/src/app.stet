@@ -5,6 +5,7 @@ import widgets/tooltips
 import ./state/commands
 import ./state/document
 import ./state/forms
+import ./state/unreadable
 import ./views/birth_form { BirthForm }
 import ./views/clip_form { ClipForm }
 import ./views/district_form { DistrictForm }
@@ -16,6 +17,10 @@ import ./views/stage { Stage }
 import ./views/timeline { Timeline }
 import ./views/townland_form { NewTownlandForm, TownlandForm }
 import ./views/transfer_form { TransferForm }
+
+// The page changes what the browser holds only to save the atlas, or after a yes to discarding.
+claim before unreadable.discard(_) { dialog.confirm returned true }
+claim never uses Storage.set except [document.save, unreadable.discard]
 
 const layout = [
   Pane { label: "Map", least: 240 },
