@@ -105,3 +105,61 @@ test "either every townland that the field shows is moved, or none is and the fo
     expect track(tab, name).has("Newtown from 1870") == (is_known and is_shown)
   }
 }
+
+// Derrylea is selected at first, and stays in the field if `with_derrylea` is true.
+fn move_cloonagh(
+  tab: BrowserTab,
+  to: Str,
+  first: Str,
+  last: Str = "",
+  with_derrylea: Bool = false,
+) {
+  tab.click("Split or transfer")
+  if not with_derrylea { tab.press_in("Townlands that move", "backspace") }
+  fill(tab, [
+    ("Townlands that move", "Cloonagh"),
+    (role(:field, "Parish"), to),
+    ("First year", first),
+    ("Last year, if known", last),
+  ])
+  tab.click("Transfer")
+}
+
+const cloonagh_stays = "Cloonagh is already in Kilbrannan then, so no year would change."
+  + " If this is a return, the move away has to be entered first."
+
+test "a return is refused until the move away has been entered" {
+  set_time_limit(120s)
+  tab = open_tab("/")
+  move_cloonagh(tab, "Kilbrannan", "1870")
+  expect problem(tab) == cloonagh_stays
+  tab.click("Cancel")
+  expect tab.is_disabled("Undo")
+
+  move_cloonagh(tab, "Templemoyle", "1850")
+  move_cloonagh(tab, "Kilbrannan", "1870")
+  expect track(tab, "Cloonagh") == [
+    "Kilbrannan 1800–1849",
+    "Templemoyle 1850–1869",
+    "Kilbrannan 1870–1901",
+    "Kilcolm from 1902",
+  ]
+  tab.click("Edit this birth")
+  fill(tab, [("Townland", "Cloonagh"), ("Earliest year", "1875"), ("Latest year", "1880")])
+  tab.click("Save")
+  expect answer(tab)
+    == ["Kilbrannan baptisms, vol. 2: 1875–1880", "Ballinroe civil births: 1875–1880"]
+}
+
+test "one townland that wouldn't move stops a transfer, but one year that changes is enough" {
+  set_time_limit(120s)
+  tab = open_tab("/")
+  move_cloonagh(tab, "Kilbrannan", "1870", with_derrylea: true)
+  expect problem(tab) == cloonagh_stays
+  tab.click("Cancel")
+  expect track(tab, "Derrylea") == ["Kilbrannan 1800–1859", "Glenavarra from 1860"]
+  expect tab.is_disabled("Undo")
+
+  move_cloonagh(tab, "Kilbrannan", "1870", last: "1905")
+  expect track(tab, "Cloonagh") == ["Kilbrannan 1800–1905", "Kilcolm from 1906"]
+}
