@@ -381,6 +381,13 @@ pub fn Atlas.transfer(edit self, id: TownlandId, to: DistrictId, first: Year, la
   claim @differs_only_in_clips(old self, id)
   claim if fails { identical(self, old self) }
 
+  // A transfer is never accepted and then forgotten.
+  claim if succeeds and old @townlands.get(id) is some(was) {
+    @townlands.get(id) is some(moved) and any year: Year {
+      moved.history.belongs(to, year) and not was.history.belongs(to, year)
+    }
+  }
+
   // The years that move depend on the townland's own history, and on nothing else in the atlas.
   claim if succeeds and old @townlands.get(id) is some(was) {
     @townlands.get(id) is some(moved) and every year: Year {
