@@ -29,7 +29,7 @@ It's written in Stet, whose pages are experimental. It has only been tried in Ch
 
 ## Questions for the owner
 
-The brief doesn't settle these. The first four can leave someone with the wrong idea of where to
+The brief doesn't settle these. The first three can leave someone with the wrong idea of where to
 look, while every proof holds.
 
 1. **Should the year of a transfer list both districts' books?** After a transfer in June 1860, a
@@ -38,13 +38,11 @@ look, while every proof holds.
    clip begins in 1860, that parish's book for the 1850s goes under "Right years, wrong district".
    It could be listed as worth a look.
 3. **Should a register say what it records?** A book of marriages closes a gap in a search for a birth.
-4. **Should a transfer to where a townland already is be remembered, or refused?** Enter "back to A
-   in 1870" before "to B in 1850", and the first changes nothing, so the townland stays in B for good.
-5. **Should saving be sturdier?** A browser that's killed can lose its last minute of saves, and
+4. **Should saving be sturdier?** A browser that's killed can lose its last minute of saves, and
    preventing that means moving everyone's atlas to another store.
-6. **Should changes at the timeline's edges be listed?** A district that begins in 1800, or a clip
+5. **Should changes at the timeline's edges be listed?** A district that begins in 1800, or a clip
    that ends in 1919, is in the list of changes only once the timeline has grown past that year.
-7. **Should a hand-edited file be held to more?** A townland with no ground opens and can be searched,
+6. **Should a hand-edited file be held to more?** A townland with no ground opens and can be searched,
    but can't be sketched without deleting it and its clips. A misspelt field that's optional is ignored.
    A file whose `next_id` is just under 2^62 opens, but after more entries its download doesn't.
 
@@ -56,6 +54,7 @@ look, while every proof holds.
 - Adding, changing or deleting a register or a birth never changes which district a townland is in.
 - The same transfers, registers and births give the same books and gaps, whether the transfers were
   entered before the rest or after.
+- An accepted transfer changes at least one year for every townland in it.
 - Neither a failed save nor an unreadable one erases saved work without its owner's say.
 
 Where the brief is silent, this is what was decided.
@@ -74,6 +73,8 @@ Where the brief is silent, this is what was decided.
 - **A transfer with no last year** lasts until the townland's next change of that kind, and has no
   end if there's none. Leaving a district is a change, so a transfer made within a clip that ends in
   1919 stops there too.
+- **A transfer that would change no year** for one or more of its townlands is refused, and none of
+  them moves. The form names each one.
 - **A clip with no end** reads "from 1864", and runs to the timeline's edge. The timeline grows only
   to show its first year. Saving a clip with its last year blank gives it no end, and later clips
   give way. The form for a track's last "+" starts with that field blank.
@@ -135,15 +136,18 @@ They don't say what the page passes to one or draws from its answer, nor that a 
 
 - Laying a clip puts the townland in that district for those years. Clearing years, or deleting a
   clip, takes it out for just those. Deleting a clip never takes a year from another district.
-- A transfer moves the townland for just the years given or, with no last year, for every year until
-  its next change, up to 2099. The timeline, the registers and the births play no part.
+- A transfer moves each of its townlands for just the years given or, with no last year, for every
+  year until its next change, up to 2099. The timeline, the registers and the births play no part.
+- An accepted transfer changes at least one year for every townland in it, and a refused one changes
+  nothing.
 - A drag hands over just the years that it passes. If it gives a clip its first end, the later years
   leave too. It never wipes out a stay in a district.
 - Every change of district on the timeline can be dragged, and only the change on either side, or
   the timeline's edge, limits how far.
 - Each of these leaves alone the townland's other years, its other kind of district, every other
   townland, and all ground, districts, registers and births. It's refused only if the townland or
-  the district isn't there, or the clips are no longer as they were shown.
+  the district isn't there, the clips are no longer as they were shown, or a transfer would change no
+  year for one of its townlands.
 
 **Of townlands and districts** (atlas.stet)
 
@@ -184,6 +188,7 @@ Everything else, which includes:
   is compared with a year-by-year answer, on generated atlases;
 - which end of a clip a handle moves, the years and townlands that the pointer, a key or a form hands
   to a drag, a clip or a transfer, and that the clip form deletes the old clip as it lays the new one;
+- which townlands a refused transfer names;
 - that a form or a drag gives way to another tab's edit;
 - that a clip with no end is told from one that ends in 2099, can be deleted, and doesn't lengthen
   the timeline;

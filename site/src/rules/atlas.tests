@@ -72,9 +72,9 @@ test "a transfer with no last year lasts until the townland's next change" {
   glebe = atlas.add_townland("Glebe", square(100.0))
   (a, b) =
     (atlas.find_or_add_district(:parish, "Ardagh"), atlas.find_or_add_district(:parish, "Bekan"))
-  atlas.transfer(glebe, a, 1870, none)
-  atlas.transfer(glebe, b, 1820, none)
-  atlas.transfer(glebe, b, 2095, none)
+  atlas.transfer([glebe], a, 1870, none)
+  atlas.transfer([glebe], b, 1820, none)
+  atlas.transfer([glebe], b, 2095, none)
   expect atlas.townland(glebe).history.track(:parish)
     == [clip(b, 1820, 1869), clip(a, 1870, 2094), clip(b, 2095, none)]
 }
@@ -84,9 +84,23 @@ test "leaving a district is a change, even where the timeline stops short of sho
   glebe = atlas.add_townland("Glebe", square(100.0))
   (a, b) =
     (atlas.find_or_add_district(:parish, "Ardagh"), atlas.find_or_add_district(:parish, "Bekan"))
-  atlas.transfer(glebe, a, 1870, 1919)
-  atlas.transfer(glebe, b, 1900, none)
+  atlas.transfer([glebe], a, 1870, 1919)
+  atlas.transfer([glebe], b, 1900, none)
   expect atlas.townland(glebe).history.track(:parish) == [clip(a, 1870, 1899), clip(b, 1900, 1919)]
+}
+
+test "a refused transfer names each townland that wouldn't move, once" {
+  var atlas = example.atlas()
+  kilbrannan = atlas.find_or_add_district(:parish, "Kilbrannan")
+  ids = ["Cloonagh", "Derrylea", "Ardnagree", "Cloonagh"].filter_map(
+    name => atlas.townland_named(name)
+  )
+  refused = Refusal.already_in("Kilbrannan", ["Ardnagree", "Cloonagh"])
+  expect atlas.transfer(ids, kilbrannan, 1870, 1901) fails :already_in("Kilbrannan", [
+    "Ardnagree", "Cloonagh",
+  ])
+  expect refused.message().starts_with("Ardnagree and Cloonagh are already in Kilbrannan then,")
+  expect atlas.transfer(ids, kilbrannan, 1870, 1902) succeeds
 }
 
 // Generated entries can fall in any year, so that the timeline grows at both ends.
@@ -102,7 +116,8 @@ fn Entry.district_in(self, edit atlas: Atlas) -> DistrictId {
 fn enter_transfers(edit atlas: Atlas, id: TownlandId, transfers: [(Entry, Bool)]) {
   for (entry, has_last) in transfers {
     (to, years) = (entry.district_in(edit atlas), entry.years())
-    atlas.transfer(id, to, years.first, if has_last { some(years.last) } else { none })
+    last = if has_last { some(years.last) } else { none }
+    atlas.transfer([id], to, years.first, last) catch :already_in(_, _) { continue }
   }
 }
 

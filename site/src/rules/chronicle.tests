@@ -32,7 +32,7 @@ test "a townland can leave and rejoin, and a whole parish can change its name" {
   )
   renamed = made.find_or_add_district(:parish, "St Senan's")
   killasheen = made.find_or_add_district(:parish, "Killasheen")
-  for id in made.members(killasheen, 1910) { made.transfer(id, renamed, 1910, none) }
+  made.transfer(made.members(killasheen, 1910), renamed, 1910, none)
   expect told(made)[10..] == [
     "1905 Faha leaves Kilcolm parish.",
     "1907 Faha joins Kilcolm parish.",

@@ -1,11 +1,13 @@
 // Why an edit wasn't made, and the checks on what's typed into a form.
 import unicode
 import ./districts { Name }
+import ./wording { listed }
 import ./years { Span, Term, Year }
 
 pub type Refusal =
   | name_taken(Text)
   | no_such_townland(Text)
+  | already_in(district: Text, townlands: List<Text>)
   | too_small
   | swallows(Text)
   | gone
@@ -17,6 +19,8 @@ pub fn Refusal.message(self) -> Text {
   match self {
     :name_taken(name) => "There's already one called {name}. Add a word to tell them apart."
     :no_such_townland(name) => "No townland is called {name}. Pick each one from the list."
+    :already_in(district, townlands) => "{listed(townlands)} {if townlands.size == 1 { "is" } else { "are" }} already in {district} then, "
+      + "so no year would change. If this is a return, the move away has to be entered first."
     :too_small => "That's too small for a townland. Draw a wider loop."
     :swallows(name) =>
       "That would leave {name} with no ground. To be rid of it, select it and delete it."

@@ -51,7 +51,7 @@ pub view TransferForm() {
       moving = read_townlands(it, @chosen, @typed)
       to = it.find_or_add_district(@kind, read_name(@district, "the {@kind.noun}'s name"))
       years = read_term(@first, @last)
-      for id in moving { it.transfer(id, to, years.first, years.last) }
+      it.transfer(moving, to, years.first, years.last)
       playhead.show(@kind)
       playhead.go_to(years.first)
     })
