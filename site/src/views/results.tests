@@ -1,4 +1,5 @@
-import test_tabs { css, open_tab }
+import test_tabs { BrowserTab, css, open_tab, role }
+import ./steps { answer, fill }
 
 with test_tabs
 
@@ -55,4 +56,43 @@ test "the list can be copied" {
     [ ] Kilcolm baptisms: 1841–1844 (Kilcolm parish · Microfilm 4218/03)
     Gap: 1838–1840. Nothing survives for Kilcolm parish. No registration district is entered for the townland.
     """
+}
+
+fn born_in_derrylea(year: Str) -> BrowserTab {
+  tab = open_tab("/")
+  tab.click("Edit this birth")
+  fill(tab, [("Earliest year", year), ("Latest year", year)])
+  tab.click("Save")
+  tab
+}
+
+fn struck_out(tab: BrowserTab) -> List<Text> { tab.texts(css(".misses s")) }
+
+test "the old parish's book is struck out for the year after a move, but not for its own year" {
+  tab = born_in_derrylea("1860")
+  expect answer(tab) == ["Gap: 1860"] and struck_out(tab).is_empty()
+  later = born_in_derrylea("1861")
+  expect answer(later) == ["Gap: 1861"] and struck_out(later) == ["Kilbrannan baptisms, vol. 2"]
+}
+
+test "the year of a move counts for a registration district too" {
+  tab = born_in_derrylea("1872")
+  expect answer(tab) == ["Glenavarra baptisms: 1872", "Castlederry civil births: 1872"]
+  expect struck_out(tab) == ["Kilbrannan baptisms, vol. 2"]
+}
+
+test "a book isn't struck out for years when no parish is entered" {
+  tab = open_tab("/")
+  tab.click("Derrylea in Kilbrannan, 1800–1859")
+  tab.click("Delete")
+  tab.click("Add a register")
+  fill(tab, [
+    ("Title", "Glenavarra early baptisms"), (role(:field, "Parish"), "Glenavarra"),
+    ("First year", "1850"), ("Last year", "1859"),
+  ])
+  tab.click("Save")
+  expect answer(tab)
+    == ["Glenavarra baptisms: 1862–1866", "Ballinroe civil births: 1864–1866", "Gap: 1857–1861"]
+  expect struck_out(tab) == ["Castlederry civil births"]
+  expect not tab.has_text(css(".finder"), "Kilbrannan")
 }
