@@ -116,6 +116,17 @@ pub fn near_misses(
     registers.values().has(miss) and is_near_miss(miss, history, possible)
   }
 
+  // Nor is one on a guess: the townland is known to be elsewhere, and hasn't only just left.
+  claim every miss in result {
+    every year: Int {
+      if possible.has(year) and miss.years.has(year) {
+        history.district_in(miss.district.kind, year) is some(other)
+          and other != miss.district
+          and not history.belongs(miss.district, year - 1)
+      }
+    }
+  }
+
   var misses = List<Register>()
   for _, register in registers {
     invariant every id, other in registers {
