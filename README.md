@@ -34,9 +34,8 @@ look, while every proof holds.
 
 1. **Should the year of a transfer list both districts' books?** After a transfer in June 1860, a
    birth that March is in the old district's book, and only the new one's is listed for 1860.
-2. **Should a book be struck out when nothing is entered for those years?** If a townland's first
-   clip begins in 1860, that parish's book for the 1850s goes under "Right years, wrong district".
-   It could be listed as worth a look.
+2. **Should a book be listed when nothing is entered for those years?** If a townland's first clip
+   begins in 1860, that parish's book for the 1850s could be listed as worth a look.
 3. **Should a register say what it records?** A book of marriages closes a gap in a search for a birth.
 4. **Should saving be sturdier?** A browser that's killed can lose its last minute of saves, and
    preventing that means moving everyone's atlas to another store.
@@ -54,6 +53,8 @@ look, while every proof holds.
 - Adding, changing or deleting a register or a birth never changes which district a townland is in.
 - The same transfers, registers and births give the same books and gaps, whether the transfers were
   entered before the rest or after.
+- A book is struck out only if, in every possible year that it covers, the townland is entered in
+  another district of that kind, and hasn't only just left the book's.
 - An accepted transfer changes at least one year for every townland in it.
 - Neither a failed save nor an unreadable one erases saved work without its owner's say.
 
@@ -63,7 +64,7 @@ Where the brief is silent, this is what was decided.
   of 1860 in the new district. The timeline shows 1800 to 1919, and grows to hold what's entered.
 - **A register overlaps the place** in the years when the townland was in its district. One that
   covers some of the possible years, but is from a district that the townland was in only at other
-  times, is shown apart, under "Right years, wrong district".
+  times, is struck out under "Right years, wrong district", unless that would be a guess.
 - **A gap is a year with no register of either kind,** including a year when the townland is in no
   district. The page says which it is. Every register counts, whatever its title says it records.
 - **The newer clip wins.** Others of its kind are cut back to make room. Where two clips meet,
@@ -123,8 +124,9 @@ They don't say what the page passes to one or draws from its answer, nor that a 
 - The gaps are exactly the possible years that no such register covers. So each possible year is in
   a gap or has a book, and never both.
 - The gaps, and each book's years, are in order and in the fewest runs, with no year given twice.
-- "Right years, wrong district" has just the registers that its rule describes, so it never has one
-  that's worth opening.
+- "Right years, wrong district" has just the registers that its rule describes. In every possible year
+  that one covers, the townland is in another district of that kind, and wasn't in the register's
+  the year before.
 
 **Of registers and births** (atlas.stet)
 

@@ -1,5 +1,5 @@
 // Which books to search for a birth, and for which years.
-import ./districts { Register, RegisterId }
+import ./districts { DistrictId, Register, RegisterId }
 import ./history { History }
 import ./years { Span, includes }
 
@@ -88,8 +88,24 @@ pub fn plan(history: History, registers: Map<RegisterId, Register>, possible: Sp
   Plan { books, gaps }
 }
 
+// The townland isn't in the district in this year, but a birth might be in its books all the same.
+// A move may have come late in its year, and a year with nothing entered could be anywhere.
+spec fn is_doubtful(history: History, district: DistrictId, year: Int) -> Bool {
+  not history.belongs(district, year)
+    and (history.belongs(district, year - 1)
+      or (history.district_in(district.kind, year) is none
+        and any clip in history.clips { clip.district == district }))
+}
+
+// Whether the entries show that a birth in this year isn't in the district's books.
+fn rules_out(history: History, district: DistrictId, year: Int) -> Bool {
+  history.district_in(district.kind, year) is some(other)
+    and other != district
+    and not history.belongs(district, year - 1)
+}
+
 // It's for some of the possible years, and for a district that held the townland at some time, but
-// never for both at once.
+// never for both at once, and there's no doubt of that.
 spec fn is_near_miss(register: Register, history: History, possible: Span) -> Bool {
   register.years.first <= possible.last
     and possible.first <= register.years.last
@@ -97,7 +113,8 @@ spec fn is_near_miss(register: Register, history: History, possible: Span) -> Bo
     and every year: Int {
       not (possible.has(year)
         and register.years.has(year)
-        and history.belongs(register.district, year))
+        and (history.belongs(register.district, year)
+          or is_doubtful(history, register.district, year)))
     }
 }
 
@@ -134,7 +151,7 @@ pub fn near_misses(
     }
 
     shared = register.years.shared_with(possible) else continue
-    runs = shared.runs_where(year => records(register, history, year))
+    runs = shared.runs_where(year => not rules_out(history, register.district, year))
     prove if runs.first() is some(run) { includes(runs, run.first) }
     if history.was_ever_in(register.district) and runs.is_empty() { misses.push(register) }
   }

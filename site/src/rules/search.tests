@@ -55,7 +55,8 @@ test "a near miss is a book of the right years, from a district that the townlan
     clip(new_parish, 1850, 1860),
     clip(town, 1850, 1860),
   ])
-  expect near_misses(history, registers, Span(1850, 1859)).map(miss => miss.title) == ["Book 0"]
+  expect near_misses(history, registers, Span(1851, 1859)).map(miss => miss.title) == ["Book 0"]
+  expect near_misses(history, registers, Span(1850, 1859)).is_empty()
 }
 
 test "no book is listed twice, and they're in order" (
