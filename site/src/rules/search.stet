@@ -8,14 +8,30 @@ pub data Book { key id: RegisterId, register: Register, years: List<Span> }
 
 pub data Plan { books: List<Book>, gaps: List<Span> }
 
-// Whether a birth in the townland in this year would be in the register.
-fn records(register: Register, history: History, year: Int) -> Bool {
-  register.years.has(year) and history.belongs(register.district, year)
-}
-
 // The runs are in order, no year is in two of them, and no two could be joined.
 spec fn are_apart(runs: [Span]) -> Bool {
   every i in 1..runs.size { runs[i - 1].last + 1 < runs[i].first }
+}
+
+// Each register with the possible years that it covers and that pass a test of its district.
+fn books_where(
+  registers: Map<RegisterId, Register>,
+  possible: Span,
+  passes: pure fn(DistrictId, Int) -> Bool,
+) -> List<Book> {
+  var books = List<Book>()
+  for id, register in registers {
+    invariant every i in 0..books.size {
+      not _rest.has(books[i].id) and every j in 0..i { books[j].id != books[i].id }
+    }
+
+    years =
+      possible.runs_where(year => register.years.has(year) and passes(register.district, year))
+    if not years.is_empty() { books.push(Book { id, register, years }) }
+  }
+
+  books.sort_by(book => (book.years[0].first, Int(book.id)))
+  books
 }
 
 pub fn books_for(
@@ -53,14 +69,7 @@ pub fn books_for(
   claim every i in 1..result.size { result[i - 1].years[0].first <= result[i].years[0].first }
   claim every book in result { are_apart(book.years) }
 
-  var books = List<Book>()
-  for id, register in registers {
-    years = possible.runs_where(year => records(register, history, year))
-    if not years.is_empty() { books.push(Book { id, register, years }) }
-  }
-
-  books.sort_by(book => (book.years[0].first, Int(book.id)))
-  books
+  books_where(registers, possible, (district, year) => history.belongs(district, year))
 }
 
 pub fn plan(history: History, registers: Map<RegisterId, Register>, possible: Span) -> Plan {
@@ -102,6 +111,52 @@ fn rules_out(history: History, district: DistrictId, year: Int) -> Bool {
   history.district_in(district.kind, year) is some(other)
     and other != district
     and not history.belongs(district, year - 1)
+}
+
+// The registers that may hold the birth, in years when the townland isn't entered in their
+// district.
+pub fn worth_a_look(
+  history: History,
+  registers: Map<RegisterId, Register>,
+  possible: Span,
+) -> List<Book> {
+  claim every id, register in registers {
+    every year: Int {
+      if possible.has(year)
+          and register.years.has(year)
+          and is_doubtful(history, register.district, year) {
+        result.any(book => book.id == id and includes(book.years, year))
+      }
+    }
+  }
+
+  claim every book in result {
+    registers.get(book.id) == book.register and not book.years.is_empty() and every year: Int {
+      if includes(book.years, year) {
+        possible.has(year)
+          and book.register.years.has(year)
+          and is_doubtful(history, book.register.district, year)
+      }
+    }
+  }
+
+  // None is listed twice. They're in order of their first years, and then as they were entered.
+  claim every i in 0..result.size {
+    every j in 0..i { result[j].id != result[i].id }
+  }
+
+  claim every i in 1..result.size {
+    (result[i - 1].years[0].first, Int(result[i - 1].id))
+      <= (result[i].years[0].first, Int(result[i].id))
+  }
+
+  claim every book in result { are_apart(book.years) }
+
+  books_where(registers, possible, (district, year) => {
+    history.was_ever_in(district)
+      and not history.belongs(district, year)
+      and not rules_out(history, district, year)
+  })
 }
 
 // It's for some of the possible years, and for a district that held the townland at some time, but
@@ -157,4 +212,19 @@ pub fn near_misses(
   }
 
   misses.sorted_by(register => register.years.first)
+}
+
+// Nobody is told both to look in a book and that it's the wrong one.
+pub proof fn no_look_is_struck_out(
+  history: History,
+  registers: Map<RegisterId, Register>,
+  possible: Span,
+) {
+  claim every book in worth_a_look(history, registers, possible) {
+    not near_misses(history, registers, possible).has(book.register)
+  }
+
+  prove every book in worth_a_look(history, registers, possible) {
+    includes(book.years, book.years[0].first)
+  }
 }

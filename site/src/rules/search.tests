@@ -14,24 +14,22 @@ fn shelf(covered: [Clip]) -> Map<RegisterId, Register> {
   registers
 }
 
-fn listed(found: Plan) -> List<Text> {
-  found.books.map(
-    book => "{book.register.title}: {book.years.map(span => span.label()).join(", ")}"
-  )
+fn listed(books: [Book]) -> List<Text> {
+  books.map(book => "{book.register.title}: {book.years.map(span => span.label()).join(", ")}")
 }
 
 test "a split sends the search to two parishes, with a gap before the new book begins" {
   history = history_of([clip(old_parish, 1800, 1852), clip(new_parish, 1853, 1899)])
   registers = shelf([clip(new_parish, 1856, 1880), clip(old_parish, 1820, 1880)])
   found = plan(history, registers, Span(1850, 1859))
-  expect listed(found) == ["Book 1: 1850–1852", "Book 0: 1856–1859"]
+  expect listed(found.books) == ["Book 1: 1850–1852", "Book 0: 1856–1859"]
   expect found.gaps == [Span(1853, 1855)]
 }
 
 test "a townland that leaves and comes back is listed once, for both stays" {
   history = history_of([clip(old_parish, 1800, 1899), clip(new_parish, 1853, 1855)])
   found = plan(history, shelf([clip(old_parish, 1820, 1880)]), Span(1850, 1859))
-  expect listed(found) == ["Book 0: 1850–1852, 1856–1859"]
+  expect listed(found.books) == ["Book 0: 1850–1852, 1856–1859"]
 }
 
 test "books for the same years are all listed, and one is enough to close a gap" {
@@ -39,7 +37,7 @@ test "books for the same years are all listed, and one is enough to close a gap"
   registers =
     shelf([clip(town, 1860, 1880), clip(old_parish, 1866, 1866), clip(old_parish, 1866, 1867)])
   found = plan(history, registers, Span(1860, 1869))
-  expect listed(found) == ["Book 0: 1864–1869", "Book 1: 1866", "Book 2: 1866–1867"]
+  expect listed(found.books) == ["Book 0: 1864–1869", "Book 1: 1866", "Book 2: 1866–1867"]
   expect found.gaps == [Span(1860, 1863)]
 }
 
@@ -57,6 +55,21 @@ test "a near miss is a book of the right years, from a district that the townlan
   ])
   expect near_misses(history, registers, Span(1851, 1859)).map(miss => miss.title) == ["Book 0"]
   expect near_misses(history, registers, Span(1850, 1859)).is_empty()
+}
+
+test "a book is worth a look for the year of each move away, and for years with no parish" {
+  history =
+    history_of([clip(old_parish, 1800, 1856), clip(new_parish, 1852, 1853), clip(town, 1864, none)])
+  registers = shelf([
+    clip(new_parish, 1855, 1880),
+    clip(old_parish, 1820, 1880),
+    clip(old_parish, 1853, 1858),
+    clip(old_parish, 1853, 1856),
+    clip(town, 1850, 1850),
+  ])
+  expect listed(worth_a_look(history, registers, Span(1850, 1859)))
+    == ["Book 4: 1850", "Book 1: 1852, 1857–1859", "Book 0: 1857–1859", "Book 2: 1857–1858"]
+  expect worth_a_look(History(), registers, Span(1500, 2099)).is_empty()
 }
 
 test "no book is listed twice, and they're in order" (
