@@ -64,7 +64,11 @@ Where the brief is silent, this is what was decided.
   of 1860 in the new district. The timeline shows 1800 to 1919, and grows to hold what's entered.
 - **A register overlaps the place** in the years when the townland was in its district. One that
   covers some of the possible years, but is from a district that the townland was in only at other
-  times, is struck out under "Right years, wrong district", unless that would be a guess.
+  times, is struck out under "Right years, wrong district", unless it's worth a look.
+- **A register is worth a look** for each possible year that it covers when the townland isn't in its
+  district, but either was there the year before, or has no district of that kind entered for the
+  year and is there at some other time. That list comes after the gaps, on the page and in the
+  checklist. It closes no gap, and the summary doesn't count it.
 - **A gap is a year with no register of either kind,** including a year when the townland is in no
   district. The page says which it is. Every register counts, whatever its title says it records.
 - **The newer clip wins.** Others of its kind are cut back to make room. Where two clips meet,
@@ -124,6 +128,8 @@ They don't say what the page passes to one or draws from its answer, nor that a 
 - The gaps are exactly the possible years that no such register covers. So each possible year is in
   a gap or has a book, and never both.
 - The gaps, and each book's years, are in order and in the fewest runs, with no year given twice.
+- "Worth a look" has just the registers and years that its rule describes. Each is there once, in
+  order of its first such year and then as entered, and none of them is struck out.
 - "Right years, wrong district" has just the registers that its rule describes. In every possible year
   that one covers, the townland is in another district of that kind, and wasn't in the register's
   the year before.
@@ -198,8 +204,9 @@ Everything else, which includes:
 - that the books and gaps don't depend on whether the transfers were entered first;
 - that a stroke, a name or a file is refused only for a good reason, and which names are numbered;
 - which ground a loop takes, and the map's borders, colours and hatching;
-- the sentences about changes;
-- saving, undo, files, older atlases, two tabs at once, and gestures that are interrupted.
+- the sentences about changes, and the reason that's given for a book that's worth a look;
+- saving, including failed and unreadable saves;
+- undo, files, older atlases, two tabs at once, and gestures that are interrupted.
 
 Where names sit on the map, and the dark theme, were only checked by eye.
 

@@ -3,7 +3,7 @@ import ./atlas { Atlas, Townland }
 import ./districts { DistrictId, Kind, Register }
 import ./history { History }
 import ./land { TownlandId }
-import ./search { Plan }
+import ./search { Book, Plan }
 import ./stretches { stretches }
 import ./years { Span }
 
@@ -38,11 +38,16 @@ pub fn summary(plan: Plan) -> Text {
 // The search as plain text, to take to the library.
 pub fn checklist(atlas: Atlas, name: Str, townland: Townland, possible: Span) -> Text {
   found = search.plan(townland.history, atlas.registers, possible)
-  books = found.books.map(
-    book => "[ ] {book.register.title}: {years_listed(book.years)} ({whereabouts(atlas, book.register)})"
-  )
+  books = found.books.map(book => to_tick(atlas, book))
   gaps = found.gaps.map(gap => "Gap: {gap.label()}. {gap_reason(atlas, townland.history, gap)}")
-  "{name}, born in {townland.name}, {possible.label()}\n" + (books + gaps).join("\n")
+  var looks = search.worth_a_look(townland.history, atlas.registers, possible)
+    .map(book => "{to_tick(atlas, book)}. {look_reason(atlas, townland.history, book)}")
+  if not looks.is_empty() { looks.insert(0, "Worth a look:") }
+  "{name}, born in {townland.name}, {possible.label()}\n" + (books + gaps + looks).join("\n")
+}
+
+fn to_tick(atlas: Atlas, book: Book) -> Text {
+  "[ ] {book.register.title}: {years_listed(book.years)} ({whereabouts(atlas, book.register)})"
 }
 
 pub fn whereabouts(atlas: Atlas, register: Register) -> Text {
@@ -67,6 +72,33 @@ pub fn gap_reason(atlas: Atlas, history: History, gap: Span) -> Text {
 
   lost = if places.is_empty() { "" } else { "Nothing survives for {listed(places)}." }
   (lost + missing.join("")).trim()
+}
+
+// Says why a book is worth a look. Both reasons hold for a year when the townland left for no
+// district.
+pub fn look_reason(atlas: Atlas, history: History, book: Book) -> Text {
+  district = book.register.district
+  name = atlas.district(district).name
+  moves = book.years.flat_map(run => run.runs_where(year => history.belongs(district, year - 1)))
+  unknown = book.years.flat_map(
+    run => run.runs_where(year => history.district_in(district.kind, year) is none)
+  )
+
+  var reasons = List<Text>()
+  if not moves.is_empty() {
+    reasons.push(
+      "The townland left {name} in {years_listed(moves)}, so a birth earlier in the year may be here."
+    )
+  }
+
+  if not unknown.is_empty() {
+    reasons.push(
+      "No {district.kind.noun} is entered for the townland in {years_listed(unknown)}, "
+        + "and it was in {name} at another time."
+    )
+  }
+
+  reasons.join(" ")
 }
 
 // Says when the townland really was in a district whose register looks right and isn't.

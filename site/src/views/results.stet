@@ -1,4 +1,4 @@
-// The answer to a search: the books, the gaps, and the books that would waste an afternoon.
+// The answer to a search: the books, the gaps, the long shots, and what would waste an afternoon.
 import ../rules/atlas { Townland }
 import ../rules/districts { Kind }
 import ../rules/search { Book }
@@ -11,12 +11,13 @@ import ./bar { Bar }
 
 pub view Results(townland: Townland, possible: Span) {
   live plan = search.plan(townland.history, document.atlas.registers, possible)
+  live looks = search.worth_a_look(townland.history, document.atlas.registers, possible)
   live misses = search.near_misses(townland.history, document.atlas.registers, possible)
 
   <h2 class="summary" role="status">{wording.summary(@plan)}</h2>
   <Chart townland={townland} possible={possible} plan={@plan}/>
   <ol class="books">
-    for i, book in @plan.books { <BookCard book={book} number={i + 1}/> }
+    for i, book in @plan.books { <BookCard book={book} mark="{i + 1}"/> }
   </ol>
   <ul class="gaps">
     for gap in @plan.gaps key gap.first {
@@ -29,6 +30,18 @@ pub view Results(townland: Townland, possible: Span) {
       </li>
     }
   </ul>
+  if not @looks.is_empty() {
+    <h3 class="aside">"Worth a look"</h3>
+    <ul class="looks">
+      for book in @looks {
+        <BookCard
+          book={book}
+          mark="?"
+          reason={wording.look_reason(document.atlas, townland.history, book)}
+        />
+      }
+    </ul>
+  }
   if not @misses.is_empty() {
     <h3 class="aside">"Right years, wrong district"</h3>
     <ul class="misses">
@@ -43,7 +56,7 @@ pub view Results(townland: Townland, possible: Span) {
   }
 }
 
-view BookCard(book: Book, number: Int) {
+view BookCard(book: Book, mark: Str, reason: Str? = none) {
   live register = book.register
 
   fn show_on_map() {
@@ -52,7 +65,7 @@ view BookCard(book: Book, number: Int) {
   }
 
   <li data-tint={document.atlas.district(@register.district).tint}>
-    <span class="mark" aria-hidden="true">{number}</span>
+    <span class="mark" aria-hidden="true">{mark}</span>
     <div>
       <div class="title">
         <h3>{@register.title}</h3>
@@ -61,6 +74,7 @@ view BookCard(book: Book, number: Int) {
         </button>
       </div>
       <p>{wording.whereabouts(document.atlas, @register)}</p>
+      if reason is some(why) { <p>{why}</p> }
     </div>
   </li>
 }

@@ -1,5 +1,5 @@
 import test_tabs { BrowserTab, css, open_tab, role }
-import ./steps { answer, fill }
+import ./steps { answer, fill, looks, struck_out }
 
 with test_tabs
 
@@ -55,6 +55,26 @@ test "the list can be copied" {
     [ ] Kilbrannan baptisms, vol. 1: 1835–1837 (Kilbrannan parish · Microfilm 4211/01)
     [ ] Kilcolm baptisms: 1841–1844 (Kilcolm parish · Microfilm 4218/03)
     Gap: 1838–1840. Nothing survives for Kilcolm parish. No registration district is entered for the townland.
+    Worth a look:
+    [ ] Kilbrannan baptisms, vol. 1: 1838 (Kilbrannan parish · Microfilm 4211/01). The townland left Kilbrannan in 1838, so a birth earlier in the year may be here.
+    """
+}
+
+test "a numbered book can be worth a look for another year, on the page and in the checklist" {
+  tab = open_tab("/")
+  why = "The townland left Kilbrannan in 1860, so a birth earlier in the year may be here."
+  expect tab.is_visible("Worth a look")
+  expect tab.texts(css(".looks li"))
+    == ["? Kilbrannan baptisms, vol. 2 1860 Kilbrannan parish · Microfilm 4211/02 {why}"]
+  tab.click("Copy as a checklist")
+  expect tab.copied() == """
+    Bridget Moran, born in Derrylea, 1857–1866
+    [ ] Kilbrannan baptisms, vol. 2: 1857–1859 (Kilbrannan parish · Microfilm 4211/02)
+    [ ] Glenavarra baptisms: 1862–1866 (Glenavarra parish · Kept at the parochial house)
+    [ ] Ballinroe civil births: 1864–1866 (Ballinroe registration district · General Register Office)
+    Gap: 1860–1861. Nothing survives for Glenavarra parish. No registration district is entered for the townland.
+    Worth a look:
+    [ ] Kilbrannan baptisms, vol. 2: 1860 (Kilbrannan parish · Microfilm 4211/02). {why}
     """
 }
 
@@ -66,18 +86,19 @@ fn born_in_derrylea(year: Str) -> BrowserTab {
   tab
 }
 
-fn struck_out(tab: BrowserTab) -> List<Text> { tab.texts(css(".misses s")) }
-
 test "the old parish's book is struck out for the year after a move, but not for its own year" {
   tab = born_in_derrylea("1860")
   expect answer(tab) == ["Gap: 1860"] and struck_out(tab).is_empty()
+  expect looks(tab) == ["Kilbrannan baptisms, vol. 2: 1860"]
   later = born_in_derrylea("1861")
   expect answer(later) == ["Gap: 1861"] and struck_out(later) == ["Kilbrannan baptisms, vol. 2"]
+  expect not later.is_visible("Worth a look")
 }
 
 test "the year of a move counts for a registration district too" {
   tab = born_in_derrylea("1872")
   expect answer(tab) == ["Glenavarra baptisms: 1872", "Castlederry civil births: 1872"]
+  expect looks(tab) == ["Ballinroe civil births: 1872"]
   expect struck_out(tab) == ["Kilbrannan baptisms, vol. 2"]
 }
 
@@ -93,6 +114,9 @@ test "a book isn't struck out for years when no parish is entered" {
   tab.click("Save")
   expect answer(tab)
     == ["Glenavarra baptisms: 1862–1866", "Ballinroe civil births: 1864–1866", "Gap: 1857–1861"]
+  expect looks(tab) == ["Glenavarra early baptisms: 1857–1859"]
+  expect tab.texts(css(".looks p")).last()
+    == "No parish is entered for the townland in 1857–1859, and it was in Glenavarra at another time."
   expect struck_out(tab) == ["Castlederry civil births"]
   expect not tab.has_text(css(".finder"), "Kilbrannan")
 }

@@ -4,7 +4,7 @@ import ../rules/atlas { Birth }
 import ../rules/districts { DistrictId, Kind, Register }
 import ../rules/samples { Offset, SmallClip, atlas_of, clip, glebe, new_parish }
 import ../rules/years { Span }
-import ./steps { answer, open_on }
+import ./steps { answer, looks, open_on, struck_out }
 
 with test_tabs
 
@@ -30,14 +30,18 @@ fn entries(lines: [Text]) -> List<(Text, Int)> {
     .sorted()
 }
 
-// The plain answer: the last clip laid over a year says where the townland was.
+// The last clip laid over a year says where the townland was.
+fn homes_in(clips: [SmallClip], year: Int) -> List<DistrictId?> {
+  laid = clips
+    .map(small => small.clip())
+    .filter(it => it.years.first <= year <= (it.years.last else year))
+  Kind.all.map(kind => laid.last_where(it => it.district.kind == kind)?.district)
+}
+
 fn expected(clips: [SmallClip], books: [SmallClip], born: Span) -> List<(Text, Int)> {
   var found = List<(Text, Int)>()
   for year in born.first..=born.last {
-    laid = clips
-      .map(small => small.clip())
-      .filter(it => it.years.first <= year <= (it.years.last else year))
-    homes = Kind.all.map(kind => laid.last_where(it => it.district.kind == kind)?.district)
+    homes = homes_in(clips, year)
     before = found.size
     for i, book in books.map(small => small.clip()) {
       is_covered = book.years.first <= year <= (book.years.last else year)
@@ -48,6 +52,34 @@ fn expected(clips: [SmallClip], books: [SmallClip], born: Span) -> List<(Text, I
   }
 
   found.sorted()
+}
+
+// The years that are worth a look in each book, and the books that are struck out.
+fn expected_asides(
+  clips: [SmallClip],
+  books: [SmallClip],
+  born: Span,
+) -> (List<(Text, Int)>, List<Text>) {
+  var doubts = List<(Text, Int)>(), misses = List<Text>()
+  for i, book in books.map(small => small.clip()) {
+    homes = List.filled_by(30, at => homes_in(clips, 1840 + at)[Int(book.district.kind)])
+    if not homes.has(book.district) { continue }
+    var covered = 0, elsewhere = 0
+    for year in max(born.first, book.years.first)..=min(born.last, book.years.last else born.last) {
+      covered += 1
+      (before, now) = (homes[year - 1841], homes[year - 1840])
+      if now == book.district { continue }
+      if before == book.district or now is none {
+        doubts.push(("Book {i}", year))
+      } else {
+        elsewhere += 1
+      }
+    }
+
+    if covered > 0 and elsewhere == covered { misses.push("Book {i}") }
+  }
+
+  (doubts, misses)
 }
 
 test "the list and the checklist match a search that's made a year at a time" (
@@ -74,9 +106,11 @@ test "the list and the checklist match a search that's made a year at a time" (
   tab = open_on(atlas)
   tab.type("Looking for", "Nora")
   expect entries(answer(tab)) == expected(clips, books, born)
+  expect (entries(looks(tab)), struck_out(tab).sorted()) == expected_asides(clips, books, born)
 
   tab.click("Copy as a checklist")
   copied = (tab.copied() else "").lines()[1..]
     .map(line => "{line.replace("[ ] ", "").replace(" (", ".").cut('.').0}")
-  expect copied == answer(tab)
+  heading: List<Text> = if looks(tab).is_empty() { [] } else { ["Worth a look:"] }
+  expect copied == answer(tab) + heading + looks(tab)
 }

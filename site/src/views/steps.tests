@@ -19,13 +19,20 @@ pub fn open_on(atlas: Atlas) -> BrowserTab {
   tab
 }
 
-// Each book's title and the years to read in it, and then each gap.
-pub fn answer(tab: BrowserTab) -> List<Text> {
-  years = tab.texts(css(".books button"))
+// Each book's title and the years to read in it.
+fn books_in(tab: BrowserTab, list: Str) -> List<Text> {
+  years = tab.texts(css("{list} button"))
   var lines = List<Text>()
-  for i, title in tab.texts(css(".books h3")) { lines.push("{title}: {years[i]}") }
-  lines + tab.texts(css(".gaps h3"))
+  for i, title in tab.texts(css("{list} h3")) { lines.push("{title}: {years[i]}") }
+  lines
 }
+
+// The numbered books, and then each gap.
+pub fn answer(tab: BrowserTab) -> List<Text> { books_in(tab, ".books") + tab.texts(css(".gaps h3")) }
+
+pub fn looks(tab: BrowserTab) -> List<Text> { books_in(tab, ".looks") }
+
+pub fn struck_out(tab: BrowserTab) -> List<Text> { tab.texts(css(".misses s")) }
 
 pub const bridget: List<Text> = [
   "Kilbrannan baptisms, vol. 2: 1857–1859",
