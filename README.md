@@ -27,23 +27,21 @@ Do that to a townland's last clip of each kind, since any later ones give way.
 
 It's written in Stet, whose pages are experimental. It has only been tried in Chromium.
 
-## Questions for the owner
+## Limits
 
-The brief doesn't settle these. The first three can leave someone with the wrong idea of where to
-look, while every proof holds.
-
-1. **Should the year of a transfer list both districts' books?** After a transfer in June 1860, a
-   birth that March is in the old district's book, and only the new one's is listed for 1860.
-2. **Should a book be listed when nothing is entered for those years?** If a townland's first clip
-   begins in 1860, that parish's book for the 1850s could be listed as worth a look.
-3. **Should a register say what it records?** A book of marriages closes a gap in a search for a birth.
-4. **Should saving be sturdier?** A browser that's killed can lose its last minute of saves, and
-   preventing that means moving everyone's atlas to another store.
-5. **Should changes at the timeline's edges be listed?** A district that begins in 1800, or a clip
-   that ends in 1919, is in the list of changes only once the timeline has grown past that year.
-6. **Should a hand-edited file be held to more?** A townland with no ground opens and can be searched,
-   but can't be sketched without deleting it and its clips. A misspelt field that's optional is ignored.
-   A file whose `next_id` is just under 2^62 opens, but after more entries its download doesn't.
+- **Every register counts, whatever it records.** A book of marriages closes a gap in a search for a
+  birth.
+- **A date at which nothing changes isn't remembered.** So "back to A in 1870" can only be entered
+  after "to B in 1850".
+- **Changes at the timeline's edges aren't listed.** A district that begins in 1800, or a clip that
+  ends in 1919, is in the list of changes only once the timeline has grown past that year.
+- **A hand-edited file isn't checked for everything.** A townland with no ground opens and can be
+  searched, but can't be sketched without deleting it and its clips. A misspelt field that's optional
+  is ignored. A file whose `next_id` is just under 2^62 opens, but after more entries its download
+  doesn't.
+- **A browser that's killed can lose its last minute of saves.** It has no lock for them either, so
+  if two tabs save within a few milliseconds, one edit can be lost.
+- **A traced picture isn't saved.**
 
 ## The rules
 
@@ -70,7 +68,7 @@ Where the brief is silent, this is what was decided.
   year and is there at some other time. That list comes after the gaps, on the page and in the
   checklist. It closes no gap, and the summary doesn't count it.
 - **A gap is a year with no register of either kind,** including a year when the townland is in no
-  district. The page says which it is. Every register counts, whatever its title says it records.
+  district. The page says which it is.
 - **The newer clip wins.** Others of its kind are cut back to make room. Where two clips meet,
   dragging moves both ends, and a drag always leaves a clip one year.
 - **A townland's name that's typed into a transfer** counts without being picked from the list. Any
@@ -106,7 +104,7 @@ Where the brief is silent, this is what was decided.
   reloads, until it's discarded and that's confirmed. If there are several, each has its own warning.
   While there's no room to keep one beside the open atlas, edits aren't saved, and the page says so.
 - **Clips of one district that meet** in a file are shown and edited as one.
-- **Undo** goes back 200 steps, until a reload or an edit in another tab. A traced picture isn't saved.
+- **Undo** goes back 200 steps, until a reload or an edit in another tab.
 
 ## What's proved
 
