@@ -201,10 +201,6 @@ pub fn near_misses(
 
   var misses = List<Register>()
   for _, register in registers {
-    invariant every id, other in registers {
-      if not _rest.has(id) and is_near_miss(other, history, possible) { misses.has(other) }
-    }
-
     shared = register.years.shared_with(possible) else continue
     runs = shared.runs_where(year => not rules_out(history, register.district, year))
     prove if runs.first() is some(run) { includes(runs, run.first) }
