@@ -28,7 +28,9 @@ fn books_in(tab: BrowserTab, list: Str) -> List<Text> {
 }
 
 // The numbered books, and then each gap.
-pub fn answer(tab: BrowserTab) -> List<Text> { books_in(tab, ".books") + tab.texts(css(".gaps h3")) }
+pub fn answer(tab: BrowserTab) -> List<Text> {
+  books_in(tab, ".books") + tab.texts(css(".gaps h3"))
+}
 
 pub fn looks(tab: BrowserTab) -> List<Text> { books_in(tab, ".looks") }
 
