@@ -1,8 +1,9 @@
 # Shifting Parish Boundaries
 
 A family could stay in one Irish townland while the parishes and registration districts moved
-around it. This page is an editor for a map of those moves. For a birth that's known only roughly,
-it lists which books to search, which years to read in each, and which years have no register.
+around it. This page is an editor for a map of those moves. For a birth, a marriage or a death
+that's known only roughly, it lists which books to search, which years to read in each, and which
+years have no register.
 
 It opens on a made-up barony. Press **Play** or drag along the ruler, and the borders redraw. To
 make your own, choose **New**, and then:
@@ -11,14 +12,18 @@ make your own, choose **New**, and then:
    pointer, go to **Draw with the keys**, and use the arrows and Enter.
 2. **Split or transfer** puts townlands in a district from a given year. A new name founds one.
 3. **Trim** a clip on the timeline by dragging its end, or click it to type the years.
-4. **Add a register** for each book that survives.
-5. **Find a birth**, and copy the answer as a checklist.
+4. **Add a register** for each book that survives, and tick what it records.
+5. **Find a birth,** a marriage or a death, and copy the answer as a checklist.
 
 There's no server. The atlas is saved in the browser, and **Download** keeps it as a file.
 
 **An atlas from before clips could have no end** opens with its years as they are, since nobody can
 tell whether its 1919 was meant. To take the end off a clip, click it, blank **Last year**, and save.
 Do that to a townland's last clip of each kind, since any later ones give way.
+
+**An atlas from before registers said what they record** gives the same answers as it did. Its
+searches are births, and its registers record births alone, whatever their titles. Each is marked
+"births assumed" on the timeline, in the answer and in the checklist, until its form is saved.
 
     stet run --watch    # serves it at http://127.0.0.1:8080
     stet test           # some of the tests need Chromium
@@ -29,8 +34,6 @@ It's written in Stet, whose pages are experimental. It has only been tried in Ch
 
 ## Limits
 
-- **Every register counts, whatever it records.** A book of marriages closes a gap in a search for a
-  birth.
 - **A date at which nothing changes isn't remembered.** So "back to A in 1870" can only be entered
   after "to B in 1850".
 - **Changes at the timeline's edges aren't listed.** A district that begins in 1800, or a clip that
@@ -46,10 +49,14 @@ It's written in Stet, whose pages are experimental. It has only been tried in Ch
 ## The rules
 
 - A townland belongs to at most one district of each kind in any year.
-- The search list includes every entered register that overlaps both the place and the possible dates.
-- Years with no surviving register are listed as gaps.
-- Adding, changing or deleting a register or a birth never changes which district a townland is in.
-- The same transfers, registers and births give the same books and gaps, whether the transfers were
+- Every register that overlaps the place and the possible dates is listed for just those years, among
+  either the numbered books or the other registers, and never both.
+- A possible year is a gap exactly when no register that records the event covers the townland that
+  year.
+- A register that doesn't record the event makes no difference to a search's books, gaps, "Worth a
+  look" or struck-out list.
+- Adding, changing or deleting a register or a search never changes which district a townland is in.
+- The same transfers, registers and searches give the same books and gaps, whether the transfers were
   entered before the rest or after.
 - A book is struck out only if, in every possible year that it covers, the townland is entered in
   another district of that kind, and hasn't only just left the book's.
@@ -60,6 +67,17 @@ Where the brief is silent, this is what was decided.
 
 - **Years are whole,** from 1500 to 2099, and a span includes both ends. A transfer in 1860 puts all
   of 1860 in the new district. The timeline shows 1800 to 1919, and grows to hold what's entered.
+- **A register records** one or more of births, marriages and deaths. Baptisms count as births, and
+  burials as deaths. A book whose events cover different years is entered once for each.
+- **A search is for one event,** and a new one starts as a birth. So does one that's opened by
+  "Another event for this person", which takes the name and the townland.
+- **Only registers of the event** are numbered, worth a look or struck out. The rest that overlap the
+  place and the possible dates are under "Other registers for this place and time", in the same
+  order as the books, and have no box to tick in the checklist.
+- **The map's hatching, its key and the townland's panel** count only registers of the chosen search's
+  event, or of births if there's no search.
+- **Saving a search's form** takes the map to its first year, if the map's year is outside the
+  search's. Choosing a search, or adding one, always does.
 - **A register overlaps the place** in the years when the townland was in its district. One that
   covers some of the possible years, but is from a district that the townland was in only at other
   times, is struck out under "Right years, wrong district", unless it's worth a look.
@@ -67,8 +85,8 @@ Where the brief is silent, this is what was decided.
   district, but either was there the year before, or has no district of that kind entered for the
   year and is there at some other time. That list comes after the gaps, on the page and in the
   checklist. It closes no gap, and the summary doesn't count it.
-- **A gap is a year with no register of either kind,** including a year when the townland is in no
-  district. The page says which it is.
+- **A gap is a year with no register of the event from either kind of district,** including a year
+  when the townland is in no district. The page says which it is.
 - **The newer clip wins.** Others of its kind are cut back to make room. Where two clips meet,
   dragging moves both ends, and a drag always leaves a clip one year.
 - **A townland's name that's typed into a transfer** counts without being picked from the list. Any
