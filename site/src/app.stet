@@ -6,7 +6,7 @@ import ./state/commands
 import ./state/document
 import ./state/forms
 import ./state/unreadable
-import ./views/birth_form { BirthForm }
+import ./views/search_form { SearchForm }
 import ./views/clip_form { ClipForm }
 import ./views/district_form { DistrictForm }
 import ./views/header { Header }
@@ -54,7 +54,7 @@ view Page() {
 
 view OpenForm(form: forms.Form) {
   match form {
-    :birth(id) => <BirthForm id={id}/>
+    :search(id) => <SearchForm id={id}/>
     :clip(townland, kind, stay) => <ClipForm id={townland} kind={kind} stay={stay}/>
     :register(id) => <RegisterForm id={id}/>
     :transfer => <TransferForm/>

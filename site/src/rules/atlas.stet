@@ -12,17 +12,17 @@ part reading
 
 pub data Townland { name: Name, history: History }
 
-pub type BirthId = distinct Int
+pub type SearchId = distinct Int
 
 // Someone who's being looked for. The place is none until it's chosen, or once it's deleted.
-pub data Birth { name: Name, townland: TownlandId?, years: Span }
+pub data Search { name: Name, townland: TownlandId?, years: Span }
 
 pub type Atlas {
   pub readonly land: Land,
   pub readonly townlands: Map<TownlandId, Townland>,
   pub readonly districts: Map<DistrictId, District>,
   pub readonly registers: Map<RegisterId, Register>,
-  pub readonly births: Map<BirthId, Birth>,
+  pub readonly searches: Map<SearchId, Search>,
   next_id: Int,
 }
   // Nothing points at a district or a townland that isn't there.
@@ -30,8 +30,8 @@ pub type Atlas {
     every clip in townland.history.clips { @districts.has(clip.district) }
   }
   claim every _, register in @registers { @districts.has(register.district) }
-  claim every _, birth in @births {
-    if birth.townland is some(id) { @townlands.has(id) }
+  claim every _, search in @searches {
+    if search.townland is some(id) { @townlands.has(id) }
   }
   claim every owner in @land.owners {
     if owner is some(id) { @townlands.has(id) }
@@ -49,7 +49,7 @@ pub type Atlas {
   claim every id, _ in @townlands { Int(id) < @next_id }
   claim every id, _ in @districts { id.number < @next_id }
   claim every id, _ in @registers { Int(id) < @next_id }
-  claim every id, _ in @births { Int(id) < @next_id }
+  claim every id, _ in @searches { Int(id) < @next_id }
 
 pub fn Atlas.new() -> Atlas {
   Atlas {
@@ -57,7 +57,7 @@ pub fn Atlas.new() -> Atlas {
     townlands: Map(),
     districts: Map(),
     registers: Map(),
-    births: Map(),
+    searches: Map(),
     next_id: 1,
   }
 }
@@ -159,7 +159,7 @@ pub fn Atlas.rename_townland(edit self, id: TownlandId, name: Name) {
   townland.name = name
 }
 
-// Those who were born there are kept, to be placed again.
+// Its searches are kept, to be placed again.
 pub fn Atlas.remove_townland(edit self, id: TownlandId) {
   claim not @townlands.has(id)
   claim every other, townland in old @townlands { other == id or @townlands.get(other) == townland }
@@ -172,16 +172,21 @@ pub fn Atlas.remove_townland(edit self, id: TownlandId) {
     if other != id and old @land.has(other) { @land.has(other) }
   }
 
-  claim every person, birth in old @births {
-    @births.get(person)
-      == if birth.townland == id { Birth { ..birth, townland: none } } else { birth }
+  claim every number, search in old @searches {
+    @searches.get(number)
+      == if search.townland == id { Search { ..search, townland: none } } else { search }
   }
 
-  claim identical(self, Atlas { ..old self, land: @land, townlands: @townlands, births: @births })
+  claim identical(self, Atlas {
+    ..old self,
+    land: @land,
+    townlands: @townlands,
+    searches: @searches,
+  })
 
   @land.vacate(id)
-  for _, edit birth in @births {
-    if birth.townland == id { birth.townland = none }
+  for _, edit search in @searches {
+    if search.townland == id { search.townland = none }
   }
 
   @townlands.retain((other, _) => other != id)
@@ -266,7 +271,7 @@ pub fn Atlas.remove_district(edit self, id: DistrictId) {
   }
 
   claim every place, was in old @townlands { @townlands.get(place)?.name == was.name }
-  claim identical(@land, old @land) and identical(@births, old @births)
+  claim identical(@land, old @land) and identical(@searches, old @searches)
 
   for _, edit townland in @townlands { townland.history.forget(id) }
   @registers.retain((_, register) => register.district != id)
@@ -276,12 +281,12 @@ pub fn Atlas.remove_district(edit self, id: DistrictId) {
 // Clips
 
 // Whether this is the atlas `was`, but for one townland's clips. So no other townland has moved,
-// and no ground, district, register or birth has changed.
+// and no ground, district, register or search has changed.
 pub spec fn Atlas.differs_only_in_clips(self, was: Atlas, id: TownlandId) -> Bool {
   identical(@land, was.land)
     and identical(@districts, was.districts)
     and identical(@registers, was.registers)
-    and identical(@births, was.births)
+    and identical(@searches, was.searches)
     and @townlands.get(id)?.name == was.townlands.get(id)?.name
     and every other: TownlandId {
       other == id or @townlands.get(other) == was.townlands.get(other)
@@ -488,7 +493,7 @@ pub fn Atlas.transfer(edit self, ids: [TownlandId], to: DistrictId, first: Year,
   }
 }
 
-// Registers and births. An edit to one changes nothing else, so it moves no townland in any year.
+// Registers and searches. An edit to one changes nothing else, so it moves no townland in any year.
 
 pub fn Atlas.register(self, id: RegisterId) -> read Register {
   @registers.get(id) else panic("no register has this id")
@@ -532,48 +537,48 @@ pub fn Atlas.remove_register(edit self, id: RegisterId) {
   @registers.retain((other, _) => other != id)
 }
 
-pub fn Atlas.birth(self, id: BirthId) -> read Birth {
-  @births.get(id) else panic("no birth has this id")
+pub fn Atlas.search(self, id: SearchId) -> read Search {
+  @searches.get(id) else panic("no search has this id")
 }
 
-pub fn Atlas.add_birth(edit self, birth: Birth) -> BirthId {
-  claim succeeds == if birth.townland is some(place) { old @townlands.has(place) } else { true }
-  claim if succeeds { @births.values() == old @births.values() + [birth] }
-  claim if succeeds { @births.get(result) == birth } else { identical(self, old self) }
-  claim every id, other in old @births { @births.get(id) == other }
-  claim identical(self, Atlas { ..old self, births: @births, next_id: @next_id })
+pub fn Atlas.add_search(edit self, search: Search) -> SearchId {
+  claim succeeds == if search.townland is some(place) { old @townlands.has(place) } else { true }
+  claim if succeeds { @searches.values() == old @searches.values() + [search] }
+  claim if succeeds { @searches.get(result) == search } else { identical(self, old self) }
+  claim every id, other in old @searches { @searches.get(id) == other }
+  claim identical(self, Atlas { ..old self, searches: @searches, next_id: @next_id })
 
-  if birth.townland is some(place) and not @townlands.has(place) { fail Refusal.gone }
-  id = BirthId(@next_id)
+  if search.townland is some(place) and not @townlands.has(place) { fail Refusal.gone }
+  id = SearchId(@next_id)
   @next_id += 1
-  @births[id] = birth
+  @searches[id] = search
   id
 }
 
-pub fn Atlas.change_birth(edit self, id: BirthId, birth: Birth) {
-  spec has_place = if birth.townland is some(place) { old @townlands.has(place) } else { true }
-  claim succeeds == (old @births.has(id) and has_place)
-  claim if succeeds { @births.get(id) == birth } else { identical(self, old self) }
-  claim every other: BirthId {
-    other == id or @births.get(other) == (old @births).get(other)
+pub fn Atlas.change_search(edit self, id: SearchId, search: Search) {
+  spec has_place = if search.townland is some(place) { old @townlands.has(place) } else { true }
+  claim succeeds == (old @searches.has(id) and has_place)
+  claim if succeeds { @searches.get(id) == search } else { identical(self, old self) }
+  claim every other: SearchId {
+    other == id or @searches.get(other) == (old @searches).get(other)
   }
 
-  claim identical(self, Atlas { ..old self, births: @births })
+  claim identical(self, Atlas { ..old self, searches: @searches })
 
-  if birth.townland is some(place) and not @townlands.has(place) { fail Refusal.gone }
-  if not @births.has(id) { fail Refusal.gone }
-  @births[id] = birth
+  if search.townland is some(place) and not @townlands.has(place) { fail Refusal.gone }
+  if not @searches.has(id) { fail Refusal.gone }
+  @searches[id] = search
 }
 
-pub fn Atlas.remove_birth(edit self, id: BirthId) {
-  claim not @births.has(id)
-  claim every other: BirthId {
-    other == id or @births.get(other) == (old @births).get(other)
+pub fn Atlas.remove_search(edit self, id: SearchId) {
+  claim not @searches.has(id)
+  claim every other: SearchId {
+    other == id or @searches.get(other) == (old @searches).get(other)
   }
 
-  claim identical(self, Atlas { ..old self, births: @births })
+  claim identical(self, Atlas { ..old self, searches: @searches })
 
-  @births.retain((other, _) => other != id)
+  @searches.retain((other, _) => other != id)
 }
 
 // The years that the timeline shows, which are whole decades that hold every year that was entered.
@@ -589,8 +594,8 @@ pub fn Atlas.period(self) -> Span {
     result.has(register.years.first) and result.has(register.years.last)
   }
 
-  claim every _, birth in @births {
-    result.has(birth.years.first) and result.has(birth.years.last)
+  claim every _, search in @searches {
+    result.has(search.years.first) and result.has(search.years.last)
   }
 
   var period = Span(1800, 1919)
@@ -601,6 +606,6 @@ pub fn Atlas.period(self) -> Span {
   }
 
   for _, register in @registers { period = period.joined_with(register.years) }
-  for _, birth in @births { period = period.joined_with(birth.years) }
+  for _, search in @searches { period = period.joined_with(search.years) }
   Span(period.first / 10 * 10, period.last / 10 * 10 + 9)
 }

@@ -41,19 +41,20 @@ test "a deleted district takes its own clips and registers, and no others" {
   expect atlas.assign(glebe, clip(gone, 1800, 1849)) fails :gone
 }
 
-test "a birth outlives its townland" {
+test "a search outlives its townland" {
   var atlas = Atlas()
   glebe = atlas.add_townland("Glebe", square(100.0))
-  _ = atlas.add_birth(Birth { name: "Nora", townland: glebe, years: Span(1850, 1859) })
+  _ = atlas.add_search(Search { name: "Nora", townland: glebe, years: Span(1850, 1859) })
   atlas.remove_townland(glebe)
-  expect atlas.births.values() == [Birth { name: "Nora", townland: none, years: Span(1850, 1859) }]
+  expect atlas.searches.values()
+    == [Search { name: "Nora", townland: none, years: Span(1850, 1859) }]
   expect not atlas.land.has(glebe)
 }
 
 test "the period grows by decades to hold what's entered" {
   var atlas = Atlas()
   expect atlas.period() == Span(1800, 1919)
-  _ = atlas.add_birth(Birth { name: "Nora", townland: none, years: Span(1799, 1920) })
+  _ = atlas.add_search(Search { name: "Nora", townland: none, years: Span(1799, 1920) })
   expect atlas.period() == Span(1790, 1929)
 }
 
@@ -127,7 +128,7 @@ fn enter_the_rest(edit atlas: Atlas, id: TownlandId, registers: [Entry], birth: 
     atlas.add_register(Register { title: "Book {i}", district, years: entry.years() })
   }
 
-  _ = atlas.add_birth(Birth { name: "Nora", townland: id, years: birth })
+  _ = atlas.add_search(Search { name: "Nora", townland: id, years: birth })
 }
 
 // Books go by their titles, since their ids depend on the order of entry.

@@ -1,5 +1,5 @@
 // The atlas that a first visit opens with. The barony and its people are made up.
-import ./atlas { Atlas, Birth }
+import ./atlas { Atlas, Search }
 import ./districts { Kind, Name, Register }
 import ./history { Clip }
 import ./mesh { Point }
@@ -37,7 +37,7 @@ fn build() -> Atlas {
     ("Bridget Moran", "Derrylea", Span(1857, 1866)),
     ("Patrick Gallagher", "Faha", Span(1835, 1844)),
   ] {
-    _ = made.add_birth(Birth { name, townland: made.townland_named(place), years })
+    _ = made.add_search(Search { name, townland: made.townland_named(place), years })
   }
 
   made

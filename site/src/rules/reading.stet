@@ -9,15 +9,15 @@ pub type Contents {
   townlands: Map<TownlandId, Townland>,
   districts: Map<DistrictId, District>,
   registers: Map<RegisterId, Register>,
-  births: Map<BirthId, Birth>,
+  searches: Map<SearchId, Search>,
   next_id: Int,
 }
   claim every _, townland in @townlands {
     every clip in townland.history.clips { @districts.has(clip.district) }
   }
   claim every _, register in @registers { @districts.has(register.district) }
-  claim every _, birth in @births {
-    if birth.townland is some(id) { @townlands.has(id) }
+  claim every _, search in @searches {
+    if search.townland is some(id) { @townlands.has(id) }
   }
   claim every owner in @land.owners {
     if owner is some(id) { @townlands.has(id) }
@@ -25,9 +25,10 @@ pub type Contents {
   claim every id, _ in @townlands { Int(id) < @next_id }
   claim every id, _ in @districts { id.number < @next_id }
   claim every id, _ in @registers { Int(id) < @next_id }
-  claim every id, _ in @births { Int(id) < @next_id }
+  claim every id, _ in @searches { Int(id) < @next_id }
 
-pub Contents is Json
+// Every search was once for a birth, and saves still call them that.
+pub Contents is Json { searches as "births" }
 
 pub fn Atlas.contents(self) -> Contents {
   Contents {
@@ -35,7 +36,7 @@ pub fn Atlas.contents(self) -> Contents {
     townlands: @townlands,
     districts: @districts,
     registers: @registers,
-    births: @births,
+    searches: @searches,
     next_id: @next_id,
   }
 }
@@ -47,8 +48,8 @@ fn Contents.checked(take self) -> Atlas {
 
   check_townland_names(@townlands)
   check_district_names(@districts)
-  Contents { land, townlands, districts, registers, births, next_id } = take self
-  Atlas { land, townlands, districts, registers, births, next_id }
+  Contents { land, townlands, districts, registers, searches, next_id } = take self
+  Atlas { land, townlands, districts, registers, searches, next_id }
 }
 
 // These make one pass, since comparing every pair takes most of a second for 300 townlands.
@@ -103,7 +104,8 @@ pub fn Atlas.from_file(text: Str) -> Atlas {
 // Refusing what the browser has saved would lose someone's work, so repeated names are numbered.
 pub fn Atlas.from_browser(take contents: Contents) -> Atlas {
   claim identical(result.registers, old contents.registers)
-  claim identical(result.births, old contents.births) and identical(result.land, old contents.land)
+  claim identical(result.searches, old contents.searches)
+    and identical(result.land, old contents.land)
   claim every id, was in old contents.townlands { result.townlands.get(id)?.history == was.history }
 
   contents.number_repeats()

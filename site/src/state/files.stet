@@ -59,5 +59,5 @@ fn switch_to(next: Atlas, question: Str) {
   document.change(it => it = copy next)
   selection.clear()
   pen.take_up(if next.townlands.is_empty() { :sketch } else { :select })
-  playhead.go_to(next.births.values().first()?.years.first else document.period.first)
+  playhead.go_to(next.searches.values().first()?.years.first else document.period.first)
 }

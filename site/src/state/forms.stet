@@ -1,6 +1,6 @@
 // Which form is open, and how an edit that's refused is reported.
 import widgets/toasts
-import ../rules/atlas { Atlas, BirthId }
+import ../rules/atlas { Atlas, SearchId }
 import ../rules/districts { DistrictId, Kind, RegisterId }
 import ../rules/history { Stay }
 import ../rules/land { TownlandId }
@@ -11,7 +11,7 @@ import ./playhead
 
 // A form that holds no id adds something new.
 pub type Form =
-  | birth(BirthId?)
+  | search(SearchId?)
   | clip(TownlandId, Kind, Stay)
   | register(RegisterId?)
   | transfer
@@ -23,7 +23,7 @@ pub type Form =
 // Whether what the form was filled in from is still so. If not, saving it would undo another edit.
 fn Form.is_up_to_date(self, was: Atlas, now: Atlas) -> Bool {
   match self {
-    :birth(some(id)) => now.births.get(id) == was.births.get(id)
+    :search(some(id)) => now.searches.get(id) == was.searches.get(id)
     :register(some(id)) => now.registers.get(id) == was.registers.get(id)
       and keeps_name(was.registers.get(id)?.district, was, now)
     :clip(id, kind, stay) => now.townlands.get(id) is some(townland)
@@ -34,7 +34,7 @@ fn Form.is_up_to_date(self, was: Atlas, now: Atlas) -> Bool {
     :townland(id) => now.townlands.get(id)?.name == was.townlands.get(id)?.name
     :new_townland(plots, _) => plots.all(plot => now.land.owners[plot] == was.land.owners[plot])
     // A transfer's townlands are chosen in its form, which checks them itself.
-    :birth(none) | :register(none) | :transfer | :help => true
+    :search(none) | :register(none) | :transfer | :help => true
   }
 }
 

@@ -1,6 +1,6 @@
 // The townlands that are selected.
 import ../rules/land { TownlandId }
-import ./births
+import ./searches
 import ./document
 
 var picked = List<TownlandId>()
@@ -9,7 +9,7 @@ live still_there = @picked.filter(id => document.atlas.townlands.has(id))
 
 // With nothing picked, it's the family's own townland that's of interest.
 pub live townlands: List<TownlandId> = if @still_there.is_empty()
-    and births.current?.townland is some(home) {
+    and searches.current?.townland is some(home) {
   [home]
 } else {
   @still_there

@@ -1,9 +1,9 @@
-// The panel for finding a birth.
+// The panel for choosing a search, and reading its answer.
 import icons { Icon }
 import widgets/toasts
-import ../rules/atlas { Birth, BirthId }
+import ../rules/atlas { Search, SearchId }
 import ../rules/wording
-import ../state/births
+import ../state/searches
 import ../state/document
 import ../state/forms
 import ./results { Results }
@@ -20,19 +20,19 @@ action copy_list(text: Text) {
 
 pub view Finder() {
   <div class="finder">
-    if births.id is some(id) and births.current is some(birth) {
+    if searches.id is some(id) and searches.current is some(search) {
       <Person id={id}/>
-      <Question id={id} birth={birth}/>
-      if birth.townland is some(place) {
-        <Results townland={document.atlas.townland(place)} possible={birth.years}/>
+      <Question id={id} search={search}/>
+      if search.townland is some(place) {
+        <Results townland={document.atlas.townland(place)} possible={search.years}/>
         <button
           class="copy"
           on.click={copy_list(
             wording.checklist(
               document.atlas,
-              birth.name,
+              search.name,
               document.atlas.townland(place),
-              birth.years,
+              search.years,
             )
           )}
         >
@@ -45,45 +45,45 @@ pub view Finder() {
       <p class="muted">
         "Say where someone was born and roughly when, and the books to search will be listed here."
       </p>
-      <button class="primary" on.click={forms.open(:birth(none))}>"Look for someone"</button>
+      <button class="primary" on.click={forms.open(:search(none))}>"Look for someone"</button>
     }
   </div>
 }
 
-view Person(id: BirthId) {
+view Person(id: SearchId) {
   <div class="person">
     <select
       aria-label="Looking for"
       value={Int(id)}
-      on.change={births.choose(BirthId(value), document.atlas.birth(BirthId(value)))}
+      on.change={searches.choose(SearchId(value), document.atlas.search(SearchId(value)))}
     >
-      for other, birth in document.atlas.births key Int(other) {
-        <option value={Int(other)}>{birth.name}</option>
+      for other, search in document.atlas.searches key Int(other) {
+        <option value={Int(other)}>{search.name}</option>
       }
     </select>
     <button
       class="icon"
       aria-label="Look for someone"
       data-tip="Look for someone new"
-      on.click={forms.open(:birth(none))}
+      on.click={forms.open(:search(none))}
     >
       <Icon name={icons.user_plus}/>
     </button>
   </div>
 }
 
-view Question(id: BirthId, birth: Birth) {
-  live place = birth.townland.map(townland => document.atlas.townland(townland).name)
-  live when = if birth.years.size() == 1 { "in" } else { "some time in" }
+view Question(id: SearchId, search: Search) {
+  live place = search.townland.map(townland => document.atlas.townland(townland).name)
+  live when = if search.years.size() == 1 { "in" } else { "some time in" }
 
   <div class="question">
     <p>
       "Born in "
       <b>{@place else "an unknown townland"}</b>
       ", {@when} "
-      <b>{birth.years.label()}</b>
+      <b>{search.years.label()}</b>
     </p>
-    <button class="link" aria-label="Edit this birth" on.click={forms.open(:birth(id))}>
+    <button class="link" aria-label="Edit this birth" on.click={forms.open(:search(id))}>
       "Edit"
     </button>
   </div>

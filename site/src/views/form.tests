@@ -1,6 +1,6 @@
 // Each form, left open while another tab makes each kind of edit.
 import test_tabs { role }
-import ../rules/atlas { Atlas, Birth, BirthId }
+import ../rules/atlas { Atlas, Search, SearchId }
 import ../rules/districts { District, Register, RegisterId }
 import ../rules/samples { atlas_of, clip, glebe, new_parish, old_parish }
 import ../rules/years { Span }
@@ -11,17 +11,17 @@ with test_tabs
 const refused = "That has been changed or deleted, perhaps in another tab."
 
 const baptisms = Register { title: "Baptisms", district: old_parish, years: Span(1830, 1840) }
-const nora = Birth { name: "Nora", townland: glebe, years: Span(1835, 1844) }
+const nora = Search { name: "Nora", townland: glebe, years: Span(1835, 1844) }
 
 fn at_first() -> Atlas {
   var made = atlas_of([clip(old_parish, 1800, 1849)])
   made.add_register(baptisms)
-  _ = made.add_birth(nora)
+  _ = made.add_search(nora)
   made
 }
 
 type Edit =
-  | birth
+  | search
   | register
   | parish_name
   | parish_tint
@@ -34,7 +34,7 @@ fn edited(change: Edit) -> Atlas {
   var made = at_first()
   years = Span(1831, 1841)
   match change {
-    :birth => made.change_birth(BirthId(6), Birth { ..nora, years })
+    :search => made.change_search(SearchId(6), Search { ..nora, years })
     :register => made.change_register(RegisterId(5), Register { ..baptisms, years })
     :parish_name => made.change_district(old_parish, District { name: "Bekan", tint: 0 })
     :parish_tint => made.change_district(old_parish, District { name: "District 0", tint: 7 })
@@ -50,7 +50,7 @@ fn edited(change: Edit) -> Atlas {
 test "a form is refused just if what it shows has changed, and then it changes nothing" {
   set_time_limit(300s)
   cases: List<(Text, Text, List<Edit>)> = [
-    ("Edit this birth", "Save Delete", [:birth]),
+    ("Edit this birth", "Save Delete", [:search]),
     ("Baptisms, 1830–1840", "Save Delete", [:register, :parish_name]),
     ("Edit District 0", "Save Delete", [:parish_name, :parish_tint]),
     ("Edit this townland", "Save Delete", [:townland]),

@@ -1,5 +1,5 @@
 import test_tabs { BrowserTab, css, open_tab }
-import ../rules/atlas { Atlas, Birth }
+import ../rules/atlas { Atlas, Search }
 import ../rules/districts { DistrictId, Register }
 import ../rules/samples { atlas_of, clip, glebe, new_parish, old_parish }
 import ../rules/years { Span, Year }
@@ -139,7 +139,7 @@ test "whatever a handle meets, the arrow keys change just the years that it pass
 fn all_from(year: Year) -> Atlas {
   var made = atlas_of([clip(old_parish, 1820, 1849), clip(new_parish, year, none)])
   made.add_register(Register { title: "Baptisms", district: new_parish, years: Span(year, 1900) })
-  _ = made.add_birth(Birth { name: "Nora", townland: glebe, years: Span(year, 1900) })
+  _ = made.add_search(Search { name: "Nora", townland: glebe, years: Span(year, 1900) })
   made
 }
 

@@ -3,7 +3,7 @@
 import ../rules/districts { DistrictId }
 import ../rules/mesh { Point }
 import ../rules/outlines { Shape }
-import ../state/births
+import ../state/searches
 import ../state/document
 import ../state/playhead
 import ../state/selection
@@ -37,7 +37,7 @@ pub view Drawing() {
   }
   <Borders/>
   for shape in document.map.shapes {
-    if births.current?.townland == shape.id { <Cottage at={shape.label_at}/> }
+    if searches.current?.townland == shape.id { <Cottage at={shape.label_at}/> }
   }
   for shape in document.map.shapes {
     if document.atlas.townlands.get(shape.id) is some(townland) {

@@ -2,7 +2,7 @@
 import json
 import random
 import test_tabs { BrowserTab, css, open_blank_tab, open_tab, role, wait }
-import ../rules/atlas { Atlas, Birth }
+import ../rules/atlas { Atlas, Search }
 import ../rules/example
 import ../rules/samples { atlas_of, glebe }
 import ../rules/years { Span }
@@ -73,7 +73,7 @@ test "if no other tab has saved, the next edit saves both changes" {
 
 fn atlas_with(name: Str) -> Atlas {
   var made = atlas_of([])
-  _ = made.add_birth(Birth { name, townland: glebe, years: Span(1850, 1859) })
+  _ = made.add_search(Search { name, townland: glebe, years: Span(1850, 1859) })
   made
 }
 
@@ -188,8 +188,8 @@ fn discard_first(tab: BrowserTab) {
 test "a save that can't be read is offered as it was stored, until it's discarded" {
   set_time_limit(120s)
   var broken = example.atlas()
-  bridget = broken.births.keys()[0]
-  broken.change_birth(bridget, Birth { ..broken.birth(bridget), name: "Nora" })
+  bridget = broken.searches.keys()[0]
+  broken.change_search(bridget, Search { ..broken.search(bridget), name: "Nora" })
   (before, some(after)) = text_of(broken).cut_text(`"Derrylea"`) else panic("there's no Derrylea")
   (between, some(rest)) = after.cut_text("1859") else panic("its clip doesn't end in 1859")
   text = "{before}\"Derrylea\"{between}1860{rest}"

@@ -1,6 +1,6 @@
 // Generated atlases, from the browser's storage to the list and the checklist that someone reads.
 import test_tabs
-import ../rules/atlas { Birth }
+import ../rules/atlas { Search }
 import ../rules/districts { DistrictId, Kind, Register }
 import ../rules/samples { Offset, SmallClip, atlas_of, clip, glebe, new_parish }
 import ../rules/years { Span }
@@ -100,8 +100,8 @@ test "the list and the checklist match a search that's made a year at a time" (
   }
 
   born = Span(1845 + from, 1854 + from)
-  _ = atlas.add_birth(Birth { name: "Ann", townland: neighbour, years: Span(1830, 1839) })
-  _ = atlas.add_birth(Birth { name: "Nora", townland: glebe, years: born })
+  _ = atlas.add_search(Search { name: "Ann", townland: neighbour, years: Span(1830, 1839) })
+  _ = atlas.add_search(Search { name: "Nora", townland: glebe, years: born })
 
   tab = open_on(atlas)
   tab.type("Looking for", "Nora")

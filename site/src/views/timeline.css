@@ -51,7 +51,7 @@
 .playhead { background: linear-gradient(var(--madder) 0 0) center / 2px 100% no-repeat; }
 
 .person { font-style: italic; }
-.birth { background: color-mix(in srgb, var(--ink) 70%, var(--paper)); margin-block: 0.4rem; }
+.search { background: color-mix(in srgb, var(--ink) 70%, var(--paper)); margin-block: 0.4rem; }
 
 .tracks :global(.nothing-yet) { color: var(--muted-foreground); margin: 1rem 1rem 0 calc(var(--heading-width) + 1rem); }
 

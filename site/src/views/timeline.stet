@@ -1,10 +1,10 @@
 // The editor's lower half, where the years run from left to right.
 import icons { Icon }
 import widgets/tabs
-import ../rules/atlas { Birth, BirthId }
+import ../rules/atlas { Search, SearchId }
 import ../rules/districts { Kind }
 import ../rules/years { Span }
-import ../state/births
+import ../state/searches
 import ../state/document
 import ../state/forms
 import ../state/playhead
@@ -56,7 +56,7 @@ pub view Timeline() {
       <div class="tracks">
         <div class="pinned">
           <Ruler/>
-          if births.id is some(id) { <BirthTrack key={Int(id)} id={id}/> }
+          if searches.id is some(id) { <SearchTrack key={Int(id)} id={id}/> }
         </div>
         if @shows_registers { <RegisterTracks/> } else { <ClipTracks/> }
         <Guides/>
@@ -65,30 +65,30 @@ pub view Timeline() {
   </section>
 }
 
-view BirthTrack(id: BirthId) {
-  live birth = document.atlas.birth(id)
+view SearchTrack(id: SearchId) {
+  live search = document.atlas.search(id)
 
   fn trim(years: Span, is_dropped: Bool) {
-    forms.drag(is_dropped, it => it.change_birth(id, Birth { ..@birth, years }))
+    forms.drag(is_dropped, it => it.change_search(id, Search { ..@search, years }))
   }
 
   <Track>
-    view heading() { <span class="person">"Birth of {@birth.name}"</span> }
-    <Bar class="birth" years={@birth.years} within={document.period}>""</Bar>
+    view heading() { <span class="person">"Birth of {@search.name}"</span> }
+    <Bar class="search" years={@search.years} within={document.period}>""</Bar>
     <SpanHandles
       name="the birth"
-      years={document.saved.birth(id).years}
+      years={document.saved.search(id).years}
       on.drag={trim(value, false)}
       on.drop={trim(value, true)}
     />
   </Track>
 }
 
-// The possible years of the birth and the map's year, drawn down through every track.
+// The possible years of the search and the map's year, drawn down through every track.
 view Guides() {
   <div id="lanes" class="guides">
-    if births.current is some(birth) {
-      <Bar class="possible" years={birth.years} within={document.period}>""</Bar>
+    if searches.current is some(search) {
+      <Bar class="possible" years={search.years} within={document.period}>""</Bar>
     }
     <Bar class="playhead" years={Span(playhead.year, playhead.year)} within={document.period}>
       ""

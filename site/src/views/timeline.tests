@@ -41,5 +41,5 @@ test "the playhead, the marks for changes and the birth are drawn at their years
   tab.press_in("Last year of the birth", "right")
   expect years_under(tab, ".playhead, .ticks b") == [1893.0, 1893.0]
   expect years_under(tab, ".ticks i") == [1821.0, 1838.0, 1860.0, 1878.0, 1902.0]
-  expect years_under(tab, ".birth, .possible") == [1862.0, 1862.0]
+  expect years_under(tab, ".search, .possible") == [1862.0, 1862.0]
 }

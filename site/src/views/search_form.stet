@@ -1,32 +1,32 @@
-import ../rules/atlas { Birth, BirthId }
+import ../rules/atlas { Search, SearchId }
 import ../rules/land { TownlandId }
 import ../rules/refusal { read_name, read_span }
-import ../state/births
+import ../state/searches
 import ../state/document
 import ../state/forms
 import ../state/selection
 import ./form { FormDialog, YearFields }
 
-pub view BirthForm(id: BirthId?) {
-  live saved = if id is some(known) { document.atlas.births.get(known) } else { none }
+pub view SearchForm(id: SearchId?) {
+  live saved = if id is some(known) { document.atlas.searches.get(known) } else { none }
   var name = @saved?.name else ""
   live likely_place = if id is none { selection.townlands.first() } else { @saved?.townland }
   var place: Int? = @likely_place.map(townland => Int(townland))
-  var first = @saved.map(birth => "{birth.years.first}") else ""
-  var last = @saved.map(birth => "{birth.years.last}") else ""
+  var first = @saved.map(search => "{search.years.first}") else ""
+  var last = @saved.map(search => "{search.years.last}") else ""
 
   fn save() {
     forms.submit(it => {
-      birth = Birth {
+      search = Search {
         name: read_name(@name, "the person's name"),
         townland: @place.map(number => TownlandId(number)),
         years: read_span(@first, @last),
       }
 
       if id is some(known) {
-        it.change_birth(known, birth)
+        it.change_search(known, search)
       } else {
-        births.choose(it.add_birth(birth), birth)
+        searches.choose(it.add_search(search), search)
       }
     })
   }
@@ -36,7 +36,7 @@ pub view BirthForm(id: BirthId?) {
     accept="Save"
     remove={if id is none { none } else { "Delete" }}
     on.submit={save()}
-    on.remove={if id is some(known) { forms.submit(it => it.remove_birth(known)) }}
+    on.remove={if id is some(known) { forms.submit(it => it.remove_search(known)) }}
   >
     <label>"Name" <input autofocus autocomplete="off" value={edit @name}/></label>
     <label>

@@ -1,0 +1,23 @@
+// The search that's being answered.
+import ../rules/atlas { Search, SearchId }
+import ./document
+import ./playhead
+import ./selection
+
+var chosen: SearchId? = none
+
+// If the chosen search has been removed, the first one stands in.
+pub live id = if @chosen is some(id) and document.atlas.searches.has(id) {
+  some(id)
+} else {
+  document.atlas.searches.keys().first()
+}
+
+pub live current = @id.map(id => document.atlas.search(id))
+
+// The map turns to this person's townland, in the first of the possible years.
+pub fn choose(id: SearchId, search: Search) {
+  @chosen = id
+  selection.clear()
+  playhead.go_to(search.years.first)
+}
