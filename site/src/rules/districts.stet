@@ -1,4 +1,5 @@
 // The districts that townlands are grouped into, and the registers that they kept.
+import ./events { LifeEvent, LifeEvents }
 import ./years { Span }
 
 pub table Kind | noun: Str               | title: Str              | plural: Str {
@@ -20,5 +21,19 @@ pub data District { name: Name, tint: Tint }
 
 pub type RegisterId = distinct Int
 
-// A surviving book. The note says where to find it.
-pub data Register { title: Name, district: DistrictId, years: Span, note: Text = "" }
+// A surviving book. The note says where to find it. One that was entered before registers said what
+// they record has no events, until its form is saved.
+pub data Register {
+  title: Name,
+  district: DistrictId,
+  years: Span,
+  note: Text = "",
+  events: LifeEvents? = none,
+}
+
+pub fn Register.is_assumed(self) -> Bool { @events is none }
+
+// Births are assumed whatever the title says, so that an older atlas gives the answers that it did.
+pub fn Register.records(self, event: LifeEvent) -> Bool {
+  if @events is some(ticked) { ticked.has(event) } else { event == :birth }
+}

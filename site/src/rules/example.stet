@@ -91,7 +91,7 @@ fn add_parishes(edit made: Atlas) {
     ("Glenavarra", "Glenavarra baptisms", Span(1862, 1919), "Kept at the parochial house"),
   ] {
     district = made.find_or_add_district(:parish, parish)
-    made.add_register(Register { title, district, years, note })
+    made.add_register(Register { title, district, years, note, events: [:birth] })
   }
 }
 
@@ -116,6 +116,7 @@ fn add_registration_districts(edit made: Atlas) {
       district: made.find_or_add_district(:registration, name),
       years: Span(first, 1919),
       note: "General Register Office",
+      events: [:birth],
     })
   }
 }

@@ -1,6 +1,7 @@
 // Why an edit wasn't made, and the checks on what's typed into a form.
 import unicode
 import ./districts { Name }
+import ./events { LifeEvent, LifeEvents }
 import ./wording { listed }
 import ./years { Span, Term, Year }
 
@@ -12,6 +13,7 @@ pub type Refusal =
   | swallows(Text)
   | gone
   | blank(Text)
+  | no_events
   | not_a_year
   | backwards
 
@@ -26,6 +28,7 @@ pub fn Refusal.message(self) -> Text {
       "That would leave {name} with no ground. To be rid of it, select it and delete it."
     :gone => "That has been changed or deleted, perhaps in another tab."
     :blank(what) => "Enter {what}."
+    :no_events => "Tick what the register records: births, marriages or deaths."
     :not_a_year => "Give each year in full, from {years.earliest} to {years.latest}."
     :backwards => "The last year can't be before the first."
   }
@@ -34,6 +37,11 @@ pub fn Refusal.message(self) -> Text {
 // `what` finishes the sentence that asks for a name which was left blank.
 pub fn read_name(typed: Str, what: Str) -> Name {
   Name.of(unicode.trim(typed)) else fail Refusal.blank(what)
+}
+
+// There's a tick for each event, in their order.
+pub fn read_events(ticks: [Bool]) -> LifeEvents {
+  LifeEvents.of(LifeEvent.all.filter(event => ticks[Int(event)])) else fail Refusal.no_events
 }
 
 pub fn read_year(typed: Str) -> Year {
@@ -60,4 +68,6 @@ expect read_span("1850", "1849") fails :backwards
 expect read_term("1864", " ") == Term(1864, none)
 expect read_term("1864", "1919") == Term(1864, 1919)
 expect read_term("", "") fails :not_a_year
+expect read_events([true, false, true]) == [:birth, :death]
+expect read_events([false, false, false]) fails :no_events
 expect read_name(" \u{a0}", "a name") fails :blank("a name")

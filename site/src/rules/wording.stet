@@ -1,6 +1,7 @@
 // The sentences that the page says about an atlas.
 import ./atlas { Atlas, Townland }
 import ./districts { DistrictId, Kind, Register }
+import ./events { LifeEvent }
 import ./history { History }
 import ./land { TownlandId }
 import ./search { Book, Plan }
@@ -21,6 +22,10 @@ pub fn townlands_listed(atlas: Atlas, ids: [TownlandId]) -> Text {
 
 pub fn district_title(atlas: Atlas, id: DistrictId) -> Text {
   "{atlas.district(id).name} {id.kind.noun}"
+}
+
+pub fn events_listed(register: Register) -> Text {
+  listed(LifeEvent.all.filter(event => register.records(event)).map(event => "{event.plural}"))
 }
 
 pub fn summary(plan: Plan) -> Text {

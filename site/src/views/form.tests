@@ -23,6 +23,7 @@ fn at_first() -> Atlas {
 type Edit =
   | search
   | register
+  | register_events
   | parish_name
   | parish_tint
   | townland
@@ -36,6 +37,8 @@ fn edited(change: Edit) -> Atlas {
   match change {
     :search => made.change_search(SearchId(6), Search { ..nora, years })
     :register => made.change_register(RegisterId(5), Register { ..baptisms, years })
+    :register_events =>
+      made.change_register(RegisterId(5), Register { ..baptisms, events: [:death] })
     :parish_name => made.change_district(old_parish, District { name: "Bekan", tint: 0 })
     :parish_tint => made.change_district(old_parish, District { name: "District 0", tint: 7 })
     :townland => made.rename_townland(glebe, "Cloon")
@@ -51,7 +54,7 @@ test "a form is refused just if what it shows has changed, and then it changes n
   set_time_limit(300s)
   cases: List<(Text, Text, List<Edit>)> = [
     ("Edit this birth", "Save Delete", [:search]),
-    ("Baptisms, 1830–1840", "Save Delete", [:register, :parish_name]),
+    ("Baptisms, 1830–1840", "Save Delete", [:register, :register_events, :parish_name]),
     ("Edit District 0", "Save Delete", [:parish_name, :parish_tint]),
     ("Edit this townland", "Save Delete", [:townland]),
     ("Glebe in District 0, 1800–1849", "Save Delete", [:parish_name, :townland, :clip_end]),

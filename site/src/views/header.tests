@@ -1,5 +1,7 @@
 import test_tabs { css, open_blank_tab, open_tab, role }
-import ./steps { answer, bridget, downloaded, draw, fill, open_file, start_blank, track }
+import ./steps {
+  add_register, answer, bridget, downloaded, draw, fill, open_file, start_blank, track,
+}
 
 with test_tabs
 
@@ -17,12 +19,7 @@ test "a blank sheet is taken all the way to a search" {
   tab.click("Transfer")
   expect track(tab, "Cloon") == ["Bekan from 1800"]
 
-  tab.click("Add a register")
-  fill(tab, [
-    ("Title", "Baptisms"), (role(:field, "Parish"), "Bekan"), ("First year", "1832"),
-    ("Last year", "1844"),
-  ])
-  tab.click("Save")
+  add_register(tab, "Baptisms", "Bekan", "1832", "1844")
   tab.click("Look for someone")
   fill(tab, [
     ("Name", "Nora"), ("Townland", "Cloon"), ("Earliest year", "1830"), ("Latest year", "1839"),
@@ -60,7 +57,8 @@ test "a file that breaks the rules is refused" {
   in_two_parishes = text.replace(`"first":1800,"last":1859`, `"first":1800,"last":1860`)
   in_no_such_district =
     text.replace(`"district":{"kind":"parish"`, `"district":{"kind":"registration"`)
-  for i, damaged in [in_two_parishes, in_no_such_district, "not an atlas"] {
+  recording_nothing = text.replace(`"events":["birth"]`, `"events":[]`)
+  for i, damaged in [in_two_parishes, in_no_such_district, recording_nothing, "not an atlas"] {
     open_file(tab, damaged)
     expect tab.count(css(".toast"), showing: "mine.json isn't an atlas") == i + 1
   }

@@ -33,6 +33,7 @@ fn add_register(tab: BrowserTab, title: Str, kept_by: Str, last: Str) {
     ("Title", title), ("Kept by", "A registration district"), (district, kept_by),
     ("First year", "1864"), ("Last year", last),
   ])
+  tab.click("Births")
   tab.click("Save")
 }
 

@@ -1,5 +1,6 @@
 import ../rules/districts { Register, RegisterId }
-import ../rules/refusal { read_name, read_span }
+import ../rules/events { LifeEvent }
+import ../rules/refusal { read_events, read_name, read_span }
 import ../state/document
 import ../state/forms
 import ../state/playhead
@@ -13,6 +14,7 @@ pub view RegisterForm(id: RegisterId?) {
   var first = @saved.map(register => "{register.years.first}") else ""
   var last = @saved.map(register => "{register.years.last}") else ""
   var note = @saved?.note else ""
+  var ticks = LifeEvent.all.map(recorded => @saved?.records(recorded) else false)
 
   fn save() {
     forms.submit(it => {
@@ -21,6 +23,7 @@ pub view RegisterForm(id: RegisterId?) {
         district: it.find_or_add_district(@kind, read_name(@district, "the {@kind.noun}'s name")),
         years: read_span(@first, @last),
         note: @note.trim(),
+        events: read_events(@ticks),
       }
 
       if id is some(known) {
@@ -39,6 +42,16 @@ pub view RegisterForm(id: RegisterId?) {
     on.remove={if id is some(known) { forms.submit(it => it.remove_register(known)) }}
   >
     <label>"Title" <input autofocus autocomplete="off" value={edit @title}/></label>
+    <fieldset class="events">
+      <legend>"It records"</legend>
+      for i, choice in LifeEvent.all key i {
+        <label><input type="checkbox" checked={edit @ticks[i]}/>{choice.plural_title}</label>
+      }
+      <small class="muted">
+        "Baptisms count as births, and burials as deaths. "
+        "If a book's events cover different years, enter it once for each."
+      </small>
+    </fieldset>
     <KindField label="Kept by" kind={edit @kind}/>
     <DistrictField kind={@kind} name={edit @district}/>
     <YearFields first={edit @first} last={edit @last}/>

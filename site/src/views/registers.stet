@@ -1,5 +1,6 @@
 // A track for each surviving register.
 import ../rules/districts { Register, RegisterId }
+import ../rules/wording
 import ../rules/years { Span }
 import ../state/document
 import ../state/forms
@@ -31,6 +32,8 @@ view RegisterTrack(id: RegisterId) {
   <Track class="register">
     view heading() {
       <span data-tip={@register.title}>{@register.title}</span>
+      " "
+      <small class="recorded">{wording.events_listed(@register)}</small>
     }
     <Block
       district={@register.district}

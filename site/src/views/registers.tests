@@ -1,25 +1,14 @@
 import test_tabs { BrowserTab, css, open_tab, role }
-import ./steps { answer, bridget, carry, click_middle_of, fill, problem }
+import ./steps { add_register, answer, bridget, carry, click_middle_of, fill, problem }
 
 with test_tabs
-
-fn add_register(tab: BrowserTab, title: Str, parish: Str, first: Str, last: Str) {
-  tab.click("Add a register")
-  fill(tab, [
-    ("Title", title),
-    (role(:field, "Parish"), parish),
-    ("First year", first),
-    ("Last year", last),
-  ])
-  tab.click("Save")
-}
 
 test "a register that turns up closes the years of a gap that it covers" {
   tab = open_tab("/")
   add_register(tab, "The curate's notebook", "Glenavarra", "1855", "1860")
   expect answer(tab)
     == [bridget[0], "The curate's notebook: 1860", bridget[1], bridget[2], "Gap: 1861"]
-  expect tab.texts(css(".register"))[6] == "The curate's notebook Glenavarra 1855–1860"
+  expect tab.texts(css(".register"))[6] == "The curate's notebook births Glenavarra 1855–1860"
 }
 
 test "a register of another parish changes nothing" {
@@ -104,4 +93,36 @@ test "a register of one year can be clicked, though its handles cover it" {
   tab.click("Cancel")
   tab.tap("Last year of Kilbrannan baptisms, vol. 1")
   expect tab.value("Last year") == "1812"
+}
+
+fn ticked(tab: BrowserTab) -> List<Text> {
+  ["Births", "Marriages", "Deaths"].filter(label => tab.is_checked(label)).map(label => "{label}")
+}
+
+test "a register starts with no event ticked, and isn't saved until it has one" {
+  tab = open_tab("/")
+  add_register(tab, "Strays", "Newtown", "1855", "1870", ticks: "")
+  expect ticked(tab).is_empty() and tab.has_text(css("dialog"), "enter it once for each")
+  expect problem(tab) == "Tick what the register records: births, marriages or deaths."
+  expect tab.is_disabled("Undo")
+  tab.click("Deaths")
+  tab.click("Save")
+  expect tab.count(css("dialog")) == 0 and tab.is_enabled("Undo")
+}
+
+test "the timeline and the form show what a register records, after a reload too" {
+  (ticks, shown) = each(
+    ("Births", "births"),
+    ("Marriages", "marriages"),
+    ("Deaths", "deaths"),
+    ("Births Deaths", "births and deaths"),
+    ("Births Marriages Deaths", "births, marriages and deaths"),
+  )
+  tab = open_tab("/")
+  add_register(tab, "Strays", "Kilcolm", "1855", "1855", ticks: ticks)
+  tab.reload()
+  tab.click(role(:tab, "Registers"))
+  expect tab.texts(css(".register .heading")).has("Strays {shown}")
+  tab.press_in("Strays, 1855", "enter")
+  expect ticked(tab).join(" ") == ticks
 }

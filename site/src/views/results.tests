@@ -1,5 +1,5 @@
 import test_tabs { BrowserTab, css, open_tab, role }
-import ./steps { answer, fill, looks, struck_out }
+import ./steps { add_register, answer, fill, looks, struck_out }
 
 with test_tabs
 
@@ -106,12 +106,7 @@ test "a book isn't struck out for years when no parish is entered" {
   tab = open_tab("/")
   tab.click("Derrylea in Kilbrannan, 1800–1859")
   tab.click("Delete")
-  tab.click("Add a register")
-  fill(tab, [
-    ("Title", "Glenavarra early baptisms"), (role(:field, "Parish"), "Glenavarra"),
-    ("First year", "1850"), ("Last year", "1859"),
-  ])
-  tab.click("Save")
+  add_register(tab, "Glenavarra early baptisms", "Glenavarra", "1850", "1859")
   expect answer(tab)
     == ["Glenavarra baptisms: 1862–1866", "Ballinroe civil births: 1864–1866", "Gap: 1857–1861"]
   expect looks(tab) == ["Glenavarra early baptisms: 1857–1859"]

@@ -6,7 +6,7 @@ import ../rules/atlas { Atlas, Search }
 import ../rules/example
 import ../rules/samples { atlas_of, glebe }
 import ../rules/years { Span }
-import ./steps { answer, downloaded, fill, open_file, open_on, saved_in, start_blank }
+import ./steps { add_register, answer, downloaded, fill, open_file, open_on, saved_in, start_blank }
 
 with test_tabs
 
@@ -41,12 +41,7 @@ test "a tab that failed to save keeps its changes, and leaves another tab's alon
   tab = open_tab("/")
   fail_to_save_biddy(tab)
   other = open_tab("/")
-  other.click("Add a register")
-  fill(other, [
-    ("Title", "Glenavarra loose leaves"), (role(:field, "Parish"), "Glenavarra"),
-    ("First year", "1860"), ("Last year", "1861"),
-  ])
-  other.click("Save")
+  add_register(other, "Glenavarra loose leaves", "Glenavarra", "1860", "1861")
   edit_birth(tab, "Latest year", "1867")
 
   with_leaves: List<Text> = [

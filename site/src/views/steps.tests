@@ -1,6 +1,6 @@
 // Steps and readings that the page's tests share.
 import json
-import test_tabs { BrowserTab, css, open_blank_tab }
+import test_tabs { BrowserTab, css, open_blank_tab, role }
 import ../rules/atlas { Atlas }
 
 // A page that's open hears this as another tab's save.
@@ -45,6 +45,26 @@ pub const bridget: List<Text> = [
 
 pub fn fill(tab: BrowserTab, fields: [(Str, Str)]) {
   for (label, text) in fields { tab.type(label, text) }
+}
+
+// `ticks` has the label of each box to tick, such as "Births Deaths".
+pub fn add_register(
+  tab: BrowserTab,
+  title: Str,
+  parish: Str,
+  first: Str,
+  last: Str,
+  ticks: Str = "Births",
+) {
+  tab.click("Add a register")
+  fill(tab, [
+    ("Title", title),
+    (role(:field, "Parish"), parish),
+    ("First year", first),
+    ("Last year", last),
+  ])
+  for label in ticks.words() { tab.click(label) }
+  tab.click("Save")
 }
 
 pub fn problem(tab: BrowserTab) -> Text { tab.texts(css("dialog [role=alert]")).join("") }
