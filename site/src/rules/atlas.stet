@@ -2,6 +2,7 @@
 import json { Json }
 import unicode
 import ./districts { District, DistrictId, Kind, Name, Register, RegisterId, Tint }
+import ./events { LifeEvent }
 import ./history { Clip, History, Stay }
 import ./land { Land, TownlandId }
 import ./mesh { PlotIndex }
@@ -14,8 +15,9 @@ pub data Townland { name: Name, history: History }
 
 pub type SearchId = distinct Int
 
-// Someone who's being looked for. The place is none until it's chosen, or once it's deleted.
-pub data Search { name: Name, townland: TownlandId?, years: Span }
+// One event in someone's life, to be found. The place is none until it's chosen, or once it's
+// deleted. The searches in an older atlas are all for births.
+pub data Search { name: Name, townland: TownlandId?, years: Span, event: LifeEvent = :birth }
 
 pub type Atlas {
   pub readonly land: Land,

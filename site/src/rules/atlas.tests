@@ -133,7 +133,7 @@ fn enter_the_rest(edit atlas: Atlas, id: TownlandId, registers: [Entry], birth: 
 
 // Books go by their titles, since their ids depend on the order of entry.
 fn answer(atlas: Atlas, id: TownlandId, birth: Span) -> (List<(Text, List<Span>)>, List<Span>) {
-  plan = search.plan(atlas.townland(id).history, atlas.registers, birth)
+  plan = search.plan(atlas.townland(id).history, atlas.registers, :birth, birth)
   (plan.books.map(book => (book.register.title, book.years)), plan.gaps)
 }
 
@@ -255,6 +255,6 @@ test "a file with any one number changed is refused, or can be searched and save
   opened = Atlas.from_file(parts.join(":")) catch :damaged { return }
   expect Atlas.from_file(json.encode(opened.contents())) == opened
   for _, townland in opened.townlands {
-    expect wording.checklist(opened, "Nora", townland, opened.period()).lines().size > 1
+    expect wording.checklist(opened, "Nora", townland, :birth, opened.period()).lines().size > 1
   }
 }

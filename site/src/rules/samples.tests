@@ -1,6 +1,7 @@
 // Districts and clips that the rules' tests share.
 import ./atlas { Atlas }
-import ./districts { DistrictId }
+import ./districts { DistrictId, Register }
+import ./events { LifeEvent, LifeEvents }
 import ./history { Clip, History }
 import ./land { TownlandId }
 import ./mesh { Point }
@@ -45,6 +46,16 @@ pub fn SmallClip.clip(self) -> Clip {
   to = @to else return clip(district, 1850 + @from, none)
   clip(district, 1850 + min(@from, to), 1850 + max(@from, to))
 }
+
+// One with no events is from an older atlas.
+pub data SmallBook { cover: SmallClip, events: LifeEvents? }
+
+pub fn SmallBook.register(self, number: Int) -> Register {
+  Clip { district, years } = @cover.clip()
+  Register { title: "Book {number}", district, years: years.span(), events: @events }
+}
+
+pub fn SmallBook.is_for(self, event: LifeEvent) -> Bool { (@events else [:birth]).has(event) }
 
 pub fn box(left: F64, top: F64, right: F64, bottom: F64) -> List<Point> {
   [(left, top), (right, top), (right, bottom), (left, bottom)].map(((x, y)) => Point { x, y })

@@ -1,5 +1,6 @@
-// Which books to search for a birth, and for which years.
+// Which books to search for a birth, a marriage or a death, and for which years.
 import ./districts { DistrictId, Register, RegisterId }
+import ./events { LifeEvent }
 import ./history { History }
 import ./years { Span, includes }
 
@@ -13,11 +14,11 @@ spec fn are_apart(runs: [Span]) -> Bool {
   every i in 1..runs.size { runs[i - 1].last + 1 < runs[i].first }
 }
 
-// Each register with the possible years that it covers and that pass a test of its district.
+// Each register with the possible years that it covers and that pass a test.
 fn books_where(
   registers: Map<RegisterId, Register>,
   possible: Span,
-  passes: pure fn(DistrictId, Int) -> Bool,
+  passes: pure fn(Register, Int) -> Bool,
 ) -> List<Book> {
   var books = List<Book>()
   for id, register in registers {
@@ -25,8 +26,7 @@ fn books_where(
       not _rest.has(books[i].id) and every j in 0..i { books[j].id != books[i].id }
     }
 
-    years =
-      possible.runs_where(year => register.years.has(year) and passes(register.district, year))
+    years = possible.runs_where(year => register.years.has(year) and passes(register, year))
     if not years.is_empty() { books.push(Book { id, register, years }) }
   }
 
@@ -37,12 +37,15 @@ fn books_where(
 pub fn books_for(
   history: History,
   registers: Map<RegisterId, Register>,
+  event: LifeEvent,
   possible: Span,
 ) -> List<Book> {
-  // Every register that overlaps both the place and the possible dates is listed for those years.
+  // Every register of the event that overlaps both the place and the possible dates is listed for
+  // those years.
   claim every id, register in registers {
     every year: Int {
-      if possible.has(year)
+      if register.records(event)
+          and possible.has(year)
           and register.years.has(year)
           and history.belongs(register.district, year) {
         result.any(book => book.id == id and includes(book.years, year))
@@ -50,11 +53,12 @@ pub fn books_for(
     }
   }
 
-  // Nobody is sent to a book that wasn't entered, or to a year of it that can't have the birth.
+  // Nobody is sent to a book that wasn't entered, or to a year of it that can't have the event.
   claim every book in result {
     registers.get(book.id) == book.register and not book.years.is_empty() and every year: Int {
       if includes(book.years, year) {
-        possible.has(year)
+        book.register.records(event)
+          and possible.has(year)
           and book.register.years.has(year)
           and history.belongs(book.register.district, year)
       }
@@ -69,16 +73,25 @@ pub fn books_for(
   claim every i in 1..result.size { result[i - 1].years[0].first <= result[i].years[0].first }
   claim every book in result { are_apart(book.years) }
 
-  books_where(registers, possible, (district, year) => history.belongs(district, year))
+  books_where(registers, possible, (register, year) => {
+    register.records(event) and history.belongs(register.district, year)
+  })
 }
 
-pub fn plan(history: History, registers: Map<RegisterId, Register>, possible: Span) -> Plan {
-  claim result.books == books_for(history, registers, possible)
+pub fn plan(
+  history: History,
+  registers: Map<RegisterId, Register>,
+  event: LifeEvent,
+  possible: Span,
+) -> Plan {
+  claim result.books == books_for(history, registers, event, possible)
 
-  // The gaps are just the possible years that no surviving register covers.
+  // The gaps are just the possible years that no surviving register of the event covers.
   claim every year: Int {
     is_recorded = any _, register in registers {
-      register.years.has(year) and history.belongs(register.district, year)
+      register.records(event)
+        and register.years.has(year)
+        and history.belongs(register.district, year)
     }
 
     includes(result.gaps, year) == (possible.has(year) and not is_recorded)
@@ -92,13 +105,13 @@ pub fn plan(history: History, registers: Map<RegisterId, Register>, possible: Sp
     includes(result.gaps, year) != result.books.any(book => includes(book.years, year))
   }
 
-  books = books_for(history, registers, possible)
+  books = books_for(history, registers, event, possible)
   gaps = possible.runs_where(year => not books.any(book => includes(book.years, year)))
   Plan { books, gaps }
 }
 
-// The townland isn't in the district in this year, but a birth might be in its books all the same.
-// A move may have come late in its year, and a year with nothing entered could be anywhere.
+// The townland isn't in the district in this year, but an event might be in its books all the
+// same. A move may have come late in its year, and a year with nothing entered could be anywhere.
 spec fn is_doubtful(history: History, district: DistrictId, year: Int) -> Bool {
   not history.belongs(district, year)
     and (history.belongs(district, year - 1)
@@ -106,23 +119,25 @@ spec fn is_doubtful(history: History, district: DistrictId, year: Int) -> Bool {
         and any clip in history.clips { clip.district == district }))
 }
 
-// Whether the entries show that a birth in this year isn't in the district's books.
+// Whether the entries show that an event in this year isn't in the district's books.
 fn rules_out(history: History, district: DistrictId, year: Int) -> Bool {
   history.district_in(district.kind, year) is some(other)
     and other != district
     and not history.belongs(district, year - 1)
 }
 
-// The registers that may hold the birth, in years when the townland isn't entered in their
+// The registers that may hold the event, in years when the townland isn't entered in their
 // district.
 pub fn worth_a_look(
   history: History,
   registers: Map<RegisterId, Register>,
+  event: LifeEvent,
   possible: Span,
 ) -> List<Book> {
   claim every id, register in registers {
     every year: Int {
-      if possible.has(year)
+      if register.records(event)
+          and possible.has(year)
           and register.years.has(year)
           and is_doubtful(history, register.district, year) {
         result.any(book => book.id == id and includes(book.years, year))
@@ -133,7 +148,8 @@ pub fn worth_a_look(
   claim every book in result {
     registers.get(book.id) == book.register and not book.years.is_empty() and every year: Int {
       if includes(book.years, year) {
-        possible.has(year)
+        book.register.records(event)
+          and possible.has(year)
           and book.register.years.has(year)
           and is_doubtful(history, book.register.district, year)
       }
@@ -152,10 +168,11 @@ pub fn worth_a_look(
 
   claim every book in result { are_apart(book.years) }
 
-  books_where(registers, possible, (district, year) => {
-    history.was_ever_in(district)
-      and not history.belongs(district, year)
-      and not rules_out(history, district, year)
+  books_where(registers, possible, (register, year) => {
+    register.records(event)
+      and history.was_ever_in(register.district)
+      and not history.belongs(register.district, year)
+      and not rules_out(history, register.district, year)
   })
 }
 
@@ -173,19 +190,22 @@ spec fn is_near_miss(register: Register, history: History, possible: Span) -> Bo
     }
 }
 
-// The registers that look right and aren't.
+// The registers of the event that look right and aren't.
 pub fn near_misses(
   history: History,
   registers: Map<RegisterId, Register>,
+  event: LifeEvent,
   possible: Span,
 ) -> List<Register> {
   claim every _, register in registers {
-    if is_near_miss(register, history, possible) { result.has(register) }
+    if register.records(event) and is_near_miss(register, history, possible) {
+      result.has(register)
+    }
   }
 
   // A book that's worth opening is never struck out.
   claim every miss in result {
-    registers.values().has(miss) and is_near_miss(miss, history, possible)
+    registers.values().has(miss) and miss.records(event) and is_near_miss(miss, history, possible)
   }
 
   // Nor is one on a guess: the townland is known to be elsewhere, and hasn't only just left.
@@ -201,6 +221,7 @@ pub fn near_misses(
 
   var misses = List<Register>()
   for _, register in registers {
+    if not register.records(event) { continue }
     shared = register.years.shared_with(possible) else continue
     runs = shared.runs_where(year => not rules_out(history, register.district, year))
     prove if runs.first() is some(run) { includes(runs, run.first) }
@@ -214,13 +235,14 @@ pub fn near_misses(
 pub proof fn no_look_is_struck_out(
   history: History,
   registers: Map<RegisterId, Register>,
+  event: LifeEvent,
   possible: Span,
 ) {
-  claim every book in worth_a_look(history, registers, possible) {
-    not near_misses(history, registers, possible).has(book.register)
+  claim every book in worth_a_look(history, registers, event, possible) {
+    not near_misses(history, registers, event, possible).has(book.register)
   }
 
-  prove every book in worth_a_look(history, registers, possible) {
+  prove every book in worth_a_look(history, registers, event, possible) {
     includes(book.years, book.years[0].first)
   }
 }

@@ -1,5 +1,5 @@
 import ./history { Clip }
-import ./samples { SmallClip, clip, history_of, new_parish, old_parish, town }
+import ./samples { SmallBook, SmallClip, clip, history_of, new_parish, old_parish, town }
 
 fn shelf(covered: [Clip]) -> Map<RegisterId, Register> {
   var registers = Map<RegisterId, Register>()
@@ -21,14 +21,14 @@ fn listed(books: [Book]) -> List<Text> {
 test "a split sends the search to two parishes, with a gap before the new book begins" {
   history = history_of([clip(old_parish, 1800, 1852), clip(new_parish, 1853, 1899)])
   registers = shelf([clip(new_parish, 1856, 1880), clip(old_parish, 1820, 1880)])
-  found = plan(history, registers, Span(1850, 1859))
+  found = plan(history, registers, :birth, Span(1850, 1859))
   expect listed(found.books) == ["Book 1: 1850–1852", "Book 0: 1856–1859"]
   expect found.gaps == [Span(1853, 1855)]
 }
 
 test "a townland that leaves and comes back is listed once, for both stays" {
   history = history_of([clip(old_parish, 1800, 1899), clip(new_parish, 1853, 1855)])
-  found = plan(history, shelf([clip(old_parish, 1820, 1880)]), Span(1850, 1859))
+  found = plan(history, shelf([clip(old_parish, 1820, 1880)]), :birth, Span(1850, 1859))
   expect listed(found.books) == ["Book 0: 1850–1852, 1856–1859"]
 }
 
@@ -36,13 +36,14 @@ test "books for the same years are all listed, and one is enough to close a gap"
   history = history_of([clip(old_parish, 1800, 1899), clip(town, 1864, 1899)])
   registers =
     shelf([clip(town, 1860, 1880), clip(old_parish, 1866, 1866), clip(old_parish, 1866, 1867)])
-  found = plan(history, registers, Span(1860, 1869))
+  found = plan(history, registers, :birth, Span(1860, 1869))
   expect listed(found.books) == ["Book 0: 1864–1869", "Book 1: 1866", "Book 2: 1866–1867"]
   expect found.gaps == [Span(1860, 1863)]
 }
 
 test "with nothing entered, the whole search is one gap" {
-  expect plan(History(), Map(), Span(1500, 2099)) == Plan { books: [], gaps: [Span(1500, 2099)] }
+  expect plan(History(), Map(), :birth, Span(1500, 2099))
+    == Plan { books: [], gaps: [Span(1500, 2099)] }
 }
 
 test "a near miss is a book of the right years, from a district that the townland had left" {
@@ -53,8 +54,9 @@ test "a near miss is a book of the right years, from a district that the townlan
     clip(new_parish, 1850, 1860),
     clip(town, 1850, 1860),
   ])
-  expect near_misses(history, registers, Span(1851, 1859)).map(miss => miss.title) == ["Book 0"]
-  expect near_misses(history, registers, Span(1850, 1859)).is_empty()
+  expect near_misses(history, registers, :birth, Span(1851, 1859)).map(miss => miss.title)
+    == ["Book 0"]
+  expect near_misses(history, registers, :birth, Span(1850, 1859)).is_empty()
 }
 
 test "a book is worth a look for the year of each move away, and for years with no parish" {
@@ -67,9 +69,9 @@ test "a book is worth a look for the year of each move away, and for years with 
     clip(old_parish, 1853, 1856),
     clip(town, 1850, 1850),
   ])
-  expect listed(worth_a_look(history, registers, Span(1850, 1859)))
+  expect listed(worth_a_look(history, registers, :birth, Span(1850, 1859)))
     == ["Book 4: 1850", "Book 1: 1852, 1857–1859", "Book 0: 1857–1859", "Book 2: 1857–1858"]
-  expect worth_a_look(History(), registers, Span(1500, 2099)).is_empty()
+  expect worth_a_look(History(), registers, :birth, Span(1500, 2099)).is_empty()
 }
 
 test "no book is listed twice, and they're in order" (
@@ -77,9 +79,26 @@ test "no book is listed twice, and they're in order" (
   books: List<SmallClip>,
 ) {
   history = history_of(clips.map(small => small.clip()))
-  found = books_for(history, shelf(books.map(small => small.clip())), Span(1852, 1859))
+  found = books_for(history, shelf(books.map(small => small.clip())), :birth, Span(1852, 1859))
   expect Set.of(found.map(book => book.id)).size == found.size
   for i in 1..found.size {
     expect found[i - 1].years[0].first <= found[i].years[0].first
   }
+}
+
+test "a register of other events makes no difference to a search" (
+  clips: List<SmallClip>,
+  books: List<SmallBook>,
+  event: LifeEvent,
+) {
+  (history, years) = (history_of(clips.map(small => small.clip())), Span(1852, 1859))
+  var all = Map<RegisterId, Register>(), fewer = Map<RegisterId, Register>()
+  for i, book in books {
+    all[RegisterId(i)] = book.register(i)
+    if book.is_for(event) { fewer[RegisterId(i)] = book.register(i) }
+  }
+
+  expect plan(history, all, event, years) == plan(history, fewer, event, years)
+  expect worth_a_look(history, all, event, years) == worth_a_look(history, fewer, event, years)
+  expect near_misses(history, all, event, years) == near_misses(history, fewer, event, years)
 }

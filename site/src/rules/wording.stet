@@ -41,11 +41,18 @@ pub fn summary(plan: Plan) -> Text {
 }
 
 // The search as plain text, to take to the library.
-pub fn checklist(atlas: Atlas, name: Str, townland: Townland, possible: Span) -> Text {
-  found = search.plan(townland.history, atlas.registers, possible)
+pub fn checklist(
+  atlas: Atlas,
+  name: Str,
+  townland: Townland,
+  event: LifeEvent,
+  possible: Span,
+) -> Text {
+  found = search.plan(townland.history, atlas.registers, event, possible)
   books = found.books.map(book => to_tick(atlas, book))
-  gaps = found.gaps.map(gap => "Gap: {gap.label()}. {gap_reason(atlas, townland.history, gap)}")
-  var looks = search.worth_a_look(townland.history, atlas.registers, possible)
+  gaps =
+    found.gaps.map(gap => "Gap: {gap.label()}. {gap_reason(atlas, townland.history, event, gap)}")
+  var looks = search.worth_a_look(townland.history, atlas.registers, event, possible)
     .map(book => "{to_tick(atlas, book)}. {look_reason(atlas, townland.history, book)}")
   if not looks.is_empty() { looks.insert(0, "Worth a look:") }
   "{name}, born in {townland.name}, {possible.label()}\n" + (books + gaps + looks).join("\n")
@@ -61,7 +68,7 @@ pub fn whereabouts(atlas: Atlas, register: Register) -> Text {
 }
 
 // Says where the townland was during a gap, which tells a lost book from a missing clip.
-pub fn gap_reason(atlas: Atlas, history: History, gap: Span) -> Text {
+pub fn gap_reason(atlas: Atlas, history: History, event: LifeEvent, gap: Span) -> Text {
   var places = List<Text>(), missing = List<Text>()
   for kind in Kind.all {
     during = stretches(history, kind, gap)
@@ -75,7 +82,12 @@ pub fn gap_reason(atlas: Atlas, history: History, gap: Span) -> Text {
     }
   }
 
-  lost = if places.is_empty() { "" } else { "Nothing survives for {listed(places)}." }
+  lost = if places.is_empty() {
+    ""
+  } else {
+    "No register of {event.plural} survives for {listed(places)}."
+  }
+
   (lost + missing.join("")).trim()
 }
 

@@ -10,8 +10,8 @@ expect summary(Plan { books: [], gaps: [Span(1850, 1850)] })
 test "a gap that runs across a change says which years were where" {
   var made = Atlas()
   history = history_of([clip(made.find_or_add_district(:parish, "Ardagh"), 1800, 1852)])
-  expect gap_reason(made, history, Span(1850, 1853))
-    == "Nothing survives for Ardagh parish in 1850–1852."
+  expect gap_reason(made, history, :death, Span(1850, 1853))
+    == "No register of deaths survives for Ardagh parish in 1850–1852."
       + " No parish is entered for the townland in 1853."
       + " No registration district is entered for the townland."
 }
@@ -34,7 +34,7 @@ test "a book that's worth a look for both reasons says which years each is for" 
     (made.find_or_add_district(:parish, "Ardagh"), made.find_or_add_district(:parish, "Bekan"))
   made.add_register(Register { title: "Baptisms", district: ardagh, years: Span(1800, 1899) })
   history = history_of([clip(ardagh, 1800, 1856), clip(bekan, 1852, 1853)])
-  looks = search.worth_a_look(history, made.registers, Span(1850, 1859))
+  looks = search.worth_a_look(history, made.registers, :birth, Span(1850, 1859))
   expect looks.map(book => look_reason(made, history, book)) == [
     "The townland left Ardagh in 1852 and 1857, so a birth earlier in the year may be here."
       + " No parish is entered for the townland in 1857–1859, and it was in Ardagh at another time.",

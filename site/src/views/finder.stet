@@ -24,7 +24,7 @@ pub view Finder() {
       <Person id={id}/>
       <Question id={id} search={search}/>
       if search.townland is some(place) {
-        <Results townland={document.atlas.townland(place)} possible={search.years}/>
+        <Results townland={document.atlas.townland(place)} sought={search.event} possible={search.years}/>
         <button
           class="copy"
           on.click={copy_list(
@@ -32,6 +32,7 @@ pub view Finder() {
               document.atlas,
               search.name,
               document.atlas.townland(place),
+              search.event,
               search.years,
             )
           )}

@@ -33,6 +33,7 @@ view Recorders(id: TownlandId) {
   live books = search.books_for(
     @townland.history,
     document.atlas.registers,
+    :birth,
     Span(playhead.year, playhead.year),
   )
 

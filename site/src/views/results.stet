@@ -1,6 +1,7 @@
 // The answer to a search: the books, the gaps, the long shots, and what would waste an afternoon.
 import ../rules/atlas { Townland }
 import ../rules/districts { Kind }
+import ../rules/events { LifeEvent }
 import ../rules/search { Book }
 import ../rules/stretches { stretches }
 import ../rules/wording
@@ -9,10 +10,10 @@ import ../state/document
 import ../state/playhead
 import ./bar { Bar }
 
-pub view Results(townland: Townland, possible: Span) {
-  live plan = search.plan(townland.history, document.atlas.registers, possible)
-  live looks = search.worth_a_look(townland.history, document.atlas.registers, possible)
-  live misses = search.near_misses(townland.history, document.atlas.registers, possible)
+pub view Results(townland: Townland, sought: LifeEvent, possible: Span) {
+  live plan = search.plan(townland.history, document.atlas.registers, sought, possible)
+  live looks = search.worth_a_look(townland.history, document.atlas.registers, sought, possible)
+  live misses = search.near_misses(townland.history, document.atlas.registers, sought, possible)
 
   <h2 class="summary" role="status">{wording.summary(@plan)}</h2>
   <Chart townland={townland} possible={possible} plan={@plan}/>
@@ -25,7 +26,7 @@ pub view Results(townland: Townland, possible: Span) {
         <span class="mark gap" aria-hidden="true"></span>
         <div>
           <h3>"Gap: {gap.label()}"</h3>
-          <p>{wording.gap_reason(document.atlas, townland.history, gap)}</p>
+          <p>{wording.gap_reason(document.atlas, townland.history, sought, gap)}</p>
         </div>
       </li>
     }

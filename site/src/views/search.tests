@@ -1,8 +1,9 @@
 // Generated atlases, from the browser's storage to the list and the checklist that someone reads.
 import test_tabs
 import ../rules/atlas { Search }
-import ../rules/districts { DistrictId, Kind, Register }
-import ../rules/samples { Offset, SmallClip, atlas_of, clip, glebe, new_parish }
+import ../rules/districts { DistrictId, Kind }
+import ../rules/events { LifeEvent }
+import ../rules/samples { Offset, SmallBook, SmallClip, atlas_of, clip, glebe, new_parish }
 import ../rules/years { Span }
 import ./steps { answer, looks, open_on, struck_out }
 
@@ -38,12 +39,18 @@ fn homes_in(clips: [SmallClip], year: Int) -> List<DistrictId?> {
   Kind.all.map(kind => laid.last_where(it => it.district.kind == kind)?.district)
 }
 
-fn expected(clips: [SmallClip], books: [SmallClip], born: Span) -> List<(Text, Int)> {
+fn expected(
+  clips: [SmallClip],
+  books: [SmallBook],
+  event: LifeEvent,
+  possible: Span,
+) -> List<(Text, Int)> {
   var found = List<(Text, Int)>()
-  for year in born.first..=born.last {
+  for year in possible.first..=possible.last {
     homes = homes_in(clips, year)
     before = found.size
-    for i, book in books.map(small => small.clip()) {
+    for i, book in books.map(small => small.cover.clip()) {
+      if not books[i].is_for(event) { continue }
       is_covered = book.years.first <= year <= (book.years.last else year)
       if is_covered and homes.has(book.district) { found.push(("Book {i}", year)) }
     }
@@ -57,15 +64,20 @@ fn expected(clips: [SmallClip], books: [SmallClip], born: Span) -> List<(Text, I
 // The years that are worth a look in each book, and the books that are struck out.
 fn expected_asides(
   clips: [SmallClip],
-  books: [SmallClip],
-  born: Span,
+  books: [SmallBook],
+  event: LifeEvent,
+  possible: Span,
 ) -> (List<(Text, Int)>, List<Text>) {
   var doubts = List<(Text, Int)>(), misses = List<Text>()
-  for i, book in books.map(small => small.clip()) {
+  for i, book in books.map(small => small.cover.clip()) {
+    if not books[i].is_for(event) { continue }
     homes = List.filled_by(30, at => homes_in(clips, 1840 + at)[Int(book.district.kind)])
     if not homes.has(book.district) { continue }
     var covered = 0, elsewhere = 0
-    for year in max(born.first, book.years.first)..=min(born.last, book.years.last else born.last) {
+    for year in max(possible.first, book.years.first)..=min(
+      possible.last,
+      book.years.last else possible.last,
+    ) {
       covered += 1
       (before, now) = (homes[year - 1841], homes[year - 1840])
       if now == book.district { continue }
@@ -84,29 +96,25 @@ fn expected_asides(
 
 test "the list and the checklist match a search that's made a year at a time" (
   clips: [SmallClip; 4],
-  books: [SmallClip; 4],
+  books: [SmallBook; 6],
+  event: LifeEvent,
   from: Offset,
 ) {
   set_time_limit(300s)
   var atlas = atlas_of(clips.map(small => small.clip()))
   neighbour = atlas.add_townland("Cloon", [4, 5, 6, 7])
   atlas.assign(neighbour, clip(new_parish, 1800, none))
-  for i, book in books.map(small => small.clip()) {
-    atlas.add_register(Register {
-      title: "Book {i}",
-      district: book.district,
-      years: book.years.span(),
-    })
-  }
+  for i, book in books { atlas.add_register(book.register(i)) }
 
-  born = Span(1845 + from, 1854 + from)
+  possible = Span(1845 + from, 1854 + from)
   _ = atlas.add_search(Search { name: "Ann", townland: neighbour, years: Span(1830, 1839) })
-  _ = atlas.add_search(Search { name: "Nora", townland: glebe, years: born })
+  _ = atlas.add_search(Search { name: "Nora", townland: glebe, years: possible, event })
 
   tab = open_on(atlas)
   tab.type("Looking for", "Nora")
-  expect entries(answer(tab)) == expected(clips, books, born)
-  expect (entries(looks(tab)), struck_out(tab).sorted()) == expected_asides(clips, books, born)
+  expect entries(answer(tab)) == expected(clips, books, event, possible)
+  expect (entries(looks(tab)), struck_out(tab).sorted())
+    == expected_asides(clips, books, event, possible)
 
   tab.click("Copy as a checklist")
   copied = (tab.copied() else "").lines()[1..]
