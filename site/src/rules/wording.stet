@@ -53,9 +53,10 @@ pub fn checklist(
   gaps =
     found.gaps.map(gap => "Gap: {gap.label()}. {gap_reason(atlas, townland.history, event, gap)}")
   var looks = search.worth_a_look(townland.history, atlas.registers, event, possible)
-    .map(book => "{to_tick(atlas, book)}. {look_reason(atlas, townland.history, book)}")
+    .map(book => "{to_tick(atlas, book)}. {look_reason(atlas, townland.history, event, book)}")
   if not looks.is_empty() { looks.insert(0, "Worth a look:") }
-  "{name}, born in {townland.name}, {possible.label()}\n" + (books + gaps + looks).join("\n")
+  "{name}, {event.verb} in {townland.name}, {possible.label()}\n"
+    + (books + gaps + looks).join("\n")
 }
 
 fn to_tick(atlas: Atlas, book: Book) -> Text {
@@ -93,7 +94,7 @@ pub fn gap_reason(atlas: Atlas, history: History, event: LifeEvent, gap: Span) -
 
 // Says why a book is worth a look. Both reasons hold for a year when the townland left for no
 // district.
-pub fn look_reason(atlas: Atlas, history: History, book: Book) -> Text {
+pub fn look_reason(atlas: Atlas, history: History, event: LifeEvent, book: Book) -> Text {
   district = book.register.district
   name = atlas.district(district).name
   moves = book.years.flat_map(run => run.runs_where(year => history.belongs(district, year - 1)))
@@ -104,7 +105,8 @@ pub fn look_reason(atlas: Atlas, history: History, book: Book) -> Text {
   var reasons = List<Text>()
   if not moves.is_empty() {
     reasons.push(
-      "The townland left {name} in {years_listed(moves)}, so a birth earlier in the year may be here."
+      "The townland left {name} in {years_listed(moves)}, "
+        + "so a {event.name} earlier in the year may be here."
     )
   }
 

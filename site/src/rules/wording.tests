@@ -35,7 +35,7 @@ test "a book that's worth a look for both reasons says which years each is for" 
   made.add_register(Register { title: "Baptisms", district: ardagh, years: Span(1800, 1899) })
   history = history_of([clip(ardagh, 1800, 1856), clip(bekan, 1852, 1853)])
   looks = search.worth_a_look(history, made.registers, :birth, Span(1850, 1859))
-  expect looks.map(book => look_reason(made, history, book)) == [
+  expect looks.map(book => look_reason(made, history, :birth, book)) == [
     "The townland left Ardagh in 1852 and 1857, so a birth earlier in the year may be here."
       + " No parish is entered for the townland in 1857–1859, and it was in Ardagh at another time.",
   ]

@@ -1,5 +1,6 @@
 // The search that's being answered.
 import ../rules/atlas { Search, SearchId }
+import ../rules/events { LifeEvent }
 import ./document
 import ./playhead
 import ./selection
@@ -14,6 +15,9 @@ pub live id = if @chosen is some(id) and document.atlas.searches.has(id) {
 }
 
 pub live current = @id.map(id => document.atlas.search(id))
+
+// With no search, the page speaks of births.
+pub live sought: LifeEvent = @current?.event else :birth
 
 // The map turns to this person's townland, in the first of the possible years.
 pub fn choose(id: SearchId, search: Search) {

@@ -44,7 +44,8 @@ pub view Finder() {
       }
     } else {
       <p class="muted">
-        "Say where someone was born and roughly when, and the books to search will be listed here."
+        "Say where someone was born, married or died, and roughly when. "
+        "The books to search will be listed here."
       </p>
       <button class="primary" on.click={forms.open(:search(none))}>"Look for someone"</button>
     }
@@ -59,7 +60,7 @@ view Person(id: SearchId) {
       on.change={searches.choose(SearchId(value), document.atlas.search(SearchId(value)))}
     >
       for other, search in document.atlas.searches key Int(other) {
-        <option value={Int(other)}>{search.name}</option>
+        <option value={Int(other)}>"{search.name}, {search.event.name}"</option>
       }
     </select>
     <button
@@ -79,12 +80,12 @@ view Question(id: SearchId, search: Search) {
 
   <div class="question">
     <p>
-      "Born in "
+      "{search.event.verb_title} in "
       <b>{@place else "an unknown townland"}</b>
       ", {@when} "
       <b>{search.years.label()}</b>
     </p>
-    <button class="link" aria-label="Edit this birth" on.click={forms.open(:search(id))}>
+    <button class="link" aria-label="Edit this {search.event.name}" on.click={forms.open(:search(id))}>
       "Edit"
     </button>
   </div>

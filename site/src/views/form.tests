@@ -22,6 +22,7 @@ fn at_first() -> Atlas {
 
 type Edit =
   | search
+  | search_event
   | register
   | register_events
   | parish_name
@@ -36,6 +37,7 @@ fn edited(change: Edit) -> Atlas {
   years = Span(1831, 1841)
   match change {
     :search => made.change_search(SearchId(6), Search { ..nora, years })
+    :search_event => made.change_search(SearchId(6), Search { ..nora, event: :death })
     :register => made.change_register(RegisterId(5), Register { ..baptisms, years })
     :register_events =>
       made.change_register(RegisterId(5), Register { ..baptisms, events: [:death] })
@@ -53,7 +55,7 @@ fn edited(change: Edit) -> Atlas {
 test "a form is refused just if what it shows has changed, and then it changes nothing" {
   set_time_limit(300s)
   cases: List<(Text, Text, List<Edit>)> = [
-    ("Edit this birth", "Save Delete", [:search]),
+    ("Edit this birth", "Save Delete", [:search, :search_event]),
     ("Baptisms, 1830–1840", "Save Delete", [:register, :register_events, :parish_name]),
     ("Edit District 0", "Save Delete", [:parish_name, :parish_tint]),
     ("Edit this townland", "Save Delete", [:townland]),

@@ -40,7 +40,7 @@ test "someone's own work is only replaced if they agree" {
   tab.click("Replace")
   expect tab.count(css(".ground, .legend li")) == 0
   tab.click("Undo")
-  expect tab.texts(css(".person option"))[0] == "Biddy"
+  expect tab.texts(css(".person option"))[0] == "Biddy, birth"
 }
 
 test "a downloaded atlas opens again" {

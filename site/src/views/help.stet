@@ -22,8 +22,11 @@ pub view Help() {
           <b>"Trim"</b>
           " a clip on the timeline by dragging its end, or click it to type the years."
         </li>
-        <li><b>"Add a register"</b> " for each book that survives."</li>
-        <li><b>"Find a birth"</b> " to get the books, the years to read in each, and the gaps."</li>
+        <li><b>"Add a register"</b> " for each book that survives, and tick what it records."</li>
+        <li>
+          <b>"Find a birth,"</b>
+          " a marriage or a death, to get the books, the years to read in each, and the gaps."
+        </li>
       </ol>
       <shortcuts.Sheet commands={commands.all}/>
     </div>

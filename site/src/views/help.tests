@@ -20,9 +20,9 @@ test "typing in a form sets off no shortcuts" {
   tab.press("enter")
   expect tab.name_of(css("#sheet")) == "Parishes in 1860"
   tab.press("ctrl+z")
-  expect tab.texts(css(".person option"))[0] == "Bridget Moran"
+  expect tab.texts(css(".person option"))[0] == "Bridget Moran, birth"
   tab.press("ctrl+shift+z")
-  expect tab.texts(css(".person option"))[0] == "bps.?"
+  expect tab.texts(css(".person option"))[0] == "bps.?, birth"
 }
 
 test "Escape drops a stroke that's half drawn" {

@@ -63,7 +63,7 @@ test "a townland's band of colour runs along just the sides that are boundaries"
 
 test "the cottage and the glow are on the family's townland" {
   tab = open_tab("/")
-  tab.type("Looking for", "Patrick Gallagher")
+  tab.type("Looking for", "Patrick Gallagher, birth")
   expect tab.attribute(css(".selected"), "d")
     == tab.attribute(css("[data-townland=Faha] .wash"), "d")
   expect tab.bounding_box(css(".cottage"))

@@ -38,7 +38,7 @@ pub view Results(townland: Townland, sought: LifeEvent, possible: Span) {
         <BookCard
           book={book}
           mark="?"
-          reason={wording.look_reason(document.atlas, townland.history, book)}
+          reason={wording.look_reason(document.atlas, townland.history, sought, book)}
         />
       }
     </ul>

@@ -34,7 +34,7 @@ test "the chart draws the districts, the books and the gap to scale" {
 
 test "each person has their own list" {
   tab = open_tab("/")
-  tab.type("Looking for", "Patrick Gallagher")
+  tab.type("Looking for", "Patrick Gallagher, birth")
   expect tab.texts(css(".books h3")) == ["Kilbrannan baptisms, vol. 1", "Kilcolm baptisms"]
   expect tab.texts(css(".books button")) == ["1835–1837", "1841–1844"]
   expect tab.texts(css(".gaps h3")) == ["Gap: 1838–1840"]
@@ -48,7 +48,7 @@ test "a book's years take the map to its district" {
 
 test "the list can be copied" {
   tab = open_tab("/")
-  tab.type("Looking for", "Patrick Gallagher")
+  tab.type("Looking for", "Patrick Gallagher, birth")
   tab.click("Copy as a checklist")
   expect tab.copied() == """
     Patrick Gallagher, born in Faha, 1835–1844

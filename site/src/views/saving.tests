@@ -17,7 +17,9 @@ const overtaken = "Your changes aren't saved, because another tab has changed th
 
 fn warnings(tab: BrowserTab) -> List<Text> { tab.texts(css("header [role=alert]")) }
 
-fn people(tab: BrowserTab) -> List<Text> { tab.texts(css(".person option")) }
+fn people(tab: BrowserTab) -> List<Text> {
+  tab.texts(css(".person option")).map(option => option.replace(", birth", ""))
+}
 
 fn edit_birth(tab: BrowserTab, field: Str, text: Str) {
   tab.click("Edit this birth")

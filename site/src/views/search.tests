@@ -111,7 +111,7 @@ test "the list and the checklist match a search that's made a year at a time" (
   _ = atlas.add_search(Search { name: "Nora", townland: glebe, years: possible, event })
 
   tab = open_on(atlas)
-  tab.type("Looking for", "Nora")
+  tab.type("Looking for", "Nora, {event.name}")
   expect entries(answer(tab)) == expected(clips, books, event, possible)
   expect (entries(looks(tab)), struck_out(tab).sorted())
     == expected_asides(clips, books, event, possible)

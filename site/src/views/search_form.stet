@@ -1,4 +1,5 @@
 import ../rules/atlas { Search, SearchId }
+import ../rules/events { LifeEvent }
 import ../rules/land { TownlandId }
 import ../rules/refusal { read_name, read_span }
 import ../state/searches
@@ -10,6 +11,7 @@ import ./form { FormDialog, YearFields }
 pub view SearchForm(id: SearchId?) {
   live saved = if id is some(known) { document.atlas.searches.get(known) } else { none }
   var name = @saved?.name else ""
+  var sought = @saved?.event else LifeEvent.birth
   live likely_place = if id is none { selection.townlands.first() } else { @saved?.townland }
   var place: Int? = @likely_place.map(townland => Int(townland))
   var first = @saved.map(search => "{search.years.first}") else ""
@@ -21,6 +23,7 @@ pub view SearchForm(id: SearchId?) {
         name: read_name(@name, "the person's name"),
         townland: @place.map(number => TownlandId(number)),
         years: read_span(@first, @last),
+        event: @sought,
       }
 
       if id is some(known) {
@@ -32,13 +35,19 @@ pub view SearchForm(id: SearchId?) {
   }
 
   <FormDialog
-    title={if id is none { "Look for someone new" } else { "What's known of the birth" }}
+    title={if id is none { "Look for someone new" } else { "What's known of the {@sought.name}" }}
     accept="Save"
     remove={if id is none { none } else { "Delete" }}
     on.submit={save()}
     on.remove={if id is some(known) { forms.submit(it => it.remove_search(known)) }}
   >
     <label>"Name" <input autofocus autocomplete="off" value={edit @name}/></label>
+    <label>
+      "Event"
+      <select value={edit @sought}>
+        for choice in LifeEvent.all { <option value={choice.name}>{choice.title}</option> }
+      </select>
+    </label>
     <label>
       "Townland"
       <select value={edit @place}>

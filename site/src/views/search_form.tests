@@ -1,5 +1,5 @@
-import test_tabs { BrowserTab, css, open_blank_tab, open_tab }
-import ./steps { answer, bridget, fill, problem }
+import test_tabs { BrowserTab, css, open_blank_tab, open_tab, role }
+import ./steps { add_register, answer, bridget, fill, problem }
 
 with test_tabs
 
@@ -22,7 +22,7 @@ test "someone new gets their own list, and is still there after a reload" {
   expect tab.texts(css(".question p")) == ["Born in Cloonagh, some time in 1845–1854"]
   expect answer(tab) == expected
   tab.reload()
-  tab.type("Looking for", "Nora")
+  tab.type("Looking for", "Nora, birth")
   expect answer(tab) == expected
 }
 
@@ -66,7 +66,8 @@ test "two tabs editing at once keep each other's work" {
   tab.type("Name", "Biddy")
   add_nora(other)
   tab.click("Save")
-  expect other.texts(css(".person option")) == ["Biddy", "Patrick Gallagher", "Nora"]
+  expect other.texts(css(".person option"))
+    == ["Biddy, birth", "Patrick Gallagher, birth", "Nora, birth"]
   expect other.is_disabled("Undo")
 }
 
@@ -95,7 +96,7 @@ test "someone new starts in the selected townland, and the map follows whoever i
   expect tab.texts(css(".question p, .inspector h3"))
     == ["Moneen in 1925", "Born in Moneen, in 1925"]
   expect answer(tab) == ["Gap: 1925"]
-  tab.type("Looking for", "Patrick Gallagher")
+  tab.type("Looking for", "Patrick Gallagher, birth")
   expect tab.texts(css(".inspector h3")) == ["Faha in 1835"]
 }
 
@@ -109,4 +110,40 @@ test "when the browser can't save, the page says so and keeps the work to downlo
   tab.click("Save")
   tab.click("Download")
   expect tab.downloads()[0].text().contains("Honora")
+}
+
+test "all the wording about a search follows its event" {
+  (title, noun, said, copied) =
+    each(("Marriage", "marriage", "Married", "married"), ("Death", "death", "Died", "died"))
+  tab = open_tab("/")
+  add_register(tab, "Strays", "Kilbrannan", "1860", "1860", ticks: "Marriages Deaths")
+  tab.click(role(:tab, "Parishes"))
+  tab.click("Edit this birth")
+  tab.type("Event", title)
+  expect tab.texts(css("dialog h2")) == ["What's known of the {noun}"]
+  tab.click("Save")
+
+  expect tab.texts(css(".person option"))[0] == "Bridget Moran, {noun}"
+  expect tab.texts(css(".question p")) == ["{said} in Derrylea, some time in 1857–1866"]
+  expect tab.is_visible("Find a {noun}") and tab.is_visible("{title} of Bridget Moran")
+  expect tab.is_visible("First year of the {noun}") and tab.is_visible("Edit this {noun}")
+  expect tab.has_text(css(".gaps"), "No register of {noun}s survives for ")
+  expect tab.has_text(css(".looks"), "so a {noun} earlier in the year may be here.")
+  tab.click("Copy as a checklist")
+  checklist = tab.copied() else ""
+  expect checklist.lines()[0] == "Bridget Moran, {copied} in Derrylea, 1857–1866"
+  expect checklist.contains("No register of {noun}s") and checklist.contains("so a {noun} earlier")
+}
+
+test "a search keeps its event through a drag and its form, and the next one starts as a birth" {
+  tab = open_tab("/")
+  tab.click("Edit this birth")
+  tab.type("Event", "Death")
+  tab.click("Save")
+  tab.press_in("Last year of the death", "right")
+  tab.click("Edit this death")
+  tab.click("Save")
+  expect tab.texts(css(".question p")) == ["Died in Derrylea, some time in 1857–1867"]
+  tab.click("Look for someone")
+  expect tab.value("Event") == "birth"
 }

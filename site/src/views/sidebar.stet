@@ -1,11 +1,9 @@
 import widgets/tabs
+import ../state/searches
 import ./changes { Changes }
 import ./finder { Finder }
 
-table Tab | label: Str {
-  finder  | "Find a birth"
-  changes | "Splits and transfers"
-}
+type Tab = finder | changes
 
 pub view Sidebar() {
   var selected = Tab.finder
@@ -18,7 +16,9 @@ pub view Sidebar() {
       selected={@selected}
       on.select={@selected = value}
     >
-      view label(tab) { {tab.label} }
+      view label(tab) {
+        if tab == :finder { "Find a {searches.sought.name}" } else { "Splits and transfers" }
+      }
     </tabs.Tabs>
     <tabs.Panel id="sidebar" class="panel">
       match @selected {

@@ -73,10 +73,10 @@ view SearchTrack(id: SearchId) {
   }
 
   <Track>
-    view heading() { <span class="person">"Birth of {@search.name}"</span> }
+    view heading() { <span class="person">"{@search.event.title} of {@search.name}"</span> }
     <Bar class="search" years={@search.years} within={document.period}>""</Bar>
     <SpanHandles
-      name="the birth"
+      name="the {@search.event.name}"
       years={document.saved.search(id).years}
       on.drag={trim(value, false)}
       on.drop={trim(value, true)}
