@@ -1,13 +1,14 @@
 // The districts of one kind, as they stood in one year.
 import ./atlas { Atlas }
 import ./districts { DistrictId, Kind }
+import ./events { LifeEvent }
 import ./land { TownlandId }
 import ./mesh { Point }
 import ./outlines { Border, Outlines }
 
 pub data Layer { district_by_townland: Map<TownlandId, DistrictId>, recorded: List<DistrictId> }
 
-pub fn Layer.new(atlas: Atlas, kind: Kind, year: Int) -> Layer {
+pub fn Layer.new(atlas: Atlas, kind: Kind, event: LifeEvent, year: Int) -> Layer {
   claim every id: TownlandId {
     every district: DistrictId {
       (result.district_by_townland.get(id) == district)
@@ -19,7 +20,7 @@ pub fn Layer.new(atlas: Atlas, kind: Kind, year: Int) -> Layer {
 
   claim every district: DistrictId {
     result.recorded.has(district) == any _, register in atlas.registers {
-      register.district == district and register.years.has(year)
+      register.district == district and register.records(event) and register.years.has(year)
     }
   }
 
@@ -39,7 +40,7 @@ pub fn Layer.new(atlas: Atlas, kind: Kind, year: Int) -> Layer {
     }
   }
 
-  surviving = atlas.registers.values().filter(register => register.years.has(year))
+  surviving = atlas.registers.values().filter(register => register.records(event) and register.years.has(year))
   Layer { district_by_townland, recorded: surviving.map(register => register.district) }
 }
 
@@ -56,7 +57,7 @@ pub fn Layer.is_divided_by(self, border: Border) -> Bool {
   @district_of(border.inside) != @district_of(border.outside)
 }
 
-// Whether the townland is in a district that has no surviving register for the year.
+// Whether the townland is in a district that has no surviving register of the event for the year.
 pub fn Layer.is_unrecorded(self, townland: TownlandId) -> Bool {
   @district_of(townland) is some(district) and not @recorded.has(district)
 }

@@ -2,6 +2,7 @@
 import ../rules/districts { Kind }
 import ../rules/layer { Layer }
 import ./document
+import ./searches
 
 const time_for_a_year = 110ms
 const time_to_read_a_change = 2200ms
@@ -11,7 +12,7 @@ pub var kind = Kind.parish
 pub var is_playing = false
 
 pub live year = document.period.nearest(@wanted_year)
-pub live shown = Layer(document.atlas, @kind, @year)
+pub live shown = Layer(document.atlas, @kind, searches.sought, @year)
 
 pub live changes = document.changes.filter(change => change.move.kind == @kind)
 pub live changes_now = @changes.filter(change => change.move.year == @year)

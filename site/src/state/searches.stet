@@ -16,7 +16,7 @@ pub live id = if @chosen is some(id) and document.atlas.searches.has(id) {
 
 pub live current = @id.map(id => document.atlas.search(id))
 
-// With no search, the page speaks of births.
+// With no search, the map shows the registers of births.
 pub live sought: LifeEvent = @current?.event else :birth
 
 // The map turns to this person's townland, in the first of the possible years.

@@ -1,4 +1,4 @@
-// Who would have recorded a family in the selected townland, in the year on the map.
+// Who would have recorded the search's event in the selected townland, in the year on the map.
 import icons { Icon }
 import ../rules/districts { Kind }
 import ../rules/land { TownlandId }
@@ -8,6 +8,7 @@ import ../rules/years { Span }
 import ../state/document
 import ../state/forms
 import ../state/playhead
+import ../state/searches
 import ../state/selection
 
 pub view Inspector() {
@@ -33,7 +34,7 @@ view Recorders(id: TownlandId) {
   live books = search.books_for(
     @townland.history,
     document.atlas.registers,
-    :birth,
+    searches.sought,
     Span(playhead.year, playhead.year),
   )
 
@@ -43,6 +44,7 @@ view Recorders(id: TownlandId) {
       "Edit"
     </button>
   </div>
+  <p class="muted counted">"Registers of {searches.sought.plural}"</p>
   <dl>
     for kind in Kind.all {
       if @townland.history.district_in(kind, playhead.year) is some(district) {
@@ -53,7 +55,7 @@ view Recorders(id: TownlandId) {
           {wording.district_title(document.atlas, district)}
         </dt>
         <dd class.lost={titles.is_empty()}>
-          if titles.is_empty() { "No register survives" } else { {wording.listed(titles)} }
+          if titles.is_empty() { "No register of {searches.sought.plural} survives" } else { {wording.listed(titles)} }
         </dd>
       } else {
         <dt class="muted"><span class="swatch"></span>"No {kind.noun}"</dt>

@@ -3,6 +3,7 @@ import ../rules/districts { DistrictId, Kind }
 import ../state/document
 import ../state/forms
 import ../state/playhead
+import ../state/searches
 
 pub view Legend() {
   live listed = document.atlas.districts_of(playhead.kind)
@@ -25,7 +26,10 @@ pub view Legend() {
       for id in @listed key id.number { <Entry id={id}/> }
     </ul>
     if @listed.any(id => playhead.shown.size_of(id) > 0) {
-      <p class="key"><span class="swatch hatched"></span>"No register survives for this year"</p>
+      <p class="key">
+        <span class="swatch hatched"></span>
+        "No register of {searches.sought.plural} survives for this year"
+      </p>
     } else {
       <p class="key">"No townland is in a {playhead.kind.noun} in {playhead.year}."</p>
     }

@@ -1,4 +1,5 @@
 import test_tabs { BrowserTab, css, open_tab }
+import ./steps { add_register, hatched }
 
 with test_tabs
 
@@ -68,4 +69,39 @@ test "the cottage and the glow are on the family's townland" {
     == tab.attribute(css("[data-townland=Faha] .wash"), "d")
   expect tab.bounding_box(css(".cottage"))
     .overlaps(tab.bounding_box(css(".ground[data-townland=Faha]")))
+}
+
+// The key's line about hatching, and what the townland's panel says of registers.
+fn said_of_registers(tab: BrowserTab) -> List<Text> {
+  tab.texts(css(".key, .counted, .inspector dd"))
+}
+
+test "the hatching, the key and the panel count only registers of the search's event" {
+  tab = open_tab("/")
+  add_register(tab, "Burials", "Glenavarra", "1860", "1900", ticks: "Deaths")
+  expect hatched(tab) == ["Derrylea", "Knockroe", "Lisheen"]
+  expect said_of_registers(tab) == [
+    "No register of births survives for this year",
+    "Registers of births",
+    "No register of births survives",
+  ]
+
+  tab.click("Edit this birth")
+  tab.type("Event", "Death")
+  tab.click("Save")
+  expect hatched(tab).size == 13 and not hatched(tab).has("Derrylea")
+  expect said_of_registers(tab)
+    == ["No register of deaths survives for this year", "Registers of deaths", "Burials"]
+}
+
+test "with no search, the map counts registers of births" {
+  tab = open_tab("/")
+  add_register(tab, "Strays", "Glenavarra", "1860", "1900", ticks: "Marriages Deaths")
+  for _ in 0..tab.count(css(".person option")) {
+    tab.click(css(".question button"))
+    tab.click("Delete")
+  }
+
+  expect hatched(tab) == ["Derrylea", "Knockroe", "Lisheen"]
+  expect said_of_registers(tab) == ["No register of births survives for this year"]
 }

@@ -106,6 +106,13 @@ pub fn draw(tab: BrowserTab, left: F64, top: F64, right: F64, bottom: F64) {
 
 pub fn ground(townland: Str) -> Text { css(".ground[data-townland={townland}]") }
 
+// The townlands that are hatched on the map, in the order of their names.
+pub fn hatched(tab: BrowserTab) -> List<Text> {
+  tab.texts(css(".townland-name"))
+    .filter(name => tab.count(css(".unrecorded[data-townland={name}]")) == 1)
+    .sorted()
+}
+
 pub fn start_blank(tab: BrowserTab) {
   tab.click("New")
   tab.click("Blank atlas")
