@@ -14,6 +14,17 @@ spec fn are_apart(runs: [Span]) -> Bool {
   every i in 1..runs.size { runs[i - 1].last + 1 < runs[i].first }
 }
 
+// None is listed twice. They're in order of their first years, and then as they were entered.
+spec fn are_in_order(books: [Book]) -> Bool {
+  (every i in 0..books.size {
+    not books[i].years.is_empty() and every j in 0..i { books[j].id != books[i].id }
+  })
+    and every i in 1..books.size {
+      (books[i - 1].years[0].first, Int(books[i - 1].id))
+        <= (books[i].years[0].first, Int(books[i].id))
+    }
+}
+
 // Each register with the possible years that it covers and that pass a test.
 fn books_where(
   registers: Map<RegisterId, Register>,
@@ -65,12 +76,7 @@ pub fn books_for(
     }
   }
 
-  // None is listed twice, and the earliest years come first.
-  claim every i in 0..result.size {
-    every j in 0..i { result[j].id != result[i].id }
-  }
-
-  claim every i in 1..result.size { result[i - 1].years[0].first <= result[i].years[0].first }
+  claim are_in_order(result)
   claim every book in result { are_apart(book.years) }
 
   books_where(registers, possible, (register, year) => {
@@ -108,6 +114,44 @@ pub fn plan(
   books = books_for(history, registers, event, possible)
   gaps = possible.runs_where(year => not books.any(book => includes(book.years, year)))
   Plan { books, gaps }
+}
+
+// The registers that overlap the place and the possible dates, but don't record the event. They may
+// still name the family.
+pub fn other_registers(
+  history: History,
+  registers: Map<RegisterId, Register>,
+  event: LifeEvent,
+  possible: Span,
+) -> List<Book> {
+  claim every id, register in registers {
+    every year: Int {
+      if not register.records(event)
+          and possible.has(year)
+          and register.years.has(year)
+          and history.belongs(register.district, year) {
+        result.any(book => book.id == id and includes(book.years, year))
+      }
+    }
+  }
+
+  claim every book in result {
+    registers.get(book.id) == book.register and not book.years.is_empty() and every year: Int {
+      if includes(book.years, year) {
+        not book.register.records(event)
+          and possible.has(year)
+          and book.register.years.has(year)
+          and history.belongs(book.register.district, year)
+      }
+    }
+  }
+
+  claim are_in_order(result)
+  claim every book in result { are_apart(book.years) }
+
+  books_where(registers, possible, (register, year) => {
+    not register.records(event) and history.belongs(register.district, year)
+  })
 }
 
 // The townland isn't in the district in this year, but an event might be in its books all the
@@ -156,16 +200,7 @@ pub fn worth_a_look(
     }
   }
 
-  // None is listed twice. They're in order of their first years, and then as they were entered.
-  claim every i in 0..result.size {
-    every j in 0..i { result[j].id != result[i].id }
-  }
-
-  claim every i in 1..result.size {
-    (result[i - 1].years[0].first, Int(result[i - 1].id))
-      <= (result[i].years[0].first, Int(result[i].id))
-  }
-
+  claim are_in_order(result)
   claim every book in result { are_apart(book.years) }
 
   books_where(registers, possible, (register, year) => {

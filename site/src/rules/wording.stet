@@ -28,6 +28,8 @@ pub fn events_listed(register: Register) -> Text {
   listed(LifeEvent.all.filter(event => register.records(event)).map(event => "{event.plural}"))
 }
 
+pub fn what_it_records(register: Register) -> Text { "Records {events_listed(register)}." }
+
 pub fn summary(plan: Plan) -> Text {
   books = if plan.books.is_empty() {
     "No books"
@@ -49,18 +51,27 @@ pub fn checklist(
   possible: Span,
 ) -> Text {
   found = search.plan(townland.history, atlas.registers, event, possible)
-  books = found.books.map(book => to_tick(atlas, book))
+  books = found.books.map(book => "[ ] {line_for(atlas, book)}")
   gaps =
     found.gaps.map(gap => "Gap: {gap.label()}. {gap_reason(atlas, townland.history, event, gap)}")
-  var looks = search.worth_a_look(townland.history, atlas.registers, event, possible)
-    .map(book => "{to_tick(atlas, book)}. {look_reason(atlas, townland.history, event, book)}")
-  if not looks.is_empty() { looks.insert(0, "Worth a look:") }
-  "{name}, {event.verb} in {townland.name}, {possible.label()}\n"
-    + (books + gaps + looks).join("\n")
+  looks = search.worth_a_look(townland.history, atlas.registers, event, possible)
+    .map(book => "[ ] {line_for(atlas, book)}. {look_reason(atlas, townland.history, event, book)}")
+  others = search.other_registers(townland.history, atlas.registers, event, possible)
+    .map(book => "{line_for(atlas, book)}. {what_it_records(book.register)}")
+  lines = books
+    + gaps
+    + headed("Worth a look:", looks)
+    + headed("Other registers for this place and time:", others)
+  "{name}, {event.verb} in {townland.name}, {possible.label()}\n" + lines.join("\n")
 }
 
-fn to_tick(atlas: Atlas, book: Book) -> Text {
-  "[ ] {book.register.title}: {years_listed(book.years)} ({whereabouts(atlas, book.register)})"
+fn headed(heading: Str, take lines: List<Text>) -> List<Text> {
+  if not lines.is_empty() { lines.insert(0, heading) }
+  lines
+}
+
+fn line_for(atlas: Atlas, book: Book) -> Text {
+  "{book.register.title}: {years_listed(book.years)} ({whereabouts(atlas, book.register)})"
 }
 
 pub fn whereabouts(atlas: Atlas, register: Register) -> Text {

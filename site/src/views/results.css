@@ -3,8 +3,8 @@
 ol, ul { list-style: none; margin: 0; padding: 0; }
 ol:empty, ul:empty { display: none; }
 
-.books, .gaps, .looks { display: grid; gap: 0.7rem; }
-.books li, .gaps li, .looks li { align-items: start; display: flex; gap: 0.6rem; }
+.books, .gaps, .looks, .others { display: grid; gap: 0.7rem; }
+.books li, .gaps li, .looks li, .others li { align-items: start; display: flex; gap: 0.6rem; }
 li > div { flex: 1; min-width: 0; overflow-wrap: anywhere; }
 li h3 { font-size: 1rem; line-height: 1.3; margin: 0; }
 li p, .misses { color: var(--muted-foreground); font-size: 0.8rem; line-height: 1.35; margin: 0; }
@@ -24,7 +24,7 @@ li p, .misses { color: var(--muted-foreground); font-size: 0.8rem; line-height: 
   width: 1.3rem;
 }
 
-.looks .mark { background: none; border: 1px solid var(--tint); }
+.looks .mark, .others .mark { background: none; border: 1px solid var(--tint); }
 
 .mark.gap, .coverage > :global(.gap) {
   background: repeating-linear-gradient(130deg, color-mix(in srgb, var(--madder) 28%, transparent) 0 1px, transparent 1px 5px);

@@ -13,6 +13,7 @@ import ./bar { Bar }
 pub view Results(townland: Townland, sought: LifeEvent, possible: Span) {
   live plan = search.plan(townland.history, document.atlas.registers, sought, possible)
   live looks = search.worth_a_look(townland.history, document.atlas.registers, sought, possible)
+  live others = search.other_registers(townland.history, document.atlas.registers, sought, possible)
   live misses = search.near_misses(townland.history, document.atlas.registers, sought, possible)
 
   <h2 class="summary" role="status">{wording.summary(@plan)}</h2>
@@ -40,6 +41,14 @@ pub view Results(townland: Townland, sought: LifeEvent, possible: Span) {
           mark="?"
           reason={wording.look_reason(document.atlas, townland.history, sought, book)}
         />
+      }
+    </ul>
+  }
+  if not @others.is_empty() {
+    <h3 class="aside">"Other registers for this place and time"</h3>
+    <ul class="others">
+      for book in @others {
+        <BookCard book={book} mark="" reason={wording.what_it_records(book.register)}/>
       }
     </ul>
   }

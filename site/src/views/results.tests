@@ -1,5 +1,5 @@
 import test_tabs { BrowserTab, css, open_tab, role }
-import ./steps { add_register, answer, fill, looks, struck_out }
+import ./steps { add_register, answer, fill, looks, others, struck_out }
 
 with test_tabs
 
@@ -114,4 +114,18 @@ test "a book isn't struck out for years when no parish is entered" {
     == "No parish is entered for the townland in 1857–1859, and it was in Glenavarra at another time."
   expect struck_out(tab) == ["Castlederry civil births"]
   expect not tab.has_text(css(".finder"), "Kilbrannan")
+}
+
+test "registers of other events have a list of their own, in the order of the books" {
+  tab = open_tab("/")
+  tab.type("Looking for", "Patrick Gallagher, birth")
+  add_register(tab, "Headstones", "Kilcolm", "1840", "1900", ticks: "Deaths")
+  add_register(tab, "Dues", "Kilcolm", "1800", "1842", ticks: "Marriages Deaths")
+  add_register(tab, "Banns", "Kilcolm", "1838", "1838", ticks: "Marriages")
+  expect tab.texts(css(".aside")) == ["Worth a look", "Other registers for this place and time"]
+  expect tab.texts(css(".others li")) == [
+    "Dues 1838–1842 Kilcolm parish Records marriages and deaths.",
+    "Banns 1838 Kilcolm parish Records marriages.",
+    "Headstones 1840–1844 Kilcolm parish Records deaths.",
+  ]
 }

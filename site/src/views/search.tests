@@ -5,7 +5,7 @@ import ../rules/districts { DistrictId, Kind }
 import ../rules/events { LifeEvent }
 import ../rules/samples { Offset, SmallBook, SmallClip, atlas_of, clip, glebe, new_parish }
 import ../rules/years { Span }
-import ./steps { answer, looks, open_on, struck_out }
+import ./steps { answer, looks, open_on, others, struck_out }
 
 with test_tabs
 
@@ -59,6 +59,24 @@ fn expected(
   }
 
   found.sorted()
+}
+
+fn expected_others(
+  clips: [SmallClip],
+  books: [SmallBook],
+  event: LifeEvent,
+  possible: Span,
+) -> List<(Text, Int)> {
+  var found = List<(Text, Int)>()
+  for i, book in books.map(small => small.cover.clip()) {
+    if books[i].is_for(event) { continue }
+    for year in possible.first..=possible.last {
+      is_covered = book.years.first <= year <= (book.years.last else year)
+      if is_covered and homes_in(clips, year).has(book.district) { found.push(("Book {i}", year)) }
+    }
+  }
+
+  found
 }
 
 // The years that are worth a look in each book, and the books that are struck out.
@@ -115,10 +133,13 @@ test "the list and the checklist match a search that's made a year at a time" (
   expect entries(answer(tab)) == expected(clips, books, event, possible)
   expect (entries(looks(tab)), struck_out(tab).sorted())
     == expected_asides(clips, books, event, possible)
+  expect entries(others(tab)) == expected_others(clips, books, event, possible)
 
   tab.click("Copy as a checklist")
-  copied = (tab.copied() else "").lines()[1..]
-    .map(line => "{line.replace("[ ] ", "").replace(" (", ".").cut('.').0}")
-  heading: List<Text> = if looks(tab).is_empty() { [] } else { ["Worth a look:"] }
-  expect copied == answer(tab) + heading + looks(tab)
+  copied = (tab.copied() else "").lines()[1..].map(line => "{line.replace(" (", ".").cut('.').0}")
+  var shown = answer(tab).map(line => if line.starts_with("Gap") { line } else { "[ ] {line}" })
+  if not looks(tab).is_empty() { shown.push("Worth a look:") }
+  shown += looks(tab).map(line => "[ ] {line}")
+  if not others(tab).is_empty() { shown.push("Other registers for this place and time:") }
+  expect copied == shown + others(tab)
 }

@@ -34,6 +34,8 @@ pub fn answer(tab: BrowserTab) -> List<Text> {
 
 pub fn looks(tab: BrowserTab) -> List<Text> { books_in(tab, ".looks") }
 
+pub fn others(tab: BrowserTab) -> List<Text> { books_in(tab, ".others") }
+
 pub fn struck_out(tab: BrowserTab) -> List<Text> { tab.texts(css(".misses s")) }
 
 pub const bridget: List<Text> = [
