@@ -1,6 +1,7 @@
 // The atlas that a first visit opens with. The barony and its people are made up.
 import ./atlas { Atlas, Search }
 import ./districts { Kind, Name, Register }
+import ./events { LifeEvent }
 import ./history { Clip }
 import ./mesh { Point }
 import ./years { Span, Term, Year }
@@ -33,11 +34,12 @@ fn build() -> Atlas {
   add_townlands(edit made)
   add_parishes(edit made)
   add_registration_districts(edit made)
-  for (name, place, years) in [
-    ("Bridget Moran", "Derrylea", Span(1857, 1866)),
-    ("Patrick Gallagher", "Faha", Span(1835, 1844)),
+  for (name, event, place, years) in [
+    ("Bridget Moran", LifeEvent.birth, "Derrylea", Span(1857, 1866)),
+    ("Patrick Gallagher", LifeEvent.birth, "Faha", Span(1835, 1844)),
+    ("Bridget Moran", LifeEvent.marriage, "Derrylea", Span(1878, 1887)),
   ] {
-    _ = made.add_search(Search { name, townland: made.townland_named(place), years })
+    _ = made.add_search(Search { name, townland: made.townland_named(place), years, event })
   }
 
   made
@@ -93,6 +95,20 @@ fn add_parishes(edit made: Atlas) {
     district = made.find_or_add_district(:parish, parish)
     made.add_register(Register { title, district, years, note, events: [:birth] })
   }
+
+  made.add_register(Register {
+    title: "Kilbrannan marriages",
+    district: made.find_or_add_district(:parish, "Kilbrannan"),
+    years: Span(1830, 1880),
+    events: [:marriage],
+  })
+
+  made.add_register(Register {
+    title: "Glenavarra marriages and burials",
+    district: made.find_or_add_district(:parish, "Glenavarra"),
+    years: Span(1882, 1919),
+    events: [:marriage, :death],
+  })
 }
 
 // Ireland began to register births in 1864.

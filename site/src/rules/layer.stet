@@ -40,7 +40,8 @@ pub fn Layer.new(atlas: Atlas, kind: Kind, event: LifeEvent, year: Int) -> Layer
     }
   }
 
-  surviving = atlas.registers.values().filter(register => register.records(event) and register.years.has(year))
+  surviving = atlas.registers.values()
+    .filter(register => register.records(event) and register.years.has(year))
   Layer { district_by_townland, recorded: surviving.map(register => register.district) }
 }
 

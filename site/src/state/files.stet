@@ -7,6 +7,7 @@ import ../rules/example
 import ./document
 import ./pen
 import ./playhead
+import ./searches
 import ./selection
 
 pub fn download() {
@@ -32,27 +33,28 @@ pub action open(file: File) {
     return toasts.show("{Files.name(file)} {why}", kind: :error)
   }
 
-  await switch_to(opened, "Open {Files.name(file)}?")
+  _ = await switch_to(opened, "Open {Files.name(file)}?")
 }
 
 pub action start_blank() {
   skip if running
 
-  await switch_to(Atlas(), "Start a blank atlas?")
+  _ = await switch_to(Atlas(), "Start a blank atlas?")
 }
 
 pub action open_example() {
   skip if running
 
-  await switch_to(example.atlas(), "Open the example?")
+  if await switch_to(example.atlas(), "Open the example?") { searches.choose_first() }
 }
 
-// Undo doesn't outlast a reload, so this asks before it replaces someone's own work.
-fn switch_to(next: Atlas, question: Str) {
+// Undo doesn't outlast a reload, so this asks before it replaces someone's own work. Returns false
+// if the answer is no.
+fn switch_to(next: Atlas, question: Str) -> Bool {
   if document.saved != example.atlas() and document.saved != Atlas() {
     detail = "It will replace the atlas that's open. To keep that one, download it first."
     if not await dialog.confirm(question, detail: detail, accept: "Replace", is_destructive: true) {
-      return
+      return false
     }
   }
 
@@ -60,4 +62,5 @@ fn switch_to(next: Atlas, question: Str) {
   selection.clear()
   pen.take_up(if next.townlands.is_empty() { :sketch } else { :select })
   playhead.go_to(next.searches.values().first()?.years.first else document.period.first)
+  true
 }

@@ -19,6 +19,8 @@ pub live current = @id.map(id => document.atlas.search(id))
 // With no search, the map shows the registers of births.
 pub live sought: LifeEvent = @current?.event else :birth
 
+pub fn choose_first() { @chosen = none }
+
 // The map turns to this person's townland, in the first of the possible years.
 pub fn choose(id: SearchId, search: Search) {
   @chosen = id

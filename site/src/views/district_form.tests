@@ -19,7 +19,7 @@ test "a district can be renamed and recoloured, but not given another's name" {
 test "deleting a district takes what the form says it will" {
   tab = open_tab("/")
   tab.click("Edit Kilbrannan")
-  expect tab.texts(css("dialog p")) == ["Deleting it also deletes its clips and its 2 registers."]
+  expect tab.texts(css("dialog p")) == ["Deleting it also deletes its clips and its 3 registers."]
   tab.click("Delete")
   expect track(tab, "Derrylea") == ["+", "Glenavarra from 1860"]
   expect answer(tab) == [bridget[1], bridget[2], "Gap: 1857–1861"]

@@ -24,7 +24,11 @@ pub view Finder() {
       <Person id={id}/>
       <Question id={id} search={search}/>
       if search.townland is some(place) {
-        <Results townland={document.atlas.townland(place)} sought={search.event} possible={search.years}/>
+        <Results
+          townland={document.atlas.townland(place)}
+          sought={search.event}
+          possible={search.years}
+        />
         <button
           class="copy"
           on.click={copy_list(
@@ -85,7 +89,11 @@ view Question(id: SearchId, search: Search) {
       ", {@when} "
       <b>{search.years.label()}</b>
     </p>
-    <button class="link" aria-label="Edit this {search.event.name}" on.click={forms.open(:search(id))}>
+    <button
+      class="link"
+      aria-label="Edit this {search.event.name}"
+      on.click={forms.open(:search(id))}
+    >
       "Edit"
     </button>
   </div>

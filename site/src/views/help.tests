@@ -41,7 +41,7 @@ test "a drag whose handle goes from under it leaves nothing behind" {
   tab = open_tab("/")
   carry(tab, "Derrylea enters Glenavarra", 1870)
   tab.tap(role(:tab, "Registers"))
-  expect tab.count(css(".register")) == 9
+  expect tab.count(css(".register")) == 11
   tab.pointer_up()
   expect answer(tab) == bridget and tab.is_disabled("Undo")
 }

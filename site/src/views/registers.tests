@@ -8,7 +8,7 @@ test "a register that turns up closes the years of a gap that it covers" {
   add_register(tab, "The curate's notebook", "Glenavarra", "1855", "1860")
   expect answer(tab)
     == [bridget[0], "The curate's notebook: 1860", bridget[1], bridget[2], "Gap: 1861"]
-  expect tab.texts(css(".register"))[6] == "The curate's notebook births Glenavarra 1855–1860"
+  expect tab.texts(css(".register"))[8] == "The curate's notebook births Glenavarra 1855–1860"
 }
 
 test "a register of another parish changes nothing" {

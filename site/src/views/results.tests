@@ -57,6 +57,8 @@ test "the list can be copied" {
     Gap: 1838–1840. No register of births survives for Kilcolm parish. No registration district is entered for the townland.
     Worth a look:
     [ ] Kilbrannan baptisms, vol. 1: 1838 (Kilbrannan parish · Microfilm 4211/01). The townland left Kilbrannan in 1838, so a birth earlier in the year may be here.
+    Other registers for this place and time:
+    Kilbrannan marriages: 1835–1837 (Kilbrannan parish). Records marriages.
     """
 }
 
@@ -75,6 +77,8 @@ test "a numbered book can be worth a look for another year, on the page and in t
     Gap: 1860–1861. No register of births survives for Glenavarra parish. No registration district is entered for the townland.
     Worth a look:
     [ ] Kilbrannan baptisms, vol. 2: 1860 (Kilbrannan parish · Microfilm 4211/02). {why}
+    Other registers for this place and time:
+    Kilbrannan marriages: 1857–1859 (Kilbrannan parish). Records marriages.
     """
 }
 
@@ -124,6 +128,7 @@ test "registers of other events have a list of their own, in the order of the bo
   add_register(tab, "Banns", "Kilcolm", "1838", "1838", ticks: "Marriages")
   expect tab.texts(css(".aside")) == ["Worth a look", "Other registers for this place and time"]
   expect tab.texts(css(".others li")) == [
+    "Kilbrannan marriages 1835–1837 Kilbrannan parish Records marriages.",
     "Dues 1838–1842 Kilcolm parish Records marriages and deaths.",
     "Banns 1838 Kilcolm parish Records marriages.",
     "Headstones 1840–1844 Kilcolm parish Records deaths.",

@@ -1,4 +1,4 @@
-import test_tabs { BrowserTab, css, open_blank_tab, open_tab, role }
+import test_tabs { BrowserTab, css, open_blank_tab, open_tab }
 import ./steps { add_register, answer, bridget, fill, problem }
 
 with test_tabs
@@ -47,14 +47,13 @@ test "a form with a mistake stays open and says what it is, and Cancel changes n
 
 test "deleting can be undone and redone" {
   tab = open_tab("/")
-  for _ in 0..2 {
-    tab.click("Edit this birth")
+  for noun in ["birth", "birth", "marriage"] {
+    tab.click("Edit this {noun}")
     tab.click("Delete")
   }
 
   expect answer(tab).is_empty() and tab.is_visible("Look for someone")
-  tab.click("Undo")
-  tab.click("Undo")
+  for _ in 0..3 { tab.click("Undo") }
   expect answer(tab) == bridget and tab.is_disabled("Undo")
   tab.click("Redo")
   expect tab.texts(css(".gaps h3")) == ["Gap: 1838–1840"]
@@ -67,7 +66,7 @@ test "two tabs editing at once keep each other's work" {
   add_nora(other)
   tab.click("Save")
   expect other.texts(css(".person option"))
-    == ["Biddy, birth", "Patrick Gallagher, birth", "Nora, birth"]
+    == ["Biddy, birth", "Patrick Gallagher, birth", "Bridget Moran, marriage", "Nora, birth"]
   expect other.is_disabled("Undo")
 }
 
@@ -117,7 +116,6 @@ test "all the wording about a search follows its event" {
     each(("Marriage", "marriage", "Married", "married"), ("Death", "death", "Died", "died"))
   tab = open_tab("/")
   add_register(tab, "Strays", "Kilbrannan", "1860", "1860", ticks: "Marriages Deaths")
-  tab.click(role(:tab, "Parishes"))
   tab.click("Edit this birth")
   tab.type("Event", title)
   expect tab.texts(css("dialog h2")) == ["What's known of the {noun}"]

@@ -73,7 +73,9 @@ view SearchTrack(id: SearchId) {
   }
 
   <Track>
-    view heading() { <span class="person">"{@search.event.title} of {@search.name}"</span> }
+    view heading() {
+      <span class="person">"{@search.event.title} of {@search.name}"</span>
+    }
     <Bar class="search" years={@search.years} within={document.period}>""</Bar>
     <SpanHandles
       name="the {@search.event.name}"
