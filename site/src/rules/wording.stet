@@ -24,6 +24,9 @@ pub fn district_title(atlas: Atlas, id: DistrictId) -> Text {
   "{atlas.district(id).name} {id.kind.noun}"
 }
 
+// The mark on a register from an older atlas, which never said what it records.
+pub const assumed: Str = "births assumed"
+
 pub fn events_listed(register: Register) -> Text {
   listed(LifeEvent.all.filter(event => register.records(event)).map(event => "{event.plural}"))
 }
@@ -71,7 +74,8 @@ fn headed(heading: Str, take lines: List<Text>) -> List<Text> {
 }
 
 fn line_for(atlas: Atlas, book: Book) -> Text {
-  "{book.register.title}: {years_listed(book.years)} ({whereabouts(atlas, book.register)})"
+  mark = if book.register.is_assumed() { " · {assumed}" } else { "" }
+  "{book.register.title}: {years_listed(book.years)} ({whereabouts(atlas, book.register)}{mark})"
 }
 
 pub fn whereabouts(atlas: Atlas, register: Register) -> Text {

@@ -33,7 +33,11 @@ view RegisterTrack(id: RegisterId) {
     view heading() {
       <span data-tip={@register.title}>{@register.title}</span>
       " "
-      <small class="recorded">{wording.events_listed(@register)}</small>
+      if @register.is_assumed() {
+        <small class="recorded assumed">{wording.assumed}</small>
+      } else {
+        <small class="recorded">{wording.events_listed(@register)}</small>
+      }
     }
     <Block
       district={@register.district}

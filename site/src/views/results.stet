@@ -1,6 +1,6 @@
 // The answer to a search: the books, the gaps, the long shots, and what would waste an afternoon.
 import ../rules/atlas { Townland }
-import ../rules/districts { Kind }
+import ../rules/districts { Kind, Register }
 import ../rules/events { LifeEvent }
 import ../rules/search { Book }
 import ../rules/stretches { stretches }
@@ -58,6 +58,7 @@ pub view Results(townland: Townland, sought: LifeEvent, possible: Span) {
       for i, register in @misses key i {
         <li>
           <s>{register.title}</s>
+          <AssumedMark register={register}/>
           " "
           {wording.miss_reason(document.atlas, townland.history, register.district)}
         </li>
@@ -83,10 +84,19 @@ view BookCard(book: Book, mark: Str, reason: Str? = none) {
           {wording.years_listed(book.years)}
         </button>
       </div>
-      <p>{wording.whereabouts(document.atlas, @register)}</p>
+      <p>{wording.whereabouts(document.atlas, @register)}<AssumedMark register={@register}/></p>
       if reason is some(why) { <p>{why}</p> }
     </div>
   </li>
+}
+
+view AssumedMark(register: Register) {
+  if register.is_assumed() {
+    " "
+    <span class="badge warning" data-tip="Open it under Registers, and tick what it records">
+      {wording.assumed}
+    </span>
+  }
 }
 
 // The possible years, with the townland's districts above the books that cover them.
