@@ -55,6 +55,7 @@ view Page() {
 view OpenForm(form: forms.Form) {
   match form {
     :search(id) => <SearchForm id={id}/>
+    :another_event(id) => <SearchForm id={none} same_person_as={id}/>
     :clip(townland, kind, stay) => <ClipForm id={townland} kind={kind} stay={stay}/>
     :register(id) => <RegisterForm id={id}/>
     :transfer => <TransferForm/>

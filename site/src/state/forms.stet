@@ -12,6 +12,7 @@ import ./playhead
 // A form that holds no id adds something new.
 pub type Form =
   | search(SearchId?)
+  | another_event(SearchId)
   | clip(TownlandId, Kind, Stay)
   | register(RegisterId?)
   | transfer
@@ -24,6 +25,8 @@ pub type Form =
 fn Form.is_up_to_date(self, was: Atlas, now: Atlas) -> Bool {
   match self {
     :search(some(id)) => now.searches.get(id) == was.searches.get(id)
+    :another_event(id) => now.searches.get(id)?.name == was.searches.get(id)?.name
+      and now.searches.get(id)?.townland == was.searches.get(id)?.townland
     :register(some(id)) => now.registers.get(id) == was.registers.get(id)
       and keeps_name(was.registers.get(id)?.district, was, now)
     :clip(id, kind, stay) => now.townlands.get(id) is some(townland)

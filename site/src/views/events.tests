@@ -1,6 +1,10 @@
 // Births, marriages and deaths in the example, followed from the forms to the answer and the map.
 import test_tabs { BrowserTab, css, open_tab }
-import ./steps { add_register, answer, bridget, hatched, looks, others, problem, struck_out }
+import ../rules/example
+import ./steps {
+  add_register, answer, bridget, downloaded, fill, hatched, looks, open_file, others, problem,
+  saved_in, struck_out,
+}
 
 with test_tabs
 
@@ -69,6 +73,36 @@ test "Bridget's marriage has one book, and a gap that no baptisms close" {
     "No register of marriages survives",
     "No register of marriages survives",
   ]
+}
+
+fn expect_her_death(tab: BrowserTab) {
+  expect tab.texts(css(".question p")) == ["Died in Derrylea, some time in 1915–1924"]
+  expect answer(tab) == ["Glenavarra marriages and burials: 1915–1919", "Gap: 1920–1924"]
+  expect others(tab) == ["Glenavarra baptisms: 1915–1919", "Castlederry civil births: 1915–1919"]
+  expect tab.texts(css(".aside")) == ["Other registers for this place and time"]
+  expect tab.name_of(css("#sheet")) == "Parishes in 1915"
+  expect unhatched(tab) == ["Derrylea", "Knockroe", "Lisheen", "Tullybeg"]
+}
+
+test "Bridget's death is added beside her birth and her marriage, and is kept" {
+  set_time_limit(120s)
+  tab = open_tab("/")
+  tab.click("Select Moneen")
+  tab.click("Another event for this person")
+  expect ["Name", "Earliest year", "Latest year"].map(label => tab.value(label))
+    == ["Bridget Moran", "", ""]
+  fill(tab, [("Event", "Death"), ("Earliest year", "1915"), ("Latest year", "1924")])
+  tab.click("Save")
+  expect_her_death(tab)
+  expect saved_in(tab).searches.values()[..3] == example.atlas().searches.values()
+
+  tab.reload()
+  other = open_tab("/", browser: "other")
+  open_file(other, downloaded(tab))
+  for either in [tab, other] {
+    either.type("Looking for", "Bridget Moran, death")
+    expect_her_death(either)
+  }
 }
 
 test "changing Patrick's search to a marriage swaps his books and his other registers" {

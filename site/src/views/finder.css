@@ -6,3 +6,4 @@
 
 .question { align-items: baseline; display: flex; gap: 0.5rem; margin-top: -0.35rem; }
 .question p { flex: 1; min-width: 0; overflow-wrap: anywhere; }
+.another { font-size: 0.85rem; justify-self: start; margin-top: -0.75rem; }

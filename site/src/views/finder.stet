@@ -23,6 +23,9 @@ pub view Finder() {
     if searches.id is some(id) and searches.current is some(search) {
       <Person id={id}/>
       <Question id={id} search={search}/>
+      <button class="link another" on.click={forms.open(:another_event(id))}>
+        "Another event for this person"
+      </button>
       if search.townland is some(place) {
         <Results
           townland={document.atlas.townland(place)}

@@ -8,14 +8,27 @@ import ../state/forms
 import ../state/selection
 import ./form { FormDialog, YearFields }
 
-pub view SearchForm(id: SearchId?) {
+// A new search can take its name and its townland from another.
+pub view SearchForm(id: SearchId?, same_person_as: SearchId? = none) {
   live saved = if id is some(known) { document.atlas.searches.get(known) } else { none }
-  var name = @saved?.name else ""
+  live person = if same_person_as is some(other) {
+    document.atlas.searches.get(other)
+  } else {
+    @saved
+  }
+
+  var name = @person?.name else ""
   var sought = @saved?.event else LifeEvent.birth
-  live likely_place = if id is none { selection.townlands.first() } else { @saved?.townland }
+  live likely_place = if @person is none { selection.townlands.first() } else { @person?.townland }
   var place: Int? = @likely_place.map(townland => Int(townland))
   var first = @saved.map(search => "{search.years.first}") else ""
   var last = @saved.map(search => "{search.years.last}") else ""
+
+  live title = match (id, same_person_as) {
+    (some(_), _) => "What's known of the {@sought.name}"
+    (none, some(_)) => "Look for another event"
+    (none, none) => "Look for someone new"
+  }
 
   fn save() {
     forms.submit(it => {
@@ -35,7 +48,7 @@ pub view SearchForm(id: SearchId?) {
   }
 
   <FormDialog
-    title={if id is none { "Look for someone new" } else { "What's known of the {@sought.name}" }}
+    title={@title}
     accept="Save"
     remove={if id is none { none } else { "Delete" }}
     on.submit={save()}

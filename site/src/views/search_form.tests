@@ -145,3 +145,31 @@ test "a search keeps its event through a drag and its form, and the next one sta
   tab.click("Look for someone")
   expect tab.value("Event") == "birth"
 }
+
+test "another event starts as a birth, and has no townland if the person has none" {
+  tab = open_tab("/")
+  tab.type("Looking for", "Bridget Moran, marriage")
+  tab.click("Edit this marriage")
+  tab.type("Townland", "Not known yet")
+  tab.click("Save")
+  tab.click("Select Moneen")
+  tab.click("Another event for this person")
+  expect not tab.is_visible("Delete")
+  fill(tab, [("Earliest year", "1850"), ("Latest year", "1850")])
+  tab.click("Save")
+  expect tab.texts(css(".question p")) == ["Born in an unknown townland, in 1850"]
+}
+
+test "another event is refused just if another tab has changed the name or the townland" {
+  (field, text, is_refused) =
+    each(("Name", "Biddy", true), ("Townland", "Faha", true), ("Latest year", "1870", false))
+  (tab, other) = (open_tab("/"), open_tab("/"))
+  tab.click("Another event for this person")
+  fill(tab, [("Event", "Death"), ("Earliest year", "1915"), ("Latest year", "1924")])
+  other.click("Edit this birth")
+  other.type(field, text)
+  other.click("Save")
+  tab.click("Save")
+  expect (problem(tab) == "That has been changed or deleted, perhaps in another tab.") == is_refused
+  expect other.texts(css(".person option")).has("Bridget Moran, death") != is_refused
+}
