@@ -1,6 +1,7 @@
 // The year and the kind of district that the map is showing.
 import ../rules/districts { Kind }
 import ../rules/layer { Layer }
+import ../rules/years { Span }
 import ./document
 import ./searches
 
@@ -23,6 +24,9 @@ pub fn go_to(year: Int) {
   pause()
   @wanted_year = year
 }
+
+// Stays on the year that's shown if that's one of these, even if the timeline then grows.
+pub fn go_within(years: Span) { go_to(if years.has(@year) { @year } else { years.first }) }
 
 pub fn show(kind: Kind) { @kind = kind }
 

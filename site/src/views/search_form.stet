@@ -2,6 +2,7 @@ import ../rules/atlas { Search, SearchId }
 import ../rules/events { LifeEvent }
 import ../rules/land { TownlandId }
 import ../rules/refusal { read_name, read_span }
+import ../state/playhead
 import ../state/searches
 import ../state/document
 import ../state/forms
@@ -41,6 +42,7 @@ pub view SearchForm(id: SearchId?, same_person_as: SearchId? = none) {
 
       if id is some(known) {
         it.change_search(known, search)
+        playhead.go_within(search.years)
       } else {
         searches.choose(it.add_search(search), search)
       }

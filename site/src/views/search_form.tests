@@ -173,3 +173,43 @@ test "another event is refused just if another tab has changed the name or the t
   expect (problem(tab) == "That has been changed or deleted, perhaps in another tab.") == is_refused
   expect other.texts(css(".person option")).has("Bridget Moran, death") != is_refused
 }
+
+fn set_years(tab: BrowserTab, first: Str, last: Str) {
+  tab.click("Edit this birth")
+  fill(tab, [("Earliest year", first), ("Latest year", last)])
+  tab.click("Save")
+}
+
+fn map_year(tab: BrowserTab) -> Text { tab.texts(css("h2.year")).join("") }
+
+test "saving a search takes the map to its first year, only if the map is outside its years" {
+  tab = open_tab("/")
+  expect map_year(tab) == "1860"
+  for (first, last, shown) in [
+    ("1880", "1889", "1880"),
+    ("1875", "1884", "1880"),
+    ("1871", "1880", "1880"),
+    ("1870", "1879", "1870"),
+  ] {
+    set_years(tab, first, last)
+    expect map_year(tab) == shown
+  }
+
+  set_years(tab, "1900", "1899")
+  tab.click("Cancel")
+  expect map_year(tab) == "1870"
+}
+
+test "it's the year that the map was showing that counts, though the timeline grows or shrinks" {
+  tab = open_tab("/")
+  set_years(tab, "1950", "1959")
+  expect map_year(tab) == "1950"
+  set_years(tab, "1910", "1919")
+  expect map_year(tab) == "1910"
+
+  // The key asks for 1920, which the timeline doesn't reach yet.
+  tab.type("Year", "1919")
+  tab.press_in("Play", ".")
+  set_years(tab, "1915", "1924")
+  expect map_year(tab) == "1919"
+}
