@@ -49,6 +49,7 @@ li p, .misses { color: var(--muted-foreground); font-size: 0.8rem; line-height: 
 .chart :global(.bar) { border-radius: 3px; justify-content: safe center; margin-right: 1px; }
 .scale { color: var(--muted-foreground); display: flex; font-size: 0.75rem; justify-content: space-between; }
 .places, .book { height: 1.2rem; position: relative; }
+.places span { min-width: 0; overflow: hidden; text-overflow: ellipsis; }
 .places :global(.bar) { background: color-mix(in oklab, var(--tint, var(--muted)) 30%, var(--paper)); }
 .places :global(.bar:not([data-tint])) { color: var(--muted-foreground); font-style: italic; }
 

@@ -107,8 +107,9 @@ view Chart(townland: Townland, possible: Span, plan: search.Plan) {
       <div class="places">
         for stretch in stretches(townland.history, kind, possible) key stretch.years.first {
           district = stretch.district.map(id => document.atlas.district(id))
-          <Bar years={stretch.years} within={possible} tint={district?.tint}>
-            {district?.name else "no {kind.noun}"}
+          name: Text = district?.name else "no {kind.noun}"
+          <Bar years={stretch.years} within={possible} tint={district?.tint} data-tip={name}>
+            <span>{name}</span>
           </Bar>
         }
       </div>

@@ -1,4 +1,4 @@
-import test_tabs { BrowserTab, css, open_tab, role }
+import test_tabs { BrowserTab, css, open_tab, role, wait }
 import ./steps { add_register, answer, fill, looks, others, struck_out }
 
 with test_tabs
@@ -30,6 +30,19 @@ test "the chart draws the districts, the books and the gap to scale" {
   expect tab.texts(css(".chart .bar"))
     == ["Kilbrannan", "Glenavarra", "no registration district", "Ballinroe", "gap", "1", "2", "3"]
   expect in_years == ["0+3", "3+7", "0+7", "7+3", "3+2", "0+3", "5+5", "7+3"]
+}
+
+test "a name that's too long for its bar in the chart is kept within it, and is whole on hover" {
+  tab = open_tab("/")
+  tab.click("Edit this birth")
+  fill(tab, [("Earliest year", "1859"), ("Latest year", "1873")])
+  tab.click("Save")
+  names = tab.bounding_boxes(css(".places span"))
+  for i, bar in tab.bounding_boxes(css(".places .bar")) { expect names[i].width <= bar.width + 0.5 }
+
+  tab.hover(css(".places .bar", text: "Kilbrannan"))
+  wait(1s)
+  expect tab.texts(role(:tooltip)) == ["Kilbrannan"]
 }
 
 test "each person has their own list" {
