@@ -63,18 +63,34 @@ pub fn Layer.is_unrecorded(self, townland: TownlandId) -> Bool {
   @district_of(townland) is some(district) and not @recorded.has(district)
 }
 
+// Generous sizes for the names on a phone's map, where they're largest. A district's is in capitals.
+const capital_width = 18.0
+const letter_width = 12.0
+const line_height = 32.0
+
 // Where to write a district's name. The borders inside it are the places that are furthest from
-// its townlands' own names, so it goes on one of those, near the middle.
-pub fn Layer.label_at(self, district: DistrictId, map: Outlines) -> Point? {
-  names =
-    map.shapes.filter(shape => @district_of(shape.id) == district).map(shape => shape.label_at)
+// its townlands' own names, so it goes on one of those, near the middle. If there's a place where
+// it touches none of them, only such places are considered.
+pub fn Layer.label_at(self, district: DistrictId, atlas: Atlas, map: Outlines) -> Point? {
+  shapes = map.shapes.filter(shape => @district_of(shape.id) == district)
+  names = shapes.map(shape => shape.label_at)
   first = try names.first()
   middle = outlines.middle_of(names)
 
-  inner = map.borders.filter(
-    border => @district_of(border.inside) == district and not @is_divided_by(border)
-  )
-  best = inner.flat_map(border => border.points).max_by(point => {
+  // How far to the side of each townland's name this one's middle has to be.
+  width = F64(atlas.district(district).name.char_count()) * capital_width
+  reaches = shapes.map(shape => {
+    (shape.label_at, (width + F64(atlas.townland(shape.id).name.char_count()) * letter_width) / 2.0)
+  })
+
+  inner = map.borders
+    .filter(border => @district_of(border.inside) == district and not @is_divided_by(border))
+    .flat_map(border => border.points)
+  clear = inner.filter(point => {
+    reaches.all(((name, reach)) => (point.x - name.x).abs() >= reach or (point.y - name.y).abs() >= line_height)
+  })
+
+  best = (if clear.is_empty() { inner } else { clear }).max_by(point => {
     room = names.map(name => outlines.room_between(point, name)).min() else 0.0
     min(room, 50.0) - point.distance_to(middle) / 3.0
   })

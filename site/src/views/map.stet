@@ -123,7 +123,7 @@ view Cottage(at: Point) {
 }
 
 view DistrictName(id: DistrictId) {
-  if playhead.shown.label_at(id, document.map) is some(at) {
+  if playhead.shown.label_at(id, document.atlas, document.map) is some(at) {
     district = document.atlas.district(id)
     <text class="district-name" data-tint={district.tint} style.translate="{at.x}px {at.y}px">
       {district.name}

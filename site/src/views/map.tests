@@ -1,4 +1,4 @@
-import test_tabs { BrowserTab, css, open_tab }
+import test_tabs { BrowserTab, css, BoundingBox, open_tab }
 import ./steps { add_register, hatched }
 
 with test_tabs
@@ -104,4 +104,46 @@ test "with no search, the map counts registers of births" {
 
   expect hatched(tab) == ["Derrylea", "Knockroe", "Lisheen"]
   expect said_of_registers(tab) == ["No register of births survives for this year"]
+}
+
+// The pairs of names on the map that are less than a pixel apart.
+fn touching(tab: BrowserTab) -> List<Text> {
+  (names, boxes) = (tab.texts(css("#sheet text")), tab.bounding_boxes(css("#sheet text")))
+  expect names.size > 16 and boxes.size == names.size
+  var pairs = List<Text>()
+  for i, box in boxes {
+    padded = BoundingBox {
+      x: box.x - 1.0,
+      y: box.y - 1.0,
+      width: box.width + 2.0,
+      height: box.height + 2.0,
+    }
+
+    for j in 0..i {
+      if padded.overlaps(boxes[j]) { pairs.push("{names[i]} and {names[j]}") }
+    }
+  }
+
+  pairs
+}
+
+test "the example's names are apart in every year, on a phone and on a laptop" {
+  set_time_limit(120s)
+  (width, height) = each((360, 740), (390, 800), (1280, 800))
+  tab = open_tab("/")
+  tab.set_reduced_motion(true)
+  tab.resize(width, height)
+  var found = List<Text>()
+  for (kind, years) in [
+    ("parish", "1800 1821 1838 1860 1878 1902"),
+    ("registration district", "1864 1872 1889"),
+  ] {
+    tab.click("Show {kind} boundaries")
+    for year in years.words() {
+      tab.type("Year", year)
+      found += touching(tab).map(pair => "{pair} in {year}")
+    }
+  }
+
+  expect found == []
 }
