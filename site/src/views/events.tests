@@ -68,11 +68,8 @@ test "Bridget's marriage has one book, and a gap that no baptisms close" {
   expect struck_out(tab) == ["Kilbrannan marriages"] and not tab.is_visible("Worth a look")
   expect tab.name_of(css("#sheet")) == "Parishes in 1878"
   expect unhatched(tab) == ["Ardnagree", "Cloonagh"]
-  expect tab.texts(css(".inspector :is(h3, dd)")) == [
-    "Derrylea in 1878",
-    "No register of marriages survives",
-    "No register of marriages survives",
-  ]
+  expect tab.texts(css(".inspector :is(h3, p, dd)"))
+    == ["Derrylea in 1878", "Registers of marriages", "None survives", "None survives"]
 }
 
 fn expect_her_death(tab: BrowserTab) {

@@ -56,7 +56,7 @@ view Recorders(id: TownlandId) {
         </dt>
         <dd class.lost={titles.is_empty()}>
           if titles.is_empty() {
-            "No register of {searches.sought.plural} survives"
+            "None survives"
           } else {
             {wording.listed(titles)}
           }

@@ -80,11 +80,8 @@ test "the hatching, the key and the panel count only registers of the search's e
   tab = open_tab("/")
   add_register(tab, "Burials", "Glenavarra", "1860", "1900", ticks: "Deaths")
   expect hatched(tab) == ["Derrylea", "Knockroe", "Lisheen"]
-  expect said_of_registers(tab) == [
-    "No register of births survives for this year",
-    "Registers of births",
-    "No register of births survives",
-  ]
+  expect said_of_registers(tab)
+    == ["No register of births survives for this year", "Registers of births", "None survives"]
 
   tab.click("Edit this birth")
   tab.type("Event", "Death")

@@ -24,7 +24,8 @@ li p, .misses { color: var(--muted-foreground); font-size: 0.8rem; line-height: 
   width: 1.3rem;
 }
 
-.looks .mark, .others .mark { background: none; border: 1px solid var(--tint); }
+.looks .mark { background: none; border: 1px solid var(--tint); }
+.others .mark { border-radius: 50%; scale: 0.5; }
 
 .mark.gap, .coverage > :global(.gap) {
   background: repeating-linear-gradient(130deg, color-mix(in srgb, var(--madder) 28%, transparent) 0 1px, transparent 1px 5px);

@@ -7,12 +7,8 @@ fn recorders(tab: BrowserTab) -> List<Text> { tab.texts(css(".inspector :is(h3, 
 
 test "the family's townland is followed through the years, until another is clicked" {
   tab = open_tab("/")
-  expect recorders(tab) == [
-    "Derrylea in 1860",
-    "Glenavarra parish",
-    "No register of births survives",
-    "No registration district",
-  ]
+  expect recorders(tab)
+    == ["Derrylea in 1860", "Glenavarra parish", "None survives", "No registration district"]
   tab.type("Year", "1872")
   expect recorders(tab) == [
     "Derrylea in 1872",
