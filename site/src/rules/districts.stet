@@ -37,3 +37,14 @@ pub fn Register.is_assumed(self) -> Bool { @events is none }
 pub fn Register.records(self, event: LifeEvent) -> Bool {
   if @events is some(ticked) { ticked.has(event) } else { event == :birth }
 }
+
+// The search's claims are worded with `records`, so this pins down what it means.
+pub proof fn a_register_records_what_was_ticked(register: Register, event: LifeEvent) {
+  claim if register.events is some(ticked) {
+    register.records(event) == any tick in ticked { tick == event }
+  }
+
+  claim if register.events is none {
+    register.records(:birth) and not register.records(:marriage) and not register.records(:death)
+  }
+}

@@ -63,7 +63,8 @@ pub fn Layer.is_unrecorded(self, townland: TownlandId) -> Bool {
   @district_of(townland) is some(district) and not @recorded.has(district)
 }
 
-// Generous sizes for the names on a phone's map, where they're largest. A district's is in capitals.
+// Generous sizes for the names on a phone's map, where they're largest. A district's is in
+// capitals.
 const capital_width = 18.0
 const letter_width = 12.0
 const line_height = 32.0
@@ -87,7 +88,10 @@ pub fn Layer.label_at(self, district: DistrictId, atlas: Atlas, map: Outlines) -
     .filter(border => @district_of(border.inside) == district and not @is_divided_by(border))
     .flat_map(border => border.points)
   clear = inner.filter(point => {
-    reaches.all(((name, reach)) => (point.x - name.x).abs() >= reach or (point.y - name.y).abs() >= line_height)
+    reaches.all(
+      ((name, reach)) => (point.x - name.x).abs() >= reach
+        or (point.y - name.y).abs() >= line_height
+    )
   })
 
   best = (if clear.is_empty() { inner } else { clear }).max_by(point => {

@@ -281,3 +281,105 @@ pub proof fn no_look_is_struck_out(
     includes(book.years, book.years[0].first)
   }
 }
+
+spec fn lists(books: [Book], id: RegisterId, year: Int) -> Bool {
+  books.any(book => book.id == id and includes(book.years, year))
+}
+
+// A register that overlaps the place and the possible dates is listed for just those years, among
+// either the numbered books or the other registers, and never both.
+pub proof fn each_register_is_in_one_list(
+  history: History,
+  registers: Map<RegisterId, Register>,
+  event: LifeEvent,
+  possible: Span,
+) {
+  spec books = plan(history, registers, event, possible).books
+  spec others = other_registers(history, registers, event, possible)
+  claim every id, register in registers {
+    every year: Int {
+      (lists(books, id, year) or lists(others, id, year))
+        == (possible.has(year)
+          and register.years.has(year)
+          and history.belongs(register.district, year))
+    }
+  }
+
+  claim every book in books {
+    every other in others { book.id != other.id }
+  }
+
+  prove every book in books {
+    includes(book.years, book.years[0].first) and book.register.records(event)
+  }
+
+  prove every other in others {
+    includes(other.years, other.years[0].first) and not other.register.records(event)
+  }
+}
+
+// Whether a register is among the books, or is worth a look, depends on no other register.
+proof fn each_is_judged_alone(
+  history: History,
+  registers: Map<RegisterId, Register>,
+  event: LifeEvent,
+  possible: Span,
+  id: RegisterId,
+  year: Int,
+) {
+  claim lists(books_for(history, registers, event, possible), id, year)
+    == (registers.get(id) is some(register)
+      and register.records(event)
+      and possible.has(year)
+      and register.years.has(year)
+      and history.belongs(register.district, year))
+  claim lists(worth_a_look(history, registers, event, possible), id, year)
+    == (registers.get(id) is some(register)
+      and register.records(event)
+      and possible.has(year)
+      and register.years.has(year)
+      and is_doubtful(history, register.district, year))
+}
+
+// Registers that don't record the event can be added, changed or deleted, and the books, the gaps,
+// "Worth a look" and the struck-out list stay as they were.
+pub proof fn other_events_make_no_difference(
+  history: History,
+  before: Map<RegisterId, Register>,
+  after: Map<RegisterId, Register>,
+  event: LifeEvent,
+  possible: Span,
+) {
+  require every id, register in before { not register.records(event) or after.get(id) == register }
+  require every id, register in after { not register.records(event) or before.get(id) == register }
+
+  spec was = plan(history, before, event, possible)
+  spec now = plan(history, after, event, possible)
+  claim every year: Int { includes(was.gaps, year) == includes(now.gaps, year) }
+  claim every id: RegisterId {
+    every year: Int { lists(was.books, id, year) == lists(now.books, id, year) }
+  }
+
+  claim every id: RegisterId {
+    every year: Int {
+      lists(worth_a_look(history, before, event, possible), id, year)
+        == lists(worth_a_look(history, after, event, possible), id, year)
+    }
+  }
+
+  claim every register: Register {
+    near_misses(history, before, event, possible).has(register)
+      == near_misses(history, after, event, possible).has(register)
+  }
+
+  prove every id: RegisterId {
+    every year: Int {
+      lists(was.books, id, year) == lists(now.books, id, year)
+        and lists(worth_a_look(history, before, event, possible), id, year)
+          == lists(worth_a_look(history, after, event, possible), id, year)
+    }
+  } by {
+    each_is_judged_alone(history, before, event, possible, id, year)
+    each_is_judged_alone(history, after, event, possible, id, year)
+  }
+}

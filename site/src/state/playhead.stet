@@ -26,7 +26,9 @@ pub fn go_to(year: Int) {
 }
 
 // Stays on the year that's shown if that's one of these, even if the timeline then grows.
-pub fn go_within(years: Span) { go_to(if years.has(@year) { @year } else { years.first }) }
+pub fn go_within(years: Span) {
+  go_to(if years.has(@year) { @year } else { years.first })
+}
 
 pub fn show(kind: Kind) { @kind = kind }
 

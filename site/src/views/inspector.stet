@@ -55,11 +55,7 @@ view Recorders(id: TownlandId) {
           {wording.district_title(document.atlas, district)}
         </dt>
         <dd class.lost={titles.is_empty()}>
-          if titles.is_empty() {
-            "None survives"
-          } else {
-            {wording.listed(titles)}
-          }
+          if titles.is_empty() { "None survives" } else { {wording.listed(titles)} }
         </dd>
       } else {
         <dt class="muted"><span class="swatch"></span>"No {kind.noun}"</dt>
