@@ -126,3 +126,12 @@ test "the timeline and the form show what a register records, after a reload too
   tab.press_in("Strays, 1855", "enter")
   expect ticked(tab).join(" ") == ticks
 }
+
+test "in a short window, the reason that the form was refused is in sight" {
+  tab = open_tab("/")
+  tab.resize(1100, 600)
+  tab.click("Add a register")
+  tab.press_in("Title", "enter")
+  (dialog, reason) = (tab.bounding_box(css("dialog")), tab.bounding_box(css("dialog [role=alert]")))
+  expect reason.y + reason.height <= dialog.y + dialog.height
+}
