@@ -44,6 +44,10 @@ It's written in Stet, whose pages are experimental. It has only been tried in Ch
   doesn't.
 - **A browser that's killed can lose its last minute of saves.** It has no lock for them either, so
   if two tabs save within a few milliseconds, one edit can be lost.
+- **An earlier build doesn't know about events.** If a tab that's still running one saves the atlas,
+  its searches become births and its registers "births assumed". So reload any that are open.
+- **Names on a crowded map can touch.** A district's name keeps clear of its own townlands' names
+  where there's room, but takes no account of its neighbours'.
 - **A traced picture isn't saved.**
 
 ## The rules
@@ -70,7 +74,8 @@ Where the brief is silent, this is what was decided.
 - **A register records** one or more of births, marriages and deaths. Baptisms count as births, and
   burials as deaths. A book whose events cover different years is entered once for each.
 - **A search is for one event,** and a new one starts as a birth. So does one that's opened by
-  "Another event for this person", which takes the name and the townland.
+  "Another event for this person", which takes the name and the townland. The two aren't linked
+  afterwards, so correcting one doesn't correct the other.
 - **Only registers of the event** are numbered, worth a look or struck out. The rest that overlap the
   place and the possible dates are under "Other registers for this place and time", in the same
   order as the books, and have no box to tick in the checklist.
@@ -132,25 +137,30 @@ They don't say what the page passes to one or draws from its answer, nor that a 
 **Of every atlas** (history.stet and atlas.stet)
 
 - A townland is never in two districts of one kind in the same year.
-- No clip, register, birth or piece of ground points at a district or a townland that isn't there.
+- No clip, register, search or piece of ground points at a district or a townland that isn't there.
 - No two townlands have the same name, nor do two districts of one kind. Which spellings count as
   the same is only tested.
 
 **Of the search** (search.stet)
 
-- It lists each entered register for every possible year that it covers while the townland was in
-  its district. It lists no other register, and no other year.
-- No book is listed twice, and they're in order of the first year to read.
-- The gaps are exactly the possible years that no such register covers. So each possible year is in
-  a gap or has a book, and never both.
+- Each entered register is listed for every possible year that it covers while the townland was in
+  its district, and for no other. It's among the numbered books if it records the event, and among
+  the other registers if it doesn't, and never both.
+- A register records just the events that it holds, or births alone if it holds none (districts.stet).
+- Neither list has a book twice. Both are in order of the first year to read, and then as entered.
+- The gaps are exactly the possible years that no such register of the event covers. So each possible
+  year is in a gap or has a numbered book, and never both.
 - The gaps, and each book's years, are in order and in the fewest runs, with no year given twice.
 - "Worth a look" has just the registers and years that its rule describes. Each is there once, in
   order of its first such year and then as entered, and none of them is struck out.
 - "Right years, wrong district" has just the registers that its rule describes. In every possible year
   that one covers, the townland is in another district of that kind, and wasn't in the register's
   the year before.
+- Adding, changing or deleting registers that don't record the event changes no gap, and puts no book
+  or year into the numbered books, "Worth a look" or the struck-out list, nor takes one out. That the
+  struck-out list keeps its order is only tested.
 
-**Of registers and births** (atlas.stet)
+**Of registers and searches** (atlas.stet)
 
 - One that's added or changed is kept as it was entered, and one that's deleted is gone. The others
   stay as they were, and so does the rest of the atlas, including every clip.
@@ -161,7 +171,7 @@ They don't say what the page passes to one or draws from its answer, nor that a 
 - Laying a clip puts the townland in that district for those years. Clearing years, or deleting a
   clip, takes it out for just those. Deleting a clip never takes a year from another district.
 - A transfer moves each of its townlands for just the years given or, with no last year, for every
-  year until its next change, up to 2099. The timeline, the registers and the births play no part.
+  year until its next change, up to 2099. The timeline, the registers and the searches play no part.
 - An accepted transfer changes at least one year for every townland in it, and a refused one changes
   nothing.
 - A drag hands over just the years that it passes. If it gives a clip its first end, the later years
@@ -169,29 +179,29 @@ They don't say what the page passes to one or draws from its answer, nor that a 
 - Every change of district on the timeline can be dragged, and only the change on either side, or
   the timeline's edge, limits how far.
 - Each of these leaves alone the townland's other years, its other kind of district, every other
-  townland, and all ground, districts, registers and births. It's refused only if the townland or
+  townland, and all ground, districts, registers and searches. It's refused only if the townland or
   the district isn't there, the clips are no longer as they were shown, or a transfer would change no
   year for one of its townlands.
 
 **Of townlands and districts** (atlas.stet)
 
 - No stroke wipes out a townland. Adding or renaming a townland or a district changes no clip,
-  register or birth.
+  register or search.
 - A new townland gets just the ground that it's given, and all other ground keeps its owner.
-- Deleting a townland leaves the others with all their ground and clips, and keeps its births, with
+- Deleting a townland leaves the others with all their ground and clips, and keeps its searches, with
   no place. Deleting a district takes only its own clips and registers.
 
 **Of what the page is drawn from** (stretches.stet, layer.stet and atlas.stet)
 
 - A track's stretches cover each year once, with the district that the townland was really in.
 - The map is given each townland's district for the year, and just the districts that have a
-  register for it.
+  register of the event for it.
 - The timeline's years include every year that was entered.
 
 **Of reading** (reading.stet)
 
 - Checking a decoded atlas changes nothing in it, and numbering its names keeps all its ground,
-  clips, registers and births. The decoding is only tested.
+  clips, registers and searches. The decoding is only tested.
 
 **Of the page** (app.stet)
 
@@ -208,8 +218,13 @@ no name repeated isn't proved, and is checked on every read from the browser.
 
 Everything else, which includes:
 
-- that the page hands the search the right townland and years, and shows and copies its answer. This
-  is compared with a year-by-year answer, on generated atlases;
+- that the page hands the search the right townland, event and years, and shows and copies its answer.
+  This is compared with a year-by-year answer, on generated atlases;
+- that a register is saved with the events that were ticked, and that the wording and the map follow
+  the chosen search's event;
+- that an older atlas's searches are read as births, and where "births assumed" shows and when it goes;
+- the year that the map goes to;
+- that the example's names are apart on the map, at three widths of screen;
 - which end of a clip a handle moves, the years and townlands that the pointer, a key or a form hands
   to a drag, a clip or a transfer, and that the clip form deletes the old clip as it lays the new one;
 - which townlands a refused transfer names;
@@ -224,7 +239,7 @@ Everything else, which includes:
 - saving, including failed and unreadable saves;
 - undo, files, older atlases, two tabs at once, and gestures that are interrupted.
 
-Where names sit on the map, and the dark theme, were only checked by eye.
+The ellipsis in the chart and the dark theme were only checked by eye.
 
 ## The code
 
