@@ -6,12 +6,12 @@ import ./state/commands
 import ./state/document
 import ./state/forms
 import ./state/unreadable
-import ./views/search_form { SearchForm }
 import ./views/clip_form { ClipForm }
 import ./views/district_form { DistrictForm }
 import ./views/header { Header }
 import ./views/help { Help }
 import ./views/register_form { RegisterForm }
+import ./views/search_form { SearchForm }
 import ./views/sidebar { Sidebar }
 import ./views/stage { Stage }
 import ./views/timeline { Timeline }

@@ -1,7 +1,7 @@
 // The townlands that are selected.
 import ../rules/land { TownlandId }
-import ./searches
 import ./document
+import ./searches
 
 var picked = List<TownlandId>()
 

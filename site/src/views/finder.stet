@@ -3,9 +3,9 @@ import icons { Icon }
 import widgets/toasts
 import ../rules/atlas { Search, SearchId }
 import ../rules/wording
-import ../state/searches
 import ../state/document
 import ../state/forms
+import ../state/searches
 import ./results { Results }
 
 action copy_list(text: Text) {

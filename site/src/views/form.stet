@@ -19,7 +19,9 @@ pub view FormDialog(
     <form on.submit={on.submit()}>
       <h2>{title}</h2>
       children()
-      if forms.problem is some(problem) { <p class="alert danger problem" role="alert">{problem}</p> }
+      if forms.problem is some(problem) {
+        <p class="alert danger problem" role="alert">{problem}</p>
+      }
       <footer>
         if remove is some(label) {
           <button type="button" class="ghost danger remove" on.click={on.remove()}>{label}</button>

@@ -3,9 +3,9 @@
 import ../rules/districts { DistrictId }
 import ../rules/mesh { Point }
 import ../rules/outlines { Shape }
-import ../state/searches
 import ../state/document
 import ../state/playhead
+import ../state/searches
 import ../state/selection
 
 pub fn line_through(points: [Point]) -> Text {

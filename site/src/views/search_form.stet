@@ -2,10 +2,10 @@ import ../rules/atlas { Search, SearchId }
 import ../rules/events { LifeEvent }
 import ../rules/land { TownlandId }
 import ../rules/refusal { read_name, read_span }
-import ../state/playhead
-import ../state/searches
 import ../state/document
 import ../state/forms
+import ../state/playhead
+import ../state/searches
 import ../state/selection
 import ./form { FormDialog, YearFields }
 

@@ -4,10 +4,10 @@ import widgets/tabs
 import ../rules/atlas { Search, SearchId }
 import ../rules/districts { Kind }
 import ../rules/years { Span }
-import ../state/searches
 import ../state/document
 import ../state/forms
 import ../state/playhead
+import ../state/searches
 import ./bar { Bar }
 import ./clips { ClipTracks }
 import ./handle { SpanHandles }
