@@ -15,6 +15,8 @@ make your own, choose **New**, and then:
 4. **Add a register** for each book that survives, and tick what it records.
 5. **Find a birth,** a marriage or a death, and copy the answer as a checklist.
 
+To correct a district's name, colour or kind, click its name in the map's key.
+
 There's no server. The atlas is saved in the browser, and **Download** keeps it as a file.
 
 **An atlas from before clips could have no end** opens with its years as they are, since nobody can
@@ -65,6 +67,10 @@ It's written in Stet, whose pages are experimental. It has only been tried in Ch
 - A book is struck out only if, in every possible year that it covers, the townland is entered in
   another district of that kind, and hasn't only just left the book's.
 - An accepted transfer changes at least one year for every townland in it.
+- After its kind is changed, a district has the same townlands in the same years, and the same
+  registers.
+- Changing a district's kind changes no other district's clips or registers, no ground and no search's
+  entries.
 - Neither a failed save nor an unreadable one erases saved work without its owner's say.
 
 Where the brief is silent, this is what was decided.
@@ -91,7 +97,8 @@ Where the brief is silent, this is what was decided.
   year and is there at some other time. That list comes after the gaps, on the page and in the
   checklist. It closes no gap, and the summary doesn't count it.
 - **A gap is a year with no register of the event from either kind of district,** including a year
-  when the townland is in no district. The page says which it is.
+  when the townland is in no district. The page says which it is, and gives the years for which each
+  district has no register.
 - **The newer clip wins.** Others of its kind are cut back to make room. Where two clips meet,
   dragging moves both ends, and a drag always leaves a clip one year.
 - **A townland's name that's typed into a transfer** counts without being picked from the list. Any
@@ -107,6 +114,13 @@ Where the brief is silent, this is what was decided.
 - **A last year that's typed or dragged is kept,** even 1919 or 2099, unless the townland is in the
   same district the next year, when the two clips join. Dragging the edge of a clip with no end gives
   it a last year, unless it's let go where it began.
+- **A district whose kind is changed** is as if it had been entered as that kind, and keeps its place
+  in the order of entry. The years that it leaves on the old kind's tracks are empty. The map turns to
+  the new kind, in the same year, and Undo doesn't turn it back.
+- **A change of kind is refused** if one of the district's townlands is in a district of the new kind
+  in any of the same years, since one of the two would have to lose them. The form names each such
+  townland, with the other district and the years. It's also refused if the new kind has a district
+  of that name, and the two aren't merged.
 - **The list of changes is read from the clips.** A district is founded in the first year that any
   townland on the map is in it.
 - **A townland's shape is the same in every year.** A loop that's at least a third on open ground
