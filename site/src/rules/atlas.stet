@@ -6,7 +6,7 @@ import ./events { LifeEvent }
 import ./history { Clip, History, Stay }
 import ./land { Land, TownlandId }
 import ./mesh { PlotIndex }
-import ./refusal { Refusal }
+import ./refusal { Overlap, Refusal }
 import ./years { Span, Term, Year }
 
 part reading
@@ -251,6 +251,56 @@ pub fn Atlas.change_district(edit self, id: DistrictId, district: District) {
   )
   if is_taken { fail Refusal.name_taken(district.name) }
   @districts[id] = district
+}
+
+// The districts of this kind that have some of a district's townlands in the same years.
+fn Atlas.overlaps(self, id: DistrictId, kind: Kind) -> List<Overlap> {
+  var sharing = Map<Clip, List<Text>>()
+  for _, townland in @townlands {
+    for clip in townland.history.meanwhile(id, kind) {
+      sharing.get_or_insert(clip, []).push(townland.name)
+    }
+  }
+
+  sharing
+    .map((clip, names) => Overlap {
+      district: @district(clip.district).name,
+      years: clip.years,
+      townlands: names.sorted(),
+    })
+    .sorted_by(overlap => (overlap.years.first, overlap.district))
+}
+
+// Makes it as if the district had been entered as this kind, and returns its new id. If one of its
+// townlands has a district of that kind in the same year, neither may lose it, so that's refused.
+pub fn Atlas.change_kind(edit self, id: DistrictId, kind: Kind, district: District) -> DistrictId {
+  require kind != id.kind
+
+  if not @districts.has(id) { fail Refusal.gone }
+  if @district_named(kind, district.name) is not none { fail Refusal.name_taken(district.name) }
+  if not @townlands.all((_, townland) => townland.history.has_room(id, kind)) {
+    fail Refusal.overlaps(kind, @overlaps(id, kind))
+  }
+
+  // Its number is its place in the order of entry. Only a hand-edited file has one in both kinds.
+  var new_id = DistrictId { ..id, kind }
+  if @districts.has(new_id) {
+    new_id.number = @next_id
+    @next_id += 1
+  }
+
+  var in_order = Map<DistrictId, District>()
+  for other, was in @districts {
+    if other == id { in_order[new_id] = district } else { in_order[other] = was }
+  }
+
+  @districts = in_order
+  for _, edit townland in @townlands { townland.history.relabel(id, new_id) }
+  for _, edit register in @registers {
+    if register.district == id { register.district = new_id }
+  }
+
+  new_id
 }
 
 // Its clips and its registers go with it.

@@ -251,3 +251,30 @@ pub fn History.forget(edit self, gone: DistrictId) {
 
   @clips.retain(clip => clip.district != gone)
 }
+
+// Whether the townland is in no district of this kind for as long as it's in `district`.
+pub fn History.has_room(self, district: DistrictId, kind: Kind) -> Bool {
+  @clips.all(own => {
+    own.district != district
+      or @clips.all(other => other.district.kind != kind or not other.years.overlaps(own.years))
+  })
+}
+
+// Where the townland is, among districts of this kind, while it's in `district`.
+pub fn History.meanwhile(self, district: DistrictId, kind: Kind) -> List<Clip> {
+  var shared = History()
+  for own in @clips.filter(clip => clip.district == district) {
+    for other in @track(kind) {
+      if other.years.shared_with(own.years) is some(years) { shared.assign(Clip { ..other, years }) }
+    }
+  }
+
+  shared.track(kind)
+}
+
+// Gives one district's clips to another, with their years as they are.
+pub fn History.relabel(edit self, from: DistrictId, to: DistrictId) {
+  require @has_room(from, to.kind)
+
+  @clips = @clips.map(clip => if clip.district == from { Clip { ..clip, district: to } } else { clip })
+}

@@ -1,14 +1,23 @@
 // Why an edit wasn't made, and the checks on what's typed into a form.
 import unicode
-import ./districts { Name }
+import ./districts { Kind, Name }
 import ./events { LifeEvent, LifeEvents }
 import ./wording { listed }
 import ./years { Span, Term, Year }
+
+// Townlands that are in one district for some of the years that they're in another.
+pub data Overlap { district: Text, years: Term, townlands: List<Text> }
+
+fn Overlap.sentence(self) -> Text {
+  when = if @years.last is none { @years.label() } else { "in {@years.label()}" }
+  "{listed(@townlands)} {if @townlands.size == 1 { "is" } else { "are" }} in {@district} {when}."
+}
 
 pub type Refusal =
   | name_taken(Text)
   | no_such_townland(Text)
   | already_in(district: Text, townlands: List<Text>)
+  | overlaps(Kind, List<Overlap>)
   | too_small
   | swallows(Text)
   | gone
@@ -23,6 +32,8 @@ pub fn Refusal.message(self) -> Text {
     :no_such_townland(name) => "No townland is called {name}. Pick each one from the list."
     :already_in(district, townlands) => "{listed(townlands)} {if townlands.size == 1 { "is" } else { "are" }} already in {district} then, "
       + "so no year would change. If this is a return, the move away has to be entered first."
+    :overlaps(kind, found) => "A townland is in one {kind.noun} at a time, so first trim or delete the clips that overlap. "
+      + found.map(overlap => overlap.sentence()).join(" ")
     :too_small => "That's too small for a townland. Draw a wider loop."
     :swallows(name) =>
       "That would leave {name} with no ground. To be rid of it, select it and delete it."

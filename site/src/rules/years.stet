@@ -106,6 +106,12 @@ pub fn Term.joined_with(self, other: Term) -> Term {
   if (@last, other.last) is (some(a), some(b)) { Term(first, max(a, b)) } else { Term(first, none) }
 }
 
+// The years that are in both. They have no end only if neither has.
+pub fn Term.shared_with(self, other: Term) -> Term? {
+  shared = try @span().shared_with(other.span())
+  Term(shared.first, if @last is none and other.last is none { none } else { shared.last })
+}
+
 pub fn Term.label(self) -> Text {
   if @last is none { "from {@first}" } else { @span().label() }
 }
