@@ -2,7 +2,8 @@ import ../rules/districts { District, DistrictId, Tint }
 import ../rules/refusal { read_name }
 import ../state/document
 import ../state/forms
-import ./form { FormDialog }
+import ../state/playhead
+import ./form { FormDialog, KindField }
 
 // These follow the order of the tints in style.css.
 const tint_names = ["Rose", "Green", "Yellow", "Violet", "Blue", "Orange", "Teal", "Pink"]
@@ -10,13 +11,19 @@ const tint_names = ["Rose", "Green", "Yellow", "Violet", "Blue", "Orange", "Teal
 pub view DistrictForm(id: DistrictId) {
   var name: Text = document.atlas.district(id).name
   var tint: Tint = document.atlas.district(id).tint
+  var kind = id.kind
   live books = document.atlas.registers.count((_, register) => register.district == id)
 
   fn save() {
-    forms.submit(it => it.change_district(id, District {
-      name: read_name(@name, "its name"),
-      tint: @tint,
-    }))
+    forms.submit(it => {
+      district = District { name: read_name(@name, "its name"), tint: @tint }
+      if @kind == id.kind {
+        it.change_district(id, district)
+      } else {
+        _ = it.change_kind(id, @kind, district)
+        playhead.show(@kind)
+      }
+    })
   }
 
   <FormDialog
@@ -27,6 +34,7 @@ pub view DistrictForm(id: DistrictId) {
     on.remove={forms.submit(it => it.remove_district(id))}
   >
     <label>"Name" <input autofocus autocomplete="off" value={edit @name}/></label>
+    <KindField label="Kind" kind={edit @kind}/>
     <div class="tints" role="group" aria-label="Colour">
       for choice in 0..districts.tint_count {
         <button

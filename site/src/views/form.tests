@@ -27,6 +27,7 @@ type Edit =
   | register_events
   | parish_name
   | parish_tint
+  | parish_kind
   | townland
   | clip_end
   | later_clip
@@ -43,6 +44,8 @@ fn edited(change: Edit) -> Atlas {
       made.change_register(RegisterId(5), Register { ..baptisms, events: [:death] })
     :parish_name => made.change_district(old_parish, District { name: "Bekan", tint: 0 })
     :parish_tint => made.change_district(old_parish, District { name: "District 0", tint: 7 })
+    :parish_kind =>
+      _ = made.change_kind(old_parish, :registration, District { name: "District 0", tint: 0 })
     :townland => made.rename_townland(glebe, "Cloon")
     :clip_end => made.assign(glebe, clip(old_parish, 1800, 1855))
     :later_clip => made.assign(glebe, clip(new_parish, 1870, none))
@@ -56,10 +59,18 @@ test "a form is refused just if what it shows has changed, and then it changes n
   set_time_limit(300s)
   cases: List<(Text, Text, List<Edit>)> = [
     ("Edit this birth", "Save Delete", [:search, :search_event]),
-    ("Baptisms, 1830–1840", "Save Delete", [:register, :register_events, :parish_name]),
-    ("Edit District 0", "Save Delete", [:parish_name, :parish_tint]),
+    (
+      "Baptisms, 1830–1840",
+      "Save Delete",
+      [:register, :register_events, :parish_name, :parish_kind],
+    ),
+    ("Edit District 0", "Save Delete", [:parish_name, :parish_tint, :parish_kind]),
     ("Edit this townland", "Save Delete", [:townland]),
-    ("Glebe in District 0, 1800–1849", "Save Delete", [:parish_name, :townland, :clip_end]),
+    (
+      "Glebe in District 0, 1800–1849",
+      "Save Delete",
+      [:parish_name, :parish_kind, :townland, :clip_end],
+    ),
     ("Glebe in no parish, from 1850", "Save", [:townland, :clip_end, :later_clip]),
     ("Split or transfer", "Transfer", [:townland]),
   ]

@@ -45,7 +45,7 @@ view Entry(id: DistrictId) {
     <button
       class="plain name"
       aria-label="Edit {@district.name}"
-      data-tip="Rename, recolour or delete"
+      data-tip="Rename, recolour, change its kind or delete"
       on.click={forms.open(:district(id))}
     >
       {@district.name}
