@@ -89,10 +89,11 @@ pub fn gap_reason(atlas: Atlas, history: History, event: LifeEvent, gap: Span) -
   for kind in Kind.all {
     during = stretches(history, kind, gap)
     for stretch in during {
-      when = if during.size == 1 { "" } else { " in {stretch.years.label()}" }
       if stretch.district is some(id) {
-        places.push(district_title(atlas, id) + when)
+        // Without the years, it would read as if the district had no register at all.
+        places.push("{district_title(atlas, id)} in {stretch.years.label()}")
       } else {
+        when = if during.size == 1 { "" } else { " in {stretch.years.label()}" }
         missing.push(" No {kind.noun} is entered for the townland{when}.")
       }
     }

@@ -16,6 +16,18 @@ test "a gap that runs across a change says which years were where" {
       + " No registration district is entered for the townland."
 }
 
+test "a gap gives each district's years, even if the townland was there throughout" {
+  var made = Atlas()
+  history = history_of([
+    clip(made.find_or_add_district(:parish, "Ardagh"), 1800, none),
+    clip(made.find_or_add_district(:registration, "Bekan"), 1864, none),
+  ])
+  expect gap_reason(made, history, :birth, Span(1863, 1864))
+    == "No register of births survives for Ardagh parish in 1863–1864"
+      + " and Bekan registration district in 1864."
+      + " No registration district is entered for the townland in 1863."
+}
+
 test "a stay with no end is told by its first year" {
   var made = Atlas()
   ardagh = made.find_or_add_district(:parish, "Ardagh")
