@@ -33,16 +33,17 @@ pub fn events_listed(register: Register) -> Text {
 
 pub fn what_it_records(register: Register) -> Text { "Records {events_listed(register)}." }
 
+// A line can't break between the number and its noun.
+fn counted(number: Int, one: Str, many: Str) -> Text {
+  number.with_noun(one, many).replace(" ", "\u{a0}")
+}
+
 pub fn summary(plan: Plan) -> Text {
-  books = if plan.books.is_empty() {
-    "No books"
-  } else {
-    plan.books.size.with_noun("book", "books")
-  }
+  books = if plan.books.is_empty() { "No books" } else { counted(plan.books.size, "book", "books") }
 
   lost = plan.gaps.sum(gap => gap.size())
   "{books} to search, and "
-    + if lost == 0 { "no gaps" } else { "{lost.with_noun("year", "years")} with no register" }
+    + if lost == 0 { "no gaps" } else { "{counted(lost, "year", "years")} with no register" }
 }
 
 // The search as plain text, to take to the library.

@@ -1,3 +1,4 @@
+import ./example
 import ./samples { clip, history_of }
 
 expect listed([]) == ""
@@ -5,7 +6,14 @@ expect listed(["Faha"]) == "Faha"
 expect listed(["Faha", "Glebe", "Illaun"]) == "Faha, Glebe and Illaun"
 
 expect summary(Plan { books: [], gaps: [Span(1850, 1850)] })
-  == "No books to search, and 1 year with no register"
+  == "No books to search, and 1\u{a0}year with no register"
+
+test "the summary keeps each number with its noun" {
+  made = example.atlas()
+  derrylea = made.townland(made.townland_named("Derrylea") else panic("it's in the example"))
+  expect summary(search.plan(derrylea.history, made.registers, :marriage, Span(1878, 1887)))
+    == "1\u{a0}book to search, and 4\u{a0}years with no register"
+}
 
 test "a gap that runs across a change says which years were where" {
   var made = Atlas()
