@@ -4,3 +4,6 @@ h2 { font-size: 1.3rem; margin: 0; overflow-wrap: anywhere; }
 
 /* A form can be taller than the window, and the reason that it was refused has to be in sight. */
 .problem { background: color-mix(in srgb, var(--madder) 10%, var(--card)); bottom: 0; position: sticky; }
+
+/* One that names many townlands would otherwise cover the form. */
+.problem { max-height: 35dvh; overflow-y: auto; }

@@ -255,6 +255,22 @@ test "a change of kind that would take years from another district is refused, w
   expect map_key(tab) == ["Ballinroe", "Castlederry", "Loughbawn"] and tab.is_disabled("Undo")
 }
 
+test "a refusal that names many townlands leaves the form in sight" {
+  set_time_limit(120s)
+  var atlas = atlas_of([])
+  for i in 1..=40 {
+    id = atlas.add_townland("Ballynakill Upper {i}", [4 * i, 4 * i + 1, 4 * i + 2, 4 * i + 3])
+    for district in [old_parish, town] { atlas.assign(id, clip(district, 1800 + i, none)) }
+  }
+
+  tab = open_on(atlas)
+  tab.resize(1366, 768)
+  make(tab, "District 0", :registration)
+  (field, reason) = (tab.bounding_box("Kind"), tab.bounding_box(css("dialog [role=alert]")))
+  save = tab.bounding_box("Save")
+  expect 0.0 < field.y and field.y + field.height < reason.y and save.y + save.height < 768.0
+}
+
 test "a clip that another tab lays while the form is open is in the way too" {
   var atlas = atlas_of([clip(town, 1864, none)])
   tab = open_on(atlas)
