@@ -254,6 +254,10 @@ pub fn History.forget(edit self, gone: DistrictId) {
 
 // Whether the townland is in no district of this kind for as long as it's in `district`.
 pub fn History.has_room(self, district: DistrictId, kind: Kind) -> Bool {
+  claim result == every year: Year {
+    not @belongs(district, year) or @district_in(kind, year) is none
+  }
+
   @clips.all(own => {
     own.district != district
       or @clips.all(other => other.district.kind != kind or not other.years.overlaps(own.years))
@@ -265,7 +269,9 @@ pub fn History.meanwhile(self, district: DistrictId, kind: Kind) -> List<Clip> {
   var shared = History()
   for own in @clips.filter(clip => clip.district == district) {
     for other in @track(kind) {
-      if other.years.shared_with(own.years) is some(years) { shared.assign(Clip { ..other, years }) }
+      if other.years.shared_with(own.years) is some(years) {
+        shared.assign(Clip { ..other, years })
+      }
     }
   }
 
@@ -276,5 +282,6 @@ pub fn History.meanwhile(self, district: DistrictId, kind: Kind) -> List<Clip> {
 pub fn History.relabel(edit self, from: DistrictId, to: DistrictId) {
   require @has_room(from, to.kind)
 
-  @clips = @clips.map(clip => if clip.district == from { Clip { ..clip, district: to } } else { clip })
+  @clips =
+    @clips.map(clip => if clip.district == from { Clip { ..clip, district: to } } else { clip })
 }

@@ -32,8 +32,9 @@ pub fn Refusal.message(self) -> Text {
     :no_such_townland(name) => "No townland is called {name}. Pick each one from the list."
     :already_in(district, townlands) => "{listed(townlands)} {if townlands.size == 1 { "is" } else { "are" }} already in {district} then, "
       + "so no year would change. If this is a return, the move away has to be entered first."
-    :overlaps(kind, found) => "A townland is in one {kind.noun} at a time, so first trim or delete the clips that overlap. "
-      + found.map(overlap => overlap.sentence()).join(" ")
+    :overlaps(kind, found) =>
+      "A townland is in one {kind.noun} at a time, so first trim or delete the clips that overlap. "
+        + found.map(overlap => overlap.sentence()).join(" ")
     :too_small => "That's too small for a townland. Draw a wider loop."
     :swallows(name) =>
       "That would leave {name} with no ground. To be rid of it, select it and delete it."
