@@ -205,6 +205,16 @@ They don't say what the page passes to one or draws from its answer, nor that a 
 - Deleting a townland leaves the others with all their ground and clips, and keeps its searches, with
   no place. Deleting a district takes only its own clips and registers.
 
+**Of changing a district's kind** (atlas.stet and history.stet)
+
+- It has the new kind, name and colour, and the same townlands in the same years. Each of its clips
+  keeps its years, and one with no end still has none. It's gone from the old kind, and no other
+  district takes the years that it leaves.
+- It has the same registers, with all else about them as it was, and they're in the same order.
+- Every other district keeps its name, colour, clips and registers, and no ground or search changes.
+- It's refused just if it isn't there, the new kind has a district of that name, or one of its
+  townlands is in a district of the new kind in one of the same years. Then nothing changes.
+
 **Of what the page is drawn from** (stretches.stet, layer.stet and atlas.stet)
 
 - A track's stretches cover each year once, with the district that the townland was really in.
@@ -241,7 +251,9 @@ Everything else, which includes:
 - that the example's names are apart on the map, at three widths of screen;
 - which end of a clip a handle moves, the years and townlands that the pointer, a key or a form hands
   to a drag, a clip or a transfer, and that the clip form deletes the old clip as it lays the new one;
-- which townlands a refused transfer names;
+- which townlands a refused transfer or change of kind names, and the years that the latter gives;
+- that a district's form hands over the kind that's chosen and turns the map, and that the district
+  keeps its place in the key, so that the atlas is as if it had been entered as that kind;
 - that a form or a drag gives way to another tab's edit;
 - that a clip with no end is told from one that ends in 2099, can be deleted, and doesn't lengthen
   the timeline;
@@ -249,7 +261,8 @@ Everything else, which includes:
 - that the books and gaps don't depend on whether the transfers were entered first;
 - that a stroke, a name or a file is refused only for a good reason, and which names are numbered;
 - which ground a loop takes, and the map's borders, colours and hatching;
-- the sentences about changes, and the reason that's given for a book that's worth a look;
+- the sentences about changes, the summary, and the reasons that are given for a gap and for a book
+  that's worth a look;
 - saving, including failed and unreadable saves;
 - undo, files, older atlases, two tabs at once, and gestures that are interrupted.
 
