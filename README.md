@@ -145,8 +145,9 @@ Where the brief is silent, this is what was decided.
 
 ## What's proved
 
-These hold for every input. All but the last are in site/src/rules, and stop at its functions.
-They don't say what the page passes to one or draws from its answer, nor that a call finishes.
+These hold for every input. All but the last are about the functions in site/src/rules, which work
+out the answers and make the edits. That the page hands them what was entered, and shows what they
+return, is only tested. So are a form's own reasons to refuse, and that each function finishes.
 
 **Of every atlas** (history.stet and atlas.stet)
 
@@ -157,28 +158,33 @@ They don't say what the page passes to one or draws from its answer, nor that a 
 
 **Of the search** (search.stet)
 
+A register or a book here is one entry. If a book is entered in parts, each part is judged alone. So
+its title can be listed twice, or be both listed and struck out.
+
 - Each entered register is listed for every possible year that it covers while the townland was in
   its district, and for no other. It's among the numbered books if it records the event, and among
   the other registers if it doesn't, and never both.
-- A register records just the events that it holds, or births alone if it holds none (districts.stet).
-- Neither list has a book twice. Both are in order of the first year to read, and then as entered.
-- The gaps are exactly the possible years that no such register of the event covers. So each possible
-  year is in a gap or has a numbered book, and never both.
-- The gaps, and each book's years, are in order and in the fewest runs, with no year given twice.
-- "Worth a look" has just the registers and years that its rule describes. Each is there once, in
-  order of its first such year and then as entered, and none of them is struck out.
-- "Right years, wrong district" has just the registers that its rule describes. In every possible year
-  that one covers, the townland is in another district of that kind, and wasn't in the register's
-  the year before.
-- Adding, changing or deleting registers that don't record the event changes no gap, and puts no book
-  or year into the numbered books, "Worth a look" or the struck-out list, nor takes one out. That the
-  struck-out list keeps its order is only tested.
+- Neither list has a register twice. Both are in order of the first year to read, and then as entered.
+- A register records just the events that are saved with it. One from an older atlas records births
+  alone (districts.stet).
+- A possible year is in a gap exactly when no register of the event covers the townland that year. So
+  each possible year is in a gap or has a numbered book, and never both.
+- The gaps, and each book's years, are in order. Years in a row are given as one span, and no year is
+  given twice.
+- "Worth a look" has just the registers and years that its rule above describes. Each is there once,
+  in order of its first such year and then as entered, and none of them is struck out.
+- "Right years, wrong district" has just the registers that its rule above describes. In every
+  possible year that one covers, the townland is in another district of that kind, and wasn't in the
+  register's district the year before.
+- Registers that don't record the event make no difference to the gaps, or to which books and years
+  are numbered, worth a look or struck out. That the struck-out list keeps its order is only tested.
 
 **Of registers and searches** (atlas.stet)
 
 - One that's added or changed is kept as it was entered, and one that's deleted is gone. The others
   stay as they were, and so does the rest of the atlas, including every clip.
-- It's refused only if it, its district or its townland isn't there, and then nothing changes.
+- An edit is refused only if the entry, its district or its townland isn't there, and then nothing
+  changes.
 
 **Of clips** (atlas.stet and cuts.stet)
 
@@ -188,14 +194,16 @@ They don't say what the page passes to one or draws from its answer, nor that a 
   year until its next change, up to 2099. The timeline, the registers and the searches play no part.
 - An accepted transfer changes at least one year for every townland in it, and a refused one changes
   nothing.
-- A drag hands over just the years that it passes. If it gives a clip its first end, the later years
-  leave too. It never wipes out a stay in a district.
+- A drag changes the district for just the years that it passes, and never wipes out a stay in a
+  district. Dragging the edge of a clip with no end takes off all its later years too, but
+  recognising that the clip has no end is only tested.
 - Every change of district on the timeline can be dragged, and only the change on either side, or
   the timeline's edge, limits how far.
 - Each of these leaves alone the townland's other years, its other kind of district, every other
-  townland, and all ground, districts, registers and searches. It's refused only if the townland or
-  the district isn't there, the clips are no longer as they were shown, or a transfer would change no
-  year for one of its townlands.
+  townland, and all ground, districts, registers and searches.
+- An edit is refused only if the townland or the district isn't there, the clips are no longer as
+  they were shown, or a transfer would change no year for one of its townlands. That a clip can be
+  deleted if it has no end, or ends in 2099, is only tested.
 
 **Of townlands and districts** (atlas.stet)
 
@@ -212,25 +220,27 @@ They don't say what the page passes to one or draws from its answer, nor that a 
   district takes the years that it leaves.
 - It has the same registers, with all else about them as it was, and they're in the same order.
 - Every other district keeps its name, colour, clips and registers, and no ground or search changes.
-- It's refused just if it isn't there, the new kind has a district of that name, or one of its
-  townlands is in a district of the new kind in one of the same years. Then nothing changes.
+- The change is refused exactly when the district isn't there, the new kind has a district of that
+  name, or one of its townlands is in a district of the new kind in one of the same years. Then
+  nothing changes.
 
 **Of what the page is drawn from** (stretches.stet, layer.stet and atlas.stet)
 
-- A track's stretches cover each year once, with the district that the townland was really in.
-- The map is given each townland's district for the year, and just the districts that have a
-  register of the event for it.
+- A townland's track has each year once, with the district that it was in, if any.
+- The map is given each townland's district for the year, and is told exactly which districts have a
+  register of the event for that year.
 - The timeline's years include every year that was entered.
 
-**Of reading** (reading.stet)
+**Of opening an atlas** (reading.stet)
 
-- Checking a decoded atlas changes nothing in it, and numbering its names keeps all its ground,
-  clips, registers and searches. The decoding is only tested.
+- Checking an atlas as it's opened changes nothing in it. Numbering its repeated names keeps all its
+  ground, clips, registers and searches. Turning it into text and back is only tested.
 
 **Of the page** (app.stet)
 
-- An unreadable save is discarded only after a yes, and the page changes what the browser holds in no
-  other way but saving the atlas. Which text goes, and that a save spares it, are only tested.
+- The page changes what the browser holds in just two ways: it saves the atlas, and it discards an
+  unreadable save once that's confirmed. That it discards the right one, and that saving the atlas
+  doesn't erase one, are only tested.
 
 ## What's checked as it runs
 
