@@ -203,7 +203,7 @@ its title can be listed twice, or be both listed and struck out.
   townland, and all ground, districts, registers and searches.
 - An edit is refused only if the townland or the district isn't there, the clips are no longer as
   they were shown, or a transfer would change no year for one of its townlands. That a clip can be
-  deleted if it has no end, or ends in 2099, is only tested.
+  deleted isn't proved if it has no end, or ends in 2099.
 
 **Of townlands and districts** (atlas.stet)
 
