@@ -1,0 +1,96 @@
+// What a press on a handle comes to: a click, a scroll or a drag.
+import test_tabs { BrowserTab, css, open_blank_tab, open_tab }
+import ./steps { answer, bridget, track }
+
+with test_tabs
+
+const transfer = "Derrylea enters Glenavarra"
+const derrylea: List<Text> = ["Kilbrannan 1800–1859", "Glenavarra from 1860"]
+
+fn open_on_phone() -> BrowserTab {
+  tab = open_blank_tab()
+  tab.add_touch_screen()
+  tab.resize(390, 800)
+  tab.visit("/")
+  tab
+}
+
+// A press on the middle of a handle. `x` and `y` are in the window, since the handle may move.
+data Hold { tab: BrowserTab, handle: Text, is_finger: Bool, x: F64, y: F64 }
+
+fn hold(tab: BrowserTab, handle: Str, is_finger: Bool) -> Hold {
+  tab.hover(handle)
+  box = tab.bounding_box(handle)
+  (x, y) = (box.width / 2.0, box.height / 2.0)
+  if is_finger {
+    tab.finger_down(handle, x, y)
+  } else {
+    tab.point_at(handle, x, y)
+    tab.pointer_down()
+  }
+
+  Hold { tab, handle, is_finger, x: box.x + x, y: box.y + y }
+}
+
+// These are pixels from where the press began.
+fn Hold.go(self, right: Int, down: Int) {
+  box = @tab.bounding_box(@handle)
+  (x, y) = (@x + F64(right) - box.x, @y + F64(down) - box.y)
+  if @is_finger { @tab.finger_move(@handle, x, y) } else { @tab.point_at(@handle, x, y) }
+}
+
+fn Hold.let_go(self) {
+  if @is_finger { @tab.finger_up() } else { @tab.pointer_up() }
+}
+
+// How far the tracks have been scrolled.
+fn scrolled(tab: BrowserTab) -> F64 {
+  tab.bounding_box(css(".scroller")).y - tab.bounding_box(css(".tracks")).y
+}
+
+test "a swipe up from a handle scrolls the timeline, and changes nothing" {
+  set_time_limit(300s)
+  handle = each(
+    transfer,
+    "Derrylea leaves Glenavarra",
+    "Last year of Kilbrannan baptisms, vol. 1",
+    "Last year of the birth",
+  )
+
+  tab = open_on_phone()
+  if handle.contains("baptisms") { tab.click("Registers") }
+  finger = hold(tab, handle, true)
+  before = scrolled(tab)
+  finger.go(-8, -100)
+  finger.let_go()
+  expect tab.is_disabled("Undo") and tab.count(css("dialog")) == 0
+  expect scrolled(tab) > before + 50.0
+  tab.click("Parishes")
+  expect track(tab, "Derrylea") == derrylea and answer(tab) == bridget
+}
+
+test "a tap or a click that slips opens a clip's form, and changes no date" {
+  set_time_limit(120s)
+  (is_finger, slip) = each((true, 6), (true, -6), (false, 4), (false, -4))
+  tab = if is_finger { open_on_phone() } else { open_tab("/") }
+  if not is_finger { tab.resize(1366, 768) }
+  press = hold(tab, transfer, is_finger)
+  press.go(slip, 0)
+  press.let_go()
+  expect tab.texts(css("dialog h2")) == ["Parish of Derrylea"]
+  tab.click("Cancel")
+  expect track(tab, "Derrylea") == derrylea and tab.is_disabled("Undo")
+}
+
+test "a finger's drag can come back to the year next to where it began" {
+  set_time_limit(120s)
+  tab = open_on_phone()
+  finger = hold(tab, transfer, true)
+  finger.go(30, 0)
+  finger.go(2, 0)
+  finger.let_go()
+  expect track(tab, "Derrylea") == ["Kilbrannan 1800–1860", "Glenavarra from 1861"]
+  expect tab.texts(css(".gaps h3")) == ["Gap: 1861"] and tab.count(css("dialog")) == 0
+  tab.click("Undo")
+  expect track(tab, "Derrylea") == derrylea and tab.is_disabled("Undo")
+}
