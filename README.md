@@ -61,6 +61,7 @@ It's written in Stet, whose pages are experimental. It has only been tried in Ch
   year.
 - A register that doesn't record the event makes no difference to a search's books, gaps, "Worth a
   look" or struck-out list.
+- Scrolling, tapping or clicking on the timeline never changes a date that was entered.
 - Adding, changing or deleting a register or a search never changes which district a townland is in.
 - The same transfers, registers and searches give the same books and gaps, whether the transfers were
   entered before the rest or after.
@@ -128,7 +129,10 @@ Where the brief is silent, this is what was decided.
 - **Names can't repeat** among townlands, or among districts of one kind. A file in which one does
   isn't opened, and the page says which name it is. An atlas that an earlier build saved in the
   browser is kept, and the later of two namesakes is numbered, as in "Kilbrannan (2)".
-- **A click on a handle,** with no drag, opens the clip or the register that's under it.
+- **A press on a handle** is a click while it stays within 8 pixels of where it began, or 4 for a
+  mouse, and opens the clip or the register that's under it. A finger that first goes beyond that
+  more up or down than sideways scrolls, and changes nothing wherever it goes next. Any other press
+  is a drag, which can come back to any year. A pen counts as a finger.
 - **A drag is dropped** if Undo or another tab moves that end, or the clips beside it, before it's
   let go. An arrow key goes on with the same change after it closes a hole, and stops if two clips
   join.
@@ -261,6 +265,8 @@ Everything else, which includes:
 - that the example's names are apart on the map, at three widths of screen;
 - which end of a clip a handle moves, the years and townlands that the pointer, a key or a form hands
   to a drag, a clip or a transfer, and that the clip form deletes the old clip as it lays the new one;
+- that a press on a handle is rightly taken for a click, a scroll or a drag, and that only a drag
+  changes a date. The finger is Chromium's emulation of one, and a pen hasn't been tried;
 - which townlands a refused transfer or change of kind names, and the years that the latter gives;
 - that a district's form hands over the kind that's chosen and turns the map, and that the district
   keeps its place in the key, so that the atlas is as if it had been entered as that kind;

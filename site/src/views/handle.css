@@ -12,6 +12,8 @@
   height: 100%;
   outline-offset: -1px;
   place-items: center;
+  /* The divider's own style would stop a finger from scrolling the tracks. */
+  touch-action: pan-y !important;
 }
 
 .handle > :global(div)::before {

@@ -5,7 +5,20 @@ import ../rules/years { Span, Year }
 import ../state/document
 import ./bar { offset }
 
-const most_pixels_in_a_click = 4
+type Gesture = click | scroll | drag
+
+// What a press comes to, when the pointer has got this far from where it went down.
+fn gesture_between(start: PointerEvent, now: PointerEvent) -> Gesture {
+  (right, down) = (now.client_x - start.client_x, now.client_y - start.client_y)
+
+  // A pen scrolls a screen as a finger does.
+  is_finger = start.touch or start.pen
+  most_pixels_in_a_click = if is_finger { 8.0 } else { 4.0 }
+
+  // A browser's positions can be out by a tiny fraction of a pixel.
+  if right.hypot(down) < most_pixels_in_a_click + 0.001 { return :click }
+  if is_finger and down.abs() > right.abs() { :scroll } else { :drag }
+}
 
 // It sits at the start of `year`. One that `ends` something is known by the year before.
 // One that `is_open` stands for no year until it's moved. Handles can cover a short block
@@ -24,8 +37,15 @@ pub view Handle(
 ) {
   var grabbed_at = year
   var held_at: Int? = none
-  var has_moved = false
   var pixels_a_year = 1.0
+
+  // A press is a click until it goes too far, and then a scroll or a drag for good. A key's move is
+  // a drag from the start.
+  var gesture = Gesture.drag
+  var pressed = PointerEvent {}
+
+  // How far the divider has gone, while it's held.
+  var pulled: Int? = none
 
   // Undo, or another tab, has moved it since the drag began.
   live is_overtaken = year != @grabbed_at
@@ -41,23 +61,38 @@ pub view Handle(
   fn grab() {
     measure()
     @grabbed_at = year
-    @has_moved = false
+    @gesture = :drag
+  }
+
+  // The divider hears each event first, so this comes after `grab`, and `follow` after `move`.
+  fn press(event: PointerEvent) {
+    @pressed = event
+    @gesture = :click
+  }
+
+  fn follow(event: PointerEvent) {
+    pixels = @pulled else return
+    if @gesture != :click or event.id != @pressed.id { return }
+    @gesture = gesture_between(@pressed, event)
+    move(pixels)
   }
 
   fn move(pixels: Int) {
-    to = (F64(year) + F64(pixels) / @pixels_a_year).round().to_int_clamped(least, most)
-    if to != year or pixels.abs() > most_pixels_in_a_click { @has_moved = true }
+    @pulled = pixels
+    years = if @gesture == :drag { F64(pixels) / @pixels_a_year } else { 0.0 }
+    to = (F64(year) + years).round().to_int_clamped(least, most)
     if to == @at or @is_overtaken { return }
     @held_at = to
     on.drag(to)
   }
 
   fn release() {
+    @pulled = none
     if @held_at.take() is some(to) and not @is_overtaken { on.drop(to) }
   }
 
   fn click(event: PointerEvent) {
-    if @has_moved { return }
+    if @gesture != :click { return }
     lanes = page.rect("#lanes") else return
     Span { first, last } = document.period
     on.tap(
@@ -86,6 +121,12 @@ pub view Handle(
       on.grab={grab()}
       on.move={move(value)}
       on.release={release()}
+      on.pointerdown={press(event)}
+      on.pointermove={follow(event)}
+      // A browser may wait for more pixels before it decides, and then scroll a drag, or take a
+      // short one for a tap.
+      on.touchmove={if @gesture == :drag { event.prevent_default() }}
+      on.touchend={if @gesture != :click { event.prevent_default() }}
     />
   </div>
 }

@@ -1,4 +1,5 @@
 // What a press on a handle comes to: a click, a scroll or a drag.
+import random
 import test_tabs { BrowserTab, css, open_blank_tab, open_tab }
 import ./steps { answer, bridget, track }
 
@@ -97,9 +98,8 @@ test "a finger's drag can come back to the year next to where it began" {
   expect track(tab, "Derrylea") == derrylea and tab.is_disabled("Undo")
 }
 
-type Nudge = Int where -14 <= it <= 14
-
 // The press sets off to the first point. If that's too far for a click, it goes on to the second.
+// Whatever it did is then taken back.
 fn check_press(
   tab: BrowserTab,
   handle: Str,
@@ -122,38 +122,43 @@ fn check_press(
   expect tab.count(css("dialog"))
     == if is_click and not handle.contains("the birth") { 1 } else { 0 }
   years = if is_click or is_scroll { 0.0 } else { (F64(second.0) / pixels_a_year).round() }
-  expect (tab.stored(:local, "atlas") is none) == (years == 0.0)
+  expect tab.is_disabled("Undo") == (years == 0.0)
   expect tab.attribute(handle, "aria-valuenow") == "{(F64(was) + years).to_fixed(0)}"
+
+  if tab.count(css("dialog")) == 1 { tab.press_in("Cancel", "enter") }
+  if years != 0.0 { tab.press("ctrl+z") }
 }
 
-// There's one of each sort, and each has room to go seven years either way.
-const handles: List<Text> = [
-  transfer,
-  "Derrylea enters Ballinroe",
-  "First year of Kilbrannan baptisms, vol. 1",
-  "Last year of Kilbrannan baptisms, vol. 1",
-  "First year of the birth",
-  "Last year of the birth",
-]
-
-type HandlePick = Int where 0 <= it < 6
-
-test "on any handle, only a drag changes a date, and it goes to the year where it's let go" (
-  pick: HandlePick,
-  is_finger: Bool,
-  first: (Nudge, Nudge),
-  second: (Nudge, Nudge),
-) {
+// A page takes seconds to open in Chromium, so each handle's presses share one.
+test "on any handle, only a drag changes a date, and it goes to the year where it's let go" {
   set_time_limit(300s)
+
+  // There's one of each sort, and each has room to go seven years either way.
+  (seed, tracks, handle) = each(
+    (1, "Parishes", transfer),
+    (2, "Registration districts", "Derrylea enters Ballinroe"),
+    (3, "Registers", "First year of Kilbrannan baptisms, vol. 1"),
+    (4, "Registers", "Last year of Kilbrannan baptisms, vol. 1"),
+    (5, "Parishes", "First year of the birth"),
+    (6, "Parishes", "Last year of the birth"),
+  )
+
   tab = open_on_phone()
-  if handles[pick].contains("Ballinroe") { tab.click("Registration districts") }
-  if handles[pick].contains("baptisms") { tab.click("Registers") }
-  check_press(tab, handles[pick], is_finger, first, second)
+  tab.click(tracks)
+  var rng = random.new(u64(seed))
+  for _ in 0..6 {
+    for is_finger in [true, false] {
+      reach = if is_finger { 12 } else { 6 }
+      first = (rng.below(2 * reach + 1) - reach, rng.below(2 * reach + 1) - reach)
+      check_press(tab, handle, is_finger, first, (rng.below(29) - 14, rng.below(29) - 14))
+    }
+  }
 }
 
 test "a press is judged by its first pixel beyond a click, wherever it goes after that" {
   set_time_limit(300s)
-  (is_finger, first, second) = each(
+  tab = open_on_phone()
+  for (is_finger, first, second) in [
     (true, (8, 0), (0, 0)),
     (true, (0, -8), (0, 0)),
     (true, (9, 0), (9, 0)),
@@ -166,7 +171,31 @@ test "a press is judged by its first pixel beyond a click, wherever it goes afte
     (false, (5, 0), (2, 0)),
     (false, (3, 3), (3, 3)),
     (false, (0, -30), (9, -30)),
-  )
+  ] {
+    check_press(tab, transfer, is_finger, first, second)
+  }
+}
 
-  check_press(open_on_phone(), transfer, is_finger, first, second)
+test "a right click holds nothing, and the arrow keys still work after a click or a scroll" {
+  set_time_limit(120s)
+  tab = open_on_phone()
+  check_press(tab, transfer, false, (4, 0), (0, 0))
+  tab.right_click(transfer)
+  tab.point_at(transfer, 12.0, 2.0)
+  expect track(tab, "Derrylea") == derrylea
+  check_press(tab, transfer, true, (2, -9), (2, -9))
+  tab.press_in(transfer, "right")
+  expect track(tab, "Derrylea") == ["Kilbrannan 1800–1860", "Glenavarra from 1861"]
+}
+
+test "a second finger on a handle doesn't turn a tap into a drag" {
+  set_time_limit(120s)
+  tab = open_on_phone()
+  tab.finger_down(transfer, 1.0, 10.0)
+  tab.finger_down(transfer, 12.0, 10.0, finger: 2)
+  tab.finger_move(transfer, 16.0, 10.0, finger: 2)
+  tab.finger_move(transfer, 0.0, 10.0)
+  tab.finger_up(finger: 2)
+  tab.finger_up()
+  expect track(tab, "Derrylea") == derrylea and tab.is_disabled("Undo")
 }
