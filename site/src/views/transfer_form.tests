@@ -106,6 +106,57 @@ test "either every townland that the field shows is moved, or none is and the fo
   }
 }
 
+fn in_field(tab: BrowserTab) -> List<Text> {
+  tab.texts(css(".chips .chip")).map(chip => chip.replace(" ×", ""))
+}
+
+// Begins a transfer of this townland, in the example with a Ballyglebe as well as a Glebe.
+fn begin_with_ballyglebe(selected: Str) -> BrowserTab {
+  tab = open_tab("/")
+  tab.click("Select Ballyara")
+  tab.click("Edit this townland")
+  tab.type("Name", "Ballyglebe")
+  tab.click("Save")
+  tab.click("Select {selected}")
+  tab.click("Split or transfer")
+  tab
+}
+
+test "Enter takes the townland whose whole name is typed, and not one that has it as a part" {
+  set_time_limit(120s)
+  tab = begin_with_ballyglebe("Derrylea")
+  fill(tab, [
+    (role(:field, "Parish"), "Kilcolm"),
+    ("First year", "1860"),
+    ("Townlands that move", "glebe"),
+  ])
+  tab.press("enter")
+  tab.click("Transfer")
+  expect track(tab, "Glebe")
+    == ["Kilbrannan 1800–1820", "Killasheen 1821–1859", "Kilcolm from 1860"]
+  expect track(tab, "Ballyglebe") == ["Killasheen from 1800"]
+  tab.click("Edit this birth")
+  tab.type("Townland", "Glebe")
+  tab.click("Save")
+  expect answer(tab) == [
+    "Killasheen baptisms: 1857–1859",
+    "Kilcolm baptisms: 1860–1866",
+    "Ballinroe civil births: 1864–1866",
+  ]
+}
+
+test "Enter on a townland that's in the field already adds no other, but a click does" {
+  set_time_limit(120s)
+  tab = begin_with_ballyglebe("Glebe")
+  tab.type("Townlands that move", "Glebe")
+  tab.press("enter")
+  expect in_field(tab) == ["Glebe"] and tab.value("Townlands that move") == ""
+  expect problem(tab) == ""
+  tab.type("Townlands that move", "Glebe")
+  tab.click(role(:option, "Ballyglebe"))
+  expect in_field(tab) == ["Glebe", "Ballyglebe"]
+}
+
 // Derrylea is selected at first, and stays in the field if `with_derrylea` is true.
 fn move_cloonagh(
   tab: BrowserTab,
