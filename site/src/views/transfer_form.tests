@@ -1,5 +1,7 @@
 import test_tabs { BrowserTab, css, open_tab, role }
-import ./steps { answer, fill, ground, problem, track }
+import ../rules/atlas { Atlas }
+import ../rules/districts { Name }
+import ./steps { answer, fill, ground, open_on, problem, track }
 
 with test_tabs
 
@@ -155,6 +157,55 @@ test "Enter on a townland that's in the field already adds no other, but a click
   tab.type("Townlands that move", "Glebe")
   tab.click(role(:option, "Ballyglebe"))
   expect in_field(tab) == ["Glebe", "Ballyglebe"]
+}
+
+// A search for "glebe" finds every one of these. They're in the order of the list.
+const glebes: List<Name> = ["Ballyglebe", "East Glebe", "Glebe", "Glébe", "Glebe North"]
+type GlebePick = Int where 0 <= it < 5
+
+fn begin_among_glebes(selected: GlebePick) -> BrowserTab {
+  var made = Atlas()
+  for i, name in glebes {
+    _ = made.add_townland(name, [4 * i, 4 * i + 1, 4 * i + 2, 4 * i + 3])
+  }
+
+  tab = open_on(made)
+  tab.click("Select {glebes[selected]}")
+  tab.click("Split or transfer")
+  tab
+}
+
+test "each whole name that's entered puts that townland in the field once, and no other" (
+  selected: GlebePick,
+  entries: [(GlebePick, Bool, Bool); 3],
+) {
+  set_time_limit(120s)
+  tab = begin_among_glebes(selected)
+  var expected: List<Text> = [glebes[selected]]
+  for (pick, is_lower, is_padded) in entries {
+    name: Text = if is_lower { glebes[pick].lower_ascii() } else { glebes[pick] }
+    tab.type("Townlands that move", if is_padded { " {name} " } else { name })
+    tab.press("enter")
+    if not expected.has(glebes[pick]) { expected.push(glebes[pick]) }
+    expect in_field(tab) == expected and problem(tab) == ""
+  }
+}
+
+test "the arrows can still choose another townland, and part of a name takes the first that has it" {
+  set_time_limit(120s)
+  (selected, typed, arrows, added) = each(
+    (4, "Glebe", 1, "Ballyglebe"),
+    (2, "Glebe", 1, "Ballyglebe"),
+    (2, "Glebe", 2, "East Glebe"),
+    (2, "gleb", 0, "Ballyglebe"),
+    (0, "gleb", 0, "East Glebe"),
+  )
+
+  tab = begin_among_glebes(selected)
+  tab.type("Townlands that move", typed)
+  for _ in 0..arrows { tab.press("down") }
+  tab.press("enter")
+  expect in_field(tab) == [glebes[selected], added]
 }
 
 // Derrylea is selected at first, and stays in the field if `with_derrylea` is true.
