@@ -103,7 +103,8 @@ Where the brief is silent, this is what was decided.
 - **The newer clip wins.** Others of its kind are cut back to make room. Where two clips meet,
   dragging moves both ends, and a drag always leaves a clip one year.
 - **A townland's name that's typed into a transfer** counts without being picked from the list. Any
-  other text there stops the transfer.
+  other text there stops the transfer. That townland is first in the list, so Enter takes it, and
+  adds no other if it's in the field already. For part of a name, Enter takes the first that has it.
 - **A transfer with no last year** lasts until the townland's next change of that kind, and has no
   end if there's none. Leaving a district is a change, so a transfer made within a clip that ends in
   1919 stops there too.
@@ -265,6 +266,7 @@ Everything else, which includes:
 - that the example's names are apart on the map, at three widths of screen;
 - which end of a clip a handle moves, the years and townlands that the pointer, a key or a form hands
   to a drag, a clip or a transfer, and that the clip form deletes the old clip as it lays the new one;
+- which townland Enter takes in a transfer;
 - that a press on a handle is rightly taken for a click, a scroll or a drag, and that only a drag
   changes a date. The finger is Chromium's emulation of one, and a pen hasn't been tried;
 - which townlands a refused transfer or change of kind names, and the years that the latter gives;

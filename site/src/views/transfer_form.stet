@@ -17,6 +17,27 @@ fn townland_of(option: Option) -> TownlandId {
   TownlandId(option.value.to_int() else panic("an option's value is an id"))
 }
 
+// The field leaves what's chosen out of its list. So a townland that's named again is offered with
+// this value in place of its id, and picking it adds nothing.
+const named_again = "again"
+
+// Enter takes the first option, so the townland whose whole name is typed comes before the rest.
+fn options_for(typed: Str, chosen: [Option]) -> List<Option> {
+  named = document.atlas.townland_named(typed)
+  var options = document.townlands
+    .filter(id => id != named)
+    .map(id => option_for(id))
+    .filter(option => text_search.contains(option.label, typed))
+
+  if named is some(id) {
+    var first = option_for(id)
+    if chosen.any(option => townland_of(option) == id) { first.value = named_again }
+    options.insert(0, first)
+  }
+
+  options
+}
+
 // All that the field shows, which may end with a name that was typed and never picked.
 fn read_townlands(atlas: Atlas, chosen: [Option], typed: Str) -> List<TownlandId> {
   var ids = List<TownlandId>()
@@ -42,9 +63,7 @@ pub view TransferForm() {
   var district = ""
   var first = "{playhead.year}"
   var last = ""
-  live offered = document.townlands
-    .map(id => option_for(id))
-    .filter(option => text_search.contains(option.label, @typed))
+  live offered = options_for(@typed, @chosen)
 
   fn save() {
     forms.submit(it => {
@@ -65,7 +84,7 @@ pub view TransferForm() {
         chosen={@chosen}
         options={@offered}
         on.search={@typed = value}
-        on.change={@chosen = value}
+        on.change={@chosen = value.filter(option => option.value != named_again)}
       />
     </div>
     <KindField label="They move to" kind={edit @kind}/>

@@ -161,9 +161,8 @@ test "Enter on a townland that's in the field already adds no other, but a click
 
 // A search for "glebe" finds every one of these. They're in the order of the list.
 const glebes: List<Name> = ["Ballyglebe", "East Glebe", "Glebe", "Glébe", "Glebe North"]
-type GlebePick = Int where 0 <= it < 5
 
-fn begin_among_glebes(selected: GlebePick) -> BrowserTab {
+fn begin_among_glebes(selected: Int) -> BrowserTab {
   var made = Atlas()
   for i, name in glebes {
     _ = made.add_townland(name, [4 * i, 4 * i + 1, 4 * i + 2, 4 * i + 3])
@@ -175,19 +174,21 @@ fn begin_among_glebes(selected: GlebePick) -> BrowserTab {
   tab
 }
 
-test "each whole name that's entered puts that townland in the field once, and no other" (
-  selected: GlebePick,
-  entries: [(GlebePick, Bool, Bool); 3],
-) {
+test "each whole name that's entered puts that townland in the field once, and no other" {
   set_time_limit(120s)
+  selected = each(0..5)
   tab = begin_among_glebes(selected)
   var expected: List<Text> = [glebes[selected]]
-  for (pick, is_lower, is_padded) in entries {
-    name: Text = if is_lower { glebes[pick].lower_ascii() } else { glebes[pick] }
-    tab.type("Townlands that move", if is_padded { " {name} " } else { name })
-    tab.press("enter")
-    if not expected.has(glebes[pick]) { expected.push(glebes[pick]) }
-    expect in_field(tab) == expected and problem(tab) == ""
+  for name in if selected % 2 == 0 { glebes.reversed() } else { glebes } {
+    spellings: List<Text> = [name, name.lower_ascii(), " {name} ", "{name.upper_ascii()} "]
+    if not expected.has(name) { expected.push(name) }
+
+    // The first adds it, and the second finds it there.
+    for i in [selected, selected + 1] {
+      tab.type("Townlands that move", spellings[i % 4])
+      tab.press("enter")
+      expect in_field(tab) == expected and problem(tab) == ""
+    }
   }
 }
 
