@@ -1,0 +1,86 @@
+// A name that's typed with other apostrophes or spaces than it was entered with.
+import test_tabs { BrowserTab, css, open_blank_tab, open_tab, role }
+import ./steps { add_register, answer, downloaded, fill, open_file, problem }
+
+with test_tabs
+
+fn rename_parish(tab: BrowserTab, parish: Str, name: Str) {
+  tab.click("Edit {parish}")
+  tab.type("Name", name)
+  tab.click("Save")
+}
+
+fn open_with_st_marys() -> BrowserTab {
+  tab = open_tab("/")
+  rename_parish(tab, "Glenavarra", "St Mary's")
+  tab
+}
+
+fn key_has(tab: BrowserTab, parishes: [Str]) -> Bool {
+  tab.count(css(".legend li")) == 4 + parishes.size
+    and parishes.all(name => tab.is_visible("Edit {name}"))
+}
+
+const with_no_gap: List<Text> = [
+  "Kilbrannan baptisms, vol. 2: 1857–1859",
+  "Early baptisms: 1860–1861",
+  "Glenavarra baptisms: 1862–1866",
+  "Ballinroe civil births: 1864–1866",
+]
+
+test "a register goes to the parish that's there, however its apostrophe and spaces are typed" {
+  set_time_limit(120s)
+  typed = each("St Mary’s", "St  Mary's", "St\u{a0}Mary's")
+  tab = open_with_st_marys()
+  tab.click("Add a register")
+  tab.click("Births")
+  fill(tab, [
+    ("Title", "Early baptisms"),
+    (role(:field, "Parish"), typed),
+    ("First year", "1860"),
+    ("Last year", "1861"),
+  ])
+  expect not tab.is_visible("This will be a new parish.")
+  tab.click("Save")
+  expect key_has(tab, ["St Mary's"]) and answer(tab) == with_no_gap
+}
+
+test "another parish can't take that name, but one that differs by a full stop is new" {
+  set_time_limit(120s)
+  tab = open_with_st_marys()
+  rename_parish(tab, "Kilcolm", "St Mary’s")
+  expect problem(tab) == "There's already one called St Mary’s. Add a word to tell them apart."
+  tab.click("Cancel")
+
+  tab.click("Add a register")
+  tab.type(role(:field, "Parish"), "St. Mary's")
+  expect tab.is_visible("This will be a new parish.")
+  tab.click("Cancel")
+  add_register(tab, "Early baptisms", "St. Mary's", "1860", "1861")
+  expect key_has(tab, ["St Mary's", "St. Mary's"]) and answer(tab).last() == "Gap: 1860–1861"
+}
+
+// What an earlier build saved, when a curly apostrophe founded a second parish.
+fn saved_with_both() -> Text {
+  tab = open_with_st_marys()
+  add_register(tab, "Early baptisms", "The second", "1860", "1861")
+  downloaded(tab).replace("The second", "St Mary’s")
+}
+
+test "an atlas that has both spellings opens with the later one numbered, and they aren't merged" {
+  set_time_limit(120s)
+  text = saved_with_both()
+  is_file = each(false, true)
+  tab = open_blank_tab(browser: "other")
+  if not is_file { tab.store(:local, "atlas", text) }
+  tab.visit("/")
+  if is_file { open_file(tab, text) }
+  expect key_has(tab, ["St Mary's", "St Mary’s (2)"]) and answer(tab).last() == "Gap: 1860–1861"
+
+  tab.click("Registers")
+  tab.click("Early baptisms, 1860–1861")
+  expect tab.value(role(:field, "Parish")) == "St Mary’s (2)"
+  tab.type(role(:field, "Parish"), "St Mary's")
+  tab.click("Save")
+  expect answer(tab) == with_no_gap
+}
