@@ -322,12 +322,18 @@ test "a file is refused just if a name repeats, and a save is renamed only then"
   }
 }
 
-// The names that a save comes back with, if its three townlands, or three parishes, have these.
-fn names_read(names: [Name], of_parishes: Bool) -> List<Name> {
+// An atlas as it's written, in which three townlands, or three parishes, have these names.
+fn contents_named(names: [Name], of_parishes: Bool) -> Contents {
   var atlas = Atlas()
   towns =
     [0, 1, 2].map(i => atlas.add_townland("Townland {i}", [4 * i, 4 * i + 1, 4 * i + 2, 4 * i + 3]))
   parishes = [0, 1, 2].map(i => atlas.find_or_add_district(:parish, "Parish {i}"))
+  for i, district in parishes {
+    atlas.assign(towns[i], clip(district, 1800, none))
+    atlas.add_register(Register { title: "Baptisms", district, years: Span(1850, 1859) })
+    _ = atlas.add_search(Search { name: "Nora", townland: towns[i], years: Span(1850, 1859) })
+  }
+
   var contents = atlas.contents()
   for i, name in names {
     if of_parishes {
@@ -337,11 +343,16 @@ fn names_read(names: [Name], of_parishes: Bool) -> List<Name> {
     }
   }
 
-  opened = Atlas.from_browser(contents)
+  contents
+}
+
+// The names that such a save comes back with.
+fn names_read(names: [Name], of_parishes: Bool) -> List<Name> {
+  opened = Atlas.from_browser(contents_named(names, of_parishes))
   if of_parishes {
-    parishes.map(id => opened.district(id).name)
+    opened.districts.map((_, district) => district.name)
   } else {
-    towns.map(id => opened.townland(id).name)
+    opened.townlands.map((_, townland) => townland.name)
   }
 }
 
@@ -357,6 +368,83 @@ test "a name in a save is changed just if an earlier one is the same" (
   for i, name in names_read(names, of_parishes) {
     expect (name != names[i]) == picks[..i].any(pick => max(pick, 1) == max(picks[i], 1))
   }
+}
+
+// Each of these is another name, in which "_" stands for any space, and "^" for any apostrophe.
+const patterns = ["St_Mary^s", "St._Mary^s", "St_Marys", "StMary^s", "St_Mary^^s", "St_Mary`s"]
+const spaces = [" ", "  ", "\u{a0}", " \u{a0} ", "\u{202f}", "\u{2007}"]
+const apostrophes = ["'", "‘", "’"]
+
+// Most have the first pattern, so that they're often one name.
+data Spelling { other: Below6?, space: Below6, apostrophe: samples.Pick, is_upper: Bool }
+type Below6 = Int where 0 <= it < 6
+
+fn Spelling.pattern(self) -> Int { @other else 0 }
+
+fn Spelling.name(self) -> Name {
+  name = patterns[@pattern()].replace("_", spaces[@space]).replace("^", apostrophes[@apostrophe])
+  if @is_upper { name.upper_ascii() } else { name }
+}
+
+test "a name means the same to every edit, whatever its apostrophes and spaces, and nothing else does" (
+  entered: Spelling,
+  typed: Spelling,
+) {
+  var was = atlas_of([])
+  townland = was.add_townland(entered.name(), [4, 5, 6, 7])
+  parish = was.find_or_add_district(:parish, entered.name())
+  (name, is_same) = (typed.name(), typed.pattern() == entered.pattern())
+  expect was.townland_named(name) == if is_same { some(townland) } else { none }
+  expect was.district_named(:parish, name) == if is_same { some(parish) } else { none }
+
+  var now = copy was
+  expect (now.find_or_add_district(:parish, name) == parish) == is_same
+  expect now.district(parish).name == entered.name()
+  expect now.townland(townland).name == entered.name()
+
+  district = District { name, tint: 0 }
+  expect is_name_taken(was, it => _ = it.add_townland(name, [8, 9, 10, 11])) == is_same
+  expect is_name_taken(was, it => it.rename_townland(samples.glebe, name)) == is_same
+  expect is_name_taken(was, it => it.change_district(old_parish, district)) == is_same
+  expect is_name_taken(was, it => _ = it.change_kind(town, :parish, district)) == is_same
+
+  // Each can be given another spelling of its own name.
+  now = was
+  now.rename_townland(townland, name)
+  now.change_district(parish, district)
+  expect now.townland(townland).name == name and now.district(parish).name == name
+}
+
+fn is_name_taken(take atlas: Atlas, make_change: fn(edit Atlas) fails Refusal) -> Bool {
+  make_change(edit atlas) catch refusal { return refusal is :name_taken(_) }
+  false
+}
+
+test "an atlas with several spellings of a name opens as it was, but for the later ones' numbers" (
+  spellings: [Spelling; 3],
+  of_parishes: Bool,
+) {
+  names = spellings.map(spelling => spelling.name())
+  var numbered = List<Name>()
+  for i, spelling in spellings {
+    earlier = spellings[..i].count(it => it.pattern() == spelling.pattern())
+    numbered.push(if earlier == 0 { names[i] } else { "{names[i]} ({earlier + 1})" })
+  }
+
+  (saved, expected) = (contents_named(names, of_parishes), contents_named(numbered, of_parishes))
+  expect Atlas.from_browser(saved).contents() == expected
+
+  // A file has always been refused if two names differ only in case.
+  if Set.of(names.map(name => name.lower_ascii())).size == 3 {
+    expect Atlas.from_file(json.encode(saved)).contents() == expected
+  } else {
+    expect Atlas.from_file(json.encode(saved)) fails :repeats(_)
+  }
+}
+
+test "a number is skipped if another spelling has it" {
+  expect names_read(["St Mary's", "St Mary’s", "St  Mary's (2)"], true)
+    == ["St Mary's", "St Mary’s (3)", "St  Mary's (2)"]
 }
 
 test "a file whose next id is in use, or has none after it, is damaged" {

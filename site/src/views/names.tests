@@ -1,6 +1,6 @@
 // A name that's typed with other apostrophes or spaces than it was entered with.
 import test_tabs { BrowserTab, css, open_blank_tab, open_tab, role }
-import ./steps { add_register, answer, downloaded, fill, open_file, problem }
+import ./steps { add_register, answer, downloaded, fill, open_file, problem, track }
 
 with test_tabs
 
@@ -58,6 +58,34 @@ test "another parish can't take that name, but one that differs by a full stop i
   tab.click("Cancel")
   add_register(tab, "Early baptisms", "St. Mary's", "1860", "1861")
   expect key_has(tab, ["St Mary's", "St. Mary's"]) and answer(tab).last() == "Gap: 1860–1861"
+}
+
+test "the lists of names find a part or the whole of one, with any apostrophe or spaces" {
+  set_time_limit(120s)
+  tab = open_with_st_marys()
+  for (townland, name) in [("Faha", "Priest’s Park"), ("Glebe", "Old Priest's  Park")] {
+    tab.click("Select {townland}")
+    tab.click("Edit this townland")
+    tab.type("Name", name)
+    tab.click("Save")
+  }
+
+  tab.click("Select Derrylea")
+  tab.click("Split or transfer")
+  tab.type("First year", "1870")
+  for part in ["t‘s\u{a0}p", "t's p", "t’s  "] {
+    tab.type("Townlands that move", part)
+    expect tab.texts(css("dialog [role=option]")) == ["Old Priest's Park", "Priest’s Park"]
+  }
+
+  tab.type("Townlands that move", "priest's  park")
+  tab.press("enter")
+  tab.type(role(:field, "Parish"), "st\u{a0}mary’")
+  expect tab.texts(css("dialog [role=option]")) == ["St Mary's"]
+  tab.type(role(:field, "Parish"), "Newtown")
+  tab.click("Transfer")
+  expect track(tab, "\"Priest’s Park\"").last() == "Newtown from 1870"
+  expect tab.count(css(".block", text: "Newtown from 1870")) == 2
 }
 
 // What an earlier build saved, when a curly apostrophe founded a second parish.
