@@ -40,6 +40,9 @@ It's written in Stet, whose pages are experimental. It has only been tried in Ch
   after "to B in 1850".
 - **Changes at the timeline's edges aren't listed.** A district that begins in 1800, or a clip that
   ends in 1919, is in the list of changes only once the timeline has grown past that year.
+- **Only case, apostrophes and spaces are overlooked in a name.** Any other difference, such as "St."
+  for "St", an accent or a missing apostrophe, makes another name. So typing "St. Mary's" for
+  "St Mary's" founds a new parish, as the form warns.
 - **A hand-edited file isn't checked for everything.** A townland with no ground opens and can be
   searched, but can't be sketched without deleting it and its clips. A misspelt field that's optional
   is ignored. A file whose `next_id` is just under 2^62 opens, but after more entries its download
@@ -61,6 +64,9 @@ It's written in Stet, whose pages are experimental. It has only been tried in Ch
   year.
 - A register that doesn't record the event makes no difference to a search's books, gaps, "Worth a
   look" or struck-out list.
+- A townland's or a district's whole name, however its apostrophes and spaces are typed, means that
+  one and no other.
+- Every atlas that opened before still opens, with the same clips, registers and searches.
 - Scrolling, tapping or clicking on the timeline never changes a date that was entered.
 - Adding, changing or deleting a register or a search never changes which district a townland is in.
 - The same transfers, registers and searches give the same books and gaps, whether the transfers were
@@ -127,9 +133,14 @@ Where the brief is silent, this is what was decided.
   townland on the map is in it.
 - **A townland's shape is the same in every year.** A loop that's at least a third on open ground
   stops at its neighbours, and any other is carved out of them. No stroke can wipe out a townland.
-- **Names can't repeat** among townlands, or among districts of one kind. A file in which one does
-  isn't opened, and the page says which name it is. An atlas that an earlier build saved in the
-  browser is kept, and the later of two namesakes is numbered, as in "Kilbrannan (2)".
+- **Two spellings are one name** if they differ only in case, in straight or curly apostrophes
+  (' ‘ ’), or in spaces at the ends. Any run of spaces, no-break ones included, counts as one space.
+  A name keeps the spelling that it was entered with.
+- **Names can't repeat** among townlands, or among districts of one kind. If one does in an atlas
+  that an earlier build saved in the browser, the later of the two is numbered, as in
+  "Kilbrannan (2)", and they aren't merged. So it is in a file, if the two differ in their
+  apostrophes or in the spaces between their words. A file with any other repeat isn't opened, and
+  the page says which name it is.
 - **A press on a handle** is a click while it stays within 8 pixels of where it began, or 4 for a
   mouse, and opens the clip or the register that's under it. A finger that first goes beyond that
   more up or down than sideways scrolls, and changes nothing wherever it goes next. Any other press

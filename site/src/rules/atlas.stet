@@ -6,6 +6,7 @@ import ./events { LifeEvent }
 import ./history { Clip, History, Stay }
 import ./land { Land, TownlandId }
 import ./mesh { PlotIndex }
+import ./naming { is_same_name, name_key }
 import ./refusal { Overlap, Refusal }
 import ./years { Span, Term, Year }
 
@@ -63,8 +64,6 @@ pub fn Atlas.new() -> Atlas {
     next_id: 1,
   }
 }
-
-fn is_same_name(a: Str, b: Str) -> Bool { unicode.name_key(a) == unicode.name_key(b) }
 
 // Townlands
 

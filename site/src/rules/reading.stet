@@ -62,11 +62,9 @@ fn check_townland_names(townlands: Map<TownlandId, Townland>) {
 
   var seen = Map<Text, TownlandId>()
   for id, townland in townlands {
-    invariant every a, one in townlands {
-      _rest.has(a) or seen.get(unicode.name_key(one.name)) == a
-    }
+    invariant every a, one in townlands { _rest.has(a) or seen.get(name_key(one.name)) == a }
 
-    key = unicode.name_key(townland.name)
+    key = name_key(townland.name)
     if seen.has(key) { fail Unreadable.repeats(townland.name) }
     seen[key] = id
   }
@@ -84,10 +82,10 @@ fn check_district_names(districts: Map<DistrictId, District>) {
   var seen = Map<(Kind, Text), DistrictId>()
   for id, district in districts {
     invariant every a, one in districts {
-      _rest.has(a) or seen.get((a.kind, unicode.name_key(one.name))) == a
+      _rest.has(a) or seen.get((a.kind, name_key(one.name))) == a
     }
 
-    key = (id.kind, unicode.name_key(district.name))
+    key = (id.kind, name_key(district.name))
     if seen.has(key) { fail Unreadable.repeats(district.name) }
     seen[key] = id
   }
@@ -98,7 +96,25 @@ pub fn Atlas.from_file(text: Str) -> Atlas {
 
   // Nobody has made this many entries, and making more could overflow the count.
   if contents.next_id > Int.max_value() / 2 { fail Unreadable.damaged }
-  contents.checked()
+  contents.check_for_plain_repeats()
+  Atlas.from_browser(contents)
+}
+
+// Names that differ in their apostrophes or inner spaces pass, since earlier builds took them for
+// two names, and wrote files that have both.
+fn Contents.check_for_plain_repeats(self) {
+  var seen = NameKeys()
+  for _, townland in @townlands {
+    if not seen.add((none, unicode.name_key(townland.name))) {
+      fail Unreadable.repeats(townland.name)
+    }
+  }
+
+  for id, district in @districts {
+    if not seen.add((id.kind, unicode.name_key(district.name))) {
+      fail Unreadable.repeats(district.name)
+    }
+  }
 }
 
 // Refusing what the browser has saved would lose someone's work, so repeated names are numbered.
@@ -117,8 +133,8 @@ type NameKeys = Set<(Kind?, Text)>
 
 fn Contents.number_repeats(edit self) {
   var given = NameKeys(), seen = NameKeys()
-  for _, townland in @townlands { given.add((none, unicode.name_key(townland.name))) }
-  for id, district in @districts { given.add((id.kind, unicode.name_key(district.name))) }
+  for _, townland in @townlands { given.add((none, name_key(townland.name))) }
+  for id, district in @districts { given.add((id.kind, name_key(district.name))) }
 
   for _, edit townland in @townlands {
     townland.name = unseen_name(townland.name, none, given, edit seen)
@@ -131,12 +147,12 @@ fn Contents.number_repeats(edit self) {
 
 // A number is skipped if it would make a name that was `given` to another.
 fn unseen_name(name: Name, kind: Kind?, given: NameKeys, edit seen: NameKeys) -> Name {
-  if seen.add((kind, unicode.name_key(name))) { return name }
+  if seen.add((kind, name_key(name))) { return name }
   var number = 1
   loop {
     number += 1
     tried: Name = "{name} ({number})"
-    key = (kind, unicode.name_key(tried))
+    key = (kind, name_key(tried))
     if not given.has(key) and seen.add(key) { return tried }
   }
 }

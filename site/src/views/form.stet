@@ -1,8 +1,8 @@
 // The parts that every form shares.
-import text_search
 import widgets/combobox
 import widgets/dialog
 import ../rules/districts { Kind }
+import ../rules/naming { has_part }
 import ../state/document
 import ../state/forms
 
@@ -58,7 +58,7 @@ pub view KindField(label: Str, edit kind: Kind) {
 pub view DistrictField(kind: Kind, edit name: Text) {
   live is_known = document.atlas.district_named(kind, @name) is not none
   live names = document.atlas.districts_of(kind).map(id => document.atlas.district(id).name)
-  live offered = @names.filter(other => @is_known or text_search.contains(other, @name))
+  live offered = @names.filter(other => @is_known or has_part(other, @name))
 
   <label>
     {kind.title}

@@ -106,7 +106,7 @@ test "an atlas that has both spellings opens with the later one numbered, and th
   expect key_has(tab, ["St Mary's", "St Mary’s (2)"]) and answer(tab).last() == "Gap: 1860–1861"
 
   tab.click("Registers")
-  tab.click("Early baptisms, 1860–1861")
+  tab.press_in("Early baptisms, 1860–1861", "enter")
   expect tab.value(role(:field, "Parish")) == "St Mary’s (2)"
   tab.type(role(:field, "Parish"), "St Mary's")
   tab.click("Save")

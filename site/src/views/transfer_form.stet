@@ -1,7 +1,7 @@
-import text_search
 import widgets/combobox { MultiSelect, Option }
 import ../rules/atlas { Atlas }
 import ../rules/land { TownlandId }
+import ../rules/naming { has_part }
 import ../rules/refusal { Refusal, read_name, read_term }
 import ../state/document
 import ../state/forms
@@ -27,7 +27,7 @@ fn options_for(typed: Str, chosen: [Option]) -> List<Option> {
   var options = document.townlands
     .filter(id => id != named)
     .map(id => option_for(id))
-    .filter(option => text_search.contains(option.label, typed))
+    .filter(option => has_part(option.label, typed))
 
   if named is some(id) {
     var first = option_for(id)
