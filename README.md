@@ -249,8 +249,11 @@ its title can be listed twice, or be both listed and struck out.
 
 **Of opening an atlas** (reading.stet)
 
-- Checking an atlas as it's opened changes nothing in it. Numbering its repeated names keeps all its
-  ground, clips, registers and searches. Turning it into text and back is only tested.
+- An atlas opens with the ground, townlands, districts, clips, registers and searches that were
+  read, and no two are merged. Only the names of townlands and districts can change, and then none
+  repeats. Which ones are numbered is only tested, as is turning an atlas into text and back.
+- A file is refused exactly when it can't be read as an atlas, its `next_id` is 2^62 or more, or two
+  names differ in no more than case and the spaces at their ends.
 
 **Of the page** (app.stet)
 
@@ -261,8 +264,7 @@ its title can be listed twice, or be both listed and struck out.
 ## What's checked as it runs
 
 Whenever an atlas is read from a file or from the browser, it's checked for the first two rules of
-every atlas, and refused if it breaks one. A file is checked for the third too. That numbering leaves
-no name repeated isn't proved, and is checked on every read from the browser.
+every atlas, and refused if it breaks one.
 
 ## What's only tested
 
@@ -288,7 +290,8 @@ Everything else, which includes:
   the timeline;
 - that clips which meet are joined;
 - that the books and gaps don't depend on whether the transfers were entered first;
-- that a stroke, a name or a file is refused only for a good reason, and which names are numbered;
+- that a stroke or a name is refused only for a good reason, that a sound file can be read, and which
+  names are numbered;
 - which ground a loop takes, and the map's borders, colours and hatching;
 - the sentences about changes, the summary, and the reasons that are given for a gap and for a book
   that's worth a look;

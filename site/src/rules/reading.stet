@@ -3,7 +3,7 @@ part of atlas
 
 // An atlas as it's written. Its names may repeat, since earlier builds opened such files and went
 // on to save them. A reader tests these claims, and if Atlas gains one that doesn't follow from
-// them, the proof of `checked` fails.
+// them, the proof of `from_browser` fails.
 pub type Contents {
   land: Land,
   townlands: Map<TownlandId, Townland>,
@@ -41,91 +41,105 @@ pub fn Atlas.contents(self) -> Contents {
   }
 }
 
+// Whether this has just what was written, but for the names of townlands and districts.
+spec fn Atlas.has_entries_of(self, written: Contents) -> Bool {
+  identical(@land, written.land)
+    and identical(@registers, written.registers)
+    and identical(@searches, written.searches)
+    and @townlands.keys() == written.townlands.keys()
+    and @districts.keys() == written.districts.keys()
+    and (every id, was in written.townlands { @townlands.get(id)?.history == was.history })
+    and (every id, was in written.districts { @districts.get(id)?.tint == was.tint })
+}
+
 pub type Unreadable = damaged | repeats(Name)
 
-fn Contents.checked(take self) -> Atlas {
-  claim if succeeds { identical(result.contents(), old self) }
+// Nobody has made this many entries, and making more could overflow the count.
+const most_ids = Int.max_value() / 2
 
-  check_townland_names(@townlands)
-  check_district_names(@districts)
-  Contents { land, townlands, districts, registers, searches, next_id } = take self
-  Atlas { land, townlands, districts, registers, searches, next_id }
+pub fn Atlas.from_file(text: Str) -> Atlas {
+  spec written = json.try_decode<Contents>(text)
+  claim succeeds == (written is some(it) and it.next_id <= most_ids and it.has_no_plain_repeat())
+  claim if succeeds and written is some(it) { result.has_entries_of(it) }
+
+  contents = json.try_decode<Contents>(text) else fail Unreadable.damaged
+  if contents.next_id > most_ids { fail Unreadable.damaged }
+  check_townland_names(contents.townlands)
+  check_district_names(contents.districts)
+  Atlas.from_browser(contents)
+}
+
+// A plain repeat differs only in case or at its ends. A name with other apostrophes or inner spaces
+// isn't one, since earlier builds took it for a new name, and wrote files that have both.
+spec fn Contents.has_no_plain_repeat(self) -> Bool {
+  (every a, one in @townlands {
+    every b, other in @townlands {
+      a == b or unicode.name_key(one.name) != unicode.name_key(other.name)
+    }
+  })
+    and every a, one in @districts {
+      every b, other in @districts {
+        a == b or a.kind != b.kind or unicode.name_key(one.name) != unicode.name_key(other.name)
+      }
+    }
 }
 
 // These make one pass, since comparing every pair takes most of a second for 300 townlands.
 fn check_townland_names(townlands: Map<TownlandId, Townland>) {
-  claim if succeeds {
-    every a, one in townlands {
-      every b, other in townlands { a == b or not is_same_name(one.name, other.name) }
+  claim succeeds == every a, one in townlands {
+    every b, other in townlands {
+      a == b or unicode.name_key(one.name) != unicode.name_key(other.name)
     }
   }
 
   var seen = Map<Text, TownlandId>()
   for id, townland in townlands {
-    invariant every a, one in townlands { _rest.has(a) or seen.get(name_key(one.name)) == a }
+    invariant every a, one in townlands {
+      _rest.has(a) or seen.get(unicode.name_key(one.name)) == a
+    }
 
-    key = name_key(townland.name)
+    invariant every key, a in seen {
+      not _rest.has(a) and townlands.get(a) is some(one) and unicode.name_key(one.name) == key
+    }
+
+    key = unicode.name_key(townland.name)
     if seen.has(key) { fail Unreadable.repeats(townland.name) }
     seen[key] = id
   }
 }
 
 fn check_district_names(districts: Map<DistrictId, District>) {
-  claim if succeeds {
-    every a, one in districts {
-      every b, other in districts {
-        a == b or a.kind != b.kind or not is_same_name(one.name, other.name)
-      }
+  claim succeeds == every a, one in districts {
+    every b, other in districts {
+      a == b or a.kind != b.kind or unicode.name_key(one.name) != unicode.name_key(other.name)
     }
   }
 
   var seen = Map<(Kind, Text), DistrictId>()
   for id, district in districts {
     invariant every a, one in districts {
-      _rest.has(a) or seen.get((a.kind, name_key(one.name))) == a
+      _rest.has(a) or seen.get((a.kind, unicode.name_key(one.name))) == a
     }
 
-    key = (id.kind, name_key(district.name))
+    invariant every key, a in seen {
+      not _rest.has(a)
+        and districts.get(a) is some(one)
+        and (a.kind, unicode.name_key(one.name)) == key
+    }
+
+    key = (id.kind, unicode.name_key(district.name))
     if seen.has(key) { fail Unreadable.repeats(district.name) }
     seen[key] = id
   }
 }
 
-pub fn Atlas.from_file(text: Str) -> Atlas {
-  contents = json.try_decode<Contents>(text) else fail Unreadable.damaged
-
-  // Nobody has made this many entries, and making more could overflow the count.
-  if contents.next_id > Int.max_value() / 2 { fail Unreadable.damaged }
-  contents.check_for_plain_repeats()
-  Atlas.from_browser(contents)
-}
-
-// Names that differ in their apostrophes or inner spaces pass, since earlier builds took them for
-// two names, and wrote files that have both.
-fn Contents.check_for_plain_repeats(self) {
-  var seen = NameKeys()
-  for _, townland in @townlands {
-    if not seen.add((none, unicode.name_key(townland.name))) {
-      fail Unreadable.repeats(townland.name)
-    }
-  }
-
-  for id, district in @districts {
-    if not seen.add((id.kind, unicode.name_key(district.name))) {
-      fail Unreadable.repeats(district.name)
-    }
-  }
-}
-
 // Refusing what the browser has saved would lose someone's work, so repeated names are numbered.
 pub fn Atlas.from_browser(take contents: Contents) -> Atlas {
-  claim identical(result.registers, old contents.registers)
-  claim identical(result.searches, old contents.searches)
-    and identical(result.land, old contents.land)
-  claim every id, was in old contents.townlands { result.townlands.get(id)?.history == was.history }
+  claim result.has_entries_of(old contents)
 
   contents.number_repeats()
-  contents.checked() catch _ { panic("no name repeats once they're numbered") }
+  Contents { land, townlands, districts, registers, searches, next_id } = take contents
+  Atlas { land, townlands, districts, registers, searches, next_id }
 }
 
 // A name as it's compared, with its district's kind. A townland has no kind.
@@ -137,16 +151,37 @@ fn Contents.number_repeats(edit self) {
   for id, district in @districts { given.add((id.kind, name_key(district.name))) }
 
   for _, edit townland in @townlands {
+    invariant every a, one in @townlands {
+      _rest.has(a)
+        or seen.has((none, name_key(one.name))) and every b, other in @townlands {
+          _rest.has(b) or a == b or not is_same_name(one.name, other.name)
+        }
+    }
+
     townland.name = unseen_name(townland.name, none, given, edit seen)
   }
 
   for id, edit district in @districts {
+    invariant every a, one in @districts {
+      _rest.has(a)
+        or seen.has((a.kind, name_key(one.name))) and every b, other in @districts {
+          _rest.has(b) or a == b or a.kind != b.kind or not is_same_name(one.name, other.name)
+        }
+    }
+
     district.name = unseen_name(district.name, id.kind, given, edit seen)
   }
 }
 
 // A number is skipped if it would make a name that was `given` to another.
 fn unseen_name(name: Name, kind: Kind?, given: NameKeys, edit seen: NameKeys) -> Name {
+  claim not (old seen).has((kind, name_key(result)))
+  claim every key: (Kind?, Text) {
+    seen.has(key) == ((old seen).has(key) or key == (kind, name_key(result)))
+  }
+
+  claim (old seen).has((kind, name_key(name))) or result == name
+
   if seen.add((kind, name_key(name))) { return name }
   var number = 1
   loop {
