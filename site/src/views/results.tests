@@ -133,6 +133,19 @@ test "a book isn't struck out for years when no parish is entered" {
   expect not tab.has_text(css(".finder"), "Kilbrannan")
 }
 
+test "a book in two parts is struck out by the years of the part that's no use" {
+  set_time_limit(120s)
+  title = "Kilbrannan baptisms, vol. 2"
+  tab = open_tab("/")
+  tab.click("Registers")
+  tab.click("{title}, 1849–1901")
+  tab.type("Last year", "1858")
+  tab.click("Save")
+  add_register(tab, title, "Kilbrannan", "1862", "1901")
+  expect answer(tab)[0] == "{title}: 1857–1858" and tab.texts(css(".gaps h3")) == ["Gap: 1859–1861"]
+  expect struck_out(tab) == ["{title} (1862–1901)", "Castlederry civil births (1864–1919)"]
+}
+
 test "registers of other events have a list of their own, in the order of the books" {
   tab = open_tab("/")
   tab.type("Looking for", "Patrick Gallagher, birth")
