@@ -79,7 +79,8 @@ fn expected_others(
   found
 }
 
-// The years that are worth a look in each book, and the books that are struck out.
+// The years that are worth a look in each book, and the books that are struck out, each with all
+// the years that it was entered with.
 fn expected_asides(
   clips: [SmallClip],
   books: [SmallBook],
@@ -106,7 +107,9 @@ fn expected_asides(
       }
     }
 
-    if covered > 0 and elsewhere == covered { misses.push("Book {i}") }
+    (first, last) = (book.years.first, book.years.last else 2099)
+    entered = if first == last { "{first}" } else { "{first}–{last}" }
+    if covered > 0 and elsewhere == covered { misses.push("Book {i} ({entered})") }
   }
 
   (doubts, misses)
