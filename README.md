@@ -98,7 +98,8 @@ Where the brief is silent, this is what was decided.
   search's. Choosing a search, or adding one, always does.
 - **A register overlaps the place** in the years when the townland was in its district. One that
   covers some of the possible years, but is from a district that the townland was in only at other
-  times, is struck out under "Right years, wrong district", unless it's worth a look.
+  times, is struck out under "Right years, wrong district", unless it's worth a look. Its title is
+  followed by the years that it was entered with, in brackets, which tells a book's parts apart.
 - **A register is worth a look** for each possible year that it covers when the townland isn't in its
   district, but either was there the year before, or has no district of that kind entered for the
   year and is there at some other time. That list comes after the gaps, on the page and in the
@@ -175,7 +176,7 @@ return, is only tested. So are a form's own reasons to refuse, and that each fun
 **Of the search** (search.stet)
 
 A register or a book here is one entry. If a book is entered in parts, each part is judged alone. So
-its title can be listed twice, or be both listed and struck out.
+its title can be listed twice, or be listed for one part and struck out for another.
 
 - Each entered register is listed for every possible year that it covers while the townland was in
   its district, and for no other. It's among the numbered books if it records the event, and among

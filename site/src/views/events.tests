@@ -26,7 +26,7 @@ fn unhatched(tab: BrowserTab) -> List<Text> {
 
 test "a book of marriages is only an other register for Bridget's birth" {
   tab = open_tab("/")
-  expect answer(tab) == bridget and struck_out(tab) == ["Castlederry civil births"]
+  expect answer(tab) == bridget and struck_out(tab) == ["Castlederry civil births (1864–1919)"]
   expect looks(tab) == ["Kilbrannan baptisms, vol. 2: 1860"]
   expect others(tab) == ["Kilbrannan marriages: 1857–1859"]
   expect tab.texts(css(".aside"))
@@ -65,7 +65,8 @@ test "Bridget's marriage has one book, and a gap that no baptisms close" {
   tab.type("Looking for", "Bridget Moran, marriage")
   expect answer(tab) == ["Glenavarra marriages and burials: 1882–1887", "Gap: 1878–1881"]
   expect others(tab) == ["Glenavarra baptisms: 1878–1887", "Castlederry civil births: 1878–1887"]
-  expect struck_out(tab) == ["Kilbrannan marriages"] and not tab.is_visible("Worth a look")
+  expect struck_out(tab) == ["Kilbrannan marriages (1830–1880)"]
+    and not tab.is_visible("Worth a look")
   expect tab.name_of(css("#sheet")) == "Parishes in 1878"
   expect unhatched(tab) == ["Ardnagree", "Cloonagh"]
   expect tab.texts(css(".inspector :is(h3, p, dd)"))

@@ -57,7 +57,7 @@ pub view Results(townland: Townland, sought: LifeEvent, possible: Span) {
     <ul class="misses">
       for i, register in @misses key i {
         <li>
-          <s>{register.title}</s>
+          <s>"{register.title} ({register.years.label()})"</s>
           <AssumedMark register={register}/>
           " "
           {wording.miss_reason(document.atlas, townland.history, register.district)}

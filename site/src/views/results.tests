@@ -15,7 +15,7 @@ test "a birth across a split needs three books, and has a gap" {
     "Gap: 1860–1861 No register of births survives for Glenavarra parish in 1860–1861. No registration district is entered for the townland.",
   ]
   expect tab.texts(css(".misses li"))
-    == ["Castlederry civil births The townland was in Castlederry only from 1872."]
+    == ["Castlederry civil births (1864–1919) The townland was in Castlederry only from 1872."]
 }
 
 test "the chart draws the districts, the books and the gap to scale" {
@@ -108,7 +108,8 @@ test "the old parish's book is struck out for the year after a move, but not for
   expect answer(tab) == ["Gap: 1860"] and struck_out(tab).is_empty()
   expect looks(tab) == ["Kilbrannan baptisms, vol. 2: 1860"]
   later = born_in_derrylea("1861")
-  expect answer(later) == ["Gap: 1861"] and struck_out(later) == ["Kilbrannan baptisms, vol. 2"]
+  expect answer(later) == ["Gap: 1861"]
+    and struck_out(later) == ["Kilbrannan baptisms, vol. 2 (1849–1901)"]
   expect not later.is_visible("Worth a look")
 }
 
@@ -116,7 +117,7 @@ test "the year of a move counts for a registration district too" {
   tab = born_in_derrylea("1872")
   expect answer(tab) == ["Glenavarra baptisms: 1872", "Castlederry civil births: 1872"]
   expect looks(tab) == ["Ballinroe civil births: 1872"]
-  expect struck_out(tab) == ["Kilbrannan baptisms, vol. 2"]
+  expect struck_out(tab) == ["Kilbrannan baptisms, vol. 2 (1849–1901)"]
 }
 
 test "a book isn't struck out for years when no parish is entered" {
@@ -129,7 +130,7 @@ test "a book isn't struck out for years when no parish is entered" {
   expect looks(tab) == ["Glenavarra early baptisms: 1857–1859"]
   expect tab.texts(css(".looks p")).last()
     == "No parish is entered for the townland in 1857–1859, and it was in Glenavarra at another time."
-  expect struck_out(tab) == ["Castlederry civil births"]
+  expect struck_out(tab) == ["Castlederry civil births (1864–1919)"]
   expect not tab.has_text(css(".finder"), "Kilbrannan")
 }
 
