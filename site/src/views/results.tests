@@ -147,6 +147,34 @@ test "a book in two parts is struck out by the years of the part that's no use" 
   expect struck_out(tab) == ["{title} (1862–1901)", "Castlederry civil births (1864–1919)"]
 }
 
+test "a gap says which years have no district entered, on the page and in the checklist" {
+  set_time_limit(120s)
+  (first, last, gap, reason) = each(
+    (
+      "1857",
+      "1866",
+      "Gap: 1860–1861",
+      "No register of births survives for Glenavarra parish in 1860–1861."
+        + " No registration district is entered for the townland in 1860–1861.",
+    ),
+    (
+      "1790",
+      "1795",
+      "Gap: 1790–1795",
+      "No parish is entered for the townland in 1790–1795."
+        + " No registration district is entered for the townland in 1790–1795.",
+    ),
+  )
+
+  tab = open_tab("/")
+  tab.click("Edit this birth")
+  fill(tab, [("Earliest year", first), ("Latest year", last)])
+  tab.click("Save")
+  expect tab.texts(css(".gaps li")) == ["{gap} {reason}"]
+  tab.click("Copy as a checklist")
+  expect (tab.copied() else "").lines().has("{gap}. {reason}")
+}
+
 test "registers of other events have a list of their own, in the order of the books" {
   tab = open_tab("/")
   tab.type("Looking for", "Patrick Gallagher, birth")
