@@ -1,5 +1,5 @@
 // Generated atlases, from the browser's storage to the list and the checklist that someone reads.
-import test_tabs
+import test_tabs { css }
 import ../rules/atlas { Search }
 import ../rules/districts { DistrictId, Kind }
 import ../rules/events { LifeEvent }
@@ -115,6 +115,18 @@ fn expected_asides(
   (doubts, misses)
 }
 
+// The years that these texts say have no district of this kind. A sentence that gives no years
+// speaks of them all.
+fn said_to_have_none(kind: Kind, texts: [Text]) -> List<Int> {
+  var years = List<Int>()
+  for sentence in texts.join(" ").split('.') {
+    when = sentence.trim().strip_prefix("No {kind.noun} is entered for the townland") else continue
+    years += years_in(when.strip_prefix(" in ") else "1500–2099")
+  }
+
+  years
+}
+
 test "the list and the checklist match a search that's made a year at a time" (
   clips: [SmallClip; 4],
   books: [SmallBook; 6],
@@ -145,4 +157,13 @@ test "the list and the checklist match a search that's made a year at a time" (
   shown += looks(tab).map(line => "[ ] {line}")
   if not others(tab).is_empty() { shown.push("Other registers for this place and time:") }
   expect copied == shown + others(tab)
+
+  gaps = expected(clips, books, event, possible).filter(it => it.0 == "Gap").map(it => it.1)
+  copied_gaps =
+    (tab.copied() else "").lines().filter(line => line.starts_with("Gap")).map(line => "{line}")
+  for kind in Kind.all {
+    homeless = gaps.filter(year => homes_in(clips, year)[Int(kind)] is none)
+    expect said_to_have_none(kind, tab.texts(css(".gaps p"))) == homeless
+    expect said_to_have_none(kind, copied_gaps) == homeless
+  }
 }
