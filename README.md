@@ -106,7 +106,7 @@ Where the brief is silent, this is what was decided.
   checklist. It closes no gap, and the summary doesn't count it.
 - **A gap is a year with no register of the event from either kind of district,** including a year
   when the townland is in no district. The page says which it is, and gives the years for which each
-  district has no register.
+  district has no register, and those for which no district of a kind is entered.
 - **The newer clip wins.** Others of its kind are cut back to make room. Where two clips meet,
   dragging moves both ends, and a drag always leaves a clip one year.
 - **A townland's name that's typed into a transfer** counts without being picked from the list. Any
@@ -272,7 +272,8 @@ every atlas, and refused if it breaks one.
 Everything else, which includes:
 
 - that the page hands the search the right townland, event and years, and shows and copies its answer.
-  This is compared with a year-by-year answer, on generated atlases;
+  This is compared with a year-by-year answer, on generated atlases, and so are the years after a
+  struck-out title, and those that a gap says have no district;
 - that a register is saved with the events that were ticked, and that the wording and the map follow
   the chosen search's event;
 - that an older atlas's searches are read as births, and where "births assumed" shows and when it goes;

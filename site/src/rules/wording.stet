@@ -88,14 +88,12 @@ pub fn whereabouts(atlas: Atlas, register: Register) -> Text {
 pub fn gap_reason(atlas: Atlas, history: History, event: LifeEvent, gap: Span) -> Text {
   var places = List<Text>(), missing = List<Text>()
   for kind in Kind.all {
-    during = stretches(history, kind, gap)
-    for stretch in during {
+    // Without its years, a sentence would read as if it held for all time.
+    for stretch in stretches(history, kind, gap) {
       if stretch.district is some(id) {
-        // Without the years, it would read as if the district had no register at all.
         places.push("{district_title(atlas, id)} in {stretch.years.label()}")
       } else {
-        when = if during.size == 1 { "" } else { " in {stretch.years.label()}" }
-        missing.push(" No {kind.noun} is entered for the townland{when}.")
+        missing.push(" No {kind.noun} is entered for the townland in {stretch.years.label()}.")
       }
     }
   }

@@ -21,7 +21,7 @@ test "a gap that runs across a change says which years were where" {
   expect gap_reason(made, history, :death, Span(1850, 1853))
     == "No register of deaths survives for Ardagh parish in 1850–1852."
       + " No parish is entered for the townland in 1853."
-      + " No registration district is entered for the townland."
+      + " No registration district is entered for the townland in 1850–1853."
 }
 
 test "a gap gives each district's years, even if the townland was there throughout" {

@@ -45,7 +45,7 @@ test "burials close no gap in a search for a birth, until births are ticked too"
   expect answer(tab) == bridget
   expect tab.texts(css(".summary, .gaps p")) == [
     "3 books to search, and 2 years with no register",
-    "No register of births survives for Glenavarra parish in 1860–1861. No registration district is entered for the townland.",
+    "No register of births survives for Glenavarra parish in 1860–1861. No registration district is entered for the townland in 1860–1861.",
   ]
   expect tab.texts(css(".coverage .bar")) == ["gap", "1", "2", "3"]
   expect others(tab) == ["Kilbrannan marriages: 1857–1859", "Glenavarra burials: 1860–1866"]
@@ -114,7 +114,7 @@ test "changing Patrick's search to a marriage swaps his books and his other regi
   expect checklist(tab) == """
     Patrick Gallagher, married in Faha, 1835–1844
     [ ] Kilbrannan marriages: 1835–1837 (Kilbrannan parish)
-    Gap: 1838–1844. No register of marriages survives for Kilcolm parish in 1838–1844. No registration district is entered for the townland.
+    Gap: 1838–1844. No register of marriages survives for Kilcolm parish in 1838–1844. No registration district is entered for the townland in 1838–1844.
     Worth a look:
     [ ] Kilbrannan marriages: 1838 (Kilbrannan parish). The townland left Kilbrannan in 1838, so a marriage earlier in the year may be here.
     Other registers for this place and time:

@@ -12,7 +12,7 @@ test "a birth across a split needs three books, and has a gap" {
     "3 Ballinroe civil births 1864–1866 Ballinroe registration district · General Register Office",
   ]
   expect tab.texts(css(".gaps li")) == [
-    "Gap: 1860–1861 No register of births survives for Glenavarra parish in 1860–1861. No registration district is entered for the townland.",
+    "Gap: 1860–1861 No register of births survives for Glenavarra parish in 1860–1861. No registration district is entered for the townland in 1860–1861.",
   ]
   expect tab.texts(css(".misses li"))
     == ["Castlederry civil births (1864–1919) The townland was in Castlederry only from 1872."]
@@ -67,7 +67,7 @@ test "the list can be copied" {
     Patrick Gallagher, born in Faha, 1835–1844
     [ ] Kilbrannan baptisms, vol. 1: 1835–1837 (Kilbrannan parish · Microfilm 4211/01)
     [ ] Kilcolm baptisms: 1841–1844 (Kilcolm parish · Microfilm 4218/03)
-    Gap: 1838–1840. No register of births survives for Kilcolm parish in 1838–1840. No registration district is entered for the townland.
+    Gap: 1838–1840. No register of births survives for Kilcolm parish in 1838–1840. No registration district is entered for the townland in 1838–1840.
     Worth a look:
     [ ] Kilbrannan baptisms, vol. 1: 1838 (Kilbrannan parish · Microfilm 4211/01). The townland left Kilbrannan in 1838, so a birth earlier in the year may be here.
     Other registers for this place and time:
@@ -87,7 +87,7 @@ test "a numbered book can be worth a look for another year, on the page and in t
     [ ] Kilbrannan baptisms, vol. 2: 1857–1859 (Kilbrannan parish · Microfilm 4211/02)
     [ ] Glenavarra baptisms: 1862–1866 (Glenavarra parish · Kept at the parochial house)
     [ ] Ballinroe civil births: 1864–1866 (Ballinroe registration district · General Register Office)
-    Gap: 1860–1861. No register of births survives for Glenavarra parish in 1860–1861. No registration district is entered for the townland.
+    Gap: 1860–1861. No register of births survives for Glenavarra parish in 1860–1861. No registration district is entered for the townland in 1860–1861.
     Worth a look:
     [ ] Kilbrannan baptisms, vol. 2: 1860 (Kilbrannan parish · Microfilm 4211/02). {why}
     Other registers for this place and time:
