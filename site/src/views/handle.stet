@@ -41,7 +41,7 @@ pub view Handle(
 
   // A press is a click until it goes too far, and then a scroll or a drag for good. A key's move is
   // a drag from the start.
-  var gesture = Gesture.drag
+  var gesture = Gesture.click
   var pressed = PointerEvent {}
 
   // How far the divider has gone, while it's held.

@@ -165,6 +165,7 @@ test "a press is judged by its first pixel beyond a click, wherever it goes afte
     (true, (-9, 0), (-9, -100)),
     (true, (6, 6), (6, 6)),
     (true, (6, -7), (6, -7)),
+    (true, (0, -9), (60, -9)),
     (true, (2, -9), (60, -9)),
     (true, (2, -9), (2, 0)),
     (true, (9, 0), (0, 0)),
@@ -186,6 +187,12 @@ test "a right click holds nothing, and the arrow keys still work after a click o
   check_press(tab, transfer, true, (2, -9), (2, -9))
   tab.press_in(transfer, "right")
   expect track(tab, "Derrylea") == ["Kilbrannan 1800–1860", "Glenavarra from 1861"]
+}
+
+test "a click with no press before it, as a screen reader sends, opens the form" {
+  tab = open_tab("/")
+  tab.fire_event(css(".handle:has([aria-label='{transfer}'])"), "click")
+  expect tab.texts(css("dialog h2")) == ["Parish of Derrylea"]
 }
 
 test "a second finger on a handle doesn't turn a tap into a drag" {
