@@ -110,8 +110,9 @@ Where the brief is silent, this is what was decided.
 - **The newer clip wins.** Others of its kind are cut back to make room. Where two clips meet,
   dragging moves both ends, and a drag always leaves a clip one year.
 - **A townland's name that's typed into a transfer** counts without being picked from the list. Any
-  other text there stops the transfer. That townland is first in the list, so Enter takes it, and
-  adds no other if it's in the field already. For part of a name, Enter takes the first that has it.
+  other text there stops the transfer.
+- **Enter takes the townland whose whole name is typed,** which is listed first, and adds no other if
+  that one is in the field already. For part of a name, it takes the first in the list.
 - **A transfer with no last year** lasts until the townland's next change of that kind, and has no
   end if there's none. Leaving a district is a change, so a transfer made within a clip that ends in
   1919 stops there too.
@@ -139,7 +140,7 @@ Where the brief is silent, this is what was decided.
   A name keeps the spelling that it was entered with.
 - **Names can't repeat** among townlands, or among districts of one kind. If one does in an atlas
   that an earlier build saved in the browser, the later of the two is numbered, as in
-  "Kilbrannan (2)", and they aren't merged. So it is in a file, if the two differ in their
+  "Kilbrannan (2)", and they aren't merged. The same goes for a file, if the two differ in their
   apostrophes or in the spaces between their words. A file with any other repeat isn't opened, and
   the page says which name it is.
 - **A press on a handle** is a click while it stays within 8 pixels of where it began, or 4 for a
