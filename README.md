@@ -54,6 +54,14 @@ It's written in Stet, whose pages are experimental. It has only been tried in Ch
 - **Names on a crowded map can touch.** A district's name keeps clear of its own townlands' names
   where there's room, but takes no account of its neighbours'.
 - **A traced picture isn't saved.**
+- **An Extend loop that starts on the very edge of a townland** can be taken as starting outside it,
+  and can grow its neighbour.
+- **After the timeline's scale changes under a focused handle,** the first arrow press can move it by
+  several years, or by none.
+- **When all of a district's sketched townlands move to a new one,** it's said to become that one,
+  even in an atlas of one townland.
+- **Clearing the browser's data** turns an open tab into the example.
+- **A large split's caption** covers part of the map.
 
 ## The rules
 
@@ -95,7 +103,8 @@ Where the brief is silent, this is what was decided.
 - **The map's hatching, its key and the townland's panel** count only registers of the chosen search's
   event, or of births if there's no search.
 - **Saving a search's form** takes the map to its first year, if the map's year is outside the
-  search's. Choosing a search, or adding one, always does.
+  search's. Choosing a search, or adding one, always does. Opening a file may leave the map outside
+  the chosen search's years.
 - **A register overlaps the place** in the years when the townland was in its district. One that
   covers some of the possible years, but is from a district that the townland was in only at other
   times, is struck out under "Right years, wrong district", unless it's worth a look. Its title is
@@ -133,16 +142,17 @@ Where the brief is silent, this is what was decided.
   of that name, and the two aren't merged.
 - **The list of changes is read from the clips.** A district is founded in the first year that any
   townland on the map is in it.
-- **A townland's shape is the same in every year.** A loop that's at least a third on open ground
-  stops at its neighbours, and any other is carved out of them. No stroke can wipe out a townland.
+- **A townland's shape is the same in every year.** A Sketch loop that's at least a third on open
+  ground stops at its neighbours, and any other is carved out of them. Only Sketch stops at its
+  neighbours, and Extend takes all the ground in its loop. No stroke can wipe out a townland.
 - **Two spellings are one name** if they differ only in case, in straight or curly apostrophes
   (' ‘ ’), or in spaces at the ends. Any run of spaces, no-break ones included, counts as one space.
   A name keeps the spelling that it was entered with.
 - **Names can't repeat** among townlands, or among districts of one kind. If one does in an atlas
   that an earlier build saved in the browser, the later of the two is numbered, as in
   "Kilbrannan (2)", and they aren't merged. The same goes for a file, if the two differ in their
-  apostrophes or in the spaces between their words. A file with any other repeat isn't opened, and
-  the page says which name it is.
+  apostrophes or in the spaces between their words. A file whose names differ only in case or at
+  their ends is refused, and the page says which name it is.
 - **A press on a handle** is a click while it stays within 8 pixels of where it began, or 4 for a
   mouse, and opens the clip or the register that's under it. A finger that first goes beyond that
   more up or down than sideways scrolls, and changes nothing wherever it goes next. Any other press
