@@ -1,24 +1,13 @@
 // An atlas from before registers said what they record.
-import test_tabs { BrowserTab, css, open_blank_tab, open_tab, role }
-import ./steps { answer, bridget, carry, downloaded, open_file, others }
+import test_tabs { BrowserTab, css, open_tab, role }
+import ./steps {
+  Source, answer, bridget, carry, example_with_burials, open_download_elsewhere, open_on_text,
+  others,
+}
 
 with test_tabs
 
-// The example as the last build saved it, with "Glenavarra burials" added for 1860–1900.
-const old_atlas: Str = embed "example_with_burials.json"
-
 const four_books: List<Text> = [bridget[0], "Glenavarra burials: 1860–1866", bridget[1], bridget[2]]
-
-type Source = file | browser
-
-fn open_old(source: Source) -> BrowserTab {
-  tab = open_blank_tab()
-  if source == :browser { tab.store(:local, "atlas", old_atlas) }
-  tab.visit("/")
-  if source == :file { open_file(tab, old_atlas) }
-  tab.click(role(:tab, "Registers"))
-  tab
-}
 
 // The headings of the timeline's tracks that have no mark.
 fn unmarked(tab: BrowserTab) -> List<Text> {
@@ -32,7 +21,8 @@ fn marks_in(tab: BrowserTab, list: Str) -> Int {
 }
 
 test "an older atlas gives the answers that it did, with every register marked" {
-  tab = open_old(each(Source.file, Source.browser))
+  tab = open_on_text(example_with_burials, source: each(Source.file, Source.save))
+  tab.click(role(:tab, "Registers"))
   expect tab.texts(css(".person option")) == ["Bridget Moran, birth", "Patrick Gallagher, birth"]
   expect answer(tab) == four_books and unmarked(tab).is_empty()
   expect [".books", ".looks", ".misses"].map(list => marks_in(tab, list)) == [4, 1, 1]
@@ -49,7 +39,8 @@ test "an older atlas gives the answers that it did, with every register marked" 
 }
 
 test "its registers record no marriage or death, whatever their titles" {
-  tab = open_old(:browser)
+  tab = open_on_text(example_with_burials)
+  tab.click(role(:tab, "Registers"))
   tab.click("Edit this birth")
   tab.type("Event", each("Marriage", "Death"))
   tab.click("Save")
@@ -61,12 +52,12 @@ test "its registers record no marriage or death, whatever their titles" {
 
 test "the mark lasts through a drag, a reload and a download" {
   set_time_limit(120s)
-  tab = open_old(:file)
+  tab = open_on_text(example_with_burials, source: :file)
+  tab.click(role(:tab, "Registers"))
   carry(tab, "Last year of Glenavarra burials", 1902)
   tab.pointer_up()
   tab.reload()
-  other = open_tab("/", browser: "other")
-  open_file(other, downloaded(tab))
+  other = open_download_elsewhere(tab)
   for either in [tab, other] {
     either.click(role(:tab, "Registers"))
     expect either.is_visible("Glenavarra burials, 1860–1901") and unmarked(either).is_empty()
@@ -75,7 +66,8 @@ test "the mark lasts through a drag, a reload and a download" {
 }
 
 test "saving a register's form takes off its mark alone, even if nothing was touched" {
-  tab = open_old(:browser)
+  tab = open_on_text(example_with_burials)
+  tab.click(role(:tab, "Registers"))
   tab.click("Glenavarra burials, 1860–1900")
   expect ["Births", "Marriages", "Deaths"].map(label => tab.is_checked(label))
     == [true, false, false]

@@ -2,7 +2,7 @@
 import test_tabs { BrowserTab, css, open_tab }
 import ../rules/example
 import ./steps {
-  add_register, answer, bridget, downloaded, fill, hatched, looks, open_file, others, problem,
+  add_register, answer, bridget, fill, hatched, looks, open_download_elsewhere, others, problem,
   saved_in, struck_out,
 }
 
@@ -95,8 +95,7 @@ test "Bridget's death is added beside her birth and her marriage, and is kept" {
   expect saved_in(tab).searches.values()[..3] == example.atlas().searches.values()
 
   tab.reload()
-  other = open_tab("/", browser: "other")
-  open_file(other, downloaded(tab))
+  other = open_download_elsewhere(tab)
   for either in [tab, other] {
     either.type("Looking for", "Bridget Moran, death")
     expect_her_death(either)

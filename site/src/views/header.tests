@@ -1,6 +1,7 @@
-import test_tabs { css, open_blank_tab, open_tab, role }
+import test_tabs { css, open_tab, role }
 import ./steps {
-  add_register, answer, bridget, downloaded, draw, fill, open_file, start_blank, track,
+  add_register, answer, bridget, downloaded, draw, fill, open_file, open_on_text, start_blank,
+  track,
 }
 
 with test_tabs
@@ -81,9 +82,7 @@ test "a file in which a name repeats is refused, and the page says which" {
 
 test "a save in which a name repeats is kept, with the later one numbered" {
   text = downloaded(open_tab("/")).replace("Glenavarra", "Kilbrannan").replace("Glebe", "Derrylea")
-  tab = open_blank_tab(browser: "other")
-  tab.store(:local, "atlas", text)
-  tab.visit("/")
+  tab = open_on_text(text, browser: "other")
   expect track(tab, "Derrylea") == ["Kilbrannan 1800–1859", "Kilbrannan (2) from 1860"]
   expect tab.is_visible("Select Derrylea (2)")
 

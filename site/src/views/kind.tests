@@ -1,10 +1,10 @@
 // Correcting a district that was entered as the wrong kind.
-import test_tabs { BrowserTab, css, open_blank_tab, open_tab, role }
+import test_tabs { BrowserTab, css, open_tab, role }
 import ../rules/districts { Kind }
 import ../rules/samples { atlas_of, clip, glebe, old_parish, town }
 import ./steps {
-  add_register, answer, carry, downloaded, fill, looks, open_file, open_on, problem, save_in,
-  saved_in, track,
+  add_register, answer, carry, example_with_burials, fill, looks, open_download_elsewhere, open_on,
+  open_on_text, problem, save_in, saved_in, track,
 }
 
 with test_tabs
@@ -187,9 +187,6 @@ test "a district with no clips takes a new kind, name and colour in one step" {
   expect saved_in(tab) == before and map_key(tab).last() == "Drumlane"
 }
 
-// The example as it was saved before registers said what they record, with one more register.
-const old_atlas: Str = embed "example_with_burials.json"
-
 fn expect_loughbawn_is_an_old_parish(tab: BrowserTab) {
   expect tracks(tab, "Glebe")
     == ["Kilbrannan 1800–1820, +, Loughbawn from 1889", "+, Ballinroe 1864–1888, +"]
@@ -199,17 +196,14 @@ fn expect_loughbawn_is_an_old_parish(tab: BrowserTab) {
 
 test "an older atlas keeps its marks through a change of kind, a reload and a download" {
   set_time_limit(120s)
-  tab = open_blank_tab()
-  tab.store(:local, "atlas", old_atlas)
-  tab.visit("/")
+  tab = open_on_text(example_with_burials)
   delete(tab, "Edit Killasheen")
   tab.click("Show registration district boundaries")
   make(tab, "Loughbawn", :parish)
   expect_loughbawn_is_an_old_parish(tab)
   tab.reload()
   expect_loughbawn_is_an_old_parish(tab)
-  other = open_tab("/", browser: "other")
-  open_file(other, downloaded(tab))
+  other = open_download_elsewhere(tab)
   expect_loughbawn_is_an_old_parish(other)
 }
 

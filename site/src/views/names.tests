@@ -1,6 +1,6 @@
 // A name that's typed with other apostrophes or spaces than it was entered with.
-import test_tabs { BrowserTab, css, open_blank_tab, open_tab, role }
-import ./steps { add_register, answer, downloaded, fill, open_file, problem, track }
+import test_tabs { BrowserTab, css, open_tab, role }
+import ./steps { Source, add_register, answer, downloaded, fill, open_on_text, problem, track }
 
 with test_tabs
 
@@ -97,12 +97,7 @@ fn saved_with_both() -> Text {
 
 test "an atlas that has both spellings opens with the later one numbered, and they aren't merged" {
   set_time_limit(120s)
-  text = saved_with_both()
-  is_file = each(false, true)
-  tab = open_blank_tab(browser: "other")
-  if not is_file { tab.store(:local, "atlas", text) }
-  tab.visit("/")
-  if is_file { open_file(tab, text) }
+  tab = open_on_text(saved_with_both(), source: each(Source.save, Source.file), browser: "other")
   expect key_has(tab, ["St Mary's", "St Mary’s (2)"]) and answer(tab).last() == "Gap: 1860–1861"
 
   tab.click("Registers")

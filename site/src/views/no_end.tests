@@ -1,6 +1,8 @@
 // Clips with no end, followed from the forms to the search list.
-import test_tabs { BrowserTab, css, open_blank_tab, open_tab, role }
-import ./steps { answer, bridget, carry, downloaded, draw, fill, open_file, start_blank, track }
+import test_tabs { BrowserTab, css, open_tab, role }
+import ./steps {
+  answer, bridget, carry, downloaded, draw, fill, open_file, open_on_text, start_blank, track,
+}
 
 with test_tabs
 
@@ -187,11 +189,8 @@ test "the example's townlands stay in their districts when its timeline grows" {
 const old_example: Str = embed "example_with_ends.json"
 
 test "an older atlas keeps its years, from a file or from the browser, until an end is taken off" {
-  from_file = open_tab("/")
-  open_file(from_file, old_example)
-  from_browser = open_blank_tab(browser: "other")
-  from_browser.store(:local, "atlas", old_example)
-  from_browser.visit("/")
+  from_file = open_on_text(old_example, source: :file)
+  from_browser = open_on_text(old_example, browser: "other")
   for tab in [from_file, from_browser] {
     expect track(tab, "Derrylea") == ["Kilbrannan 1800–1859", "Glenavarra 1860–1919"]
     expect answer(tab) == bridget

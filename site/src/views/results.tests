@@ -1,5 +1,5 @@
 import test_tabs { BrowserTab, css, open_tab, role, wait }
-import ./steps { add_register, answer, fill, looks, others, struck_out }
+import ./steps { add_register, answer, fill, looks, struck_out }
 
 with test_tabs
 

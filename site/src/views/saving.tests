@@ -1,12 +1,14 @@
 // What becomes of someone's work when the browser can't save it, or the page can't read it.
-import json
 import random
-import test_tabs { BrowserTab, css, open_blank_tab, open_tab, role, wait }
+import test_tabs { BrowserTab, css, open_tab, wait }
 import ../rules/atlas { Atlas, Search }
 import ../rules/example
 import ../rules/samples { atlas_of, glebe }
 import ../rules/years { Span }
-import ./steps { add_register, answer, downloaded, fill, open_file, open_on, saved_in, start_blank }
+import ./steps {
+  add_register, answer, downloaded, open_file, open_on, open_on_text, saved_in, start_blank,
+  text_of,
+}
 
 with test_tabs
 
@@ -73,8 +75,6 @@ fn atlas_with(name: Str) -> Atlas {
   _ = made.add_search(Search { name, townland: glebe, years: Span(1850, 1859) })
   made
 }
-
-fn text_of(atlas: Atlas) -> Text { json.encode(atlas.contents()) }
 
 type Write = form | undo | redo | file | blank
 type OtherTab = is_idle | saves | saves_unheard
@@ -156,13 +156,6 @@ test "two tabs agree with a plain account of what each has saved" {
       }
     }
   }
-}
-
-fn open_on_text(text: Str) -> BrowserTab {
-  tab = open_blank_tab()
-  tab.store(:local, "atlas", text)
-  tab.visit("/")
-  tab
 }
 
 // What each of the warnings' download buttons gives, in the order that they're shown.

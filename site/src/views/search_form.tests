@@ -1,5 +1,5 @@
-import test_tabs { BrowserTab, css, open_blank_tab, open_tab }
-import ./steps { add_register, answer, bridget, fill, problem }
+import test_tabs { BrowserTab, css, open_tab }
+import ./steps { add_register, answer, bridget, fill, open_on_text, problem }
 
 with test_tabs
 
@@ -80,9 +80,7 @@ test "a form for someone that another tab has deleted says so" {
 }
 
 test "a damaged save is reported" {
-  tab = open_blank_tab()
-  tab.store(:local, "atlas", `{"townlands": 7}`)
-  tab.visit("/")
+  tab = open_on_text(`{"townlands": 7}`)
   expect tab.has_text(css("header"), "couldn't be read")
 }
 

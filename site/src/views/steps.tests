@@ -3,21 +3,36 @@ import json
 import test_tabs { BrowserTab, css, open_blank_tab, role }
 import ../rules/atlas { Atlas }
 
+pub fn text_of(atlas: Atlas) -> Text { json.encode(atlas.contents()) }
+
 // A page that's open hears this as another tab's save.
-pub fn save_in(tab: BrowserTab, atlas: Atlas) {
-  tab.store(:local, "atlas", json.encode(atlas.contents()))
-}
+pub fn save_in(tab: BrowserTab, atlas: Atlas) { tab.store(:local, "atlas", text_of(atlas)) }
 
 pub fn saved_in(tab: BrowserTab) -> Atlas {
   Atlas.from_file(tab.stored(:local, "atlas") else panic("nothing has been saved"))
 }
 
-pub fn open_on(atlas: Atlas) -> BrowserTab {
-  tab = open_blank_tab()
-  save_in(tab, atlas)
+pub type Source = save | file
+
+// Opens the page with this text as the browser's save, or opens the example and then this file.
+pub fn open_on_text(text: Str, source: Source = :save, browser: Str = "tab") -> BrowserTab {
+  tab = open_blank_tab(browser: browser)
+  if source == :save { tab.store(:local, "atlas", text) }
   tab.visit("/")
+  if source == :file { open_file(tab, text) }
   tab
 }
+
+pub fn open_on(atlas: Atlas) -> BrowserTab { open_on_text(text_of(atlas)) }
+
+// Opens what this tab downloads, in a browser that has saved nothing.
+pub fn open_download_elsewhere(tab: BrowserTab) -> BrowserTab {
+  open_on_text(downloaded(tab), source: :file, browser: "other")
+}
+
+// The example as it was saved before registers said what they record, with "Glenavarra burials"
+// added for 1860–1900.
+pub const example_with_burials: Str = embed "example_with_burials.json"
 
 // Each book's title and the years to read in it.
 fn books_in(tab: BrowserTab, list: Str) -> List<Text> {
