@@ -1,8 +1,8 @@
 // An atlas from before registers said what they record.
 import test_tabs { BrowserTab, css, open_tab, role }
 import ./steps {
-  Source, answer, bridget, carry, example_with_burials, open_download_elsewhere, open_on_text,
-  others,
+  Source, answer, bridget, carry, checklist, edit_search, example_with_burials,
+  open_download_elsewhere, open_on_text, others,
 }
 
 with test_tabs
@@ -26,8 +26,7 @@ test "an older atlas gives the answers that it did, with every register marked" 
   expect tab.texts(css(".person option")) == ["Bridget Moran, birth", "Patrick Gallagher, birth"]
   expect answer(tab) == four_books and unmarked(tab).is_empty()
   expect [".books", ".looks", ".misses"].map(list => marks_in(tab, list)) == [4, 1, 1]
-  tab.click("Copy as a checklist")
-  expect tab.copied() == """
+  expect checklist(tab) == """
     Bridget Moran, born in Derrylea, 1857–1866
     [ ] Kilbrannan baptisms, vol. 2: 1857–1859 (Kilbrannan parish · Microfilm 4211/02 · births assumed)
     [ ] Glenavarra burials: 1860–1866 (Glenavarra parish · births assumed)
@@ -41,13 +40,10 @@ test "an older atlas gives the answers that it did, with every register marked" 
 test "its registers record no marriage or death, whatever their titles" {
   tab = open_on_text(example_with_burials)
   tab.click(role(:tab, "Registers"))
-  tab.click("Edit this birth")
-  tab.type("Event", each("Marriage", "Death"))
-  tab.click("Save")
+  edit_search(tab, [("Event", each("Marriage", "Death"))])
   expect answer(tab) == ["Gap: 1857–1866"]
   expect others(tab) == four_books and marks_in(tab, ".others") == 4
-  tab.click("Copy as a checklist")
-  expect (tab.copied() else "").lines().count(line => line.contains("births assumed")) == 4
+  expect checklist(tab).lines().count(line => line.contains("births assumed")) == 4
 }
 
 test "the mark lasts through a drag, a reload and a download" {

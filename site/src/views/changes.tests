@@ -1,4 +1,5 @@
 import test_tabs { BrowserTab, becomes_true, css, open_tab, role, wait }
+import ./steps { save_form }
 
 with test_tabs
 
@@ -45,9 +46,7 @@ test "the skip buttons visit the changes of the kind that's shown" {
 test "the list of changes follows the clips, and leads to the map" {
   tab = open_tab("/")
   tab.click(role(:tab, "Splits and transfers"))
-  tab.click("Glebe in Killasheen, from 1821")
-  tab.type("First year", "1815")
-  tab.click("Save")
+  save_form(tab, "Glebe in Killasheen, from 1821", [("First year", "1815")])
   expect tab.texts(css(".changes li"))[0]
     == "1815 Glebe is transferred from Kilbrannan to Killasheen parish."
   tab.click(css(".changes button", showing: "1872"))

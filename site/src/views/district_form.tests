@@ -1,13 +1,11 @@
 import test_tabs { css, open_tab }
-import ./steps { answer, bridget, ground, problem, track }
+import ./steps { answer, bridget, ground, problem, save_form, track }
 
 with test_tabs
 
 test "a district can be renamed and recoloured, but not given another's name" {
   tab = open_tab("/")
-  tab.click("Edit Glenavarra")
-  tab.type("Name", "Kilcolm")
-  tab.click("Save")
+  save_form(tab, "Edit Glenavarra", [("Name", "Kilcolm")])
   expect problem(tab) == "There's already one called Kilcolm. Add a word to tell them apart."
   tab.type("Name", "The Glen")
   tab.click("Pink")

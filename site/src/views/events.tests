@@ -2,22 +2,11 @@
 import test_tabs { BrowserTab, css, open_tab }
 import ../rules/example
 import ./steps {
-  add_register, answer, bridget, fill, hatched, looks, open_download_elsewhere, others, problem,
-  saved_in, struck_out,
+  add_register, answer, bridget, checklist, edit_search, fill, hatched, looks,
+  open_download_elsewhere, others, problem, saved_in, struck_out,
 }
 
 with test_tabs
-
-fn change_event(tab: BrowserTab, to: Str) {
-  tab.click("Edit this birth")
-  tab.type("Event", to)
-  tab.click("Save")
-}
-
-fn checklist(tab: BrowserTab) -> Text {
-  tab.click("Copy as a checklist")
-  tab.copied() else panic("nothing was copied")
-}
 
 fn unhatched(tab: BrowserTab) -> List<Text> {
   shaded = hatched(tab)
@@ -106,7 +95,7 @@ test "changing Patrick's search to a marriage swaps his books and his other regi
   tab = open_tab("/")
   baptisms: List<Text> = ["Kilbrannan baptisms, vol. 1: 1835–1837", "Kilcolm baptisms: 1841–1844"]
   tab.type("Looking for", "Patrick Gallagher, birth")
-  change_event(tab, "Marriage")
+  edit_search(tab, [("Event", "Marriage")])
   expect answer(tab) == ["Kilbrannan marriages: 1835–1837", "Gap: 1838–1844"]
   expect looks(tab) == ["Kilbrannan marriages: 1838"] and others(tab) == baptisms
   expect tab.texts(css(".timeline .person")) == ["Marriage of Patrick Gallagher"]
@@ -135,7 +124,7 @@ test "with no parish entered, a book of marriages is worth a look only for a mar
   expect tab.texts(css(".aside")) == ["Right years, wrong district"]
   expect not checklist(tab).contains("Other registers")
 
-  change_event(tab, "Marriage")
+  edit_search(tab, [("Event", "Marriage")])
   expect answer(tab) == ["Gap: 1857–1866"] and struck_out(tab).is_empty()
   expect looks(tab) == ["Glenavarra early marriages: 1857–1859"]
   expect others(tab) == ["Glenavarra baptisms: 1862–1866", "Ballinroe civil births: 1864–1866"]

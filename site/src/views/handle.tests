@@ -1,10 +1,11 @@
-import test_tabs { BrowserTab, css, open_tab }
+import test_tabs { css, open_tab }
 import ../rules/atlas { Atlas, Search }
 import ../rules/districts { DistrictId, Register }
 import ../rules/samples { atlas_of, clip, glebe, new_parish, old_parish }
 import ../rules/years { Span, Year }
 import ./steps {
-  answer, bridget, carry, click_middle_of, open_on, point_at_year, save_in, saved_in, track,
+  answer, bridget, carry, click_middle_of, open_on, point_at_year, save_form, save_in, saved_in,
+  track,
 }
 
 with test_tabs
@@ -78,15 +79,9 @@ test "the possible years can be dragged too" {
   ]
 }
 
-fn begin_glenavarra_in(tab: BrowserTab, year: Str) {
-  tab.click("Derrylea in Glenavarra, from 1860")
-  tab.type("First year", year)
-  tab.click("Save")
-}
-
 test "an arrow key that closes a hole goes on to move the same change" {
   tab = open_tab("/")
-  begin_glenavarra_in(tab, "1862")
+  save_form(tab, "Derrylea in Glenavarra, from 1860", [("First year", "1862")])
   tab.focus(transfer)
   for _ in 0..4 { tab.press("left") }
   expect track(tab, "Derrylea") == ["Kilbrannan 1800–1857", "Glenavarra from 1858"]
@@ -94,7 +89,7 @@ test "an arrow key that closes a hole goes on to move the same change" {
 
 test "a drag is dropped if Undo changes its clips before it's let go" {
   tab = open_tab("/")
-  begin_glenavarra_in(tab, "1865")
+  save_form(tab, "Derrylea in Glenavarra, from 1860", [("First year", "1865")])
   carry(tab, transfer, 1870)
   tab.press("ctrl+z")
   tab.pointer_up()

@@ -1,7 +1,7 @@
 import test_tabs { css, open_tab, role }
 import ./steps {
-  add_register, answer, bridget, downloaded, draw, fill, open_file, open_on_text, start_blank,
-  track,
+  add_register, answer, bridget, downloaded, draw, edit_search, look_for, open_file, open_on_text,
+  save_form, start_blank, track,
 }
 
 with test_tabs
@@ -21,19 +21,13 @@ test "a blank sheet is taken all the way to a search" {
   expect track(tab, "Cloon") == ["Bekan from 1800"]
 
   add_register(tab, "Baptisms", "Bekan", "1832", "1844")
-  tab.click("Look for someone")
-  fill(tab, [
-    ("Name", "Nora"), ("Townland", "Cloon"), ("Earliest year", "1830"), ("Latest year", "1839"),
-  ])
-  tab.click("Save")
+  look_for(tab, "Nora", "Cloon", "1830", "1839")
   expect answer(tab) == ["Baptisms: 1832–1839", "Gap: 1830–1831"]
 }
 
 test "someone's own work is only replaced if they agree" {
   tab = open_tab("/")
-  tab.click("Edit this birth")
-  tab.type("Name", "Biddy")
-  tab.click("Save")
+  edit_search(tab, [("Name", "Biddy")])
   start_blank(tab)
   tab.click("Cancel")
   expect answer(tab) == bridget
@@ -87,9 +81,7 @@ test "a save in which a name repeats is kept, with the later one numbered" {
   expect tab.is_visible("Select Derrylea (2)")
 
   // The form finds a clip's district by its name, which used to lead to the first of the two.
-  tab.click("Derrylea in Kilbrannan (2), from 1860")
-  tab.type("First year", "1861")
-  tab.click("Save")
+  save_form(tab, "Derrylea in Kilbrannan (2), from 1860", [("First year", "1861")])
   tab.reload()
   expect track(tab, "Derrylea") == ["Kilbrannan 1800–1859", "+", "Kilbrannan (2) from 1861"]
 }
@@ -98,14 +90,10 @@ test "Undo goes back 200 steps" {
   set_time_limit(180s)
   tab = open_tab("/")
   start_blank(tab)
-  tab.click("Look for someone")
-  fill(tab, [("Name", "Nora"), ("Earliest year", "1850"), ("Latest year", "1850")])
-  tab.click("Save")
-  for year in 1851..=2050 {
-    tab.click("Edit this birth")
-    tab.type("Latest year", "{year}")
-    tab.click("Save")
-  }
+  save_form(tab, "Look for someone", [
+    ("Name", "Nora"), ("Earliest year", "1850"), ("Latest year", "1850"),
+  ])
+  for year in 1851..=2050 { edit_search(tab, [("Latest year", "{year}")]) }
 
   for _ in 0..200 { tab.click("Undo") }
   expect tab.texts(css(".question b"))[1] == "1850" and tab.is_disabled("Undo")

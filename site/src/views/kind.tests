@@ -3,8 +3,8 @@ import test_tabs { BrowserTab, css, open_tab, role }
 import ../rules/districts { Kind }
 import ../rules/samples { atlas_of, clip, glebe, old_parish, town }
 import ./steps {
-  add_register, answer, carry, example_with_burials, fill, looks, open_download_elsewhere, open_on,
-  open_on_text, problem, save_in, saved_in, track,
+  add_register, answer, carry, checklist, edit_search, example_with_burials, fill, looks,
+  open_download_elsewhere, open_on, open_on_text, problem, save_form, save_in, saved_in, track,
 }
 
 with test_tabs
@@ -27,9 +27,7 @@ fn transfer(tab: BrowserTab, townland: Str, kind: Kind, to: Str, first: Str, las
 }
 
 fn make(tab: BrowserTab, district: Str, kind: Kind) {
-  tab.click("Edit {district}")
-  tab.type("Kind", "A {kind.noun}")
-  tab.click("Save")
+  save_form(tab, "Edit {district}", [("Kind", "A {kind.noun}")])
 }
 
 fn map_title(tab: BrowserTab) -> Text { tab.name_of(css("#sheet")) }
@@ -53,9 +51,7 @@ fn with_loughbawn_as_a_parish() -> BrowserTab {
   delete(tab, "Edit Loughbawn")
   for townland in ["Moneen", "Ballyara"] { transfer(tab, townland, :parish, "Loughbawn", "1889") }
   add_register(tab, "Loughbawn civil births", "Loughbawn", "1889", "1919")
-  tab.click("Edit this birth")
-  fill(tab, [("Townland", "Moneen"), ("Earliest year", "1885"), ("Latest year", "1894")])
-  tab.click("Save")
+  edit_search(tab, [("Townland", "Moneen"), ("Earliest year", "1885"), ("Latest year", "1894")])
   tab
 }
 
@@ -85,8 +81,7 @@ fn expect_loughbawn_answers_as(tab: BrowserTab, kind: Kind) {
     :registration => ["Killasheen baptisms: 1889–1894", "Castlederry civil births: 1889"]
   }
 
-  tab.click("Copy as a checklist")
-  expect (tab.copied() else "").lines()[3]
+  expect checklist(tab).lines()[3]
     == "[ ] Loughbawn civil births: 1889–1894 (Loughbawn {kind.noun})"
 }
 
@@ -240,9 +235,7 @@ const overlap: Str =
 test "a change of kind that would take years from another district is refused, with its new name" {
   tab = open_tab("/")
   tab.click("Show registration district boundaries")
-  tab.click("Edit Loughbawn")
-  fill(tab, [("Kind", "A parish"), ("Name", "Loughbane")])
-  tab.click("Save")
+  save_form(tab, "Edit Loughbawn", [("Kind", "A parish"), ("Name", "Loughbane")])
   expect problem(tab)
     == "{overlap} Ballyara, Glebe, Moneen and Shanvally are in Killasheen from 1889."
   tab.click("Cancel")

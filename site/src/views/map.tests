@@ -1,5 +1,5 @@
 import test_tabs { BrowserTab, css, BoundingBox, open_tab }
-import ./steps { add_register, hatched }
+import ./steps { add_register, edit_search, hatched }
 
 with test_tabs
 
@@ -83,9 +83,7 @@ test "the hatching, the key and the panel count only registers of the search's e
   expect said_of_registers(tab)
     == ["No register of births survives for this year", "Registers of births", "None survives"]
 
-  tab.click("Edit this birth")
-  tab.type("Event", "Death")
-  tab.click("Save")
+  edit_search(tab, [("Event", "Death")])
   expect hatched(tab).size == 13 and not hatched(tab).has("Derrylea")
   expect said_of_registers(tab)
     == ["No register of deaths survives for this year", "Registers of deaths", "Burials"]

@@ -1,18 +1,14 @@
 // A name that's typed with other apostrophes or spaces than it was entered with.
 import test_tabs { BrowserTab, css, open_tab, role }
-import ./steps { Source, add_register, answer, downloaded, fill, open_on_text, problem, track }
+import ./steps {
+  Source, add_register, answer, downloaded, fill, open_on_text, problem, save_form, track,
+}
 
 with test_tabs
 
-fn rename_parish(tab: BrowserTab, parish: Str, name: Str) {
-  tab.click("Edit {parish}")
-  tab.type("Name", name)
-  tab.click("Save")
-}
-
 fn open_with_st_marys() -> BrowserTab {
   tab = open_tab("/")
-  rename_parish(tab, "Glenavarra", "St Mary's")
+  save_form(tab, "Edit Glenavarra", [("Name", "St Mary's")])
   tab
 }
 
@@ -48,7 +44,7 @@ test "a register goes to the parish that's there, however its apostrophe and spa
 test "another parish can't take that name, but one that differs by a full stop is new" {
   set_time_limit(120s)
   tab = open_with_st_marys()
-  rename_parish(tab, "Kilcolm", "St Mary’s")
+  save_form(tab, "Edit Kilcolm", [("Name", "St Mary’s")])
   expect problem(tab) == "There's already one called St Mary’s. Add a word to tell them apart."
   tab.click("Cancel")
 
@@ -65,9 +61,7 @@ test "the lists of names find a part or the whole of one, with any apostrophe or
   tab = open_with_st_marys()
   for (townland, name) in [("Faha", "Priest’s Park"), ("Glebe", "Old Priest's  Park")] {
     tab.click("Select {townland}")
-    tab.click("Edit this townland")
-    tab.type("Name", name)
-    tab.click("Save")
+    save_form(tab, "Edit this townland", [("Name", name)])
   }
 
   tab.click("Select Derrylea")

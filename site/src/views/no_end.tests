@@ -1,7 +1,8 @@
 // Clips with no end, followed from the forms to the search list.
 import test_tabs { BrowserTab, css, open_tab, role }
 import ./steps {
-  answer, bridget, carry, downloaded, draw, fill, open_file, open_on_text, start_blank, track,
+  answer, bridget, carry, downloaded, draw, edit_search, fill, look_for, open_file, open_on_text,
+  save_form, start_blank, track,
 }
 
 with test_tabs
@@ -41,11 +42,7 @@ fn add_register(tab: BrowserTab, title: Str, kept_by: Str, last: Str) {
 
 fn add_register_and_nora(tab: BrowserTab) {
   add_register(tab, "Civil births", "Ballyhaunis", "1925")
-  tab.click("Look for someone")
-  fill(tab, [
-    ("Name", "Nora"), ("Townland", "Cloon"), ("Earliest year", "1915"), ("Latest year", "1924"),
-  ])
-  tab.click("Save")
+  look_for(tab, "Nora", "Cloon", "1915", "1924")
 }
 
 fn changes(tab: BrowserTab) -> List<Text> {
@@ -60,12 +57,6 @@ const ballyhaunis_begins = "1864 Ballyhaunis registration district begins, with 
 fn clips(tab: BrowserTab) -> List<Text> {
   tab.click(role(:tab, "Registration districts"))
   track(tab, "Cloon")
-}
-
-fn set_last_year(tab: BrowserTab, clip: Str, last: Str) {
-  tab.click(clip)
-  tab.type("Last year", last)
-  tab.click("Save")
 }
 
 fn expect_nothing_ends(tab: BrowserTab) {
@@ -111,11 +102,11 @@ fn look_for_nora() -> BrowserTab {
 test "a last year of 1919 that's typed is kept, until it's blanked" {
   set_time_limit(120s)
   tab = look_for_nora()
-  set_last_year(tab, "Cloon in Ballyhaunis, from 1864", "1919")
+  save_form(tab, "Cloon in Ballyhaunis, from 1864", [("Last year", "1919")])
   expect answer(tab) == ["Civil births: 1915–1919", "Gap: 1920–1924"]
   expect changes(tab)
     == [ballyhaunis_begins, "1920 Cloon leaves Ballyhaunis registration district."]
-  set_last_year(tab, "Cloon in Ballyhaunis, 1864–1919", "")
+  save_form(tab, "Cloon in Ballyhaunis, 1864–1919", [("Last year", "")])
   expect_nothing_ends(tab)
 }
 
@@ -154,9 +145,7 @@ test "a later transfer with no last year ends the earlier one for good" {
   tab = look_for_nora()
   transfer(tab, "Claremorris", "1890")
   add_register(tab, "Claremorris births", "Claremorris", "1958")
-  tab.click("Edit this birth")
-  fill(tab, [("Earliest year", "1935"), ("Latest year", "1944")])
-  tab.click("Save")
+  edit_search(tab, [("Earliest year", "1935"), ("Latest year", "1944")])
   expect clips(tab) == ["+", "Ballyhaunis 1864–1889", "Claremorris from 1890"]
   expect answer(tab) == ["Claremorris births: 1935–1944"]
 }
@@ -175,13 +164,9 @@ test "filling an empty track doesn't make the timeline's edge a last year" {
 test "the example's townlands stay in their districts when its timeline grows" {
   tab = open_tab("/")
   tab.click(role(:tab, "Registers"))
-  tab.click("Castlederry civil births, 1864–1919")
-  tab.type("Last year", "1925")
-  tab.click("Save")
+  save_form(tab, "Castlederry civil births, 1864–1919", [("Last year", "1925")])
   expect changes(tab).size == 10
-  tab.click("Edit this birth")
-  fill(tab, [("Earliest year", "1915"), ("Latest year", "1924")])
-  tab.click("Save")
+  edit_search(tab, [("Earliest year", "1915"), ("Latest year", "1924")])
   expect answer(tab) == ["Glenavarra baptisms: 1915–1919", "Castlederry civil births: 1915–1924"]
 }
 
@@ -194,7 +179,7 @@ test "an older atlas keeps its years, from a file or from the browser, until an 
   for tab in [from_file, from_browser] {
     expect track(tab, "Derrylea") == ["Kilbrannan 1800–1859", "Glenavarra 1860–1919"]
     expect answer(tab) == bridget
-    set_last_year(tab, "Derrylea in Glenavarra, 1860–1919", "")
+    save_form(tab, "Derrylea in Glenavarra, 1860–1919", [("Last year", "")])
     expect track(tab, "Derrylea") == ["Kilbrannan 1800–1859", "Glenavarra from 1860"]
   }
 }

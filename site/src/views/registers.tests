@@ -1,5 +1,5 @@
 import test_tabs { BrowserTab, css, open_tab, role }
-import ./steps { add_register, answer, bridget, carry, click_middle_of, fill, problem }
+import ./steps { add_register, answer, bridget, carry, click_middle_of, problem, save_form }
 
 with test_tabs
 
@@ -32,12 +32,10 @@ test "a register can be trimmed, moved to another district and deleted" {
   expect answer(tab).first() == "Kilbrannan baptisms, vol. 2: 1857–1858"
   expect answer(tab).last() == "Gap: 1859–1861"
 
-  tab.click("Templemoyle baptisms, 1825–1919")
-  fill(tab, [
+  save_form(tab, "Templemoyle baptisms, 1825–1919", [
     ("Kept by", "A registration district"),
     (role(:field, "Registration district"), "Ballinroe"),
   ])
-  tab.click("Save")
   expect answer(tab).has("Templemoyle baptisms: 1864–1866")
 
   tab.click("Glenavarra baptisms, 1862–1919")
@@ -85,9 +83,7 @@ test "a form that was left open doesn't put back years that another tab has corr
 test "a register of one year can be clicked, though its handles cover it" {
   tab = open_tab("/")
   tab.click(role(:tab, "Registers"))
-  tab.click("Kilbrannan baptisms, vol. 1, 1812–1846")
-  tab.type("Last year", "1812")
-  tab.click("Save")
+  save_form(tab, "Kilbrannan baptisms, vol. 1, 1812–1846", [("Last year", "1812")])
   click_middle_of(tab, "Kilbrannan baptisms, vol. 1, 1812")
   expect tab.texts(css("dialog h2")) == ["Edit a register"]
   tab.click("Cancel")

@@ -1,5 +1,5 @@
-import test_tabs { BrowserTab, css, open_tab, role, wait }
-import ./steps { add_register, answer, fill, looks, struck_out }
+import test_tabs { css, open_tab, role, wait }
+import ./steps { add_register, answer, checklist, edit_search, looks, save_form, struck_out }
 
 with test_tabs
 
@@ -34,9 +34,7 @@ test "the chart draws the districts, the books and the gap to scale" {
 
 test "a name that's too long for its bar in the chart is kept within it, and is whole on hover" {
   tab = open_tab("/")
-  tab.click("Edit this birth")
-  fill(tab, [("Earliest year", "1859"), ("Latest year", "1873")])
-  tab.click("Save")
+  edit_search(tab, [("Earliest year", "1859"), ("Latest year", "1873")])
   names = tab.bounding_boxes(css(".places span"))
   for i, bar in tab.bounding_boxes(css(".places .bar")) { expect names[i].width <= bar.width + 0.5 }
 
@@ -62,8 +60,7 @@ test "a book's years take the map to its district" {
 test "the list can be copied" {
   tab = open_tab("/")
   tab.type("Looking for", "Patrick Gallagher, birth")
-  tab.click("Copy as a checklist")
-  expect tab.copied() == """
+  expect checklist(tab) == """
     Patrick Gallagher, born in Faha, 1835–1844
     [ ] Kilbrannan baptisms, vol. 1: 1835–1837 (Kilbrannan parish · Microfilm 4211/01)
     [ ] Kilcolm baptisms: 1841–1844 (Kilcolm parish · Microfilm 4218/03)
@@ -81,8 +78,7 @@ test "a numbered book can be worth a look for another year, on the page and in t
   expect tab.is_visible("Worth a look")
   expect tab.texts(css(".looks li"))
     == ["? Kilbrannan baptisms, vol. 2 1860 Kilbrannan parish · Microfilm 4211/02 {why}"]
-  tab.click("Copy as a checklist")
-  expect tab.copied() == """
+  expect checklist(tab) == """
     Bridget Moran, born in Derrylea, 1857–1866
     [ ] Kilbrannan baptisms, vol. 2: 1857–1859 (Kilbrannan parish · Microfilm 4211/02)
     [ ] Glenavarra baptisms: 1862–1866 (Glenavarra parish · Kept at the parochial house)
@@ -95,26 +91,21 @@ test "a numbered book can be worth a look for another year, on the page and in t
     """
 }
 
-fn born_in_derrylea(year: Str) -> BrowserTab {
-  tab = open_tab("/")
-  tab.click("Edit this birth")
-  fill(tab, [("Earliest year", year), ("Latest year", year)])
-  tab.click("Save")
-  tab
-}
-
 test "the old parish's book is struck out for the year after a move, but not for its own year" {
-  tab = born_in_derrylea("1860")
+  tab = open_tab("/")
+  edit_search(tab, [("Earliest year", "1860"), ("Latest year", "1860")])
   expect answer(tab) == ["Gap: 1860"] and struck_out(tab).is_empty()
   expect looks(tab) == ["Kilbrannan baptisms, vol. 2: 1860"]
-  later = born_in_derrylea("1861")
+  later = open_tab("/")
+  edit_search(later, [("Earliest year", "1861"), ("Latest year", "1861")])
   expect answer(later) == ["Gap: 1861"]
     and struck_out(later) == ["Kilbrannan baptisms, vol. 2 (1849–1901)"]
   expect not later.is_visible("Worth a look")
 }
 
 test "the year of a move counts for a registration district too" {
-  tab = born_in_derrylea("1872")
+  tab = open_tab("/")
+  edit_search(tab, [("Earliest year", "1872"), ("Latest year", "1872")])
   expect answer(tab) == ["Glenavarra baptisms: 1872", "Castlederry civil births: 1872"]
   expect looks(tab) == ["Ballinroe civil births: 1872"]
   expect struck_out(tab) == ["Kilbrannan baptisms, vol. 2 (1849–1901)"]
@@ -139,9 +130,7 @@ test "a book in two parts is struck out by the years of the part that's no use" 
   title = "Kilbrannan baptisms, vol. 2"
   tab = open_tab("/")
   tab.click("Registers")
-  tab.click("{title}, 1849–1901")
-  tab.type("Last year", "1858")
-  tab.click("Save")
+  save_form(tab, "{title}, 1849–1901", [("Last year", "1858")])
   add_register(tab, title, "Kilbrannan", "1862", "1901")
   expect answer(tab)[0] == "{title}: 1857–1858" and tab.texts(css(".gaps h3")) == ["Gap: 1859–1861"]
   expect struck_out(tab) == ["{title} (1862–1901)", "Castlederry civil births (1864–1919)"]
@@ -167,12 +156,9 @@ test "a gap says which years have no district entered, on the page and in the ch
   )
 
   tab = open_tab("/")
-  tab.click("Edit this birth")
-  fill(tab, [("Earliest year", first), ("Latest year", last)])
-  tab.click("Save")
+  edit_search(tab, [("Earliest year", first), ("Latest year", last)])
   expect tab.texts(css(".gaps li")) == ["{gap} {reason}"]
-  tab.click("Copy as a checklist")
-  expect (tab.copied() else "").lines().has("{gap}. {reason}")
+  expect checklist(tab).lines().has("{gap}. {reason}")
 }
 
 test "registers of other events have a list of their own, in the order of the books" {

@@ -6,8 +6,8 @@ import ../rules/example
 import ../rules/samples { atlas_of, glebe }
 import ../rules/years { Span }
 import ./steps {
-  add_register, answer, downloaded, open_file, open_on, open_on_text, saved_in, start_blank,
-  text_of,
+  add_register, answer, downloaded, edit_search, open_file, open_on, open_on_text, saved_in,
+  start_blank, text_of,
 }
 
 with test_tabs
@@ -23,15 +23,9 @@ fn people(tab: BrowserTab) -> List<Text> {
   tab.texts(css(".person option")).map(option => option.replace(", birth", ""))
 }
 
-fn edit_birth(tab: BrowserTab, field: Str, text: Str) {
-  tab.click("Edit this birth")
-  tab.type(field, text)
-  tab.click("Save")
-}
-
 fn fail_to_save_biddy(tab: BrowserTab) {
   tab.set_storage_full(true)
-  edit_birth(tab, "Name", "Biddy Moran")
+  edit_search(tab, [("Name", "Biddy Moran")])
   tab.set_storage_full(false)
 }
 
@@ -46,7 +40,7 @@ test "a tab that failed to save keeps its changes, and leaves another tab's alon
   fail_to_save_biddy(tab)
   other = open_tab("/")
   add_register(other, "Glenavarra loose leaves", "Glenavarra", "1860", "1861")
-  edit_birth(tab, "Latest year", "1867")
+  edit_search(tab, [("Latest year", "1867")])
 
   with_leaves: List<Text> = [
     "Kilbrannan baptisms, vol. 2: 1857–1859",
@@ -64,7 +58,7 @@ test "a tab that failed to save keeps its changes, and leaves another tab's alon
 test "if no other tab has saved, the next edit saves both changes" {
   tab = open_tab("/")
   fail_to_save_biddy(tab)
-  edit_birth(tab, "Latest year", "1867")
+  edit_search(tab, [("Latest year", "1867")])
   expect warnings(tab).is_empty()
   tab.reload()
   expect_biddy_in_1867(tab)
@@ -84,7 +78,7 @@ test "after a failed save, every way of changing the atlas is saved just if no o
   (write, other) = (Write.all[each(0..Write.all.size)], OtherTab.all[each(0..OtherTab.all.size)])
   tab = open_on(atlas_with("Nora"))
   tab.set_storage_full(true)
-  for name in ["First", "Second", "Third"] { edit_birth(tab, "Name", name) }
+  for name in ["First", "Second", "Third"] { edit_search(tab, [("Name", name)]) }
   tab.click("Undo")
   tab.set_storage_full(false)
   if other != :is_idle {
@@ -92,7 +86,7 @@ test "after a failed save, every way of changing the atlas is saved just if no o
   }
 
   match write {
-    :form => edit_birth(tab, "Name", "Typed")
+    :form => edit_search(tab, [("Name", "Typed")])
     :undo => tab.click("Undo")
     :redo => tab.click("Redo")
     :file => open_file(tab, text_of(atlas_with("Opened")))
@@ -135,7 +129,7 @@ test "two tabs agree with a plain account of what each has saved" {
       pending[side] = none
     } else {
       tabs[side].set_storage_full(step == :fail_to_save)
-      edit_birth(tabs[side], "Name", name)
+      edit_search(tabs[side], [("Name", name)])
       tabs[side].set_storage_full(false)
       seen = pending[side]?.saves else saves
       if step == :fail_to_save or seen < saves {
@@ -186,7 +180,7 @@ test "a save that can't be read is offered as it was stored, until it's discarde
 
   tab = open_on_text(text)
   expect offered(tab) == [text]
-  edit_birth(tab, "Name", "Biddy")
+  edit_search(tab, [("Name", "Biddy")])
   expect offered(tab) == [text]
   tab.reload()
   expect offered(tab) == [text] and people(tab)[0] == "Biddy"
@@ -221,7 +215,7 @@ test "every save that can't be read is offered in every tab, until that one is d
       }
       :save | :fail_to_save => {
         tab.set_storage_full(step == :fail_to_save)
-        edit_birth(tab, "Name", "Name {i}")
+        edit_search(tab, [("Name", "Name {i}")])
         tab.set_storage_full(false)
       }
       :reload => tab.reload()
@@ -249,7 +243,7 @@ test "a save that there's no room to put aside isn't written over, and discardin
   set_time_limit(120s)
   text = "x".repeat(3_000_000)
   tab = open_on_text(text)
-  edit_birth(tab, "Name", "Biddy")
+  edit_search(tab, [("Name", "Biddy")])
   expect warnings(tab)[0] == failed and offered(tab) == [text]
   discard_first(tab)
   expect warnings(tab).is_empty()
@@ -284,6 +278,6 @@ test "an unreadable save can be discarded before any edit, though the browser is
 test "an unreadable save that a frozen tab never heard of is offered once its edit puts that aside" {
   tab = open_on(atlas_with("Nora"))
   tab.store(:local, "atlas", "damaged", is_heard: false)
-  edit_birth(tab, "Name", "Biddy")
+  edit_search(tab, [("Name", "Biddy")])
   expect offered(tab) == ["damaged"]
 }

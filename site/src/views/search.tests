@@ -5,7 +5,7 @@ import ../rules/districts { DistrictId, Kind }
 import ../rules/events { LifeEvent }
 import ../rules/samples { Offset, SmallBook, SmallClip, atlas_of, clip, glebe, new_parish }
 import ../rules/years { Span }
-import ./steps { answer, looks, open_on, others, struck_out }
+import ./steps { answer, checklist, looks, open_on, others, struck_out }
 
 with test_tabs
 
@@ -150,8 +150,8 @@ test "the list and the checklist match a search that's made a year at a time" (
     == expected_asides(clips, books, event, possible)
   expect entries(others(tab)) == expected_others(clips, books, event, possible)
 
-  tab.click("Copy as a checklist")
-  copied = (tab.copied() else "").lines()[1..].map(line => "{line.replace(" (", ".").cut('.').0}")
+  list = checklist(tab)
+  copied = list.lines()[1..].map(line => "{line.replace(" (", ".").cut('.').0}")
   var shown = answer(tab).map(line => if line.starts_with("Gap") { line } else { "[ ] {line}" })
   if not looks(tab).is_empty() { shown.push("Worth a look:") }
   shown += looks(tab).map(line => "[ ] {line}")
@@ -159,8 +159,7 @@ test "the list and the checklist match a search that's made a year at a time" (
   expect copied == shown + others(tab)
 
   gaps = expected(clips, books, event, possible).filter(it => it.0 == "Gap").map(it => it.1)
-  copied_gaps =
-    (tab.copied() else "").lines().filter(line => line.starts_with("Gap")).map(line => "{line}")
+  copied_gaps = list.lines().filter(line => line.starts_with("Gap")).map(line => "{line}")
   for kind in Kind.all {
     homeless = gaps.filter(year => homes_in(clips, year)[Int(kind)] is none)
     expect said_to_have_none(kind, tab.texts(css(".gaps p"))) == homeless

@@ -1,19 +1,14 @@
 import test_tabs { BrowserTab, css, open_tab }
-import ./steps { add_register, answer, bridget, fill, open_on_text, problem }
+import ./steps {
+  add_register, answer, bridget, checklist, edit_search, fill, look_for, open_on_text, problem,
+  save_form,
+}
 
 with test_tabs
 
-fn add_nora(tab: BrowserTab) {
-  tab.click("Look for someone")
-  fill(tab, [
-    ("Name", "Nora"), ("Townland", "Cloonagh"), ("Earliest year", "1845"), ("Latest year", "1854"),
-  ])
-  tab.click("Save")
-}
-
 test "someone new gets their own list, and is still there after a reload" {
   tab = open_tab("/")
-  add_nora(tab)
+  look_for(tab, "Nora", "Cloonagh", "1845", "1854")
   expected: List<Text> = [
     "Kilbrannan baptisms, vol. 1: 1845–1846",
     "Kilbrannan baptisms, vol. 2: 1849–1854",
@@ -28,9 +23,7 @@ test "someone new gets their own list, and is still there after a reload" {
 
 test "a form with a mistake stays open and says what it is, and Cancel changes nothing" {
   tab = open_tab("/")
-  tab.click("Edit this birth")
-  fill(tab, [("Name", " "), ("Latest year", "66")])
-  tab.click("Save")
+  edit_search(tab, [("Name", " "), ("Latest year", "66")])
   expect problem(tab) == "Enter the person's name."
   tab.type("Name", "Biddy")
   tab.click("Save")
@@ -63,7 +56,7 @@ test "two tabs editing at once keep each other's work" {
   (tab, other) = (open_tab("/"), open_tab("/"))
   tab.click("Edit this birth")
   tab.type("Name", "Biddy")
-  add_nora(other)
+  look_for(other, "Nora", "Cloonagh", "1845", "1854")
   tab.click("Save")
   expect other.texts(css(".person option"))
     == ["Biddy, birth", "Patrick Gallagher, birth", "Bridget Moran, marriage", "Nora, birth"]
@@ -87,9 +80,9 @@ test "a damaged save is reported" {
 test "someone new starts in the selected townland, and the map follows whoever is chosen" {
   tab = open_tab("/")
   tab.click("Select Moneen")
-  tab.click("Look for someone")
-  fill(tab, [("Name", "Nora"), ("Earliest year", "1925"), ("Latest year", "1925")])
-  tab.click("Save")
+  save_form(tab, "Look for someone", [
+    ("Name", "Nora"), ("Earliest year", "1925"), ("Latest year", "1925"),
+  ])
   expect tab.texts(css(".question p, .inspector h3"))
     == ["Moneen in 1925", "Born in Moneen, in 1925"]
   expect answer(tab) == ["Gap: 1925"]
@@ -100,11 +93,9 @@ test "someone new starts in the selected townland, and the map follows whoever i
 test "when the browser can't save, the page says so and keeps the work to download" {
   tab = open_tab("/")
   tab.set_storage_full(true)
-  add_nora(tab)
+  look_for(tab, "Nora", "Cloonagh", "1845", "1854")
   expect tab.has_text(css("header"), "This browser couldn't save")
-  tab.click("Edit this birth")
-  tab.type("Name", "Honora")
-  tab.click("Save")
+  edit_search(tab, [("Name", "Honora")])
   tab.click("Download")
   expect tab.downloads()[0].text().contains("Honora")
 }
@@ -125,17 +116,14 @@ test "all the wording about a search follows its event" {
   expect tab.is_visible("First year of the {noun}") and tab.is_visible("Edit this {noun}")
   expect tab.has_text(css(".gaps"), "No register of {noun}s survives for ")
   expect tab.has_text(css(".looks"), "so a {noun} earlier in the year may be here.")
-  tab.click("Copy as a checklist")
-  checklist = tab.copied() else ""
-  expect checklist.lines()[0] == "Bridget Moran, {copied} in Derrylea, 1857–1866"
-  expect checklist.contains("No register of {noun}s") and checklist.contains("so a {noun} earlier")
+  list = checklist(tab)
+  expect list.lines()[0] == "Bridget Moran, {copied} in Derrylea, 1857–1866"
+  expect list.contains("No register of {noun}s") and list.contains("so a {noun} earlier")
 }
 
 test "a search keeps its event through a drag and its form, and the next one starts as a birth" {
   tab = open_tab("/")
-  tab.click("Edit this birth")
-  tab.type("Event", "Death")
-  tab.click("Save")
+  edit_search(tab, [("Event", "Death")])
   tab.press_in("Last year of the death", "right")
   tab.click("Edit this death")
   tab.click("Save")
@@ -147,9 +135,7 @@ test "a search keeps its event through a drag and its form, and the next one sta
 test "another event starts as a birth, and has no townland if the person has none" {
   tab = open_tab("/")
   tab.type("Looking for", "Bridget Moran, marriage")
-  tab.click("Edit this marriage")
-  tab.type("Townland", "Not known yet")
-  tab.click("Save")
+  save_form(tab, "Edit this marriage", [("Townland", "Not known yet")])
   tab.click("Select Moneen")
   tab.click("Another event for this person")
   expect not tab.is_visible("Delete")
@@ -164,18 +150,10 @@ test "another event is refused just if another tab has changed the name or the t
   (tab, other) = (open_tab("/"), open_tab("/"))
   tab.click("Another event for this person")
   fill(tab, [("Event", "Death"), ("Earliest year", "1915"), ("Latest year", "1924")])
-  other.click("Edit this birth")
-  other.type(field, text)
-  other.click("Save")
+  edit_search(other, [(field, text)])
   tab.click("Save")
   expect (problem(tab) == "That has been changed or deleted, perhaps in another tab.") == is_refused
   expect other.texts(css(".person option")).has("Bridget Moran, death") != is_refused
-}
-
-fn set_years(tab: BrowserTab, first: Str, last: Str) {
-  tab.click("Edit this birth")
-  fill(tab, [("Earliest year", first), ("Latest year", last)])
-  tab.click("Save")
 }
 
 fn map_year(tab: BrowserTab) -> Text { tab.texts(css("h2.year")).join("") }
@@ -189,25 +167,25 @@ test "saving a search takes the map to its first year, only if the map is outsid
     ("1871", "1880", "1880"),
     ("1870", "1879", "1870"),
   ] {
-    set_years(tab, first, last)
+    edit_search(tab, [("Earliest year", first), ("Latest year", last)])
     expect map_year(tab) == shown
   }
 
-  set_years(tab, "1900", "1899")
+  edit_search(tab, [("Earliest year", "1900"), ("Latest year", "1899")])
   tab.click("Cancel")
   expect map_year(tab) == "1870"
 }
 
 test "it's the year that the map was showing that counts, though the timeline grows or shrinks" {
   tab = open_tab("/")
-  set_years(tab, "1950", "1959")
+  edit_search(tab, [("Earliest year", "1950"), ("Latest year", "1959")])
   expect map_year(tab) == "1950"
-  set_years(tab, "1910", "1919")
+  edit_search(tab, [("Earliest year", "1910"), ("Latest year", "1919")])
   expect map_year(tab) == "1910"
 
   // The key asks for 1920, which the timeline doesn't reach yet.
   tab.type("Year", "1919")
   tab.press_in("Play", ".")
-  set_years(tab, "1915", "1924")
+  edit_search(tab, [("Earliest year", "1915"), ("Latest year", "1924")])
   expect map_year(tab) == "1919"
 }

@@ -53,6 +53,11 @@ pub fn others(tab: BrowserTab) -> List<Text> { books_in(tab, ".others") }
 
 pub fn struck_out(tab: BrowserTab) -> List<Text> { tab.texts(css(".misses s")) }
 
+pub fn checklist(tab: BrowserTab) -> Text {
+  tab.click("Copy as a checklist")
+  tab.copied() else panic("nothing was copied")
+}
+
 pub const bridget: List<Text> = [
   "Kilbrannan baptisms, vol. 2: 1857–1859",
   "Glenavarra baptisms: 1862–1866",
@@ -62,6 +67,27 @@ pub const bridget: List<Text> = [
 
 pub fn fill(tab: BrowserTab, fields: [(Str, Str)]) {
   for (label, text) in fields { tab.type(label, text) }
+}
+
+// Clicks `opener`, fills in the form that it opens, and saves that.
+pub fn save_form(tab: BrowserTab, opener: Str, fields: [(Str, Str)]) {
+  tab.click(opener)
+  fill(tab, fields)
+  tab.click("Save")
+}
+
+// Edits the chosen search, which has to be for a birth.
+pub fn edit_search(tab: BrowserTab, fields: [(Str, Str)]) {
+  save_form(tab, "Edit this birth", fields)
+}
+
+pub fn look_for(tab: BrowserTab, name: Str, townland: Str, first: Str, last: Str) {
+  save_form(tab, "Look for someone", [
+    ("Name", name),
+    ("Townland", townland),
+    ("Earliest year", first),
+    ("Latest year", last),
+  ])
 }
 
 // `ticks` has the label of each box to tick, such as "Births Deaths".

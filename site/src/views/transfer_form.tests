@@ -1,7 +1,7 @@
 import test_tabs { BrowserTab, css, open_tab, role }
 import ../rules/atlas { Atlas }
 import ../rules/districts { Name }
-import ./steps { answer, fill, ground, open_on, problem, track }
+import ./steps { answer, edit_search, fill, ground, open_on, problem, save_form, track }
 
 with test_tabs
 
@@ -116,9 +116,7 @@ fn in_field(tab: BrowserTab) -> List<Text> {
 fn begin_with_ballyglebe(selected: Str) -> BrowserTab {
   tab = open_tab("/")
   tab.click("Select Ballyara")
-  tab.click("Edit this townland")
-  tab.type("Name", "Ballyglebe")
-  tab.click("Save")
+  save_form(tab, "Edit this townland", [("Name", "Ballyglebe")])
   tab.click("Select {selected}")
   tab.click("Split or transfer")
   tab
@@ -137,9 +135,7 @@ test "Enter takes the townland whose whole name is typed, and not one that has i
   expect track(tab, "Glebe")
     == ["Kilbrannan 1800–1820", "Killasheen 1821–1859", "Kilcolm from 1860"]
   expect track(tab, "Ballyglebe") == ["Killasheen from 1800"]
-  tab.click("Edit this birth")
-  tab.type("Townland", "Glebe")
-  tab.click("Save")
+  edit_search(tab, [("Townland", "Glebe")])
   expect answer(tab) == [
     "Killasheen baptisms: 1857–1859",
     "Kilcolm baptisms: 1860–1866",
@@ -247,9 +243,7 @@ test "a return is refused until the move away has been entered" {
     "Kilbrannan 1870–1901",
     "Kilcolm from 1902",
   ]
-  tab.click("Edit this birth")
-  fill(tab, [("Townland", "Cloonagh"), ("Earliest year", "1875"), ("Latest year", "1880")])
-  tab.click("Save")
+  edit_search(tab, [("Townland", "Cloonagh"), ("Earliest year", "1875"), ("Latest year", "1880")])
   expect answer(tab)
     == ["Kilbrannan baptisms, vol. 2: 1875–1880", "Ballinroe civil births: 1875–1880"]
 }
