@@ -4,20 +4,18 @@ import ../rules/districts { DistrictId, Register }
 import ../rules/samples { atlas_of, clip, glebe, new_parish, old_parish }
 import ../rules/years { Span, Year }
 import ./steps {
-  answer, bridget, carry, click_middle_of, open_on, point_at_year, save_form, save_in, saved_in,
-  track,
+  answer, bridget, carry, click_middle_of, derrylea_handle, open_on, point_at_year, save_form,
+  save_in, saved_in, track,
 }
 
 with test_tabs
 
-const transfer = "Derrylea enters Glenavarra"
-
 test "the map and the list follow a drag, which is one step to undo" {
   tab = open_tab("/")
-  carry(tab, transfer, 1861)
+  carry(tab, derrylea_handle, 1861)
   expect tab.texts(css(".gaps h3")) == ["Gap: 1861"]
   expect tab.texts(css(".legend li"))[0] == "Kilbrannan 3 townlands"
-  point_at_year(tab, transfer, 1863.0)
+  point_at_year(tab, derrylea_handle, 1863.0)
   tab.pointer_up()
   expect track(tab, "Derrylea") == ["Kilbrannan 1800–1862", "Glenavarra from 1863"]
   expect tab.texts(css(".summary")) == ["3 books to search, and no gaps"]
@@ -27,7 +25,7 @@ test "the map and the list follow a drag, which is one step to undo" {
 
 test "a drag stops short of wiping out the next clip" {
   tab = open_tab("/")
-  carry(tab, transfer, 1795)
+  carry(tab, derrylea_handle, 1795)
   tab.pointer_up()
   expect track(tab, "Derrylea") == ["Kilbrannan 1800", "Glenavarra from 1801"]
 }
@@ -43,13 +41,13 @@ test "trimming a free end leaves the townland in no parish" {
 test "Escape, or a call that interrupts a finger, puts the handle back" {
   set_time_limit(120s)
   tab = open_tab("/")
-  carry(tab, transfer, 1870)
+  carry(tab, derrylea_handle, 1870)
   tab.press("escape")
   tab.pointer_up()
   expect answer(tab) == bridget and tab.is_disabled("Undo")
 
-  tab.finger_down(transfer, 6.0, 10.0)
-  tab.finger_move(transfer, 60.0, 10.0)
+  tab.finger_down(derrylea_handle, 6.0, 10.0)
+  tab.finger_move(derrylea_handle, 60.0, 10.0)
   expect answer(tab) != bridget
   tab.cancel_touch()
   expect answer(tab) == bridget and tab.is_disabled("Undo")
@@ -57,7 +55,7 @@ test "Escape, or a call that interrupts a finger, puts the handle back" {
 
 test "the arrow keys move a handle by a year" {
   tab = open_tab("/")
-  tab.press_in(transfer, "right")
+  tab.press_in(derrylea_handle, "right")
   tab.press("right")
   tab.press("right")
   tab.press("left")
@@ -82,7 +80,7 @@ test "the possible years can be dragged too" {
 test "an arrow key that closes a hole goes on to move the same change" {
   tab = open_tab("/")
   save_form(tab, "Derrylea in Glenavarra, from 1860", [("First year", "1862")])
-  tab.focus(transfer)
+  tab.focus(derrylea_handle)
   for _ in 0..4 { tab.press("left") }
   expect track(tab, "Derrylea") == ["Kilbrannan 1800–1857", "Glenavarra from 1858"]
 }
@@ -90,7 +88,7 @@ test "an arrow key that closes a hole goes on to move the same change" {
 test "a drag is dropped if Undo changes its clips before it's let go" {
   tab = open_tab("/")
   save_form(tab, "Derrylea in Glenavarra, from 1860", [("First year", "1865")])
-  carry(tab, transfer, 1870)
+  carry(tab, derrylea_handle, 1870)
   tab.press("ctrl+z")
   tab.pointer_up()
   expect track(tab, "Derrylea") == ["Kilbrannan 1800–1859", "Glenavarra from 1860"]

@@ -1,5 +1,5 @@
 import test_tabs { css, open_tab, role }
-import ./steps { answer, bridget, carry, draw }
+import ./steps { answer, bridget, carry, derrylea_handle, draw }
 
 with test_tabs
 
@@ -39,7 +39,7 @@ test "Escape drops a stroke that's half drawn" {
 test "a drag whose handle goes from under it leaves nothing behind" {
   set_time_limit(120s)
   tab = open_tab("/")
-  carry(tab, "Derrylea enters Glenavarra", 1870)
+  carry(tab, derrylea_handle, 1870)
   tab.tap(role(:tab, "Registers"))
   expect tab.count(css(".register")) == 11
   tab.pointer_up()

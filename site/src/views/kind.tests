@@ -3,8 +3,9 @@ import test_tabs { BrowserTab, css, open_tab, role }
 import ../rules/districts { Kind }
 import ../rules/samples { atlas_of, clip, glebe, old_parish, town }
 import ./steps {
-  add_register, answer, carry, checklist, edit_search, example_with_burials, fill, looks,
-  open_download_elsewhere, open_on, open_on_text, problem, save_form, save_in, saved_in, track,
+  add_register, answer, carry, checklist, derrylea_handle, edit_search, example_with_burials, fill,
+  looks, open_download_elsewhere, open_on, open_on_text, problem, save_form, save_in, saved_in,
+  track, transfer,
 }
 
 with test_tabs
@@ -12,18 +13,6 @@ with test_tabs
 fn delete(tab: BrowserTab, opener: Str) {
   tab.click(opener)
   tab.click("Delete")
-}
-
-fn transfer(tab: BrowserTab, townland: Str, kind: Kind, to: Str, first: Str, last: Str = "") {
-  tab.click("Select {townland}")
-  tab.click("Split or transfer")
-  fill(tab, [
-    ("They move to", "A {kind.noun}"),
-    (role(:field, kind.title), to),
-    ("First year", first),
-    ("Last year, if known", last),
-  ])
-  tab.click("Transfer")
 }
 
 fn make(tab: BrowserTab, district: Str, kind: Kind) {
@@ -49,7 +38,11 @@ fn with_loughbawn_as_a_parish() -> BrowserTab {
   tab = open_tab("/")
   tab.click("Show registration district boundaries")
   delete(tab, "Edit Loughbawn")
-  for townland in ["Moneen", "Ballyara"] { transfer(tab, townland, :parish, "Loughbawn", "1889") }
+  for townland in ["Moneen", "Ballyara"] {
+    tab.click("Select {townland}")
+    transfer(tab, "Loughbawn", "1889", kind: :parish)
+  }
+
   add_register(tab, "Loughbawn civil births", "Loughbawn", "1889", "1919")
   edit_search(tab, [("Townland", "Moneen"), ("Earliest year", "1885"), ("Latest year", "1894")])
   tab
@@ -100,7 +93,10 @@ test "the answer and the checklist follow a change of kind, which is one step to
 fn with_kilmore_as_a_registration_district() -> BrowserTab {
   tab = open_tab("/")
   delete(tab, "Derrylea in Kilbrannan, 1800–1859")
-  transfer(tab, "Derrylea", :registration, "Kilmore", "1800", last: "1859")
+  tab.click("Select Derrylea")
+  transfer(tab, "Kilmore", "1800", last: "1859", kind: :registration)
+
+  // The form opens on the kind that the map is showing.
   tab.click("Add a register")
   fill(tab, [
     ("Title", "Kilmore baptisms"),
@@ -128,7 +124,7 @@ test "a registration district becomes a parish, whose clip is dragged with the o
   expect answer(tab) == with_kilmore and looks(tab) == ["Kilmore baptisms: 1860"]
   tab.click(role(:tab, "Parishes"))
   expect track(tab, "Derrylea") == ["Kilmore 1800–1859", "Glenavarra from 1860"]
-  carry(tab, "Derrylea enters Glenavarra", 1862)
+  carry(tab, derrylea_handle, 1862)
   tab.pointer_up()
   expect answer(tab) == ["Kilmore baptisms: 1857–1861", with_kilmore[1], with_kilmore[2]]
 }

@@ -1,47 +1,14 @@
 // Clips with no end, followed from the forms to the search list.
 import test_tabs { BrowserTab, css, open_tab, role }
 import ./steps {
-  answer, bridget, carry, downloaded, draw, edit_search, fill, look_for, open_file, open_on_text,
-  save_form, start_blank, track,
+  add_register, answer, bridget, carry, downloaded, edit_search, fill, look_for, open_file,
+  open_on_text, open_with_cloon, save_form, start_blank, track, transfer,
 }
 
 with test_tabs
 
-const district = role(:field, "Registration district")
-
-fn sketch_cloon() -> BrowserTab {
-  tab = open_tab("/")
-  start_blank(tab)
-  draw(tab, 300.0, 200.0, 600.0, 400.0)
-  tab.pointer_up()
-  tab.type("Name", "Cloon")
-  tab.click("Add")
-  tab
-}
-
-fn transfer(tab: BrowserTab, to: Str, first: Str, last: Str = "") {
-  tab.click("Split or transfer")
-  fill(tab, [
-    ("They move to", "A registration district"),
-    (district, to),
-    ("First year", first),
-    ("Last year, if known", last),
-  ])
-  tab.click("Transfer")
-}
-
-fn add_register(tab: BrowserTab, title: Str, kept_by: Str, last: Str) {
-  tab.click("Add a register")
-  fill(tab, [
-    ("Title", title), ("Kept by", "A registration district"), (district, kept_by),
-    ("First year", "1864"), ("Last year", last),
-  ])
-  tab.click("Births")
-  tab.click("Save")
-}
-
 fn add_register_and_nora(tab: BrowserTab) {
-  add_register(tab, "Civil births", "Ballyhaunis", "1925")
+  add_register(tab, "Civil births", "Ballyhaunis", "1864", "1925", kind: :registration)
   look_for(tab, "Nora", "Cloon", "1915", "1924")
 }
 
@@ -67,8 +34,8 @@ fn expect_nothing_ends(tab: BrowserTab) {
 
 test "a transfer with no last year reaches a register and a birth that are entered later" {
   set_time_limit(120s)
-  tab = sketch_cloon()
-  transfer(tab, "Ballyhaunis", "1864")
+  tab = open_with_cloon()
+  transfer(tab, "Ballyhaunis", "1864", kind: :registration)
   expect tab.attribute("Year", "min") == "1800" and tab.attribute("Year", "max") == "1919"
   expect clips(tab) == ["+", "Ballyhaunis from 1864"]
   add_register_and_nora(tab)
@@ -85,15 +52,15 @@ test "a transfer with no last year reaches a register and a birth that are enter
 
 test "the answer is the same if the register is entered before the transfer" {
   set_time_limit(120s)
-  tab = sketch_cloon()
+  tab = open_with_cloon()
   add_register_and_nora(tab)
-  transfer(tab, "Ballyhaunis", "1864")
+  transfer(tab, "Ballyhaunis", "1864", kind: :registration)
   expect_nothing_ends(tab)
 }
 
-fn look_for_nora() -> BrowserTab {
-  tab = sketch_cloon()
-  transfer(tab, "Ballyhaunis", "1864")
+fn open_with_nora() -> BrowserTab {
+  tab = open_with_cloon()
+  transfer(tab, "Ballyhaunis", "1864", kind: :registration)
   add_register_and_nora(tab)
   tab.click(role(:tab, "Registration districts"))
   tab
@@ -101,7 +68,7 @@ fn look_for_nora() -> BrowserTab {
 
 test "a last year of 1919 that's typed is kept, until it's blanked" {
   set_time_limit(120s)
-  tab = look_for_nora()
+  tab = open_with_nora()
   save_form(tab, "Cloon in Ballyhaunis, from 1864", [("Last year", "1919")])
   expect answer(tab) == ["Civil births: 1915–1919", "Gap: 1920–1924"]
   expect changes(tab)
@@ -112,8 +79,8 @@ test "a last year of 1919 that's typed is kept, until it's blanked" {
 
 test "a last year of 1919 that's set by dragging is kept when the timeline grows" {
   set_time_limit(120s)
-  tab = sketch_cloon()
-  transfer(tab, "Ballyhaunis", "1864")
+  tab = open_with_cloon()
+  transfer(tab, "Ballyhaunis", "1864", kind: :registration)
   end = "Cloon leaves Ballyhaunis"
   carry(tab, end, 1900)
   expect tab.attribute(end, "aria-valuetext") == "1899"
@@ -133,8 +100,8 @@ test "a last year of 1919 that's set by dragging is kept when the timeline grows
 
 test "after a few years elsewhere, the townland comes back with no end" {
   set_time_limit(120s)
-  tab = look_for_nora()
-  transfer(tab, "Claremorris", "1921", last: "1922")
+  tab = open_with_nora()
+  transfer(tab, "Claremorris", "1921", last: "1922", kind: :registration)
   expect clips(tab)
     == ["+", "Ballyhaunis 1864–1920", "Claremorris 1921–1922", "Ballyhaunis from 1923"]
   expect answer(tab) == ["Civil births: 1915–1920 and 1923–1924", "Gap: 1921–1922"]
@@ -142,9 +109,9 @@ test "after a few years elsewhere, the townland comes back with no end" {
 
 test "a later transfer with no last year ends the earlier one for good" {
   set_time_limit(120s)
-  tab = look_for_nora()
-  transfer(tab, "Claremorris", "1890")
-  add_register(tab, "Claremorris births", "Claremorris", "1958")
+  tab = open_with_nora()
+  transfer(tab, "Claremorris", "1890", kind: :registration)
+  add_register(tab, "Claremorris births", "Claremorris", "1864", "1958", kind: :registration)
   edit_search(tab, [("Earliest year", "1935"), ("Latest year", "1944")])
   expect clips(tab) == ["+", "Ballyhaunis 1864–1889", "Claremorris from 1890"]
   expect answer(tab) == ["Claremorris births: 1935–1944"]
@@ -152,10 +119,10 @@ test "a later transfer with no last year ends the earlier one for good" {
 
 test "filling an empty track doesn't make the timeline's edge a last year" {
   set_time_limit(120s)
-  tab = sketch_cloon()
+  tab = open_with_cloon()
   tab.click(role(:tab, "Registration districts"))
   tab.click(css(".block.vacant"))
-  fill(tab, [(district, "Ballyhaunis"), ("First year", "1864")])
+  fill(tab, [(role(:field, "Registration district"), "Ballyhaunis"), ("First year", "1864")])
   tab.click("Save")
   add_register_and_nora(tab)
   expect_nothing_ends(tab)

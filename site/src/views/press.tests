@@ -1,11 +1,10 @@
 // What a press on a handle comes to: a click, a scroll or a drag.
 import random
 import test_tabs { BrowserTab, css, open_blank_tab, open_tab }
-import ./steps { answer, bridget, track }
+import ./steps { answer, bridget, derrylea_handle, track }
 
 with test_tabs
 
-const transfer = "Derrylea enters Glenavarra"
 const derrylea: List<Text> = ["Kilbrannan 1800–1859", "Glenavarra from 1860"]
 
 // The timeline begins below the window, so this scrolls down to it.
@@ -54,7 +53,7 @@ fn scrolled(tab: BrowserTab) -> F64 {
 test "a swipe up from a handle scrolls the timeline, and changes nothing" {
   set_time_limit(300s)
   handle = each(
-    transfer,
+    derrylea_handle,
     "Derrylea leaves Glenavarra",
     "Last year of Kilbrannan baptisms, vol. 1",
     "Last year of the birth",
@@ -77,7 +76,7 @@ test "a tap or a click that slips opens a clip's form, and changes no date" {
   (is_finger, slip) = each((true, 6), (true, -6), (false, 4), (false, -4))
   tab = if is_finger { open_on_phone() } else { open_tab("/") }
   if not is_finger { tab.resize(1366, 768) }
-  press = hold(tab, transfer, is_finger)
+  press = hold(tab, derrylea_handle, is_finger)
   press.go(slip, 0)
   press.let_go()
   expect tab.texts(css("dialog h2")) == ["Parish of Derrylea"]
@@ -88,7 +87,7 @@ test "a tap or a click that slips opens a clip's form, and changes no date" {
 test "a finger's drag can come back to the year next to where it began" {
   set_time_limit(120s)
   tab = open_on_phone()
-  finger = hold(tab, transfer, true)
+  finger = hold(tab, derrylea_handle, true)
   finger.go(30, 0)
   finger.go(2, 0)
   finger.let_go()
@@ -135,7 +134,7 @@ test "on any handle, only a drag changes a date, and it goes to the year where i
 
   // There's one of each sort, and each has room to go seven years either way.
   (seed, tracks, handle) = each(
-    (1, "Parishes", transfer),
+    (1, "Parishes", derrylea_handle),
     (2, "Registration districts", "Derrylea enters Ballinroe"),
     (3, "Registers", "First year of Kilbrannan baptisms, vol. 1"),
     (4, "Registers", "Last year of Kilbrannan baptisms, vol. 1"),
@@ -173,35 +172,35 @@ test "a press is judged by its first pixel beyond a click, wherever it goes afte
     (false, (3, 3), (3, 3)),
     (false, (0, -30), (9, -30)),
   ] {
-    check_press(tab, transfer, is_finger, first, second)
+    check_press(tab, derrylea_handle, is_finger, first, second)
   }
 }
 
 test "a right click holds nothing, and the arrow keys still work after a click or a scroll" {
   set_time_limit(120s)
   tab = open_on_phone()
-  check_press(tab, transfer, false, (4, 0), (0, 0))
-  tab.right_click(transfer)
-  tab.point_at(transfer, 12.0, 2.0)
+  check_press(tab, derrylea_handle, false, (4, 0), (0, 0))
+  tab.right_click(derrylea_handle)
+  tab.point_at(derrylea_handle, 12.0, 2.0)
   expect track(tab, "Derrylea") == derrylea
-  check_press(tab, transfer, true, (2, -9), (2, -9))
-  tab.press_in(transfer, "right")
+  check_press(tab, derrylea_handle, true, (2, -9), (2, -9))
+  tab.press_in(derrylea_handle, "right")
   expect track(tab, "Derrylea") == ["Kilbrannan 1800–1860", "Glenavarra from 1861"]
 }
 
 test "a click with no press before it, as a screen reader sends, opens the form" {
   tab = open_tab("/")
-  tab.fire_event(css(".handle:has([aria-label='{transfer}'])"), "click")
+  tab.fire_event(css(".handle:has([aria-label='{derrylea_handle}'])"), "click")
   expect tab.texts(css("dialog h2")) == ["Parish of Derrylea"]
 }
 
 test "a second finger on a handle doesn't turn a tap into a drag" {
   set_time_limit(120s)
   tab = open_on_phone()
-  tab.finger_down(transfer, 1.0, 10.0)
-  tab.finger_down(transfer, 12.0, 10.0, finger: 2)
-  tab.finger_move(transfer, 16.0, 10.0, finger: 2)
-  tab.finger_move(transfer, 0.0, 10.0)
+  tab.finger_down(derrylea_handle, 1.0, 10.0)
+  tab.finger_down(derrylea_handle, 12.0, 10.0, finger: 2)
+  tab.finger_move(derrylea_handle, 16.0, 10.0, finger: 2)
+  tab.finger_move(derrylea_handle, 0.0, 10.0)
   tab.finger_up(finger: 2)
   tab.finger_up()
   expect track(tab, "Derrylea") == derrylea and tab.is_disabled("Undo")

@@ -1,7 +1,8 @@
 // Steps and readings that the page's tests share.
 import json
-import test_tabs { BrowserTab, css, open_blank_tab, role }
+import test_tabs { BrowserTab, css, open_blank_tab, open_tab, role }
 import ../rules/atlas { Atlas }
+import ../rules/districts { Kind }
 
 pub fn text_of(atlas: Atlas) -> Text { json.encode(atlas.contents()) }
 
@@ -90,24 +91,49 @@ pub fn look_for(tab: BrowserTab, name: Str, townland: Str, first: Str, last: Str
   ])
 }
 
+// Types a district's name, after choosing its kind in the field `kind_label`. With no kind, that
+// field is left as the form opened it, which has to be on parishes.
+fn name_district(tab: BrowserTab, kind_label: Str, kind: Kind?, name: Str) {
+  if kind is some(chosen) { tab.type(kind_label, "A {chosen.noun}") }
+  tab.type(role(:field, (kind else Kind.parish).title), name)
+}
+
 // `ticks` has the label of each box to tick, such as "Births Deaths".
 pub fn add_register(
   tab: BrowserTab,
   title: Str,
-  parish: Str,
+  district: Str,
   first: Str,
   last: Str,
+  kind: Kind? = none,
   ticks: Str = "Births",
 ) {
   tab.click("Add a register")
-  fill(tab, [
-    ("Title", title),
-    (role(:field, "Parish"), parish),
-    ("First year", first),
-    ("Last year", last),
-  ])
+  tab.type("Title", title)
+  name_district(tab, "Kept by", kind, district)
+  fill(tab, [("First year", first), ("Last year", last)])
   for label in ticks.words() { tab.click(label) }
   tab.click("Save")
+}
+
+// Transfers the selected townlands.
+pub fn transfer(tab: BrowserTab, to: Str, first: Str, last: Str? = none, kind: Kind? = none) {
+  tab.click("Split or transfer")
+  finish_transfer(tab, to, first, last: last, kind: kind)
+}
+
+// Transfers the townlands in a form that's open.
+pub fn finish_transfer(
+  tab: BrowserTab,
+  to: Str,
+  first: Str,
+  last: Str? = none,
+  kind: Kind? = none,
+) {
+  name_district(tab, "They move to", kind, to)
+  tab.type("First year", first)
+  if last is some(year) { tab.type("Last year, if known", year) }
+  tab.click("Transfer")
 }
 
 pub fn problem(tab: BrowserTab) -> Text { tab.texts(css("dialog [role=alert]")).join("") }
@@ -116,6 +142,9 @@ pub fn problem(tab: BrowserTab) -> Text { tab.texts(css("dialog [role=alert]")).
 pub fn track(tab: BrowserTab, townland: Str) -> List<Text> {
   tab.texts(css(".track[data-townland={townland}] .block"))
 }
+
+// The example's handle between Derrylea's two parishes.
+pub const derrylea_handle = "Derrylea enters Glenavarra"
 
 // Moves the pointer to where a year begins, at the height of `target`. The period is 120 years.
 pub fn point_at_year(tab: BrowserTab, target: Str, year: F64) {
@@ -159,6 +188,17 @@ pub fn hatched(tab: BrowserTab) -> List<Text> {
 pub fn start_blank(tab: BrowserTab) {
   tab.click("New")
   tab.click("Blank atlas")
+}
+
+// Opens a blank atlas, and gives it one townland, which is left selected.
+pub fn open_with_cloon() -> BrowserTab {
+  tab = open_tab("/")
+  start_blank(tab)
+  draw(tab, 300.0, 200.0, 600.0, 400.0)
+  tab.pointer_up()
+  tab.type("Name", "Cloon")
+  tab.click("Add")
+  tab
 }
 
 pub fn open_file(tab: BrowserTab, text: Str) {

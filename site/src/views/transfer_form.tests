@@ -1,7 +1,9 @@
 import test_tabs { BrowserTab, css, open_tab, role }
 import ../rules/atlas { Atlas }
 import ../rules/districts { Name }
-import ./steps { answer, edit_search, fill, ground, open_on, problem, save_form, track }
+import ./steps {
+  answer, edit_search, fill, finish_transfer, ground, open_on, problem, save_form, track, transfer,
+}
 
 with test_tabs
 
@@ -36,9 +38,7 @@ test "a split moves every selected townland to a new parish from its year" {
   tab.click(ground("Cloonagh"))
   tab.key_up("shift")
   expect tab.texts(css(".inspector p")) == ["Cloonagh and Derrylea"]
-  tab.click("Split or transfer")
-  fill(tab, [(role(:field, "Parish"), "Newtown"), ("First year", "1858")])
-  tab.click("Transfer")
+  transfer(tab, "Newtown", "1858")
   expect track(tab, "Derrylea")
     == ["Kilbrannan 1800–1857", "Newtown 1858–1859", "Glenavarra from 1860"]
   expect track(tab, "Cloonagh")
@@ -57,12 +57,7 @@ test "townlands can be chosen in the form, and can move for a few years only" {
   expect problem(tab) == "Enter at least one townland."
   tab.type("Townlands that move", "fah")
   tab.click(role(:option, "Faha"))
-  fill(tab, [
-    ("They move to", "A registration district"),
-    (role(:field, "Registration district"), "Castlederry"),
-  ])
-  fill(tab, [("First year", "1870"), ("Last year, if known", "1874")])
-  tab.click("Transfer")
+  finish_transfer(tab, "Castlederry", "1870", last: "1874", kind: :registration)
   expect track(tab, "Faha")
     == ["+", "Ballinroe 1864–1869", "Castlederry 1870–1874", "Ballinroe from 1875"]
 }
@@ -70,12 +65,8 @@ test "townlands can be chosen in the form, and can move for a few years only" {
 test "a townland whose name is typed in full moves, though it wasn't picked from the list" {
   tab = open_tab("/")
   tab.click("Split or transfer")
-  fill(tab, [
-    ("Townlands that move", "Faha"),
-    (role(:field, "Parish"), "Newtown"),
-    ("First year", "1870"),
-  ])
-  tab.click("Transfer")
+  tab.type("Townlands that move", "Faha")
+  finish_transfer(tab, "Newtown", "1870")
   expect track(tab, "Derrylea").last() == "Newtown from 1870"
   expect track(tab, "Faha").last() == "Newtown from 1870"
 }
@@ -89,12 +80,8 @@ test "either every townland that the field shows is moved, or none is and the fo
   tab = open_tab("/")
   tab.click("Split or transfer")
   if not keeps_chip { tab.press_in("Townlands that move", "backspace") }
-  fill(tab, [
-    ("Townlands that move", typed),
-    (role(:field, "Parish"), "Newtown"),
-    ("First year", "1870"),
-  ])
-  tab.click("Transfer")
+  tab.type("Townlands that move", typed)
+  finish_transfer(tab, "Newtown", "1870")
   expect problem(tab)
     == if is_known {
       ""
@@ -205,23 +192,11 @@ test "the arrows can still choose another townland, and part of a name takes the
   expect in_field(tab) == [glebes[selected], added]
 }
 
-// Derrylea is selected at first, and stays in the field if `with_derrylea` is true.
-fn move_cloonagh(
-  tab: BrowserTab,
-  to: Str,
-  first: Str,
-  last: Str = "",
-  with_derrylea: Bool = false,
-) {
+// Takes Derrylea, which is selected, out of the field, and types Cloonagh there.
+fn begin_with_cloonagh(tab: BrowserTab) {
   tab.click("Split or transfer")
-  if not with_derrylea { tab.press_in("Townlands that move", "backspace") }
-  fill(tab, [
-    ("Townlands that move", "Cloonagh"),
-    (role(:field, "Parish"), to),
-    ("First year", first),
-    ("Last year, if known", last),
-  ])
-  tab.click("Transfer")
+  tab.press_in("Townlands that move", "backspace")
+  tab.type("Townlands that move", "Cloonagh")
 }
 
 const cloonagh_stays = "Cloonagh is already in Kilbrannan then, so no year would change."
@@ -230,13 +205,16 @@ const cloonagh_stays = "Cloonagh is already in Kilbrannan then, so no year would
 test "a return is refused until the move away has been entered" {
   set_time_limit(120s)
   tab = open_tab("/")
-  move_cloonagh(tab, "Kilbrannan", "1870")
+  begin_with_cloonagh(tab)
+  finish_transfer(tab, "Kilbrannan", "1870")
   expect problem(tab) == cloonagh_stays
   tab.click("Cancel")
   expect tab.is_disabled("Undo")
 
-  move_cloonagh(tab, "Templemoyle", "1850")
-  move_cloonagh(tab, "Kilbrannan", "1870")
+  begin_with_cloonagh(tab)
+  finish_transfer(tab, "Templemoyle", "1850")
+  begin_with_cloonagh(tab)
+  finish_transfer(tab, "Kilbrannan", "1870")
   expect track(tab, "Cloonagh") == [
     "Kilbrannan 1800–1849",
     "Templemoyle 1850–1869",
@@ -251,12 +229,15 @@ test "a return is refused until the move away has been entered" {
 test "one townland that wouldn't move stops a transfer, but one year that changes is enough" {
   set_time_limit(120s)
   tab = open_tab("/")
-  move_cloonagh(tab, "Kilbrannan", "1870", with_derrylea: true)
+  tab.click("Split or transfer")
+  tab.type("Townlands that move", "Cloonagh")
+  finish_transfer(tab, "Kilbrannan", "1870")
   expect problem(tab) == cloonagh_stays
   tab.click("Cancel")
   expect track(tab, "Derrylea") == ["Kilbrannan 1800–1859", "Glenavarra from 1860"]
   expect tab.is_disabled("Undo")
 
-  move_cloonagh(tab, "Kilbrannan", "1870", last: "1905")
+  begin_with_cloonagh(tab)
+  finish_transfer(tab, "Kilbrannan", "1870", last: "1905")
   expect track(tab, "Cloonagh") == ["Kilbrannan 1800–1905", "Kilcolm from 1906"]
 }
