@@ -1,6 +1,26 @@
-import test_tabs { css, open_tab }
+import test_tabs { css, open_tab, role }
+import ./views/steps { add_register, answer, draw, look_for, start_blank, track }
 
 with test_tabs
+
+test "a blank sheet is taken all the way to a search" {
+  set_time_limit(120s)
+  tab = open_tab("/")
+  start_blank(tab)
+  expect tab.count(css(".ground")) == 0
+  draw(tab, 300.0, 200.0, 600.0, 400.0)
+  tab.pointer_up()
+  tab.type("Name", "Cloon")
+  tab.click("Add")
+  tab.click("Split or transfer")
+  tab.type(role(:field, "Parish"), "Bekan")
+  tab.click("Transfer")
+  expect track(tab, "Cloon") == ["Bekan from 1800"]
+
+  add_register(tab, "Baptisms", "Bekan", "1832", "1844")
+  look_for(tab, "Nora", "Cloon", "1830", "1839")
+  expect answer(tab) == ["Baptisms: 1832–1839", "Gap: 1830–1831"]
+}
 
 test "the page fits a phone, a tablet and a laptop" {
   set_time_limit(120s)

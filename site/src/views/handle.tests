@@ -1,4 +1,4 @@
-import test_tabs { css, open_tab }
+import test_tabs { css, open_tab, role }
 import ../rules/atlas { Atlas, Search }
 import ../rules/districts { DistrictId, Register }
 import ../rules/samples { atlas_of, clip, glebe, new_parish, old_parish }
@@ -191,4 +191,14 @@ test "a drag opens no form, even if it ends where it began or the handle can't f
   point_at_year(tab, handle, to)
   tab.pointer_up()
   expect tab.count(css("dialog")) == 0
+}
+
+test "a drag whose handle goes from under it leaves nothing behind" {
+  set_time_limit(120s)
+  tab = open_tab("/")
+  carry(tab, derrylea_handle, 1870)
+  tab.tap(role(:tab, "Registers"))
+  expect tab.count(css(".register")) == 11
+  tab.pointer_up()
+  expect answer(tab) == bridget and tab.is_disabled("Undo")
 }

@@ -1,29 +1,7 @@
-import test_tabs { css, open_tab, role }
-import ./steps {
-  add_register, answer, bridget, downloaded, draw, edit_search, look_for, open_file, open_on_text,
-  save_form, start_blank, track,
-}
+import test_tabs { css, open_tab }
+import ./steps { answer, bridget, downloaded, edit_search, open_file, save_form, start_blank }
 
 with test_tabs
-
-test "a blank sheet is taken all the way to a search" {
-  set_time_limit(120s)
-  tab = open_tab("/")
-  start_blank(tab)
-  expect tab.count(css(".ground")) == 0
-  draw(tab, 300.0, 200.0, 600.0, 400.0)
-  tab.pointer_up()
-  tab.type("Name", "Cloon")
-  tab.click("Add")
-  tab.click("Split or transfer")
-  tab.type(role(:field, "Parish"), "Bekan")
-  tab.click("Transfer")
-  expect track(tab, "Cloon") == ["Bekan from 1800"]
-
-  add_register(tab, "Baptisms", "Bekan", "1832", "1844")
-  look_for(tab, "Nora", "Cloon", "1830", "1839")
-  expect answer(tab) == ["Baptisms: 1832–1839", "Gap: 1830–1831"]
-}
 
 test "someone's own work is only replaced if they agree" {
   tab = open_tab("/")
@@ -59,31 +37,6 @@ test "a file that breaks the rules is refused" {
   }
 
   expect answer(tab) == bridget and tab.is_disabled("Undo")
-}
-
-test "a file in which a name repeats is refused, and the page says which" {
-  tab = open_tab("/")
-  text = downloaded(tab)
-  for (was, now) in [("Templemoyle", "Kilbrannan"), ("Loughbawn", "BALLINROE"), ("Glebe", "faha")] {
-    open_file(tab, text.replace(was, now))
-    expect tab.count(css(".toast"), showing: "mine.json has two called {now}.") == 1
-  }
-
-  expect answer(tab) == bridget and tab.is_disabled("Undo")
-  open_file(tab, text.replace("Templemoyle", "Ballinroe"))
-  expect tab.texts(css(".legend li"))[1] == "Ballinroe 4 townlands"
-}
-
-test "a save in which a name repeats is kept, with the later one numbered" {
-  text = downloaded(open_tab("/")).replace("Glenavarra", "Kilbrannan").replace("Glebe", "Derrylea")
-  tab = open_on_text(text, browser: "other")
-  expect track(tab, "Derrylea") == ["Kilbrannan 1800–1859", "Kilbrannan (2) from 1860"]
-  expect tab.is_visible("Select Derrylea (2)")
-
-  // The form finds a clip's district by its name, which used to lead to the first of the two.
-  save_form(tab, "Derrylea in Kilbrannan (2), from 1860", [("First year", "1861")])
-  tab.reload()
-  expect track(tab, "Derrylea") == ["Kilbrannan 1800–1859", "+", "Kilbrannan (2) from 1861"]
 }
 
 test "Undo goes back 200 steps" {

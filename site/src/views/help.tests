@@ -1,5 +1,5 @@
 import test_tabs { css, open_tab, role }
-import ./steps { answer, bridget, carry, derrylea_handle, draw }
+import ./steps { draw }
 
 with test_tabs
 
@@ -34,14 +34,4 @@ test "Escape drops a stroke that's half drawn" {
   tab.press("escape")
   tab.pointer_up()
   expect tab.count(css(".stroke, dialog")) == 0
-}
-
-test "a drag whose handle goes from under it leaves nothing behind" {
-  set_time_limit(120s)
-  tab = open_tab("/")
-  carry(tab, derrylea_handle, 1870)
-  tab.tap(role(:tab, "Registers"))
-  expect tab.count(css(".register")) == 11
-  tab.pointer_up()
-  expect answer(tab) == bridget and tab.is_disabled("Undo")
 }

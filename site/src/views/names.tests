@@ -1,7 +1,8 @@
-// A name that's typed with other apostrophes or spaces than it was entered with.
+// Names that are one, however they're spelt: in a form, in a file and in the browser's save.
 import test_tabs { BrowserTab, css, open_tab, role }
 import ./steps {
-  Source, add_register, answer, downloaded, fill, open_on_text, problem, save_form, track,
+  Source, add_register, answer, bridget, downloaded, fill, open_file, open_on_text, problem,
+  save_form, track,
 }
 
 with test_tabs
@@ -80,6 +81,31 @@ test "the lists of names find a part or the whole of one, with any apostrophe or
   tab.click("Transfer")
   expect track(tab, "\"Priest’s Park\"").last() == "Newtown from 1870"
   expect tab.count(css(".block", text: "Newtown from 1870")) == 2
+}
+
+test "a file in which a name repeats is refused, and the page says which" {
+  tab = open_tab("/")
+  text = downloaded(tab)
+  for (was, now) in [("Templemoyle", "Kilbrannan"), ("Loughbawn", "BALLINROE"), ("Glebe", "faha")] {
+    open_file(tab, text.replace(was, now))
+    expect tab.count(css(".toast"), showing: "mine.json has two called {now}.") == 1
+  }
+
+  expect answer(tab) == bridget and tab.is_disabled("Undo")
+  open_file(tab, text.replace("Templemoyle", "Ballinroe"))
+  expect tab.texts(css(".legend li"))[1] == "Ballinroe 4 townlands"
+}
+
+test "a save in which a name repeats is kept, with the later one numbered" {
+  text = downloaded(open_tab("/")).replace("Glenavarra", "Kilbrannan").replace("Glebe", "Derrylea")
+  tab = open_on_text(text, browser: "other")
+  expect track(tab, "Derrylea") == ["Kilbrannan 1800–1859", "Kilbrannan (2) from 1860"]
+  expect tab.is_visible("Select Derrylea (2)")
+
+  // The form finds a clip's district by its name, which used to lead to the first of the two.
+  save_form(tab, "Derrylea in Kilbrannan (2), from 1860", [("First year", "1861")])
+  tab.reload()
+  expect track(tab, "Derrylea") == ["Kilbrannan 1800–1859", "+", "Kilbrannan (2) from 1861"]
 }
 
 // What an earlier build saved, when a curly apostrophe founded a second parish.

@@ -6,8 +6,8 @@ import ../rules/example
 import ../rules/samples { atlas_of, glebe }
 import ../rules/years { Span }
 import ./steps {
-  add_register, answer, downloaded, edit_search, open_file, open_on, open_on_text, saved_in,
-  start_blank, text_of,
+  add_register, answer, downloaded, edit_search, look_for, open_file, open_on, open_on_text,
+  saved_in, start_blank, text_of,
 }
 
 with test_tabs
@@ -32,6 +32,27 @@ fn fail_to_save_biddy(tab: BrowserTab) {
 fn expect_biddy_in_1867(tab: BrowserTab) {
   expect people(tab)[0] == "Biddy Moran"
   expect tab.texts(css(".question b")) == ["Derrylea", "1857–1867"]
+}
+
+test "two tabs editing at once keep each other's work" {
+  (tab, other) = (open_tab("/"), open_tab("/"))
+  tab.click("Edit this birth")
+  tab.type("Name", "Biddy")
+  look_for(other, "Nora", "Cloonagh", "1845", "1854")
+  tab.click("Save")
+  expect other.texts(css(".person option"))
+    == ["Biddy, birth", "Patrick Gallagher, birth", "Bridget Moran, marriage", "Nora, birth"]
+  expect other.is_disabled("Undo")
+}
+
+test "when the browser can't save, the page says so and keeps the work to download" {
+  tab = open_tab("/")
+  tab.set_storage_full(true)
+  look_for(tab, "Nora", "Cloonagh", "1845", "1854")
+  expect tab.has_text(css("header"), "This browser couldn't save")
+  edit_search(tab, [("Name", "Honora")])
+  tab.click("Download")
+  expect tab.downloads()[0].text().contains("Honora")
 }
 
 test "a tab that failed to save keeps its changes, and leaves another tab's alone" {
@@ -167,6 +188,11 @@ fn offered(tab: BrowserTab) -> List<Text> {
 fn discard_first(tab: BrowserTab) {
   tab.click("Discard the unreadable save")
   tab.click("Discard")
+}
+
+test "a damaged save is reported" {
+  tab = open_on_text(`{"townlands": 7}`)
+  expect tab.has_text(css("header"), "couldn't be read")
 }
 
 test "a save that can't be read is offered as it was stored, until it's discarded" {

@@ -1,7 +1,6 @@
 import test_tabs { BrowserTab, css, open_tab }
 import ./steps {
-  add_register, answer, bridget, checklist, edit_search, fill, look_for, open_on_text, problem,
-  save_form,
+  add_register, answer, bridget, checklist, edit_search, fill, look_for, problem, save_form,
 }
 
 with test_tabs
@@ -52,17 +51,6 @@ test "deleting can be undone and redone" {
   expect tab.texts(css(".gaps h3")) == ["Gap: 1838–1840"]
 }
 
-test "two tabs editing at once keep each other's work" {
-  (tab, other) = (open_tab("/"), open_tab("/"))
-  tab.click("Edit this birth")
-  tab.type("Name", "Biddy")
-  look_for(other, "Nora", "Cloonagh", "1845", "1854")
-  tab.click("Save")
-  expect other.texts(css(".person option"))
-    == ["Biddy, birth", "Patrick Gallagher, birth", "Bridget Moran, marriage", "Nora, birth"]
-  expect other.is_disabled("Undo")
-}
-
 test "a form for someone that another tab has deleted says so" {
   (tab, other) = (open_tab("/"), open_tab("/"))
   tab.click("Edit this birth")
@@ -70,11 +58,6 @@ test "a form for someone that another tab has deleted says so" {
   other.click("Delete")
   tab.click("Save")
   expect problem(tab) == "That has been changed or deleted, perhaps in another tab."
-}
-
-test "a damaged save is reported" {
-  tab = open_on_text(`{"townlands": 7}`)
-  expect tab.has_text(css("header"), "couldn't be read")
 }
 
 test "someone new starts in the selected townland, and the map follows whoever is chosen" {
@@ -88,16 +71,6 @@ test "someone new starts in the selected townland, and the map follows whoever i
   expect answer(tab) == ["Gap: 1925"]
   tab.type("Looking for", "Patrick Gallagher, birth")
   expect tab.texts(css(".inspector h3")) == ["Faha in 1835"]
-}
-
-test "when the browser can't save, the page says so and keeps the work to download" {
-  tab = open_tab("/")
-  tab.set_storage_full(true)
-  look_for(tab, "Nora", "Cloonagh", "1845", "1854")
-  expect tab.has_text(css("header"), "This browser couldn't save")
-  edit_search(tab, [("Name", "Honora")])
-  tab.click("Download")
-  expect tab.downloads()[0].text().contains("Honora")
 }
 
 test "all the wording about a search follows its event" {

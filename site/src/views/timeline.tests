@@ -1,5 +1,5 @@
 import test_tabs { BrowserTab, css, open_tab, role }
-import ./steps { point_at_year, track }
+import ./steps { ground, point_at_year, track }
 
 with test_tabs
 
@@ -42,4 +42,11 @@ test "the playhead, the marks for changes and the birth are drawn at their years
   expect years_under(tab, ".playhead, .ticks b") == [1893.0, 1893.0]
   expect years_under(tab, ".ticks i") == [1821.0, 1838.0, 1860.0, 1878.0, 1902.0]
   expect years_under(tab, ".search, .possible") == [1862.0, 1862.0]
+}
+
+test "a townland that's clicked on the map has its track scrolled into sight" {
+  tab = open_tab("/")
+  tab.click(ground("Shanvally"))
+  row = tab.bounding_box(css(".track[data-townland=Shanvally]"))
+  expect row.y + row.height <= 801.0
 }

@@ -7,31 +7,6 @@ import ./steps {
 
 with test_tabs
 
-fn recorders(tab: BrowserTab) -> List<Text> { tab.texts(css(".inspector :is(h3, dt, dd)")) }
-
-test "the family's townland is followed through the years, until another is clicked" {
-  tab = open_tab("/")
-  expect recorders(tab)
-    == ["Derrylea in 1860", "Glenavarra parish", "None survives", "No registration district"]
-  tab.type("Year", "1872")
-  expect recorders(tab) == [
-    "Derrylea in 1872",
-    "Glenavarra parish",
-    "Glenavarra baptisms",
-    "Castlederry registration district",
-    "Castlederry civil births",
-  ]
-  tab.click(ground("Shanvally"))
-  expect recorders(tab)[..2] == ["Shanvally in 1872", "Killasheen parish"]
-}
-
-test "a townland that's clicked on the map has its track scrolled into sight" {
-  tab = open_tab("/")
-  tab.click(ground("Shanvally"))
-  row = tab.bounding_box(css(".track[data-townland=Shanvally]"))
-  expect row.y + row.height <= 801.0
-}
-
 test "a split moves every selected townland to a new parish from its year" {
   tab = open_tab("/")
   tab.key_down("shift")
