@@ -2,7 +2,7 @@
 import test_tabs { BrowserTab, css, open_tab, role }
 import ./steps {
   Source, add_register, answer, bridget, downloaded, fill, open_file, open_on_text, problem,
-  save_form, track,
+  save_form, saved_in, text_of, track,
 }
 
 with test_tabs
@@ -126,4 +126,38 @@ test "an atlas that has both spellings opens with the later one numbered, and th
   tab.type(role(:field, "Parish"), "St Mary's")
   tab.click("Save")
   expect answer(tab) == with_no_gap
+}
+
+test "a file with both sorts of repeat is refused, and the same text opens as a save" {
+  set_time_limit(120s)
+  tab = open_tab("/")
+  parishes_repeat = downloaded(tab)
+    .replace(`"Templemoyle"`, `"St Mary's"`)
+    .replace(`"Killasheen"`, `"St Mary’s"`)
+    .replace(`"Kilcolm"`, `"ST MARY'S"`)
+  all_repeat = parishes_repeat.replace(`"Glebe"`, `"faha"`)
+  for (text, name) in [(parishes_repeat, "ST MARY'S"), (all_repeat, "faha")] {
+    open_file(tab, text)
+    expect tab.count(css(".toast"), showing: "mine.json has two called {name}.") == 1
+    expect tab.is_disabled("Undo")
+  }
+
+  other = open_on_text(all_repeat, browser: "other")
+  expect other.texts(css(".legend .name"))
+    == ["Kilbrannan", "St Mary's", "St Mary’s (2)", "ST MARY'S (3)", "Glenavarra"]
+  expect other.is_visible("Select Faha") and other.is_visible("Select faha (2)")
+}
+
+test "a townland, a parish and a registration district can share a name, but two parishes can't" {
+  set_time_limit(120s)
+  tab = open_tab("/")
+  text = downloaded(tab).replace(`"Glebe"`, `"Kilcolm"`).replace(`"Loughbawn"`, `"Kilcolm"`)
+  open_file(tab, text)
+  expect text_of(saved_in(tab)) == text
+  expect tab.is_visible("Select Kilcolm") and tab.is_visible("Edit Kilcolm")
+  tab.click("Show registration district boundaries")
+
+  // Its years overlap too, but the name is the reason that's given.
+  save_form(tab, "Edit Kilcolm", [("Kind", "A parish")])
+  expect problem(tab) == "There's already one called Kilcolm. Add a word to tell them apart."
 }

@@ -84,6 +84,24 @@ test "a tap or a click that slips opens a clip's form, and changes no date" {
   expect track(tab, "Derrylea") == derrylea and tab.is_disabled("Undo")
 }
 
+test "a click on each side of a handle opens the clip on that side" {
+  set_time_limit(120s)
+  tab = open_tab("/")
+  tab.resize(1366, 768)
+  for (right, first, last) in [(-3.0, "1800", "1859"), (3.0, "1860", "")] {
+    box = tab.bounding_box(derrylea_handle)
+    tab.point_at(derrylea_handle, box.width / 2.0 + right, box.height / 2.0)
+    tab.pointer_down()
+    tab.pointer_up()
+    expect tab.value("First year") == first and tab.value("Last year") == last
+    tab.click("Cancel")
+  }
+
+  expect tab.is_disabled("Undo")
+  tab.press_in(derrylea_handle, "left")
+  expect track(tab, "Derrylea") == ["Kilbrannan 1800–1858", "Glenavarra from 1859"]
+}
+
 test "a finger's drag can come back to the year next to where it began" {
   set_time_limit(120s)
   tab = open_on_phone()

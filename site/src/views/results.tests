@@ -1,5 +1,7 @@
 import test_tabs { css, open_tab, role, wait }
-import ./steps { add_register, answer, checklist, edit_search, looks, save_form, struck_out }
+import ./steps {
+  add_register, answer, checklist, edit_search, looks, save_form, struck_out, transfer,
+}
 
 with test_tabs
 
@@ -159,6 +161,32 @@ test "a gap says which years have no district entered, on the page and in the ch
   edit_search(tab, [("Earliest year", first), ("Latest year", last)])
   expect tab.texts(css(".gaps li")) == ["{gap} {reason}"]
   expect checklist(tab).lines().has("{gap}. {reason}")
+}
+
+test "a gap with two holes in it has a sentence for each, on the page and in the checklist" {
+  set_time_limit(120s)
+  tab = open_tab("/")
+  tab.click("Derrylea in Kilbrannan, 1800–1859")
+  tab.click("Delete")
+  transfer(tab, "Newtown", "1858", last: "1858")
+  reason = "No register of births survives for Newtown parish in 1858"
+    + " and Glenavarra parish in 1860–1861."
+    + " No parish is entered for the townland in 1857."
+    + " No parish is entered for the townland in 1859."
+    + " No registration district is entered for the townland in 1857–1861."
+  expect tab.texts(css(".gaps li")) == ["Gap: 1857–1861 {reason}"]
+  expect checklist(tab).lines().has("Gap: 1857–1861. {reason}")
+}
+
+test "struck-out titles go by their first years and then as entered, and aren't copied" {
+  set_time_limit(120s)
+  tab = open_tab("/")
+  copied_before = checklist(tab)
+  add_register(tab, "Strays", "Kilbrannan", "1864", "1864")
+  add_register(tab, "Loose leaves", "Kilbrannan", "1861", "1863")
+  expect struck_out(tab)
+    == ["Loose leaves (1861–1863)", "Castlederry civil births (1864–1919)", "Strays (1864)"]
+  expect checklist(tab) == copied_before and not copied_before.contains("Castlederry")
 }
 
 test "registers of other events have a list of their own, in the order of the books" {

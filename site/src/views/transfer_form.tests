@@ -74,6 +74,23 @@ fn in_field(tab: BrowserTab) -> List<Text> {
   tab.texts(css(".chips .chip")).map(chip => chip.replace(" ×", ""))
 }
 
+test "a townland that's named twice is in the field once, and one Backspace takes it out" {
+  set_time_limit(120s)
+  tab = open_tab("/")
+  tab.click("Split or transfer")
+  for name in ["faha", "FAHA", "derrylea"] {
+    tab.type("Townlands that move", name)
+    tab.press("enter")
+  }
+
+  expect in_field(tab) == ["Derrylea", "Faha"]
+  tab.press("backspace")
+  finish_transfer(tab, "Newtown", "1870")
+  expect track(tab, "Derrylea")
+    == ["Kilbrannan 1800–1859", "Glenavarra 1860–1869", "Newtown from 1870"]
+  expect track(tab, "Faha") == ["Kilbrannan 1800–1837", "Kilcolm from 1838"]
+}
+
 // Begins a transfer of this townland, in the example with a Ballyglebe as well as a Glebe.
 fn begin_with_ballyglebe(selected: Str) -> BrowserTab {
   tab = open_tab("/")
