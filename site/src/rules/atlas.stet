@@ -1,12 +1,11 @@
 // Everything that someone has entered. It's one value, so saving it and undoing are simple.
 import json { Json }
-import unicode
 import ./districts { District, DistrictId, Kind, Name, Register, RegisterId, Tint }
 import ./events { LifeEvent }
 import ./history { Clip, History, Stay }
 import ./land { Land, TownlandId }
 import ./mesh { PlotIndex }
-import ./naming { is_same_name, name_key }
+import ./naming { is_same_name, is_same_spelling, name_key, spelling_key }
 import ./refusal { Overlap, Refusal }
 import ./years { Span, Term, Year }
 

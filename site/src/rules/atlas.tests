@@ -314,7 +314,7 @@ test "a file is refused just if a name repeats, and a save is renamed only then"
 
   alike = picks.map(pick => max(pick, 1))
   repeats = alike[0] == alike[1] or alike[2] == alike[3]
-  expect (Atlas.from_browser(contents).contents() != contents) == repeats
+  expect (Atlas.from_contents(contents).contents() != contents) == repeats
   if repeats {
     expect Atlas.from_file(json.encode(contents)) fails :repeats(_)
   } else {
@@ -348,7 +348,7 @@ fn contents_named(names: [Name], of_parishes: Bool) -> Contents {
 
 // The names that such a save comes back with.
 fn names_read(names: [Name], of_parishes: Bool) -> List<Name> {
-  opened = Atlas.from_browser(contents_named(names, of_parishes))
+  opened = Atlas.from_contents(contents_named(names, of_parishes))
   if of_parishes {
     opened.districts.map((_, district) => district.name)
   } else {
@@ -432,7 +432,7 @@ test "an atlas with several spellings of a name opens as it was, but for the lat
   }
 
   (saved, expected) = (contents_named(names, of_parishes), contents_named(numbered, of_parishes))
-  expect Atlas.from_browser(saved).contents() == expected
+  expect Atlas.from_contents(saved).contents() == expected
 
   // A file has always been refused if two names differ only in case.
   if Set.of(names.map(name => name.lower_ascii())).size == 3 {

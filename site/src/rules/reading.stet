@@ -3,7 +3,7 @@ part of atlas
 
 // An atlas as it's written. Its names may repeat, since earlier builds opened such files and went
 // on to save them. A reader tests these claims, and if Atlas gains one that doesn't follow from
-// them, the proof of `from_browser` fails.
+// them, the proof of `from_contents` fails.
 pub type Contents {
   land: Land,
   townlands: Map<TownlandId, Townland>,
@@ -57,84 +57,66 @@ pub type Unreadable = damaged | repeats(Name)
 // Nobody has made this many entries, and making more could overflow the count.
 const most_ids = Int.max_value() / 2
 
+// A file can be mended and opened again, so unlike a save, it's refused if a spelling repeats.
 pub fn Atlas.from_file(text: Str) -> Atlas {
   spec written = json.try_decode<Contents>(text)
-  claim succeeds == (written is some(it) and it.next_id <= most_ids and it.has_no_plain_repeat())
+  claim succeeds
+    == (written is some(it) and it.next_id <= most_ids and it.has_no_repeated_spelling())
   claim if succeeds and written is some(it) { result.has_entries_of(it) }
 
   contents = json.try_decode<Contents>(text) else fail Unreadable.damaged
   if contents.next_id > most_ids { fail Unreadable.damaged }
-  check_townland_names(contents.townlands)
-  check_district_names(contents.districts)
-  Atlas.from_browser(contents)
+  check_spellings(contents.townlands, _ => none, townland => townland.name)
+  check_spellings(contents.districts, id => id.kind, district => district.name)
+  Atlas.from_contents(contents)
 }
 
-// A plain repeat differs only in case or at its ends. A name with other apostrophes or inner spaces
-// isn't one, since earlier builds took it for a new name, and wrote files that have both.
-spec fn Contents.has_no_plain_repeat(self) -> Bool {
+spec fn Contents.has_no_repeated_spelling(self) -> Bool {
   (every a, one in @townlands {
-    every b, other in @townlands {
-      a == b or unicode.name_key(one.name) != unicode.name_key(other.name)
-    }
+    every b, other in @townlands { a == b or not is_same_spelling(one.name, other.name) }
   })
     and every a, one in @districts {
       every b, other in @districts {
-        a == b or a.kind != b.kind or unicode.name_key(one.name) != unicode.name_key(other.name)
+        a == b or a.kind != b.kind or not is_same_spelling(one.name, other.name)
       }
     }
 }
 
-// These make one pass, since comparing every pair takes most of a second for 300 townlands.
-fn check_townland_names(townlands: Map<TownlandId, Townland>) {
-  claim succeeds == every a, one in townlands {
-    every b, other in townlands {
-      a == b or unicode.name_key(one.name) != unicode.name_key(other.name)
+// A name can't repeat among entries of one kind, and townlands have no kind. This makes one pass,
+// since comparing every pair takes most of a second for 300 townlands.
+fn check_spellings<Id: Key + Copy, Entry>(
+  entries: Map<Id, Entry>,
+  kind_of: pure fn(Id) -> Kind?,
+  name_of: pure fn(Entry) -> Name,
+) {
+  claim succeeds == every a, one in entries {
+    every b, other in entries {
+      a == b or kind_of(a) != kind_of(b) or not is_same_spelling(name_of(one), name_of(other))
     }
   }
 
-  var seen = Map<Text, TownlandId>()
-  for id, townland in townlands {
-    invariant every a, one in townlands {
-      _rest.has(a) or seen.get(unicode.name_key(one.name)) == a
-    }
-
-    invariant every key, a in seen {
-      not _rest.has(a) and townlands.get(a) is some(one) and unicode.name_key(one.name) == key
-    }
-
-    key = unicode.name_key(townland.name)
-    if seen.has(key) { fail Unreadable.repeats(townland.name) }
-    seen[key] = id
-  }
-}
-
-fn check_district_names(districts: Map<DistrictId, District>) {
-  claim succeeds == every a, one in districts {
-    every b, other in districts {
-      a == b or a.kind != b.kind or unicode.name_key(one.name) != unicode.name_key(other.name)
-    }
-  }
-
-  var seen = Map<(Kind, Text), DistrictId>()
-  for id, district in districts {
-    invariant every a, one in districts {
-      _rest.has(a) or seen.get((a.kind, unicode.name_key(one.name))) == a
+  var seen = Map<(Kind?, Text), Id>()
+  for id, entry in entries {
+    invariant every a, one in entries {
+      _rest.has(a) or seen.get((kind_of(a), spelling_key(name_of(one)))) == a
     }
 
     invariant every key, a in seen {
       not _rest.has(a)
-        and districts.get(a) is some(one)
-        and (a.kind, unicode.name_key(one.name)) == key
+        and entries.get(a) is some(one)
+        and (kind_of(a), spelling_key(name_of(one))) == key
     }
 
-    key = (id.kind, unicode.name_key(district.name))
-    if seen.has(key) { fail Unreadable.repeats(district.name) }
+    name = name_of(entry)
+    key = (kind_of(id), spelling_key(name))
+    if seen.has(key) { fail Unreadable.repeats(name) }
     seen[key] = id
   }
 }
 
-// Refusing what the browser has saved would lose someone's work, so repeated names are numbered.
-pub fn Atlas.from_browser(take contents: Contents) -> Atlas {
+// Opens the browser's save, or a file that has passed its checks. Refusing a save would lose
+// someone's work, so this refuses nothing, and numbers any name that repeats.
+pub fn Atlas.from_contents(take contents: Contents) -> Atlas {
   claim result.has_entries_of(old contents)
 
   contents.number_repeats()

@@ -34,7 +34,7 @@ live store = storage.slot(
 // A slot that has failed to save stops following other tabs.
 live other_tabs = storage.watch(storage_key, on.outside_change: check_if_overtaken())
 
-pub live saved = @unsaved else Atlas.from_browser(@store.value)
+pub live saved = @unsaved else Atlas.from_contents(@store.value)
 pub live atlas = @draft else @saved
 pub live is_unsaved = @unsaved is not none
 pub live can_undo = @history.can_undo()
