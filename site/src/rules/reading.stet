@@ -64,6 +64,11 @@ pub fn Atlas.from_file(text: Str) -> Atlas {
     == (written is some(it) and it.next_id <= most_ids and it.has_no_repeated_spelling())
   claim if succeeds and written is some(it) { result.has_entries_of(it) }
 
+  // A file with no repeated name opens just as it was written, names and all.
+  claim if written is some(it) and it.next_id <= most_ids and it.has_no_repeated_name() {
+    succeeds and identical(result.contents(), it)
+  }
+
   contents = json.try_decode<Contents>(text) else fail Unreadable.damaged
   if contents.next_id > most_ids { fail Unreadable.damaged }
   check_spellings(contents.townlands, _ => none, townland => townland.name)
@@ -78,6 +83,17 @@ spec fn Contents.has_no_repeated_spelling(self) -> Bool {
     and every a, one in @districts {
       every b, other in @districts {
         a == b or a.kind != b.kind or not is_same_spelling(one.name, other.name)
+      }
+    }
+}
+
+spec fn Contents.has_no_repeated_name(self) -> Bool {
+  (every a, one in @townlands {
+    every b, other in @townlands { a == b or not is_same_name(one.name, other.name) }
+  })
+    and every a, one in @districts {
+      every b, other in @districts {
+        a == b or a.kind != b.kind or not is_same_name(one.name, other.name)
       }
     }
 }
@@ -118,6 +134,7 @@ fn check_spellings<Id: Key + Copy, Entry>(
 // someone's work, so this refuses nothing, and numbers any name that repeats.
 pub fn Atlas.from_contents(take contents: Contents) -> Atlas {
   claim result.has_entries_of(old contents)
+  claim if (old contents).has_no_repeated_name() { identical(result.contents(), old contents) }
 
   contents.number_repeats()
   Contents { land, townlands, districts, registers, searches, next_id } = take contents
@@ -140,6 +157,15 @@ fn Contents.number_repeats(edit self) {
         }
     }
 
+    // If no name repeats, none that's still to come has been seen, so none is changed.
+    invariant if (old self).has_no_repeated_name() {
+      identical(@townlands, old @townlands)
+        and (every a, one in @townlands {
+          not _rest.has(a) or not seen.has((none, name_key(one.name)))
+        })
+        and every a, one in @districts { not seen.has((a.kind, name_key(one.name))) }
+    }
+
     townland.name = unseen_name(townland.name, none, given, edit seen)
   }
 
@@ -149,6 +175,12 @@ fn Contents.number_repeats(edit self) {
         or seen.has((a.kind, name_key(one.name))) and every b, other in @districts {
           _rest.has(b) or a == b or a.kind != b.kind or not is_same_name(one.name, other.name)
         }
+    }
+
+    invariant if (old self).has_no_repeated_name() {
+      identical(@districts, old @districts) and every a, one in @districts {
+        not _rest.has(a) or not seen.has((a.kind, name_key(one.name)))
+      }
     }
 
     district.name = unseen_name(district.name, id.kind, given, edit seen)
