@@ -223,3 +223,16 @@ test "a second finger on a handle doesn't turn a tap into a drag" {
   tab.finger_up()
   expect track(tab, "Derrylea") == derrylea and tab.is_disabled("Undo")
 }
+
+test "a second finger takes over from a drag, which it puts back as soon as it moves" {
+  set_time_limit(120s)
+  (slip, year) = each((0.0, 1872), (2.0, 1860))
+  tab = open_on_phone()
+  pixels_a_year = tab.bounding_box(css("#lanes")).width / 120.0
+  hold(tab, derrylea_handle, true).go((12.0 * pixels_a_year).round().to_int_clamped(0, 390), 0)
+  tab.finger_down(derrylea_handle, 6.0, 5.0, finger: 2)
+  if slip > 0.0 { tab.finger_move(derrylea_handle, 6.0 + slip, 5.0, finger: 2) }
+  tab.finger_up(finger: 2)
+  tab.finger_up()
+  expect track(tab, "Derrylea") == ["Kilbrannan 1800–{year - 1}", "Glenavarra from {year}"]
+}
