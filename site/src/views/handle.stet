@@ -4,21 +4,10 @@ import extra/panes/divider { Divider }
 import ../rules/years { Span, Year }
 import ../state/document
 import ./bar { offset }
+import ./press { Input, Press }
 
-type Gesture = click | scroll | drag
-
-// What a press comes to, when the pointer has got this far from where it went down.
-fn gesture_between(start: PointerEvent, now: PointerEvent) -> Gesture {
-  (right, down) = (now.client_x - start.client_x, now.client_y - start.client_y)
-
-  // A pen scrolls a screen as a finger does.
-  is_finger = start.touch or start.pen
-  most_pixels_in_a_click = if is_finger { 8.0 } else { 4.0 }
-
-  // A browser's positions can be out by a tiny fraction of a pixel.
-  if right.hypot(down) < most_pixels_in_a_click + 0.001 { return :click }
-  if is_finger and down.abs() > right.abs() { :scroll } else { :drag }
-}
+// The year that a handle was grabbed at, and the one that it has been dragged to, if any.
+data Carry { from: Int, to: Int? = none }
 
 // It sits at the start of `year`. One that `ends` something is known by the year before.
 // One that `is_open` stands for no year until it's moved. Handles can cover a short block
@@ -35,21 +24,13 @@ pub view Handle(
   on.tap: Year,
   ...div,
 ) {
-  var grabbed_at = year
-  var held_at: Int? = none
+  var press = Press.over(:click)
+  var carry = Carry { from: year }
   var pixels_a_year = 1.0
 
-  // A press is a click until it goes too far, and then a scroll or a drag for good. A key's move is
-  // a drag from the start.
-  var gesture = Gesture.click
-  var pressed = PointerEvent {}
-
-  // How far the divider has gone, while it's held.
-  var pulled: Int? = none
-
   // Undo, or another tab, has moved it since the drag began.
-  live is_overtaken = year != @grabbed_at
-  live at = if @is_overtaken { year } else { @held_at else year }
+  live is_overtaken = year != @carry.from
+  live at = if @is_overtaken { year } else { @carry.to else year }
   live shift = if ends { 1 } else { 0 }
   live reading = if is_open and @at == year { "no end" } else { "{@at - @shift}" }
 
@@ -58,41 +39,36 @@ pub view Handle(
     @pixels_a_year = lanes.width / F64(document.period.size())
   }
 
-  fn grab() {
+  fn hear(input: Input) {
+    @press = @press.after(input)
+    match (@press, input) {
+      (:dragging(pixels), _) => carry_by(pixels)
+      // Only a drag moves it, so a second finger that takes over from one puts it back.
+      (_, :pull(_)) => carry_by(0)
+      (_, :grab) => pick_up()
+      (_, :release) => put_down()
+      else => {}
+    }
+  }
+
+  fn pick_up() {
     measure()
-    @grabbed_at = year
-    @gesture = :drag
+    @carry.from = year
   }
 
-  // The divider hears each event first, so this comes after `grab`, and `follow` after `move`.
-  fn press(event: PointerEvent) {
-    @pressed = event
-    @gesture = :click
-  }
-
-  fn follow(event: PointerEvent) {
-    pixels = @pulled else return
-    if @gesture != :click or event.id != @pressed.id { return }
-    @gesture = gesture_between(@pressed, event)
-    move(pixels)
-  }
-
-  fn move(pixels: Int) {
-    @pulled = pixels
-    years = if @gesture == :drag { F64(pixels) / @pixels_a_year } else { 0.0 }
-    to = (F64(year) + years).round().to_int_clamped(least, most)
+  fn carry_by(pixels: Int) {
+    to = (F64(year) + F64(pixels) / @pixels_a_year).round().to_int_clamped(least, most)
     if to == @at or @is_overtaken { return }
-    @held_at = to
+    @carry.to = to
     on.drag(to)
   }
 
-  fn release() {
-    @pulled = none
-    if @held_at.take() is some(to) and not @is_overtaken { on.drop(to) }
+  fn put_down() {
+    if @carry.to.take() is some(to) and not @is_overtaken { on.drop(to) }
   }
 
   fn click(event: PointerEvent) {
-    if @gesture != :click { return }
+    if not @press.is_click() { return }
     lanes = page.rect("#lanes") else return
     Span { first, last } = document.period
     on.tap(
@@ -104,7 +80,7 @@ pub view Handle(
   <div
     role="presentation"
     class="handle"
-    class.held={@held_at is not none}
+    class.held={@carry.to is not none}
     data-year={@reading}
     style.left="{offset(@at, document.period)}%"
     on.click={click(event)}
@@ -118,15 +94,15 @@ pub view Handle(
       most={most - @shift}
       step={@pixels_a_year.round().to_int_clamped(1, 100)}
       on.focus={measure()}
-      on.grab={grab()}
-      on.move={move(value)}
-      on.release={release()}
-      on.pointerdown={press(event)}
-      on.pointermove={follow(event)}
+      on.grab={hear(:grab)}
+      on.move={hear(:pull(value))}
+      on.release={hear(:release)}
+      on.pointerdown={hear(:pointer_down(event))}
+      on.pointermove={hear(:pointer_move(event))}
       // A browser may wait for more pixels before it decides, and then scroll a drag, or take a
       // short one for a tap.
-      on.touchmove={if @gesture == :drag { event.prevent_default() }}
-      on.touchend={if @gesture != :click { event.prevent_default() }}
+      on.touchmove={if @press.is_drag() { event.prevent_default() }}
+      on.touchend={if not @press.is_click() { event.prevent_default() }}
     />
   </div>
 }
