@@ -64,6 +64,11 @@ pub fn Atlas.new() -> Atlas {
   }
 }
 
+// A name is taken if it has a holder, other than the one that's being given it.
+fn check_name<Id: Equal>(name: Str, holder: Id?, given_to: Id?) {
+  if holder is not none and holder != given_to { fail Refusal.name_taken(name) }
+}
+
 // Townlands
 
 // Anything smaller is a slip of the pen, and too small to click.
@@ -118,7 +123,7 @@ pub fn Atlas.add_townland(edit self, name: Name, plots: [PlotIndex]) -> Townland
   }
 
   @check_new_ground(plots)
-  if @townland_named(name) is not none { fail Refusal.name_taken(name) }
+  check_name(name, @townland_named(name), none)
   id = TownlandId(@next_id)
   @next_id += 1
   @townlands[id] = Townland { name, history: History() }
@@ -153,8 +158,7 @@ pub fn Atlas.rename_townland(edit self, id: TownlandId, name: Name) {
   claim every other, townland in old @townlands { other == id or @townlands.get(other) == townland }
   claim identical(self, Atlas { ..old self, townlands: @townlands })
 
-  is_taken = @townlands.any((other, it) => other != id and is_same_name(it.name, name))
-  if is_taken { fail Refusal.name_taken(name) }
+  check_name(name, @townland_named(name), id)
   edit townland = @townlands.get(id) else fail Refusal.gone
   townland.name = name
 }
@@ -244,15 +248,12 @@ pub fn Atlas.change_district(edit self, id: DistrictId, district: District) {
   claim identical(self, Atlas { ..old self, districts: @districts })
 
   if not @districts.has(id) { fail Refusal.gone }
-  is_taken = @districts.any(
-    (other, it) => other != id and other.kind == id.kind and is_same_name(it.name, district.name)
-  )
-  if is_taken { fail Refusal.name_taken(district.name) }
+  check_name(district.name, @district_named(id.kind, district.name), id)
   @districts[id] = district
 }
 
 // The districts of this kind that have some of a district's townlands in the same years.
-fn Atlas.overlaps(self, id: DistrictId, kind: Kind) -> List<Overlap> {
+fn Atlas.list_overlaps(self, id: DistrictId, kind: Kind) -> List<Overlap> {
   var sharing = Map<Clip, List<Text>>()
   for _, townland in @townlands {
     for clip in townland.history.meanwhile(id, kind) {
@@ -358,11 +359,9 @@ pub fn Atlas.change_kind(edit self, id: DistrictId, kind: Kind, district: Distri
   }
 
   if not @districts.has(id) { fail Refusal.gone }
-  is_taken =
-    @districts.any((other, it) => other.kind == kind and is_same_name(it.name, district.name))
-  if is_taken { fail Refusal.name_taken(district.name) }
+  check_name(district.name, @district_named(kind, district.name), id)
   if not @townlands.all((_, townland) => townland.history.has_room(id, kind)) {
-    fail Refusal.overlaps(kind, @overlaps(id, kind))
+    fail Refusal.overlaps(kind, @list_overlaps(id, kind))
   }
 
   // Its number is its place in the order of entry. Only a hand-edited file has one in both kinds.
