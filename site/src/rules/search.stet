@@ -7,7 +7,14 @@ import ./years { Span, includes }
 // A register that's worth opening, and the years to read in it.
 pub data Book { key id: RegisterId, register: Register, years: List<Span> }
 
-pub data Plan { books: List<Book>, gaps: List<Span> }
+// All that a search finds, in the order that the page shows it.
+pub data Answer {
+  books: List<Book>,
+  gaps: List<Span>,
+  looks: List<Book>,
+  others: List<Book>,
+  misses: List<Register>,
+}
 
 // The runs are in order, no year is in two of them, and no two could be joined.
 spec fn are_apart(runs: [Span]) -> Bool {
@@ -84,13 +91,16 @@ pub fn books_for(
   })
 }
 
-pub fn plan(
+pub fn answer(
   history: History,
   registers: Map<RegisterId, Register>,
   event: LifeEvent,
   possible: Span,
-) -> Plan {
+) -> Answer {
   claim result.books == books_for(history, registers, event, possible)
+  claim result.looks == worth_a_look(history, registers, event, possible)
+  claim result.others == other_registers(history, registers, event, possible)
+  claim result.misses == near_misses(history, registers, event, possible)
 
   // The gaps are just the possible years that no surviving register of the event covers.
   claim every year: Int {
@@ -112,13 +122,18 @@ pub fn plan(
   }
 
   books = books_for(history, registers, event, possible)
-  gaps = possible.runs_where(year => not books.any(book => includes(book.years, year)))
-  Plan { books, gaps }
+  Answer {
+    books,
+    gaps: possible.runs_where(year => not books.any(book => includes(book.years, year))),
+    looks: worth_a_look(history, registers, event, possible),
+    others: other_registers(history, registers, event, possible),
+    misses: near_misses(history, registers, event, possible),
+  }
 }
 
 // The registers that overlap the place and the possible dates, but don't record the event. They may
 // still name the family.
-pub fn other_registers(
+fn other_registers(
   history: History,
   registers: Map<RegisterId, Register>,
   event: LifeEvent,
@@ -172,7 +187,7 @@ fn rules_out(history: History, district: DistrictId, year: Int) -> Bool {
 
 // The registers that may hold the event, in years when the townland isn't entered in their
 // district.
-pub fn worth_a_look(
+fn worth_a_look(
   history: History,
   registers: Map<RegisterId, Register>,
   event: LifeEvent,
@@ -226,7 +241,7 @@ spec fn is_near_miss(register: Register, history: History, possible: Span) -> Bo
 }
 
 // The registers of the event that look right and aren't.
-pub fn near_misses(
+fn near_misses(
   history: History,
   registers: Map<RegisterId, Register>,
   event: LifeEvent,
@@ -294,7 +309,7 @@ pub proof fn each_register_is_in_one_list(
   event: LifeEvent,
   possible: Span,
 ) {
-  spec books = plan(history, registers, event, possible).books
+  spec books = answer(history, registers, event, possible).books
   spec others = other_registers(history, registers, event, possible)
   claim every id, register in registers {
     every year: Int {
@@ -353,8 +368,8 @@ pub proof fn other_events_make_no_difference(
   require every id, register in before { not register.records(event) or after.get(id) == register }
   require every id, register in after { not register.records(event) or before.get(id) == register }
 
-  spec was = plan(history, before, event, possible)
-  spec now = plan(history, after, event, possible)
+  spec was = answer(history, before, event, possible)
+  spec now = answer(history, after, event, possible)
   claim every year: Int { includes(was.gaps, year) == includes(now.gaps, year) }
   claim every id: RegisterId {
     every year: Int { lists(was.books, id, year) == lists(now.books, id, year) }

@@ -21,14 +21,14 @@ fn listed(books: [Book]) -> List<Text> {
 test "a split sends the search to two parishes, with a gap before the new book begins" {
   history = history_of([clip(old_parish, 1800, 1852), clip(new_parish, 1853, 1899)])
   registers = shelf([clip(new_parish, 1856, 1880), clip(old_parish, 1820, 1880)])
-  found = plan(history, registers, :birth, Span(1850, 1859))
+  found = answer(history, registers, :birth, Span(1850, 1859))
   expect listed(found.books) == ["Book 1: 1850–1852", "Book 0: 1856–1859"]
   expect found.gaps == [Span(1853, 1855)]
 }
 
 test "a townland that leaves and comes back is listed once, for both stays" {
   history = history_of([clip(old_parish, 1800, 1899), clip(new_parish, 1853, 1855)])
-  found = plan(history, shelf([clip(old_parish, 1820, 1880)]), :birth, Span(1850, 1859))
+  found = answer(history, shelf([clip(old_parish, 1820, 1880)]), :birth, Span(1850, 1859))
   expect listed(found.books) == ["Book 0: 1850–1852, 1856–1859"]
 }
 
@@ -36,14 +36,14 @@ test "books for the same years are all listed, and one is enough to close a gap"
   history = history_of([clip(old_parish, 1800, 1899), clip(town, 1864, 1899)])
   registers =
     shelf([clip(town, 1860, 1880), clip(old_parish, 1866, 1866), clip(old_parish, 1866, 1867)])
-  found = plan(history, registers, :birth, Span(1860, 1869))
+  found = answer(history, registers, :birth, Span(1860, 1869))
   expect listed(found.books) == ["Book 0: 1864–1869", "Book 1: 1866", "Book 2: 1866–1867"]
   expect found.gaps == [Span(1860, 1863)]
 }
 
 test "with nothing entered, the whole search is one gap" {
-  expect plan(History(), Map(), :birth, Span(1500, 2099))
-    == Plan { books: [], gaps: [Span(1500, 2099)] }
+  expect answer(History(), Map(), :birth, Span(1500, 2099))
+    == Answer { books: [], gaps: [Span(1500, 2099)], looks: [], others: [], misses: [] }
 }
 
 test "a near miss is a book of the right years, from a district that the townland had left" {
@@ -98,7 +98,7 @@ test "a register of other events makes no difference to a search" (
     if book.is_for(event) { fewer[RegisterId(i)] = book.register(i) }
   }
 
-  expect plan(history, all, event, years) == plan(history, fewer, event, years)
-  expect worth_a_look(history, all, event, years) == worth_a_look(history, fewer, event, years)
-  expect near_misses(history, all, event, years) == near_misses(history, fewer, event, years)
+  // The other registers are the only list that they're in.
+  expect Answer { ..answer(history, all, event, years), others: [] }
+    == answer(history, fewer, event, years)
 }

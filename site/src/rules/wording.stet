@@ -1,10 +1,10 @@
 // The sentences that the page says about an atlas.
-import ./atlas { Atlas, Townland }
+import ./atlas { Atlas, Search, Townland }
 import ./districts { DistrictId, Kind, Register }
 import ./events { LifeEvent }
 import ./history { History }
 import ./land { TownlandId }
-import ./search { Book, Plan }
+import ./search { Answer, Book }
 import ./stretches { stretches }
 import ./years { Span }
 
@@ -38,35 +38,32 @@ fn counted(number: Int, one: Str, many: Str) -> Text {
   number.with_noun(one, many).replace(" ", "\u{a0}")
 }
 
-pub fn summary(plan: Plan) -> Text {
-  books = if plan.books.is_empty() { "No books" } else { counted(plan.books.size, "book", "books") }
+pub fn summary(answer: Answer) -> Text {
+  books = if answer.books.is_empty() {
+    "No books"
+  } else {
+    counted(answer.books.size, "book", "books")
+  }
 
-  lost = plan.gaps.sum(gap => gap.size())
+  lost = answer.gaps.sum(gap => gap.size())
   "{books} to search, and "
     + if lost == 0 { "no gaps" } else { "{counted(lost, "year", "years")} with no register" }
 }
 
-// The search as plain text, to take to the library.
-pub fn checklist(
-  atlas: Atlas,
-  name: Str,
-  townland: Townland,
-  event: LifeEvent,
-  possible: Span,
-) -> Text {
-  found = search.plan(townland.history, atlas.registers, event, possible)
-  books = found.books.map(book => "[ ] {line_for(atlas, book)}")
-  gaps =
-    found.gaps.map(gap => "Gap: {gap.label()}. {gap_reason(atlas, townland.history, event, gap)}")
-  looks = search.worth_a_look(townland.history, atlas.registers, event, possible)
-    .map(book => "[ ] {line_for(atlas, book)}. {look_reason(atlas, townland.history, event, book)}")
-  others = search.other_registers(townland.history, atlas.registers, event, possible)
-    .map(book => "{line_for(atlas, book)}. {what_it_records(book.register)}")
+// A search's answer as plain text, to take to the library. It leaves out the struck-out books.
+pub fn checklist(atlas: Atlas, search: Search, townland: Townland, answer: Answer) -> Text {
+  (history, event) = (townland.history, search.event)
+  books = answer.books.map(book => "[ ] {line_for(atlas, book)}")
+  gaps = answer.gaps.map(gap => "Gap: {gap.label()}. {gap_reason(atlas, history, event, gap)}")
+  looks = answer.looks.map(
+    book => "[ ] {line_for(atlas, book)}. {look_reason(atlas, history, event, book)}"
+  )
+  others = answer.others.map(book => "{line_for(atlas, book)}. {what_it_records(book.register)}")
   lines = books
     + gaps
     + headed("Worth a look:", looks)
     + headed("Other registers for this place and time:", others)
-  "{name}, {event.verb} in {townland.name}, {possible.label()}\n" + lines.join("\n")
+  "{search.name}, {event.verb} in {townland.name}, {search.years.label()}\n" + lines.join("\n")
 }
 
 fn headed(heading: Str, take lines: List<Text>) -> List<Text> {

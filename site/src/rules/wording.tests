@@ -5,13 +5,13 @@ expect listed([]) == ""
 expect listed(["Faha"]) == "Faha"
 expect listed(["Faha", "Glebe", "Illaun"]) == "Faha, Glebe and Illaun"
 
-expect summary(Plan { books: [], gaps: [Span(1850, 1850)] })
+expect summary(Answer { books: [], gaps: [Span(1850, 1850)], looks: [], others: [], misses: [] })
   == "No books to search, and 1\u{a0}year with no register"
 
 test "the summary keeps each number with its noun" {
   made = example.atlas()
   derrylea = made.townland(made.townland_named("Derrylea") else panic("it's in the example"))
-  expect summary(search.plan(derrylea.history, made.registers, :marriage, Span(1878, 1887)))
+  expect summary(search.answer(derrylea.history, made.registers, :marriage, Span(1878, 1887)))
     == "1\u{a0}book to search, and 4\u{a0}years with no register"
 }
 
@@ -54,7 +54,7 @@ test "a book that's worth a look for both reasons says which years each is for" 
     (made.find_or_add_district(:parish, "Ardagh"), made.find_or_add_district(:parish, "Bekan"))
   made.add_register(Register { title: "Baptisms", district: ardagh, years: Span(1800, 1899) })
   history = history_of([clip(ardagh, 1800, 1856), clip(bekan, 1852, 1853)])
-  looks = search.worth_a_look(history, made.registers, :birth, Span(1850, 1859))
+  looks = search.answer(history, made.registers, :birth, Span(1850, 1859)).looks
   expect looks.map(book => look_reason(made, history, :birth, book)) == [
     "The townland left Ardagh in 1852 and 1857, so a birth earlier in the year may be here."
       + " No parish is entered for the townland in 1857–1859, and it was in Ardagh at another time.",

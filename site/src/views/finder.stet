@@ -1,7 +1,8 @@
 // The panel for choosing a search, and reading its answer.
 import icons { Icon }
 import widgets/toasts
-import ../rules/atlas { Search, SearchId }
+import ../rules/atlas { Search, SearchId, Townland }
+import ../rules/search { answer }
 import ../rules/wording
 import ../state/document
 import ../state/forms
@@ -27,25 +28,7 @@ pub view Finder() {
         "Another event for this person"
       </button>
       if search.townland is some(place) {
-        <Results
-          townland={document.atlas.townland(place)}
-          sought={search.event}
-          possible={search.years}
-        />
-        <button
-          class="copy"
-          on.click={copy_list(
-            wording.checklist(
-              document.atlas,
-              search.name,
-              document.atlas.townland(place),
-              search.event,
-              search.years,
-            )
-          )}
-        >
-          <Icon name={icons.clipboard_list}/>"Copy as a checklist"
-        </button>
+        <Findings search={search} townland={document.atlas.townland(place)}/>
       } else {
         <p class="muted">"Choose the townland, and the books to search will be listed here."</p>
       }
@@ -100,4 +83,17 @@ view Question(id: SearchId, search: Search) {
       "Edit"
     </button>
   </div>
+}
+
+// The page and the checklist are made from the same answer.
+view Findings(search: Search, townland: Townland) {
+  live found = answer(townland.history, document.atlas.registers, search.event, search.years)
+
+  <Results answer={@found} townland={townland} sought={search.event} possible={search.years}/>
+  <button
+    class="copy"
+    on.click={copy_list(wording.checklist(document.atlas, search, townland, @found))}
+  >
+    <Icon name={icons.clipboard_list}/>"Copy as a checklist"
+  </button>
 }

@@ -2,7 +2,7 @@
 import ../rules/atlas { Townland }
 import ../rules/districts { Kind, Register }
 import ../rules/events { LifeEvent }
-import ../rules/search { Book }
+import ../rules/search { Answer, Book }
 import ../rules/stretches { stretches }
 import ../rules/wording
 import ../rules/years { Span }
@@ -10,19 +10,14 @@ import ../state/document
 import ../state/playhead
 import ./bar { Bar }
 
-pub view Results(townland: Townland, sought: LifeEvent, possible: Span) {
-  live plan = search.plan(townland.history, document.atlas.registers, sought, possible)
-  live looks = search.worth_a_look(townland.history, document.atlas.registers, sought, possible)
-  live others = search.other_registers(townland.history, document.atlas.registers, sought, possible)
-  live misses = search.near_misses(townland.history, document.atlas.registers, sought, possible)
-
-  <h2 class="summary" role="status">{wording.summary(@plan)}</h2>
-  <Chart townland={townland} possible={possible} plan={@plan}/>
+pub view Results(answer: Answer, townland: Townland, sought: LifeEvent, possible: Span) {
+  <h2 class="summary" role="status">{wording.summary(answer)}</h2>
+  <Chart townland={townland} possible={possible} answer={answer}/>
   <ol class="books">
-    for i, book in @plan.books { <BookCard book={book} mark="{i + 1}"/> }
+    for i, book in answer.books { <BookCard book={book} mark="{i + 1}"/> }
   </ol>
   <ul class="gaps">
-    for gap in @plan.gaps key gap.first {
+    for gap in answer.gaps key gap.first {
       <li>
         <span class="mark gap" aria-hidden="true"></span>
         <div>
@@ -32,10 +27,10 @@ pub view Results(townland: Townland, sought: LifeEvent, possible: Span) {
       </li>
     }
   </ul>
-  if not @looks.is_empty() {
+  if not answer.looks.is_empty() {
     <h3 class="aside">"Worth a look"</h3>
     <ul class="looks">
-      for book in @looks {
+      for book in answer.looks {
         <BookCard
           book={book}
           mark="?"
@@ -44,18 +39,18 @@ pub view Results(townland: Townland, sought: LifeEvent, possible: Span) {
       }
     </ul>
   }
-  if not @others.is_empty() {
+  if not answer.others.is_empty() {
     <h3 class="aside">"Other registers for this place and time"</h3>
     <ul class="others">
-      for book in @others {
+      for book in answer.others {
         <BookCard book={book} mark="" reason={wording.what_it_records(book.register)}/>
       }
     </ul>
   }
-  if not @misses.is_empty() {
+  if not answer.misses.is_empty() {
     <h3 class="aside">"Right years, wrong district"</h3>
     <ul class="misses">
-      for i, register in @misses key i {
+      for i, register in answer.misses key i {
         <li>
           <s>"{register.title} ({register.years.label()})"</s>
           <AssumedMark register={register}/>
@@ -100,7 +95,7 @@ view AssumedMark(register: Register) {
 }
 
 // The possible years, with the townland's districts above the books that cover them.
-view Chart(townland: Townland, possible: Span, plan: search.Plan) {
+view Chart(townland: Townland, possible: Span, answer: Answer) {
   <div class="chart" aria-hidden="true" style.--years={possible.size()}>
     <div class="scale"><span>{possible.first}</span><span>{possible.last}</span></div>
     for kind in Kind.all {
@@ -115,10 +110,10 @@ view Chart(townland: Townland, possible: Span, plan: search.Plan) {
       </div>
     }
     <div class="coverage">
-      for gap in plan.gaps key gap.first {
+      for gap in answer.gaps key gap.first {
         <Bar years={gap} within={possible} class="gap">"gap"</Bar>
       }
-      for i, book in plan.books {
+      for i, book in answer.books {
         <div class="book">
           for run in book.years key run.first {
             <Bar

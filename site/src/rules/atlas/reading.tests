@@ -1,5 +1,6 @@
 import ../example
 import ../samples { atlas_of, clip, new_parish, old_parish, town }
+import ../search
 import ../wording
 
 // Generated names are few, so that they often repeat, or are already numbered.
@@ -126,7 +127,9 @@ test "a file with any one number changed is refused, or can be searched and save
 
   opened = Atlas.from_file(parts.join(":")) catch :damaged { return }
   expect Atlas.from_file(json.encode(opened.contents())) == opened
-  for _, townland in opened.townlands {
-    expect wording.checklist(opened, "Nora", townland, :birth, opened.period()).lines().size > 1
+  for id, townland in opened.townlands {
+    nora = Search { name: "Nora", townland: id, years: opened.period() }
+    found = search.answer(townland.history, opened.registers, nora.event, nora.years)
+    expect wording.checklist(opened, nora, townland, found).lines().size > 1
   }
 }

@@ -66,9 +66,13 @@ fn enter_the_rest(edit atlas: Atlas, id: TownlandId, registers: [Entry], birth: 
 }
 
 // Books go by their titles, since their ids depend on the order of entry.
-fn answer(atlas: Atlas, id: TownlandId, birth: Span) -> (List<(Text, List<Span>)>, List<Span>) {
-  plan = search.plan(atlas.townland(id).history, atlas.registers, :birth, birth)
-  (plan.books.map(book => (book.register.title, book.years)), plan.gaps)
+fn books_and_gaps(
+  atlas: Atlas,
+  id: TownlandId,
+  birth: Span,
+) -> (List<(Text, List<Span>)>, List<Span>) {
+  found = search.answer(atlas.townland(id).history, atlas.registers, :birth, birth)
+  (found.books.map(book => (book.register.title, book.years)), found.gaps)
 }
 
 const glebe_plots = square(100.0)
@@ -85,5 +89,5 @@ test "the books and gaps are the same whether transfers are entered first or las
   enter_the_rest(edit early, glebe, registers, birth)
   enter_the_rest(edit late, glebe, registers, birth)
   enter_transfers(edit late, glebe, transfers)
-  expect answer(early, glebe, birth) == answer(late, glebe, birth)
+  expect books_and_gaps(early, glebe, birth) == books_and_gaps(late, glebe, birth)
 }
