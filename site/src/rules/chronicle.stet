@@ -4,7 +4,7 @@ import ./atlas { Atlas }
 import ./districts { DistrictId, Kind }
 import ./land { TownlandId }
 import ./stretches { stretches }
-import ./wording { district_title, townlands_listed }
+import ./wording { district_title, is_or_are, townlands_listed }
 import ./years { Year }
 
 // `year` is the first in the new district.
@@ -66,6 +66,7 @@ fn Change.exchange(self, atlas: Atlas, from: DistrictId, to: DistrictId) -> Text
     (true, false) if not atlas.members(to, @move.year - 1).is_empty() =>
       "{district_title(atlas, from)} is merged into {target}."
     (false, true) => "{district_title(atlas, to)} is split from {source}, taking {names}."
-    (_, false) => "{names} {if @townlands.size == 1 { "is" } else { "are" }} transferred from {source} to {district_title(atlas, to)}."
+    (_, false) => "{names} {is_or_are(@townlands.size)} transferred from {source} "
+      + "to {district_title(atlas, to)}."
   }
 }

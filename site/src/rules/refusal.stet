@@ -2,15 +2,14 @@
 import unicode
 import ./districts { Kind, Name }
 import ./events { LifeEvent, LifeEvents }
-import ./wording { listed }
+import ./wording { during, is_or_are, listed }
 import ./years { Span, Term, Year }
 
 // Townlands that are in one district for some of the years that they're in another.
 pub data Overlap { district: Text, years: Term, townlands: List<Text> }
 
 fn Overlap.sentence(self) -> Text {
-  when = if @years.last is none { @years.label() } else { "in {@years.label()}" }
-  "{listed(@townlands)} {if @townlands.size == 1 { "is" } else { "are" }} in {@district} {when}."
+  "{listed(@townlands)} {is_or_are(@townlands.size)} in {@district} {during([@years])}."
 }
 
 pub type Refusal =
@@ -30,8 +29,9 @@ pub fn Refusal.message(self) -> Text {
   match self {
     :name_taken(name) => "There's already one called {name}. Add a word to tell them apart."
     :no_such_townland(name) => "No townland is called {name}. Pick each one from the list."
-    :already_in(district, townlands) => "{listed(townlands)} {if townlands.size == 1 { "is" } else { "are" }} already in {district} then, "
-      + "so no year would change. If this is a return, the move away has to be entered first."
+    :already_in(district, townlands) =>
+      "{listed(townlands)} {is_or_are(townlands.size)} already in {district} then, "
+        + "so no year would change. If this is a return, the move away has to be entered first."
     :overlaps(kind, found) =>
       "A townland is in one {kind.noun} at a time, so first trim or delete the clips that overlap. "
         + found.map(overlap => overlap.sentence()).join(" ")

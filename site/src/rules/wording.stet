@@ -6,7 +6,7 @@ import ./history { History }
 import ./land { TownlandId }
 import ./search { Answer, Book }
 import ./stretches { stretches }
-import ./years { Span }
+import ./years { Span, Term }
 
 // Joins ["a", "b", "c"] as "a, b and c".
 pub fn listed(items: [Text]) -> Text {
@@ -15,6 +15,16 @@ pub fn listed(items: [Text]) -> Text {
 }
 
 pub fn years_listed(spans: [Span]) -> Text { listed(spans.map(span => span.label())) }
+
+// Such as "in 1800–1852", "from 1872" or "in 1800–1852 and from 1872".
+pub fn during(terms: [Term]) -> Text {
+  years = listed(terms.map(term => term.label()))
+  if terms.first()?.last is none { years } else { "in {years}" }
+}
+
+pub fn is_or_are(count: Int) -> Str {
+  if count == 1 { "is" } else { "are" }
+}
 
 pub fn townlands_listed(atlas: Atlas, ids: [TownlandId]) -> Text {
   listed(ids.map(id => atlas.townland(id).name).sorted())
@@ -81,16 +91,20 @@ pub fn whereabouts(atlas: Atlas, register: Register) -> Text {
   if register.note.is_empty() { district } else { "{district} · {register.note}" }
 }
 
+// Without its years, this would read as if it held for all time.
+fn none_entered(kind: Kind, spans: [Span]) -> Text {
+  "No {kind.noun} is entered for the townland in {years_listed(spans)}"
+}
+
 // Says where the townland was during a gap, which tells a lost book from a missing clip.
 pub fn gap_reason(atlas: Atlas, history: History, event: LifeEvent, gap: Span) -> Text {
   var places = List<Text>(), missing = List<Text>()
   for kind in Kind.all {
-    // Without its years, a sentence would read as if it held for all time.
     for stretch in stretches(history, kind, gap) {
       if stretch.district is some(id) {
         places.push("{district_title(atlas, id)} in {stretch.years.label()}")
       } else {
-        missing.push(" No {kind.noun} is entered for the townland in {stretch.years.label()}.")
+        missing.push(" {none_entered(kind, [stretch.years])}.")
       }
     }
   }
@@ -123,10 +137,7 @@ pub fn look_reason(atlas: Atlas, history: History, event: LifeEvent, book: Book)
   }
 
   if not unknown.is_empty() {
-    reasons.push(
-      "No {district.kind.noun} is entered for the townland in {years_listed(unknown)}, "
-        + "and it was in {name} at another time."
-    )
+    reasons.push("{none_entered(district.kind, unknown)}, and it was in {name} at another time.")
   }
 
   reasons.join(" ")
@@ -135,7 +146,6 @@ pub fn look_reason(atlas: Atlas, history: History, event: LifeEvent, book: Book)
 // Says when the townland really was in a district whose register looks right and isn't.
 pub fn miss_reason(atlas: Atlas, history: History, district: DistrictId) -> Text {
   stays = history.track(district.kind).filter(clip => clip.district == district)
-  years = listed(stays.map(clip => clip.years.label()))
-  when = if stays.first()?.years.last is none { years } else { "in {years}" }
+  when = during(stays.map(clip => clip.years))
   "The townland was in {atlas.district(district).name} only {when}."
 }
