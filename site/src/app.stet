@@ -54,9 +54,9 @@ view Page() {
 
 view OpenForm(form: forms.Form) {
   match form {
-    :search(id) => <SearchForm id={id}/>
-    :another_event(id) => <SearchForm id={none} same_person_as={id}/>
+    :search(purpose) => <SearchForm purpose={purpose}/>
     :clip(townland, kind, stay) => <ClipForm id={townland} kind={kind} stay={stay}/>
+    :new_register => <RegisterForm id={none}/>
     :register(id) => <RegisterForm id={id}/>
     :transfer => <TransferForm/>
     :district(id) => <DistrictForm id={id}/>

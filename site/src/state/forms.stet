@@ -9,12 +9,18 @@ import ../rules/refusal { Refusal }
 import ./document
 import ./playhead
 
-// A form that holds no id adds something new.
-pub type Form =
-  | search(SearchId?)
+pub type SearchPurpose =
+  | new_person
+  // Adds a search, which starts with this one's name and townland.
   | another_event(SearchId)
+  | change(SearchId)
+
+// The dialogs that can be open over the page, one at a time.
+pub type Form =
+  | search(SearchPurpose)
   | clip(TownlandId, Kind, Stay)
-  | register(RegisterId?)
+  | new_register
+  | register(RegisterId)
   | transfer
   | district(DistrictId)
   | new_townland(plots: List<PlotIndex>, stroke: List<Point>)
@@ -24,10 +30,10 @@ pub type Form =
 // Whether what the form was filled in from is still so. If not, saving it would undo another edit.
 fn Form.is_up_to_date(self, was: Atlas, now: Atlas) -> Bool {
   match self {
-    :search(some(id)) => now.searches.get(id) == was.searches.get(id)
-    :another_event(id) => now.searches.get(id)?.name == was.searches.get(id)?.name
+    :search(:change(id)) => now.searches.get(id) == was.searches.get(id)
+    :search(:another_event(id)) => now.searches.get(id)?.name == was.searches.get(id)?.name
       and now.searches.get(id)?.townland == was.searches.get(id)?.townland
-    :register(some(id)) => now.registers.get(id) == was.registers.get(id)
+    :register(id) => now.registers.get(id) == was.registers.get(id)
       and keeps_name(was.registers.get(id)?.district, was, now)
     :clip(id, kind, stay) => now.townlands.get(id) is some(townland)
       and townland.name == was.townlands.get(id)?.name
@@ -37,7 +43,7 @@ fn Form.is_up_to_date(self, was: Atlas, now: Atlas) -> Bool {
     :townland(id) => now.townlands.get(id)?.name == was.townlands.get(id)?.name
     :new_townland(plots, _) => plots.all(plot => now.land.owners[plot] == was.land.owners[plot])
     // A transfer's townlands are chosen in its form, which checks them itself.
-    :search(none) | :register(none) | :transfer | :help => true
+    :search(:new_person) | :new_register | :transfer | :help => true
   }
 }
 

@@ -24,7 +24,7 @@ pub view Finder() {
     if searches.id is some(id) and searches.current is some(search) {
       <Person id={id}/>
       <Question id={id} search={search}/>
-      <button class="link another" on.click={forms.open(:another_event(id))}>
+      <button class="link another" on.click={forms.open(:search(:another_event(id)))}>
         "Another event for this person"
       </button>
       if search.townland is some(place) {
@@ -37,7 +37,9 @@ pub view Finder() {
         "Say where someone was born, married or died, and roughly when. "
         "The books to search will be listed here."
       </p>
-      <button class="primary" on.click={forms.open(:search(none))}>"Look for someone"</button>
+      <button class="primary" on.click={forms.open(:search(:new_person))}>
+        "Look for someone"
+      </button>
     }
   </div>
 }
@@ -57,7 +59,7 @@ view Person(id: SearchId) {
       class="icon"
       aria-label="Look for someone"
       data-tip="Look for someone new"
-      on.click={forms.open(:search(none))}
+      on.click={forms.open(:search(:new_person))}
     >
       <Icon name={icons.user_plus}/>
     </button>
@@ -78,7 +80,7 @@ view Question(id: SearchId, search: Search) {
     <button
       class="link"
       aria-label="Edit this {search.event.name}"
-      on.click={forms.open(:search(id))}
+      on.click={forms.open(:search(:change(id)))}
     >
       "Edit"
     </button>

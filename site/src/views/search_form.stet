@@ -1,47 +1,59 @@
-import ../rules/atlas { Search, SearchId }
+import ../rules/atlas { Search }
 import ../rules/events { LifeEvent }
 import ../rules/land { TownlandId }
 import ../rules/refusal { read_name, read_span }
+import ../rules/years { Span }
 import ../state/document
-import ../state/forms
+import ../state/forms { SearchPurpose }
 import ../state/playhead
 import ../state/searches
 import ../state/selection
 import ./form { FormDialog, YearFields }
 
-// A new search can take its name and its townland from another.
-pub view SearchForm(id: SearchId?, same_person_as: SearchId? = none) {
-  live saved = if id is some(known) { document.atlas.searches.get(known) } else { none }
-  live person = if same_person_as is some(other) {
-    document.atlas.searches.get(other)
-  } else {
-    @saved
+// What's in the form's fields. `place` is a townland's id.
+data Fields {
+  name: Text = "",
+  sought: LifeEvent = :birth,
+  place: Int? = none,
+  first: Text = "",
+  last: Text = "",
+}
+
+fn fields_for(purpose: SearchPurpose) -> Fields {
+  match purpose {
+    :new_person => Fields { place: selection.townlands.first().map(townland => Int(townland)) }
+    :another_event(id) => person_in(document.atlas.search(id))
+    :change(id) => {
+      search = document.atlas.search(id)
+      Span { first, last } = search.years
+      Fields { ..person_in(search), sought: search.event, first: "{first}", last: "{last}" }
+    }
   }
+}
 
-  var name = @person?.name else ""
-  var sought = @saved?.event else LifeEvent.birth
-  live likely_place = if @person is none { selection.townlands.first() } else { @person?.townland }
-  var place: Int? = @likely_place.map(townland => Int(townland))
-  var first = @saved.map(search => "{search.years.first}") else ""
-  var last = @saved.map(search => "{search.years.last}") else ""
+fn person_in(search: Search) -> Fields {
+  Fields { name: search.name, place: search.townland.map(townland => Int(townland)) }
+}
 
-  live title = match (id, same_person_as) {
-    (some(_), _) => "What's known of the {@sought.name}"
-    (none, some(_)) => "Look for another event"
-    (none, none) => "Look for someone new"
+pub view SearchForm(purpose: SearchPurpose) {
+  var fields = fields_for(purpose)
+  live title = match purpose {
+    :new_person => "Look for someone new"
+    :another_event(_) => "Look for another event"
+    :change(_) => "What's known of the {@fields.sought.name}"
   }
 
   fn save() {
     forms.submit(it => {
       search = Search {
-        name: read_name(@name, "the person's name"),
-        townland: @place.map(number => TownlandId(number)),
-        years: read_span(@first, @last),
-        event: @sought,
+        name: read_name(@fields.name, "the person's name"),
+        townland: @fields.place.map(number => TownlandId(number)),
+        years: read_span(@fields.first, @fields.last),
+        event: @fields.sought,
       }
 
-      if id is some(known) {
-        it.change_search(known, search)
+      if purpose is :change(id) {
+        it.change_search(id, search)
         playhead.go_within(search.years)
       } else {
         searches.choose(it.add_search(search), search)
@@ -52,20 +64,20 @@ pub view SearchForm(id: SearchId?, same_person_as: SearchId? = none) {
   <FormDialog
     title={@title}
     accept="Save"
-    remove={if id is none { none } else { "Delete" }}
+    remove={if purpose is :change(_) { "Delete" } else { none }}
     on.submit={save()}
-    on.remove={if id is some(known) { forms.submit(it => it.remove_search(known)) }}
+    on.remove={if purpose is :change(id) { forms.submit(it => it.remove_search(id)) }}
   >
-    <label>"Name" <input autofocus autocomplete="off" value={edit @name}/></label>
+    <label>"Name" <input autofocus autocomplete="off" value={edit @fields.name}/></label>
     <label>
       "Event"
-      <select value={edit @sought}>
+      <select value={edit @fields.sought}>
         for choice in LifeEvent.all { <option value={choice.name}>{choice.title}</option> }
       </select>
     </label>
     <label>
       "Townland"
-      <select value={edit @place}>
+      <select value={edit @fields.place}>
         <option value="">"Not known yet"</option>
         for townland in document.townlands key Int(townland) {
           <option value={Int(townland)}>{document.atlas.townland(townland).name}</option>
@@ -73,8 +85,8 @@ pub view SearchForm(id: SearchId?, same_person_as: SearchId? = none) {
       </select>
     </label>
     <YearFields
-      first={edit @first}
-      last={edit @last}
+      first={edit @fields.first}
+      last={edit @fields.last}
       first_label="Earliest year"
       last_label="Latest year"
     />

@@ -46,7 +46,7 @@ pub view Timeline() {
         aria-label="Add a register"
         on.click={
           @shows_registers = true
-          forms.open(:register(none))
+          forms.open(:new_register)
         }
       >
         <Icon name={icons.book_plus}/><span class="wide-only">"Add a register"</span>
