@@ -9,42 +9,43 @@ import ../state/playhead
 import ../state/selection
 import ./form { DistrictField, FormDialog, KindField, YearFields }
 
-fn option_for(id: TownlandId) -> Option {
-  Option { value: "{Int(id)}", label: document.atlas.townland(id).name }
+// A townland, with the name that it had when the field showed it.
+data Choice { id: TownlandId, name: Text }
+
+fn choice_of(id: TownlandId) -> Choice { Choice { id, name: document.atlas.townland(id).name } }
+
+// The field hides any row that's also a chip. Here the two are never the same option, so
+// `choices_for` alone decides what's listed.
+fn Choice.chip(self) -> Option { Option { value: "chip {Int(@id)}", label: @name } }
+
+fn Choice.row(self) -> Option { Option { value: "row {Int(@id)}", label: @name } }
+
+fn not_yet_chosen(chosen: [Choice]) -> List<Choice> {
+  ids = Set.of(chosen.map(choice => choice.id))
+  document.townlands.filter(id => not ids.has(id)).map(id => choice_of(id))
 }
 
-fn townland_of(option: Option) -> TownlandId {
-  TownlandId(option.value.to_int() else panic("an option's value is an id"))
-}
-
-// The field leaves what's chosen out of its list. So a townland that's named again is offered with
-// this value in place of its id, and picking it adds nothing.
-const named_again = "again"
-
-// Enter takes the first option, so the townland whose whole name is typed comes before the rest.
-fn options_for(typed: Str, chosen: [Option]) -> List<Option> {
+// Enter takes the first row, so the townland whose whole name is typed comes before the rest, even
+// if it's chosen already.
+fn choices_for(typed: Str, chosen: [Choice]) -> List<Choice> {
   named = document.atlas.townland_named(typed)
-  var options = document.townlands
-    .filter(id => id != named)
-    .map(id => option_for(id))
-    .filter(option => has_part(option.label, typed))
+  var choices = not_yet_chosen(chosen).filter(it => it.id != named and has_part(it.name, typed))
+  if named is some(id) { choices.insert(0, choice_of(id)) }
+  choices
+}
 
-  if named is some(id) {
-    var first = option_for(id)
-    if chosen.any(option => townland_of(option) == id) { first.value = named_again }
-    options.insert(0, first)
-  }
-
-  options
+// What's chosen once the field holds these options: the chips that are left, and any new row.
+fn chosen_after(options: [Option], chosen: [Choice]) -> List<Choice> {
+  chosen.filter(choice => options.has(choice.chip()))
+    + not_yet_chosen(chosen).filter(choice => options.has(choice.row()))
 }
 
 // All that the field shows, which may end with a name that was typed and never picked.
-fn read_townlands(atlas: Atlas, chosen: [Option], typed: Str) -> List<TownlandId> {
+fn read_townlands(atlas: Atlas, chosen: [Choice], typed: Str) -> List<TownlandId> {
   var ids = List<TownlandId>()
-  for option in chosen {
-    id = townland_of(option)
-    if atlas.townlands.get(id)?.name != option.label { fail Refusal.gone }
-    ids.push(id)
+  for choice in chosen {
+    if atlas.townlands.get(choice.id)?.name != choice.name { fail Refusal.gone }
+    ids.push(choice.id)
   }
 
   if not typed.is_blank() {
@@ -57,13 +58,13 @@ fn read_townlands(atlas: Atlas, chosen: [Option], typed: Str) -> List<TownlandId
 
 // A split is a transfer to a district that has a new name.
 pub view TransferForm() {
-  var chosen = selection.townlands.map(id => option_for(id))
+  var chosen = selection.townlands.map(id => choice_of(id))
   var typed = ""
   var kind = playhead.kind
   var district = ""
   var first = "{playhead.year}"
   var last = ""
-  live offered = options_for(@typed, @chosen)
+  live offered = choices_for(@typed, @chosen).map(choice => choice.row())
 
   fn save() {
     forms.submit(it => {
@@ -81,10 +82,10 @@ pub view TransferForm() {
       <label for="moving">"Townlands that move"</label>
       <MultiSelect
         id="moving"
-        chosen={@chosen}
+        chosen={@chosen.map(choice => choice.chip())}
         options={@offered}
         on.search={@typed = value}
-        on.change={@chosen = value.filter(option => option.value != named_again)}
+        on.change={@chosen = chosen_after(value, @chosen)}
       />
     </div>
     <KindField label="They move to" kind={edit @kind}/>
