@@ -10,6 +10,11 @@ pub fn Atlas.districts_of(self, kind: Kind) -> List<DistrictId> {
 }
 
 pub fn Atlas.district_named(self, kind: Kind, name: Str) -> DistrictId? {
+  claim if result is some(id) { @districts.has(id) }
+  claim every id, district in @districts {
+    (result == id) == (id.kind == kind and is_same_name(district.name, name))
+  }
+
   @districts_of(kind).first_where(id => is_same_name(@district(id).name, name))
 }
 

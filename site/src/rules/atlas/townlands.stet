@@ -9,6 +9,9 @@ pub fn Atlas.townland(self, id: TownlandId) -> read Townland {
 }
 
 pub fn Atlas.townland_named(self, name: Str) -> TownlandId? {
+  claim if result is some(id) { @townlands.has(id) }
+  claim every id, townland in @townlands { (result == id) == is_same_name(townland.name, name) }
+
   @townlands.keys().first_where(id => is_same_name(@townland(id).name, name))
 }
 
