@@ -7,7 +7,7 @@ pub type Press =
   // Nothing holds it. A click or the end of a touch comes after the release, and goes by what the
   // press came to.
   | over(Gesture)
-  // It isn't known yet whether by a pointer or by a key.
+  // Something has just taken hold of it, which may be a pointer or a key.
   | grabbed
   // A pointer holds it, and hasn't gone too far for a click.
   | resting(start: PointerEvent, pixels: Int)
@@ -33,12 +33,13 @@ pub fn Press.after(self, input: Input) -> Press {
     (_, :pointer_down(start)) => :resting(start, 0)
     (:grabbed | :dragging(_), :pull(pixels)) => :dragging(pixels)
     (:resting(start, _), :pull(pixels)) => :resting(start, pixels)
-    (:resting(start, pixels), :pointer_move(now)) if now.id == start.id => match gesture_between(
-      start, now,
-    ) {
-      :click => self
-      :scroll => :scrolling
-      :drag => :dragging(pixels)
+    (:resting(start, pixels), :pointer_move(now)) if now.id == start.id => {
+      gesture = gesture_between(start, now)
+      match gesture {
+        :click => self
+        :scroll => :scrolling
+        :drag => :dragging(pixels)
+      }
     }
     (:resting(_, _), :release) => :over(:click)
     (:scrolling, :release) => :over(:scroll)
